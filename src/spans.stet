@@ -1,0 +1,31 @@
+// A stretch of a text, as offsets in bytes. `end` is just past its last byte.
+pub data Span { start: Size, end: Size } where start <= end
+
+pub fn Span.size(self) -> Int { @end - @start }
+
+pub fn Span.of(self, text: [u8]) -> [u8] {
+  from text
+
+  text[@start..@end]
+}
+
+pub fn Span.covers(self, other: Span) -> Bool { @start <= other.start and other.end <= @end }
+
+// Returns spans that cover the same bytes, in order, of which no two overlap or touch.
+pub fn merged(spans: [Span]) -> List<Span> {
+  var joined = List<Span>()
+  for span in spans.sorted_by(each => each.start) {
+    if joined.last() is some(last) and span.start <= last.end {
+      joined[joined.size - 1] = Span { start: last.start, end: max(last.end, span.end) }
+    } else {
+      joined.push(span)
+    }
+  }
+
+  joined
+}
+
+test "spans that overlap, touch or nest are joined" {
+  spans = [(8, 9), (0, 3), (2, 5), (5, 6), (1, 2)].map(((start, end)) => Span { start, end })
+  expect merged(spans) == [Span { start: 0, end: 6 }, Span { start: 8, end: 9 }]
+}
