@@ -1,0 +1,42 @@
+import random
+
+table Alphabet | characters: Str {
+  hex          | "0123456789abcdef"
+  base36       | "0123456789abcdefghijklmnopqrstuvwxyz"
+  base64       | "0123456789abcdefghijklmnopqrstuvwxyzABCDEFGHIJKLMNOPQRSTUVWXYZ+/"
+}
+
+// Returns how many of 1,000 random values are taken for random.
+fn recognized(alphabet: Alphabet, size: Size) -> Int {
+  characters = alphabet.characters.bytes
+  var rng = random.new(1), total = 0
+  for _ in 0..1000 {
+    if is_random(List.filled_by(size, _ => characters[rng.below(characters.size)])) { total += 1 }
+  }
+
+  total
+}
+
+test "nearly all random keys are recognized" {
+  expect recognized(each(Alphabet.all), each(32, 64)) >= 950
+}
+
+test "most short ones are too" { expect recognized(each(Alphabet.all), 16) >= 800 }
+
+test "what people write isn't random" {
+  value = each(
+    "AbstractSingletonProxyFactoryBean",
+    "correct-horse-battery-staple",
+    "HTTPServerErrorHandler2",
+    "application/x-www-form-urlencoded",
+    "/usr/local/share/fonts/dejavu",
+    "2027-01-06T09:05:02Z",
+    "abcdefghijklmnopqrstuvwxyz0123456789",
+    "a1a1a1a1a1a1a1a1a1a1",
+    "k9Xq 2mZv 7Lp4 w8Rt",
+    "12345938475610293847",
+    "k9Xq2mZv",
+    "",
+  )
+  expect not is_random(value)
+}
