@@ -1,0 +1,96 @@
+// Finds the name that a value is given to, by reading backward from the value. One set of rules
+// serves all languages, so it's a good guess and not a parse.
+import ./names
+
+const name_bytes = ascii_set_where(c => c.is_letter() or c.is_digit() or c is '_' | '-' | '.')
+const punctuation_to_skip = ascii_set(" \t\n\"'`\\])&*@")
+
+// These come between a name and its value, as in `key: Optional[str] = b"…"` or `key, value="…"`.
+const go_betweens = names.vocabulary(
+  "b r u f br rb str string secretstr byte bytes u8 optional static const new value default or by"
+)
+
+const assignments =
+  names.vocabulary("= : := => == === != !== ?= ||= <- :- || ?? ?: =( :| :|- :> :>-")
+
+// A call with one of these words takes a name and then its value, as `getenv("KEY", "…")` does.
+const pair_callers =
+  names.vocabulary("define env getenv setenv get put set setdefault fetch config header")
+
+// After one of these, a space is enough to give a name its value, as in `#define KEY "…"`.
+const declarers = names.vocabulary("define env set setenv")
+
+// A text split at its last word: `front`, then `word`, then the punctuation in `gap`.
+data Tail { front: [u8], word: [u8], gap: [u8] }
+
+fn tail_of(text: [u8]) -> Tail {
+  end = (text.find_last_where(byte => byte.is_letter() or byte.is_digit()) else -1) + 1
+  start = (text[..end].find_last_where(byte => not name_bytes.has(byte)) else -1) + 1
+  Tail { front: text[..start], word: text[start..end], gap: text[end..] }
+}
+
+fn Tail.operator(self) -> List<u8> {
+  @gap.replace("[]", "").filter(byte => not punctuation_to_skip.has(byte))
+}
+
+fn Tail.follows_one_of(self, vocabulary: Set<List<u8>>) -> Bool {
+  names.words(tail_of(@front).word).any(word => vocabulary.has(word))
+}
+
+// Returns whether the word names the value that comes straight after the gap.
+fn Tail.binds(self) -> Bool {
+  operator = @operator()
+  if assignments.has(operator) { return true }
+  if operator == ">".bytes { return @front.ends_with("<") }
+  if operator == ",".bytes {
+    is_first_argument = @front.trim_end_chars(ascii_set(" \"'")).ends_with("(")
+    return @gap[0] is '"' | '\'' and is_first_argument and @follows_one_of(pair_callers)
+  }
+
+  if operator == "(".bytes {
+    // `setPassword("…")` and `Secret("…")` are given one, but `get_secret("…")` is given a label.
+    (front, last) = @word.cut_last('.')
+    parts = names.words(last else front)
+    return parts.size == 1 or parts.first() == "set".bytes or parts.first() == "with".bytes
+  }
+
+  operator.is_empty() and @is_named_by_space()
+}
+
+// This rules out sentences, such as `wrong password "…"`.
+fn Tail.is_named_by_space(self) -> Bool {
+  is_first_on_line = @front.trim_end_chars(ascii_set(" \t")).last() is none | some('\n')
+  is_in_capitals = not @word.any(byte => byte is 'a'..='z')
+  @gap.first() is some(' ' | '\t')
+    and not @gap.has('\n')
+    and (is_first_on_line
+      or is_in_capitals
+      or @word.starts_with("--")
+      or @follows_one_of(declarers))
+}
+
+// Returns whether this leads on to the go-between `word`, which comes straight after the gap.
+fn Tail.leads_to(self, word: [u8]) -> Bool {
+  is_label = word.equals_no_case_ascii("value") or word.equals_no_case_ascii("default")
+  operator = @operator()
+  if operator.is_empty() and @gap.has('\n') {
+    // A list of settings has `name: KEY` on one line and its `value:` on the next.
+    return is_label and tail_of(@front).word.ends_with_no_case_ascii("name")
+  }
+
+  operator.is_empty() or operator == "[".bytes or (is_label and operator == ",".bytes) or @binds()
+}
+
+// Returns the name that's given the value which follows `lead`.
+pub fn name_before(lead: [u8]) -> [u8]? {
+  var tail = tail_of(lead)
+  if not go_betweens.has(tail.word.lower_ascii()) and not tail.binds() { return none }
+
+  while go_betweens.has(tail.word.lower_ascii()) {
+    earlier = tail_of(tail.front)
+    if not earlier.leads_to(tail.word) { return none }
+    tail = earlier
+  }
+
+  if tail.word.is_empty() { none } else { tail.word }
+}

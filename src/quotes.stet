@@ -1,0 +1,59 @@
+// Finds the quoted strings in a line, without knowing its language.
+import ./spans { Span }
+
+// The last is for a string inside another, as in "{\"key\": \"value\"}".
+const delimiters: List<Text> = ["\"", "'", "`", "\\\""]
+
+// Returns the span between each pair of quotes. Each kind of quote is paired by itself, so strings
+// inside strings are found too, and an odd quote of one kind doesn't upset the others.
+pub fn strings_in(line: [u8]) -> List<Span> {
+  var found = List<Span>()
+  for delimiter in delimiters {
+    var open: Size? = none
+    for at in positions_of(delimiter, line) {
+      after = at + delimiter.size
+      if open is some(start) {
+        if not is_misread(line, start, at, after) { found.push(Span { start, end: at }) }
+        open = if is_misread(line, start, at, after) { after } else { none }
+      } else if not is_apostrophe(line, at) {
+        open = after
+      }
+    }
+  }
+
+  found
+}
+
+// Returns where the delimiter appears, other than after a backslash that escapes it.
+fn positions_of(delimiter: [u8], line: [u8]) -> List<Int> {
+  line.find_all_bytes(delimiter).filter(at => {
+    var start = at
+    while start > 0 and line[start - 1] == '\\' { start -= 1 }
+    (at - start) % 2 == 0
+  })
+}
+
+// A quote after a word is an apostrophe, unless that's a prefix as in b'…' or rb'…'.
+fn is_apostrophe(line: [u8], at: Size) -> Bool {
+  var start = at
+  while start > 0 and line[start - 1].is_letter() { start -= 1 }
+  line[at] == '\''
+    and not line[start..at].lower_ascii().all(letter => letter is 'b' | 'r' | 'u' | 'f')
+}
+
+// A quote that stands between an operator and a word, as in `key = "abc`, opens a string. If it
+// seems to close one, the quote before it was stray, or ended a string from an earlier line.
+fn is_misread(line: [u8], start: Size, at: Size, after: Size) -> Bool {
+  line.get(after) is some(next)
+    and (next.is_letter() or next.is_digit())
+    and line[start..at].trim_end().last() is some('=' | ':' | '(' | ',' | '>')
+}
+
+fn texts(line: Str) -> List<Text> { strings_in(line).map(span => span.of(line).utf8_lossy()) }
+
+expect texts(`f("a", 'b', "")`) == ["a", "", "b"]
+expect texts(`"a\"b" "c\\" "d"`) == [`a\"b`, `c\\`, "d"]
+expect texts(`"{\"k\": \"v\"}"`) == [`{\"k\": \"v\"}`, "k", "v"]
+expect texts(`"it's 'here'"`) == ["it's 'here'", "here"]
+expect texts(`don't use b'x' or "y`) == ["x"]
+expect texts(`split(/"/); key = "abc"`) == ["abc"]
