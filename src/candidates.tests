@@ -1,0 +1,73 @@
+// Returns the candidates on the last line of the text that have a credential's name.
+fn named(syntax: Syntax, text: Str) -> List<Text> {
+  (first, second) = text.cut('\n')
+  line = Line { text: second else first, previous: if second is none { "" } else { first }, syntax }
+  find(line)
+    .filter(candidate => names.meaning(candidate.name).is_credential)
+    .map(candidate => candidate.value.of(line.text).utf8_lossy())
+}
+
+test "a setting's value runs to the end of its line, without a comment" {
+  text = each(
+    "password: open sesame",
+    "  - password = open sesame # note",
+    "; password = open sesame",
+    "password: |\n  open sesame",
+    "- name: PASSWORD\n  value: open sesame",
+  )
+  expect named(:settings, text) == ["open sesame"]
+}
+
+test "punctuation stays in a setting's value" {
+  expect named(:settings, "export PASSWORD=a#b;c(d),e=f") == ["a#b;c(d),e=f"]
+}
+
+test "values in commands, markup and connection strings" {
+  text = each(
+    "PASSWORD=hunter2 ./run",
+    "run --password hunter2 -v",
+    "docker run -e PASSWORD=hunter2 db",
+    "<password>hunter2</password>",
+    "db: Server=db;Password=hunter2;Port=1",
+    "url=https://host/?user=a&password=hunter2&x=1",
+    `db: {user: a, password: hunter2}`,
+    `echo ${PASSWORD:-hunter2}`,
+  )
+  expect named(:settings, text) == ["hunter2"]
+}
+
+test "code has values in its strings and its comments" {
+  text = each(`password = "hunter2"`, `# password: hunter2`, `open("db?password=hunter2")`)
+  expect named(:code, text) == ["hunter2"]
+  expect named(:code, `open("Host=db;Password=sesame")`) == ["sesame"]
+}
+
+test "a variable, a call or a sentence isn't a value" {
+  text = each(
+    "password = given",
+    "password = read(f2)",
+    "password = args.p1",
+    "f(password=given)",
+    "// password: the one to use",
+  )
+  expect named(:code, text).is_empty()
+}
+
+test "a string is a candidate even without a name" {
+  line = Line { text: `f(1, "abc")`, syntax: :code }
+  expect find(line).map(candidate => candidate.value) == [Span { start: 6, end: 9 }]
+}
+
+test "a file's extension says whether it's code" {
+  expect syntax_of(each("a.py", "src/A.JS")) == :code
+  expect syntax_of(each(".env", "a.yml", "Dockerfile", "a.py/config")) == :settings
+}
+
+test "every candidate lies inside its extent, and that inside the line" (
+  text: Text,
+  syntax: Syntax,
+) {
+  for candidate in find(Line { text: text.bytes, previous: "password:", syntax }) {
+    expect candidate.extent.covers(candidate.value) and candidate.extent.end <= text.size
+  }
+}
