@@ -1,0 +1,29 @@
+// The reasons to suspect a value or to trust it, and how much each one weighs.
+
+// A value is suspected when its reasons add up to this.
+pub const threshold = 50
+
+pub type Reason =
+  | secret_name
+  | credential_name
+  | hinting_name
+  | nearby_name
+  | long_and_random
+  | random
+  | complex
+  | mixed
+
+pub table weigh(reason: Reason) -> (Int, Text) {
+  :secret_name     => (55, "its name says that it's a secret")
+  :credential_name => (35, "its name is often used for credentials")
+  :hinting_name    => (20, "its name hints at a credential")
+  :nearby_name     => (20, "a word near it has to do with credentials")
+  :long_and_random => (50, "it's long and random, like a generated key")
+  :random          => (30, "it looks random")
+  :complex         => (30, "it mixes both cases, digits and symbols")
+  :mixed           => (15, "it mixes letters and digits")
+}
+
+pub fn points(reason: Reason) -> Int { weigh(reason).0 }
+
+pub fn score(reasons: [Reason]) -> Int { reasons.sum(reason => points(reason)) }

@@ -1,0 +1,90 @@
+// Scores the values on a line, and decides which of them are suspected.
+import ./candidates { Candidate, Line }
+import ./names
+import ./randomness
+import ./reasons { Reason }
+import ./spans { Span }
+import ./value_set
+
+pub data Suspect { span: Span, reasons: List<Reason> }
+
+pub data Assessment {
+  suspects: List<Suspect> = [],  // These are in order, and don't overlap.
+  doubtful: List<Span> = [],     // A report hides these, even where they fell short of suspicion.
+}
+
+// A value with this many points in its favor is doubtful, whatever counts against it.
+const doubt_threshold = 30
+
+// How many bytes before a value count as near it.
+const nearby_reach = 50
+
+const key_bytes =
+  ascii_set_where(c => c.is_letter() or c.is_digit() or c is '+' | '/' | '=' | '_' | '-')
+
+const symbols = ascii_set("!@#$%^&*?")
+
+fn name_reason(line: [u8], candidate: Candidate) -> Reason? {
+  match names.meaning(candidate.name) {
+    :secret => :secret_name
+    :credential => :credential_name
+    :hint => :hinting_name
+    :checksum | :public => none
+    :plain => {
+      nearby = line[..candidate.value.start].last_items(nearby_reach)
+      if names.mentions_credential(nearby) { :nearby_name } else { none }
+    }
+  }
+}
+
+fn shape_reason(value: [u8]) -> Reason? {
+  is_mixed = value.size >= 6 and not value.has(' ') and randomness.has_letter_and_digit(value)
+  has_all_kinds = is_mixed and randomness.has_both_cases(value)
+  if randomness.is_random(value) {
+    // Anything longer is more often data, such as a picture, so it needs a name to be suspected.
+    is_like_a_key =
+      has_all_kinds and 24 <= value.size <= 128 and value.all(byte => key_bytes.has(byte))
+    return if is_like_a_key { :long_and_random } else { :random }
+  }
+
+  if has_all_kinds and value.find_in(symbols) is not none and value.size <= 40 { return :complex }
+  if is_mixed { :mixed } else { none }
+}
+
+fn evidence_for(line: [u8], candidate: Candidate) -> List<Reason> {
+  [name_reason(line, candidate), shape_reason(candidate.value.of(line))].filter_map(
+    reason => reason
+  )
+}
+
+// Where suspects overlap, keeps the one that scores more, or else the shorter.
+fn without_overlaps(suspects: [Suspect]) -> List<Suspect> {
+  var kept = List<Suspect>()
+  for suspect in suspects.sorted_by(each => each.span.start) {
+    if kept.last() is some(last) and suspect.span.start < last.span.end {
+      if suspect.rank() > last.rank() { kept[kept.size - 1] = suspect }
+    } else {
+      kept.push(suspect)
+    }
+  }
+
+  kept
+}
+
+fn Suspect.rank(self) -> (Int, Int) { (reasons.score(@reasons), -@span.size()) }
+
+pub fn assess(line: Line) -> Assessment {
+  var suspects = List<Suspect>(), doubtful = List<Span>()
+  for candidate in candidates.find(line) {
+    if not value_set.can_hold(candidate.value.of(line.text)) { continue }
+    evidence = evidence_for(line.text, candidate)
+    if reasons.score(evidence) < doubt_threshold { continue }
+
+    doubtful.push(candidate.extent)
+    if reasons.score(evidence) >= reasons.threshold {
+      suspects.push(Suspect { span: candidate.value, reasons: evidence })
+    }
+  }
+
+  Assessment { suspects: without_overlaps(suspects), doubtful }
+}

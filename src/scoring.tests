@@ -1,0 +1,42 @@
+fn suspects_in(text: Str) -> List<Suspect> { assess(Line { text, syntax: :settings }).suspects }
+
+fn values_in(text: Str) -> List<Text> {
+  suspects_in(text).map(suspect => suspect.span.of(text).utf8_lossy())
+}
+
+fn reasons_in(text: Str) -> List<Reason> { suspects_in(text).flat_map(suspect => suspect.reasons) }
+
+test "a secret's name is enough" {
+  expect reasons_in(`password = "swordfish"`) == [:secret_name]
+  expect values_in("API_KEY=swordfish") == ["swordfish"]
+}
+
+test "a weaker name needs more from the value" {
+  expect reasons_in(`token = "swordfish"`).is_empty()
+  expect reasons_in(`token = "swordfish42"`) == [:credential_name, :mixed]
+  expect reasons_in(`key = "swordfish42"`).is_empty()
+  expect reasons_in(`key = "k9xq2mzv7lp4w8rt"`) == [:hinting_name, :random]
+}
+
+test "a name nearby counts too" {
+  expect reasons_in(`login("bob", "Tr0ub4dor&3")`) == [:nearby_name, :complex]
+  expect reasons_in(`greet("bob", "Tr0ub4dor&3")`).is_empty()
+}
+
+test "a long random value needs no name" {
+  expect reasons_in(`f("q7Zk2LmX9vRt4Bw8NcY3pHs6Jd")`) == [:long_and_random]
+  expect reasons_in(`f("q7Zk2LmX9vRt")`).is_empty()
+}
+
+test "of two values that overlap, the likelier is kept" {
+  expect values_in("secret: Server=db;Password=q7Zk2LmX9vRt;Port=1") == ["q7Zk2LmX9vRt"]
+}
+
+test "a value that falls short is still doubtful" {
+  assessment = assess(Line { text: `token="swordfish" user="robert"`, syntax: :code })
+  expect assessment == Assessment { doubtful: [Span { start: 7, end: 16 }] }
+}
+
+test "an empty, tiny or starred value isn't suspected" {
+  expect values_in(each(`password = ""`, "password: no", `password = "********"`)).is_empty()
+}
