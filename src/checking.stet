@@ -1,0 +1,104 @@
+// Checks a set of files in two passes. The first decides which values are suspected, and the second
+// finds every place where one of them appears, whether or not it looks suspicious there.
+import cores
+import ./candidates { Line }
+import ./context
+import ./names
+import ./reasons { Reason }
+import ./scoring { Assessment }
+import ./spans { Span }
+import ./value_set { ValueSet }
+
+pub data Source { name: Text, text: List<u8> }
+
+pub data Place {
+  value: List<u8>,
+  file: Text,
+  line_number: Int,
+  column: Int,  // This counts bytes, from 1.
+  excerpt: List<u8>,
+  reasons: List<Reason>,  // There are none where the value is only repeated.
+}
+
+pub data Outcome { suspects: ValueSet, places: List<Place> }
+
+// These are bad passwords, but nearly everywhere else they're just words.
+const everyday_values = names.vocabulary(
+  "123456 12345678 administrator default docker elastic grafana oracle postgres rabbitmq ubuntu"
+)
+
+// Returns whether a value is unusual enough that wherever it appears, it's probably the same thing.
+fn is_distinctive(value: [u8]) -> Bool { value.size >= 6 and not everyday_values.has(value) }
+
+// Returns what was found on each line, by its index. Most lines have nothing, and are left out.
+fn assess(source: Source) -> Map<Int, Assessment> {
+  syntax = candidates.syntax_of(source.name)
+  lines = source.text.lines()
+  var assessments = Map<Int, Assessment>()
+  for index, text in lines {
+    assessment = scoring.assess(Line { text, previous: lines.get(index - 1) else [], syntax })
+    if not assessment.doubtful.is_empty() { assessments[index] = assessment }
+  }
+
+  assessments
+}
+
+fn places_on_line(
+  file: Str,
+  line_number: Int,
+  line: [u8],
+  assessment: Assessment,
+  suspects: ValueSet,
+) -> List<Place> {
+  found = suspects.find_all(line)
+  if found.is_empty() { return [] }
+
+  hidden = spans.merged(found + assessment.doubtful)
+  reasons_at = Map.of(assessment.suspects, suspect => (suspect.span, suspect.reasons))
+  var places = List<Place>()
+  for span in found {
+    value = span.of(line)
+    if not is_distinctive(value) and not reasons_at.has(span) { continue }
+    places.push(Place {
+      value,
+      file,
+      line_number,
+      column: span.start + 1,
+      excerpt: context.excerpt(line, hidden, span),
+      reasons: reasons_at.get(span) else [],
+    })
+  }
+
+  places
+}
+
+fn places_in(source: Source, assessments: Map<Int, Assessment>, suspects: ValueSet) -> List<Place> {
+  nothing = Assessment {}
+  var places = List<Place>()
+  for index, line in source.text.lines() {
+    assessment = assessments.get(index) else nothing
+    places.append(places_on_line(source.name, index + 1, line, assessment, suspects))
+  }
+
+  places
+}
+
+fn suspects_in(sources: [Source], assessments: [Map<Int, Assessment>]) -> ValueSet {
+  var suspects = ValueSet.new()
+  for at, source in sources {
+    lines = source.text.lines()
+    for index, assessment in assessments[at] {
+      for suspect in assessment.suspects { suspects.add(suspect.span.of(lines[index])) }
+    }
+  }
+
+  suspects
+}
+
+pub fn check(sources: [Source]) -> Outcome {
+  assessments = cores.map(sources, source => assess(source))
+  suspects = suspects_in(sources, assessments)
+  var places = List<Place>()
+  for at, source in sources { places.append(places_in(source, assessments[at], suspects)) }
+  Outcome { suspects, places }
+}

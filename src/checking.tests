@@ -1,0 +1,40 @@
+fn sources_of(texts: [Str]) -> List<Source> {
+  List.filled_by(texts.size, at => Source { name: "f{at + 1}", text: copy texts[at].bytes })
+}
+
+// Checks files named f1, f2 and so on, and describes each place.
+fn places(texts: [Str]) -> List<Text> {
+  check(sources_of(texts)).places.map(place => described(place))
+}
+
+fn described(place: Place) -> Text {
+  "{place.file}:{place.line_number}:{place.column} {place.excerpt.utf8_lossy()}"
+}
+
+test "a value is found where it's only repeated, even in an earlier file" {
+  expect places(["\nrun -phunter2 or hunter2", "password: hunter2"]) == [
+    "f1:2:7 run -p******** or ********",
+    "f1:2:18 run -p******** or ********",
+    "f2:1:11 password: ********",
+  ]
+}
+
+test "an everyday word is listed only where it's a password, but it's always hidden" {
+  expect places(["image: postgres\nconnect(user=\"postgres\", password=\"postgres\")"])
+    == [`f1:2:36 connect(user="********", password="********")`]
+}
+
+test "an excerpt hides the other values on its line, suspected or only doubtful" {
+  expect places([`a(password="hunter2", token="swordfish", user="robert")`])
+    == [`f1:1:13 a(password="********", token="********", user="robert")`]
+}
+
+test "an excerpt hides what may be the rest of a value" {
+  expect places(["PASSWORD=correct horse battery"]) == ["f1:1:10 PASSWORD=********"]
+}
+
+test "a value inside another is listed there too" {
+  outcome = check(sources_of(["password: hunter2\nsecret: hunter2000"]))
+  expect outcome.places.map(place => (place.line_number, place.value.utf8_lossy()))
+    == [(1, "hunter2"), (2, "hunter2"), (2, "hunter2000")]
+}

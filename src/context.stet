@@ -1,0 +1,35 @@
+// Makes the excerpt of a line that a report shows beside a finding.
+import ./hiding
+import ./spans { Span }
+
+// How many bytes are shown on each side of a value.
+const reach = 60
+
+// Returns the text around `focus`, with masks over the `hidden` spans, which have to be merged.
+// It masks by position, so that cutting a long line can't leave half of a value showing.
+pub fn excerpt(line: [u8], hidden: [Span], focus: Span) -> List<u8> {
+  start = boundary_near(line, max(focus.start - reach, 0))
+  end = boundary_near(line, min(focus.end + reach, line.size))
+  first = hidden.partition_point(span => span.end <= start)
+  past = hidden.partition_point(span => span.start < end)
+  inside = hidden[first..past].map(span => {
+    Span { start: max(span.start, start) - start, end: min(span.end, end) - start }
+  })
+
+  shown = hiding.masked(line[start..end], inside)
+  concat([if start > 0 { "…" } else { "" }, shown.trim(), if end < line.size { "…" } else { "" }])
+}
+
+// Moves a position forward to the start of a character, if it's inside one.
+fn boundary_near(line: [u8], position: Size) -> Size {
+  var at = position
+  while at < position + 3 and line.get(at) is some(0x80..=0xbf) { at += 1 }
+  at
+}
+
+test "a long line is cut between characters, and a value at the cut stays hidden" {
+  line = "first-value{" ".repeat(55)}second x{"é".repeat(40)}"
+  focus = Span { start: 66, end: 72 }
+  expect excerpt(line, [Span { start: 0, end: 11 }, focus], focus).utf8_lossy()
+    == "…********{" ".repeat(55)}******** x{"é".repeat(29)}…"
+}
