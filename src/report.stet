@@ -1,0 +1,64 @@
+// Words the report. It's only safe to print once it has been through `hiding.without`.
+import printf
+import system
+import ./checking { Outcome, Place }
+import ./hiding
+import ./reasons { Reason }
+import ./value_set { ValueSet }
+
+// One value, with its places and the reasons from the one where it scored most.
+data Finding { reasons: List<Reason>, places: List<Place> }
+
+// Returns a finding for each value, the highest score first.
+fn findings_of(places: [Place]) -> List<Finding> {
+  var findings = List<Finding>()
+  for _, group in places.group_by(place => place.value) {
+    best = group.max_by(place => reasons.score(place.reasons)) else panic("no group is empty")
+    findings.push(Finding { reasons: best.reasons, places: group })
+  }
+
+  findings.sorted_by(finding => -reasons.score(finding.reasons))
+}
+
+// Makes text from a checked file safe for a terminal. Values are hidden first, since one that had a
+// character replaced could no longer be recognized.
+fn printable(suspects: ValueSet, text: [u8]) -> Text {
+  printf.replace_control_chars(hiding.without(suspects, text).utf8_lossy().replace("\t", " "))
+}
+
+pub fn file_label(suspects: ValueSet, name: Str) -> Text {
+  printable(suspects, system.raw_name_bytes(name))
+}
+
+fn place_line(suspects: ValueSet, place: Place) -> Text {
+  location = "{file_label(suspects, place.file)}:{place.line_number}:{place.column}"
+  "  {location}: {printable(suspects, place.excerpt)}\n"
+}
+
+fn finding_text(suspects: ValueSet, number: Int, finding: Finding) -> Text {
+  count = finding.places.size.with_noun("place", "places")
+  var text = "Finding {number}: score {reasons.score(finding.reasons)}, in {count}\n"
+  for reason in finding.reasons {
+    (points, wording) = reasons.weigh(reason)
+    text.add("  {if points > 0 { "+" } else { "" }}{points} {wording}\n")
+  }
+
+  for place in finding.places { text.add(place_line(suspects, place)) }
+  text + "\n"
+}
+
+pub fn write(outcome: Outcome, file_count: Int, problem_count: Int) -> Text {
+  findings = findings_of(outcome.places)
+  var text = ""
+  for index, finding in findings { text.add(finding_text(outcome.suspects, index + 1, finding)) }
+
+  values = findings.size.with_noun("suspected value", "suspected values")
+  text.add("Checked {file_count.with_noun("file", "files")}, and found {values}.\n")
+  if problem_count > 0 {
+    text.add(
+      "The check is incomplete: {problem_count.with_noun("path", "paths")} couldn't be read.\n"
+    )
+  }
+
+  text
+}
