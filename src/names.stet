@@ -65,7 +65,14 @@ fn is_secret_word(word: [u8]) -> Bool {
   secret_words.has(word) or secret_endings.any(ending => word.ends_with(ending))
 }
 
-pub fn is_credential_word(word: [u8]) -> Bool { is_secret_word(word) or credential_words.has(word) }
+fn is_credential_word(word: [u8]) -> Bool { is_secret_word(word) or credential_words.has(word) }
+
+// This is the word by itself, so `secret` is one and `supersecret` isn't.
+pub fn is_credential_noun(word: [u8]) -> Bool {
+  secret_words.has(word)
+    or credential_words.has(word)
+    or secret_endings.any(ending => word == ending.bytes)
+}
 
 // Returns whether any word in the text has to do with credentials.
 pub fn mentions_credential(text: [u8]) -> Bool {

@@ -45,7 +45,7 @@ const common_pairs = names.vocabulary("""
   """)
 
 fn is_pronounceable(letters: [u8]) -> Bool {
-  if letters.size < 4 { return false }
+  if letters.size < 3 { return false }
   word = letters.lower_ascii()
   var odd_pairs = 0
   for at in 1..word.size {

@@ -36,6 +36,7 @@ test "what people write isn't random" {
     "k9Xq 2mZv 7Lp4 w8Rt",
     "12345938475610293847",
     "k9Xq2mZv",
+    "your_api_key_here",
     "",
   )
   expect not is_random(value)

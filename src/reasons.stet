@@ -12,6 +12,12 @@ pub type Reason =
   | random
   | complex
   | mixed
+  | placeholder
+  | reference
+  | checksum
+  | public_name
+  | location
+  | sentence
 
 pub table weigh(reason: Reason) -> (Int, Text) {
   :secret_name     => (55, "its name says that it's a secret")
@@ -22,6 +28,12 @@ pub table weigh(reason: Reason) -> (Int, Text) {
   :random          => (30, "it looks random")
   :complex         => (30, "it mixes both cases, digits and symbols")
   :mixed           => (15, "it mixes letters and digits")
+  :placeholder     => (-100, "it looks like a placeholder")
+  :reference       => (-100, "it refers to a variable")
+  :checksum        => (-60, "it looks like a checksum")
+  :public_name     => (-30, "its name says that it's public")
+  :location        => (-60, "it looks like a path or a URL")
+  :sentence        => (-30, "it reads like a sentence")
 }
 
 pub fn points(reason: Reason) -> Int { weigh(reason).0 }

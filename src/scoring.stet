@@ -1,5 +1,6 @@
 // Scores the values on a line, and decides which of them are suspected.
 import ./candidates { Candidate, Line }
+import ./discounts
 import ./names
 import ./randomness
 import ./reasons { Reason }
@@ -57,6 +58,20 @@ fn evidence_for(line: [u8], candidate: Candidate) -> List<Reason> {
   )
 }
 
+fn discount_for(line: [u8], candidate: Candidate) -> Reason? {
+  value = candidate.value.of(line)
+  meaning = names.meaning(candidate.name)
+  if discounts.is_reference(value) { return :reference }
+  if discounts.is_placeholder(candidate.name, value) { return :placeholder }
+  if meaning is :checksum or discounts.is_labeled_digest(value) { return :checksum }
+
+  // Many real keys are hex too, so that shape only counts where the name suggests nothing.
+  if meaning is :plain and discounts.has_digest_shape(value) { return :checksum }
+  if meaning is :public { return :public_name }
+  if discounts.is_location(value) { return :location }
+  if discounts.is_sentence(value) { :sentence } else { none }
+}
+
 // Where suspects overlap, keeps the one that scores more, or else the shorter.
 fn without_overlaps(suspects: [Suspect]) -> List<Suspect> {
   var kept = List<Suspect>()
@@ -77,10 +92,11 @@ pub fn assess(line: Line) -> Assessment {
   var suspects = List<Suspect>(), doubtful = List<Span>()
   for candidate in candidates.find(line) {
     if not value_set.can_hold(candidate.value.of(line.text)) { continue }
-    evidence = evidence_for(line.text, candidate)
+    var evidence = evidence_for(line.text, candidate)
     if reasons.score(evidence) < doubt_threshold { continue }
 
     doubtful.push(candidate.extent)
+    if discount_for(line.text, candidate) is some(discount) { evidence.push(discount) }
     if reasons.score(evidence) >= reasons.threshold {
       suspects.push(Suspect { span: candidate.value, reasons: evidence })
     }
