@@ -1,8 +1,11 @@
-// Pulls the values that are worth scoring out of a line: its quoted strings and its assignments.
+// Pulls the values that are worth scoring out of a line: its quoted strings, its assignments, and
+// anything that has a credential's shape.
 import ./bindings
 import ./names
 import ./quotes
 import ./randomness
+import ./reasons { Reason }
+import ./shapes
 import ./spans { Span }
 
 // In code, `key = abc` names a variable. In a file of settings, it gives a value.
@@ -14,6 +17,7 @@ pub data Candidate {
   value: Span,
   extent: Span,  // The value may really reach this far, so a report hides all of it.
   name: List<u8> = [],
+  shape: Reason? = none,
 }
 
 const code_extensions = names.vocabulary("""
@@ -39,11 +43,26 @@ pub fn find(line: Line) -> List<Candidate> {
     found.push(Candidate { value: span, extent: span, name: line.name_at(span.start) else [] })
   }
 
+  for edit candidate in found { candidate.value = line.without_scheme(candidate.value) }
+
+  for shape in shapes.find(line.text) {
+    name = line.name_at(shape.span.start) else []
+    found.push(Candidate { value: shape.span, extent: shape.span, name, shape: shape.reason })
+  }
+
   found
 }
 
+// In `Bearer abc`, the value is `abc`.
+fn Line.without_scheme(self, span: Span) -> Span {
+  value = span.of(@text)
+  scheme =
+    ["bearer ", "basic ", "token "].first_where(each => value.starts_with_no_case_ascii(each))
+  Span { start: span.start + (scheme?.size else 0), end: span.end }
+}
+
 // Returns the text before a position, which goes back into the line above if there's room.
-pub fn Line.lead(self, at: Size) -> List<u8> {
+fn Line.lead(self, at: Size) -> List<u8> {
   if at >= name_reach { return copy @text[at - name_reach..at] }
   concat([@previous.last_items(name_reach - at), "\n", @text[..at]])
 }

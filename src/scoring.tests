@@ -64,3 +64,15 @@ test "the fallback in a reference is suspected" {
   text = each(`password: ${DB_PASSWORD:-hunter2}`, `password = getenv("DB_PASSWORD", "hunter2")`)
   expect values_in(text) == ["hunter2"]
 }
+
+test "a known prefix counts whatever the name, unless it's a placeholder" {
+  expect reasons_in(`checksum = "ghp_q7Zk2LmX9vRt4Bw8NcY3pHs6Jd"`)
+    == [:known_prefix("a GitHub token"), :long_and_random]
+  expect values_in(each("ghp_xxxxxxxxxxxxxxxxxxxxxxx1", "AKIAIOSFODNN7EXAMPLE")).is_empty()
+}
+
+test "only the credential in a URL or a header is suspected" {
+  expect values_in(each("SECRET=mysql://bob:hunter22@db", `api_token: "Bearer hunter22"`))
+    == ["hunter22"]
+  expect values_in(each(`mysql://bob:${PASS}@db`, "mysql://user:password@db")).is_empty()
+}

@@ -1,0 +1,103 @@
+// Finds credentials that give themselves away by their form, wherever they are in a line.
+import codec
+import ./randomness
+import ./reasons { Reason }
+import ./spans { Span }
+
+pub data Shape { span: Span, reason: Reason }
+
+// `min_size` is the least that follows the prefix, and `marks` are the symbols that may be in it.
+data Prefix { text: Text, kind: Text, min_size: Size, marks: Text }
+
+fn prefixes(kind: Str, texts: Str, min_size: Size, marks: Str = "") -> List<Prefix> {
+  texts.words().map(text => Prefix { text, kind, min_size, marks })
+}
+
+const known_prefixes: List<Prefix> = [
+  prefixes("an AWS access key", "AKIA ASIA", 16),
+  prefixes("a GitHub token", "ghp_ gho_ ghu_ ghs_ ghr_ github_pat_", 20, "_"),
+  prefixes("a GitLab token", "glpat- gldt- glrt-", 20, "-_."),
+  prefixes("a Slack token", "xoxb- xoxp- xoxa- xoxr- xoxs- xapp-", 20, "-"),
+  prefixes("a Slack webhook", "hooks.slack.com/services/", 30, "/"),
+  prefixes("a Stripe key", "sk_live_ sk_test_ rk_live_ rk_test_ whsec_", 16),
+  prefixes("a Google credential", "AIza GOCSPX- ya29.", 24, "-_."),
+  prefixes("an OpenAI or Anthropic key", "sk-", 20, "-_"),
+  prefixes("a Hugging Face token", "hf_", 30),
+  prefixes("an npm token", "npm_", 30),
+  prefixes("a PyPI token", "pypi-", 40, "-_"),
+  prefixes("a SendGrid key", "SG.", 40, "-_."),
+  prefixes("a Shopify token", "shpat_ shpss_", 30),
+  prefixes("a DigitalOcean token", "dop_v1_", 40),
+  prefixes("a Vault token", "hvs.", 24, "-_"),
+  prefixes("an age key", "AGE-SECRET-KEY-", 40),
+  prefixes("a JSON Web Token", "eyJhbGci eyJ0eXAi eyJraWQi", 20, "-_."),
+].flat_map(group => group)
+
+const first_bytes = ascii_set_where(c => known_prefixes.any(prefix => prefix.text.bytes[0] == c))
+const alphanumeric = ascii_set_where(c => c.is_letter() or c.is_digit())
+const not_alphanumeric = ascii_set_where(c => not alphanumeric.has(c))
+const token_bytes = ascii_set_where(c => alphanumeric.has(c) or "-_.~+/=".has(c))
+const authority_enders = ascii_set(" \t\"'`/<>")
+
+pub fn find(line: [u8]) -> List<Shape> {
+  prefixed_tokens(line) + url_passwords(line) + authorizations(line)
+}
+
+fn prefixed_tokens(line: [u8]) -> List<Shape> {
+  var found = List<Shape>(), next = 0
+  for start, byte in line {
+    if start < next or not first_bytes.has(byte) or not is_word_start(line, start) { continue }
+    prefix = known_prefixes.first_where(each => line[start..].starts_with(each.text)) else continue
+
+    rest = line[start + prefix.text.size..]
+    size = rest.find_where(each => not alphanumeric.has(each) and not prefix.marks.has(each))
+    body = rest[..size else rest.size].trim_end_chars(".")
+    next = start + prefix.text.size + body.size
+    if body.size >= prefix.min_size and is_generated(body) {
+      found.push(Shape { span: Span { start, end: next }, reason: :known_prefix(prefix.kind) })
+    }
+  }
+
+  found
+}
+
+// The letter of an escape such as `\n` isn't part of the word after it.
+fn is_word_start(line: [u8], at: Size) -> Bool {
+  at == 0 or not alphanumeric.has(line[at - 1]) or line.get(at - 2) is some('\\')
+}
+
+// This tells a token from a name with the same prefix, such as `sk-learn-tutorial-part-2`.
+fn is_generated(body: [u8]) -> Bool {
+  randomness.is_random(body)
+    or body.split_in(not_alphanumeric)
+      .any(run => run.size >= 16 and randomness.has_letter_and_digit(run))
+}
+
+// Finds the password in `scheme://user:password@host`.
+fn url_passwords(line: [u8]) -> List<Shape> {
+  line.find_all_bytes("://").filter_map(at => {
+    start = at + 3
+    authority = line[start..].cut_in(authority_enders).0
+    end = try authority.find_last('@')
+    colon = try authority[..end].find(':')
+    Shape { span: Span { start: start + colon + 1, end: start + end }, reason: :url_password }
+  })
+}
+
+// Finds what follows `Bearer` or `Basic`, as in an Authorization header.
+fn authorizations(line: [u8]) -> List<Shape> {
+  var found = List<Shape>()
+  for scheme in ["Bearer ", "Basic "] {
+    for at in line.find_all_bytes(scheme) {
+      start = at + scheme.size
+      token = line[start..line.skip(start, token_bytes)].trim_end_chars(".")
+      is_login = codec.from_base64(token) is some(login) and login.is_ascii() and login.has(':')
+      is_token = randomness.has_letter_and_digit(token) or randomness.is_random(token)
+      if token.size >= 8 and if scheme == "Basic " { is_login } else { is_token } {
+        found.push(Shape { span: Span { start, end: start + token.size }, reason: :authorization })
+      }
+    }
+  }
+
+  found
+}
