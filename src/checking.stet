@@ -4,6 +4,7 @@ import cores
 import ./candidates { Line }
 import ./context
 import ./names
+import ./pem
 import ./reasons { Reason }
 import ./scoring { Assessment }
 import ./spans { Span }
@@ -34,9 +35,11 @@ fn is_distinctive(value: [u8]) -> Bool { value.size >= 6 and not everyday_values
 fn assess(source: Source) -> Map<Int, Assessment> {
   syntax = candidates.syntax_of(source.name)
   lines = source.text.lines()
+  pem_parts = pem.find(lines)
   var assessments = Map<Int, Assessment>()
   for index, text in lines {
-    assessment = scoring.assess(Line { text, previous: lines.get(index - 1) else [], syntax })
+    line = Line { text, previous: lines.get(index - 1) else [], syntax }
+    assessment = scoring.assess(line, pem_parts.get(index) else [])
     if not assessment.doubtful.is_empty() { assessments[index] = assessment }
   }
 

@@ -38,3 +38,24 @@ test "a value inside another is listed there too" {
   expect outcome.places.map(place => (place.line_number, place.value.utf8_lossy()))
     == [(1, "hunter2"), (2, "hunter2"), (2, "hunter2000")]
 }
+
+const body: List<Text> = [
+  "MIIBq7Zk2LmX9vRt4Bw8NcY3pHs6JdE5gUa1FoK0iVx7+/Zk",
+  "Hs6JdE5gUa1FoK0iVx7q7Zk2LmX9vRt4Bw8NcY3p/+Rt4Bw8",
+]
+
+test "a private key is one value however it's written, and none of it is shown" {
+  file = "-----BEGIN PRIVATE KEY-----\n{body.join("\n")}\n-----END PRIVATE KEY-----\n"
+  in_json = "\"private_key\": \"{file.replace("\n", `\n`)}\""
+  expect places([file, in_json]) == ["f1:2:1 ********", `f2:1:46 "private_key": "********…`]
+  expect check(sources_of([file, in_json])).suspects.values.size == 1
+}
+
+test "the quoted lines of a certificate aren't suspected" {
+  expect places(["\"-----BEGIN CERTIFICATE-----\",\n\"{body[0]}\",\n\"{body[1]}\""]).is_empty()
+}
+
+test "a header in code doesn't cover up the secrets below it" {
+  text = "header = \"-----BEGIN PRIVATE KEY-----\"\nsecret = \"{body[0]}\"\napi_key = \"{body[1]}\""
+  expect places([text]) == [`f1:2:11 secret = "********"`, `f1:3:12 api_key = "********"`]
+}

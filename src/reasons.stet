@@ -4,6 +4,7 @@
 pub const threshold = 50
 
 pub type Reason =
+  | private_key
   | known_prefix(kind: Text)
   | url_password
   | authorization
@@ -19,10 +20,12 @@ pub type Reason =
   | reference
   | checksum
   | public_name
+  | in_block
   | location
   | sentence
 
 pub table weigh(reason: Reason) -> (Int, Text) {
+  :private_key        => (100, "it's a line of a private key")
   :known_prefix(kind) => (80, "it starts like {kind}")
   :url_password       => (60, "it's the password in a URL")
   :authorization      => (50, "it follows Bearer or Basic, as in an Authorization header")
@@ -38,6 +41,7 @@ pub table weigh(reason: Reason) -> (Int, Text) {
   :reference          => (-100, "it refers to a variable")
   :checksum           => (-60, "it looks like a checksum")
   :public_name        => (-30, "its name says that it's public")
+  :in_block           => (-30, "it's one piece of a key or a certificate")
   :location           => (-60, "it looks like a path or a URL")
   :sentence           => (-30, "it reads like a sentence")
 }

@@ -2,6 +2,7 @@
 import ./candidates { Candidate, Line }
 import ./discounts
 import ./names
+import ./pem
 import ./randomness
 import ./reasons { Reason }
 import ./spans { Span }
@@ -88,14 +89,23 @@ fn without_overlaps(suspects: [Suspect]) -> List<Suspect> {
 
 fn Suspect.rank(self) -> (Int, Int) { (reasons.score(@reasons), -@span.size()) }
 
-pub fn assess(line: Line) -> Assessment {
+// `parts` are the pieces of keys and certificates on this line, in order.
+pub fn assess(line: Line, parts: [pem.Part] = []) -> Assessment {
   var suspects = List<Suspect>(), doubtful = List<Span>()
+  for part in parts {
+    if part.role is not :public { doubtful.push(part.span) }
+    if part.role is :key {
+      suspects.push(Suspect { span: part.span, reasons: [:private_key] })
+    }
+  }
+
   for candidate in candidates.find(line) {
     if not value_set.can_hold(candidate.value.of(line.text)) { continue }
     var evidence = evidence_for(line.text, candidate)
     if reasons.score(evidence) < doubt_threshold { continue }
 
     doubtful.push(candidate.extent)
+    if is_in_block(parts, candidate.value) { evidence.push(:in_block) }
     if discount_for(line.text, candidate) is some(discount) { evidence.push(discount) }
     if reasons.score(evidence) >= reasons.threshold {
       suspects.push(Suspect { span: candidate.value, reasons: evidence })
@@ -103,4 +113,9 @@ pub fn assess(line: Line) -> Assessment {
   }
 
   Assessment { suspects: without_overlaps(suspects), doubtful }
+}
+
+fn is_in_block(parts: [pem.Part], span: Span) -> Bool {
+  next = parts.partition_point(each => each.span.end <= span.start)
+  parts.get(next) is some(part) and part.span.overlaps(span)
 }

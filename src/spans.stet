@@ -11,6 +11,8 @@ pub fn Span.of(self, text: [u8]) -> [u8] {
 
 pub fn Span.covers(self, other: Span) -> Bool { @start <= other.start and other.end <= @end }
 
+pub fn Span.overlaps(self, other: Span) -> Bool { @start < other.end and other.start < @end }
+
 // Returns spans that cover the same bytes, in order, of which no two overlap or touch.
 pub fn merged(spans: [Span]) -> List<Span> {
   var joined = List<Span>()

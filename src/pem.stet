@@ -1,0 +1,101 @@
+// Finds the base64 that follows `-----BEGIN …-----`, which may take many lines or be part of one.
+import ./spans { Span }
+
+// A private key is reported at one of its lines, and that line's base64 is its value. So copies are
+// recognized however they're indented or quoted.
+pub type Role = key | rest_of_key | public
+
+pub data Part { span: Span, role: Role }
+
+const base64 = ascii_set_where(c => c.is_letter() or c.is_digit() or c is '+' | '/' | '=')
+
+// Every line of a body but the last is longer than this, and words in code seldom are.
+const min_run_size = 40
+
+// Lines such as `Proc-Type: 4,ENCRYPTED` may come before the body.
+const max_header_lines = 4
+
+// Every OpenSSH key begins with this, so its first line can't tell it from another.
+const openssh_start = "b3BlbnNzaC1rZXktdjE"
+
+type Block {
+  is_private: Bool,
+  has_body: Bool = false,
+  has_key: Bool = false,
+  header_lines: Int = 0,
+}
+
+// Returns the first run of base64 in the span that's long enough to be a line of a body.
+fn first_run(line: [u8], within: Span) -> Span? {
+  var start = within.start
+  while start < within.end {
+    if line[start] == '\\' { start = min(start + 2, within.end) }  // The n of `\n` isn't base64.
+    end = line[..within.end].skip(start, base64)
+    if end - start >= min_run_size { return Span { start, end } }
+    start = if line.get(end) is some('\\') { end } else { end + 1 }
+  }
+
+  none
+}
+
+// Returns the parts in a stretch of a line that's inside this block. If the stretch is the block's
+// last, what follows its runs counts too, since a body's last line may be short.
+fn Block.parts_in(edit self, line: [u8], within: Span, is_last: Bool) -> List<Part> {
+  var parts = List<Part>(), rest = within
+  while first_run(line, rest) is some(run) {
+    is_key =
+      @is_private and not @has_key and (@has_body or not run.of(line).starts_with(openssh_start))
+    parts.push(Part { span: run, role: if is_key { :key } else { @other_role() } })
+    @has_key = @has_key or is_key
+    @has_body = true
+    rest = Span { start: run.end, end: within.end }
+  }
+
+  if @has_body and is_last and not rest.of(line).trim().is_empty() {
+    parts.push(Part { span: rest, role: @other_role() })
+  }
+
+  parts
+}
+
+fn Block.other_role(self) -> Role {
+  if @is_private { :rest_of_key } else { :public }
+}
+
+// Returns the block that a header in the rest of the line begins, and where the header ends.
+fn next_block(line: [u8], from: Size) -> (Block, Size)? {
+  label_start = from + (try line[from..].find_bytes("-----BEGIN ")) + "-----BEGIN ".size
+  label_end = label_start + try line[label_start..].find_bytes("-----")
+  is_private = line[label_start..label_end].contains("PRIVATE KEY")
+  (Block { is_private }, label_end + "-----".size)
+}
+
+// Returns the parts on each line that has any, by the line's index.
+pub fn find(lines: [[u8]]) -> Map<Int, List<Part>> {
+  var found = Map<Int, List<Part>>(), open: Block? = none
+  for index, line in lines {
+    var at = 0
+    loop {
+      var block = open.take() else {
+        (begun, header_end) = next_block(line, at) else break
+        at = header_end
+        begun
+      }
+
+      footer = line[at..].find_bytes("-----")
+      within = Span { start: at, end: at + (footer else line.size - at) }
+      is_before_footer = lines.get(index + 1) is some(next) and next.contains("-----END")
+      parts = block.parts_in(line, within, is_last: footer is not none or is_before_footer)
+      is_finished = footer is not none or (block.has_body and parts.is_empty())
+      if not parts.is_empty() { found.get_or_insert(index, []).append(parts) }
+      at = within.end
+      if is_finished { continue }
+
+      if not block.has_body { block.header_lines += 1 }
+      if block.header_lines <= max_header_lines { open = block }
+      break
+    }
+  }
+
+  found
+}
