@@ -5,6 +5,7 @@ import ./candidates { Line }
 import ./context
 import ./names
 import ./pem
+import ./placeholders
 import ./reasons { Reason }
 import ./scoring { Assessment }
 import ./spans { Span }
@@ -32,14 +33,15 @@ const everyday_values = names.vocabulary(
 fn is_distinctive(value: [u8]) -> Bool { value.size >= 6 and not everyday_values.has(value) }
 
 // Returns what was found on each line, by its index. Most lines have nothing, and are left out.
-fn assess(source: Source) -> Map<Int, Assessment> {
+fn assess(source: Source, declared: [List<u8>]) -> Map<Int, Assessment> {
   syntax = candidates.syntax_of(source.name)
   lines = source.text.lines()
   pem_parts = pem.find(lines)
   var assessments = Map<Int, Assessment>()
   for index, text in lines {
     line = Line { text, previous: lines.get(index - 1) else [], syntax }
-    assessment = scoring.assess(line, pem_parts.get(index) else [])
+    var assessment = scoring.assess(line, pem_parts.get(index) else [])
+    assessment.suspects.retain(suspect => not placeholders.covers(declared, text, suspect.span))
     if not assessment.doubtful.is_empty() { assessments[index] = assessment }
   }
 
@@ -52,7 +54,10 @@ fn places_on_line(
   line: [u8],
   assessment: Assessment,
   suspects: ValueSet,
+  declared: [List<u8>],
 ) -> List<Place> {
+  claim every place in result { not declared.has(place.value) }
+
   found = suspects.find_all(line)
   if found.is_empty() { return [] }
 
@@ -62,6 +67,7 @@ fn places_on_line(
   for span in found {
     value = span.of(line)
     if not is_distinctive(value) and not reasons_at.has(span) { continue }
+    if placeholders.covers(declared, line, span) { continue }
     places.push(Place {
       value,
       file,
@@ -75,12 +81,19 @@ fn places_on_line(
   places
 }
 
-fn places_in(source: Source, assessments: Map<Int, Assessment>, suspects: ValueSet) -> List<Place> {
+fn places_in(
+  source: Source,
+  assessments: Map<Int, Assessment>,
+  suspects: ValueSet,
+  declared: [List<u8>],
+) -> List<Place> {
+  claim every place in result { not declared.has(place.value) }
+
   nothing = Assessment {}
   var places = List<Place>()
   for index, line in source.text.lines() {
     assessment = assessments.get(index) else nothing
-    places.append(places_on_line(source.name, index + 1, line, assessment, suspects))
+    places.append(places_on_line(source.name, index + 1, line, assessment, suspects, declared))
   }
 
   places
@@ -98,10 +111,16 @@ fn suspects_in(sources: [Source], assessments: [Map<Int, Assessment>]) -> ValueS
   suspects
 }
 
-pub fn check(sources: [Source]) -> Outcome {
-  assessments = cores.map(sources, source => assess(source))
+// `declared` has the user's placeholders.
+pub fn check(sources: [Source], declared: [List<u8>] = []) -> Outcome {
+  claim every place in result.places { not declared.has(place.value) }
+
+  assessments = cores.map(sources, source => assess(source, declared))
   suspects = suspects_in(sources, assessments)
   var places = List<Place>()
-  for at, source in sources { places.append(places_in(source, assessments[at], suspects)) }
+  for at, source in sources {
+    places.append(places_in(source, assessments[at], suspects, declared))
+  }
+
   Outcome { suspects, places }
 }

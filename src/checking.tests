@@ -59,3 +59,29 @@ test "a header in code doesn't cover up the secrets below it" {
   text = "header = \"-----BEGIN PRIVATE KEY-----\"\nsecret = \"{body[0]}\"\napi_key = \"{body[1]}\""
   expect places([text]) == [`f1:2:11 secret = "********"`, `f1:3:12 api_key = "********"`]
 }
+
+fn flagged(text: Str, declared: Str) -> List<Text> {
+  check(sources_of([text]), [copy declared.bytes]).places.map(place => place.value.utf8_lossy())
+}
+
+test "a declared placeholder isn't flagged, however it looks or is used" {
+  token = "ghp_q7Zk2LmX9vRt4Bw8NcY3pHs6Jd"
+  text = each(
+    "password = \"{token}\"",
+    "SECRET={token} ./run",
+    "api_key: Bearer {token}",
+    "See {token}.",
+    "secret: https://bob:{token}@host",
+  )
+  expect flagged(text, "other") == [token]
+  expect flagged(text, token).is_empty()
+}
+
+test "nor is a part of one, even if that's suspected elsewhere" {
+  expect flagged("db: mysql://bob:hunter2@db", "mysql://bob:hunter2@db").is_empty()
+  expect flagged("password: hunter2\npassword: hunter2-demo", "hunter2-demo") == ["hunter2"]
+}
+
+test "a value that only contains a placeholder is flagged" {
+  expect flagged("password: hunter2000", "hunter2") == ["hunter2000"]
+}

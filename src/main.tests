@@ -61,3 +61,17 @@ test "a checked file can't control the terminal" with scenarios {
     expect run_command("a").stdout.contains("a:1:16: \u{fffd}[2J password=\"********\"\n")
   })
 }
+
+test "placeholders are declared by an option or in a file" with scenarios {
+  with_files(
+    [("a", "password: hunter2\nsecret: swordfish"), ("list", "# ours\nswordfish\n")],
+    () => {
+      expect run_command("a --placeholder hunter2").exit_code == 1
+      expect run_command("a --placeholder hunter2 --placeholders list").exit_code == 0
+      expect run_command("a --placeholders hunter2") == CommandResult {
+        exit_code: 2,
+        stderr: "stray: can't read the file of placeholders: no such file or folder\n",
+      }
+    },
+  )
+}
