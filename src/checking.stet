@@ -3,6 +3,7 @@
 import cores
 import ./candidates { Line }
 import ./context
+import ./exemptions
 import ./names
 import ./pem
 import ./placeholders
@@ -20,9 +21,20 @@ pub data Place {
   column: Int,  // This counts bytes, from 1.
   excerpt: List<u8>,
   reasons: List<Reason>,  // There are none where the value is only repeated.
+  exemption: List<u8>?,   // This is the reason that its line gives.
 }
 
-pub data Outcome { suspects: ValueSet, places: List<Place> }
+pub data Location { file: Text, line_number: Int }
+
+pub data Outcome {
+  suspects: ValueSet,
+  places: List<Place>,
+  missing_reasons: List<Location>,  // These lines have an exemption's marker, but give no reason.
+}
+
+pub fn Outcome.is_clean(self) -> Bool {
+  @missing_reasons.is_empty() and @places.all(place => place.exemption is not none)
+}
 
 // These are bad passwords, but nearly everywhere else they're just words.
 const everyday_values = names.vocabulary(
@@ -63,6 +75,7 @@ fn places_on_line(
 
   hidden = spans.merged(found + assessment.doubtful)
   reasons_at = Map.of(assessment.suspects, suspect => (suspect.span, suspect.reasons))
+  exemption = exemptions.reason_on(line)
   var places = List<Place>()
   for span in found {
     value = span.of(line)
@@ -75,6 +88,7 @@ fn places_on_line(
       column: span.start + 1,
       excerpt: context.excerpt(line, hidden, span),
       reasons: reasons_at.get(span) else [],
+      exemption,
     })
   }
 
@@ -99,6 +113,18 @@ fn places_in(
   places
 }
 
+fn missing_reasons_in(source: Source) -> List<Location> {
+  var found = List<Location>()
+  for index, line in source.text.lines() {
+    if exemptions.mark_on(line) is :no_reason {
+      found.push(Location { file: source.name, line_number: index + 1 })
+    }
+  }
+
+  found
+}
+
+// An exempt value is still suspected, so it's still hidden, and still flagged on other lines.
 fn suspects_in(sources: [Source], assessments: [Map<Int, Assessment>]) -> ValueSet {
   var suspects = ValueSet.new()
   for at, source in sources {
@@ -122,5 +148,9 @@ pub fn check(sources: [Source], declared: [List<u8>] = []) -> Outcome {
     places.append(places_in(source, assessments[at], suspects, declared))
   }
 
-  Outcome { suspects, places }
+  Outcome {
+    suspects,
+    places,
+    missing_reasons: sources.flat_map(source => missing_reasons_in(source)),
+  }
 }

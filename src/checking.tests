@@ -85,3 +85,22 @@ test "nor is a part of one, even if that's suspected elsewhere" {
 test "a value that only contains a placeholder is flagged" {
   expect flagged("password: hunter2000", "hunter2") == ["hunter2000"]
 }
+
+fn flagged_lines(text: Str) -> List<Int> {
+  outcome = check(sources_of([text]))
+  outcome.places.filter(place => place.exemption is none).map(place => place.line_number)
+}
+
+test "an exemption covers its own line, and not the same value above or below it" {
+  text = "use hunter2\npassword: hunter2 # stray:allow a demo\npassword: hunter2"
+  expect flagged_lines(text) == [1, 3]
+  expect flagged_lines("# stray:allow a demo\npassword: hunter2") == [2]
+  expect flagged_lines("password: # stray:allow a demo\npassword: hunter2") == [2]
+}
+
+test "an exemption without a reason covers nothing, and is a mistake by itself" {
+  expect flagged_lines("password: hunter2 # stray:allow") == [1]
+  outcome = check(sources_of(["\na = 1 # stray:allow"]))
+  expect outcome.missing_reasons == [Location { file: "f1", line_number: 2 }]
+  expect not outcome.is_clean()
+}

@@ -8,6 +8,7 @@ import ./report
 import ./value_set { ValueSet }
 
 // Looks for passwords and tokens in files, without showing them.
+// To exempt a line, end it with a comment that says stray:allow and then why.
 // Exits with 0 if there are none, 1 if there's something to mend, and 2 if the check is incomplete.
 data Options {
   paths: List<cli.File>,           // the files to check
@@ -76,7 +77,7 @@ fn main() -> u8 {
 
   if problems.size > 0 {
     exit_incomplete
-  } else if outcome.places.size > 0 {
+  } else if not outcome.is_clean() {
     exit_findings
   } else {
     exit_clean

@@ -75,3 +75,38 @@ test "placeholders are declared by an option or in a file" with scenarios {
     },
   )
 }
+
+test "exempt places are listed with their reasons, which can't give the value away" with scenarios {
+  expected = """
+    Exempted
+      a:1:11: exempt: ******** is the demo's
+      a:1:33: exempt: ******** is the demo's
+
+    Checked 1 file, and found 0 suspected values.
+
+    """
+  with_files([("a", "password: hunter2 # stray:allow hunter2 is the demo's")], () => {
+    expect run_command("a") == CommandResult { stdout: expected }
+  })
+}
+
+test "an exempt place stays under its value, and a missing reason is pointed out" with scenarios {
+  expected = """
+    Finding 1: score 55, in 2 places
+      +55 its name says that it's a secret
+      a:1:11: exempt: a demo
+      a:2:5: use ******** # stray:allow
+
+    Exemptions that don't count, because no reason follows stray:allow
+      a:2
+
+    Checked 1 file, and found 1 suspected value and 1 exemption without a reason.
+
+    """
+  with_files(
+    [("a", "password: swordfish # stray:allow a demo\nuse swordfish # stray:allow")],
+    () => {
+      expect run_command("a") == CommandResult { exit_code: 1, stdout: expected }
+    },
+  )
+}

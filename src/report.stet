@@ -2,6 +2,7 @@
 import printf
 import system
 import ./checking { Outcome, Place }
+import ./exemptions
 import ./hiding
 import ./reasons { Reason }
 import ./value_set { ValueSet }
@@ -9,10 +10,11 @@ import ./value_set { ValueSet }
 // One value, with its places and the reasons from the one where it scored most.
 data Finding { reasons: List<Reason>, places: List<Place> }
 
-// Returns a finding for each value, the highest score first.
+// Returns a finding for each value that has a place which isn't exempt, the highest score first.
 fn findings_of(places: [Place]) -> List<Finding> {
   var findings = List<Finding>()
   for _, group in places.group_by(place => place.value) {
+    if group.all(place => place.exemption is not none) { continue }
     best = group.max_by(place => reasons.score(place.reasons)) else panic("no group is empty")
     findings.push(Finding { reasons: best.reasons, places: group })
   }
@@ -32,7 +34,32 @@ pub fn file_label(suspects: ValueSet, name: Str) -> Text {
 
 fn place_line(suspects: ValueSet, place: Place) -> Text {
   location = "{file_label(suspects, place.file)}:{place.line_number}:{place.column}"
+  if place.exemption is some(reason) {
+    return "  {location}: exempt: {printable(suspects, reason)}\n"
+  }
+
   "  {location}: {printable(suspects, place.excerpt)}\n"
+}
+
+fn section(title: Str, lines: [Text]) -> Text {
+  if lines.is_empty() { "" } else { "{title}\n{lines.join("")}\n" }
+}
+
+// Lists the exempt places that aren't already under a finding.
+fn exempt_section(outcome: Outcome) -> Text {
+  flagged =
+    Set.of(outcome.places.filter(place => place.exemption is none).map(place => place.value))
+  exempt = outcome.places.filter(place => not flagged.has(place.value))
+  section("Exempted", exempt.map(place => place_line(outcome.suspects, place)))
+}
+
+fn missing_reasons_section(outcome: Outcome) -> Text {
+  section(
+    "Exemptions that don't count, because no reason follows {exemptions.marker}",
+    outcome.missing_reasons.map(
+      at => "  {file_label(outcome.suspects, at.file)}:{at.line_number}\n"
+    ),
+  )
 }
 
 fn finding_text(suspects: ValueSet, number: Int, finding: Finding) -> Text {
@@ -52,8 +79,17 @@ pub fn write(outcome: Outcome, file_count: Int, problem_count: Int) -> Text {
   var text = ""
   for index, finding in findings { text.add(finding_text(outcome.suspects, index + 1, finding)) }
 
-  values = findings.size.with_noun("suspected value", "suspected values")
-  text.add("Checked {file_count.with_noun("file", "files")}, and found {values}.\n")
+  text.add(missing_reasons_section(outcome))
+  text.add(exempt_section(outcome))
+
+  var found = findings.size.with_noun("suspected value", "suspected values")
+  if not outcome.missing_reasons.is_empty() {
+    found.add(
+      " and {outcome.missing_reasons.size.with_noun("exemption", "exemptions")} without a reason"
+    )
+  }
+
+  text.add("Checked {file_count.with_noun("file", "files")}, and found {found}.\n")
   if problem_count > 0 {
     text.add(
       "The check is incomplete: {problem_count.with_noun("path", "paths")} couldn't be read.\n"

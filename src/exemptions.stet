@@ -1,0 +1,63 @@
+// Reads exemptions, which are comments such as `# stray:allow only used by the tests`.
+import ./quotes
+
+pub const marker = "stray:allow"
+
+pub type Mark = unmarked | no_reason | exempt(reason: List<u8>)
+
+const comment_openers: List<Text> = ["#", "//", "/*", "--", ";", "%", "(*", "REM"]
+const comment_closers: List<Text> = ["*/", "-->", "#}", "%>", "*)", "?>"]
+
+// Bytes beyond ASCII count, so that a reason can be in any language.
+fn is_part_of_word(byte: u8) -> Bool { byte.is_letter() or byte.is_digit() or byte >= 0x80 }
+
+// Returns where the line's marker ends. It has to begin a comment, and not be inside a string.
+fn find_marker(line: [u8]) -> Int? {
+  claim if result is some(end) {
+    end <= line.size and appears_at(line, marker, end - marker.size)
+  }
+
+  var from = 0
+  while line[from..].find_bytes(marker) is some(offset) {
+    start = from + offset
+    from = start + marker.size
+    if begins_comment(line, start) and not is_quoted(line, start) { return from }
+  }
+
+  none
+}
+
+fn begins_comment(line: [u8], start: Size) -> Bool {
+  comment_openers.any(opener => line[..start].trim_end().ends_with(opener))
+}
+
+fn is_quoted(line: [u8], at: Size) -> Bool {
+  quotes.strings_in(line).any(span => span.start <= at < span.end)
+}
+
+// Returns the rest of the comment, so that code after it isn't taken for a reason.
+fn reason_in(rest: [u8]) -> [u8] {
+  var reason = rest
+  for closer in comment_closers { reason = reason.cut_bytes(closer).0 }
+  reason.trim_start_chars(ascii_set(":- \t")).trim_end()
+}
+
+pub fn mark_on(line: [u8]) -> Mark {
+  claim if not line.contains(marker) { result is :unmarked }
+  claim if result is :exempt(reason) {
+    reason.any(byte => byte is 'a'..='z' | 'A'..='Z' | '0'..='9' | 0x80..=0xff)
+  }
+
+  end = find_marker(line) else return :unmarked
+
+  // This is some other word, such as `stray:allowed` or `stray:allow-file`.
+  if line.get(end) is some(next) and (is_part_of_word(next) or next == '_') { return :unmarked }
+  if line.get(end) is some('-') and not line[end..].starts_with("--") { return :unmarked }
+
+  reason = reason_in(line[end..])
+  if reason.any(byte => is_part_of_word(byte)) { :exempt(reason) } else { :no_reason }
+}
+
+pub fn reason_on(line: [u8]) -> List<u8>? {
+  if mark_on(line) is :exempt(reason) { reason } else { none }
+}
