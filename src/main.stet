@@ -1,9 +1,11 @@
 import cli
 import io
 import system
-import ./checking { Source }
+import ./checking { Outcome }
+import ./decoding
 import ./hiding
 import ./placeholders
+import ./reading { Files }
 import ./report
 import ./value_set { ValueSet }
 
@@ -11,20 +13,38 @@ import ./value_set { ValueSet }
 // To exempt a line, end it with a comment that says stray:allow and then why.
 // Exits with 0 if there are none, 1 if there's something to mend, and 2 if the check is incomplete.
 data Options {
-  paths: List<cli.File>,           // the files to check
+  paths: List<cli.File>,           // the files and folders to check, or else the current folder
   placeholder: List<cli.AnyText>,  // never flag this value
   placeholders: List<cli.File>,    // never flag the values in this file, one on each line
+  exclude: List<Text>,             // leave out what matches this pattern, as in a .gitignore file
 }
 
 Options is cli.Cli {
   paths as "PATH"
   placeholder as "--placeholder VALUE"
   placeholders as "--placeholders FILE"
+  exclude as "--exclude PATTERN"
 }
 
 const exit_clean: u8 = 0
 const exit_findings: u8 = 1
 const exit_incomplete: u8 = 2
+
+fn declared_placeholders(options: Options) -> List<List<u8>> {
+  var declared = options.placeholder.map(value => system.raw_name_bytes(value.text()))
+  for file in options.placeholders {
+    declared.append(placeholders.parse(decoding.decode(io.read(file.path()))))
+  }
+
+  declared
+}
+
+fn read_files(options: Options) -> Files {
+  var reader = reading.Reader.new(options.exclude)
+  if options.paths.is_empty() { reader.add(".", ".") }
+  for file in options.paths { reader.add(file.path(), file.text()) }
+  reader.finish()
+}
 
 // Once files have been read, everything is printed through here.
 fn publish(suspects: ValueSet, output: Str, errors: Str) {
@@ -40,10 +60,16 @@ fn publish(suspects: ValueSet, output: Str, errors: Str) {
   io.write_stdout(hiding.without(suspects, output))
 }
 
-fn declared_placeholders(options: Options) -> List<List<u8>> {
-  var declared = options.placeholder.map(value => system.raw_name_bytes(value.text()))
-  for file in options.placeholders { declared.append(placeholders.parse(io.read(file.path()))) }
-  declared
+// Having checked nothing counts as incomplete, since it's usually a wrong path or pattern.
+fn exit_code(files: Files, outcome: Outcome) -> u8 {
+  claim (result == 0)
+    == (files.unreadable.is_empty()
+      and not files.sources.is_empty()
+      and outcome.missing_reasons.is_empty()
+      and every place in outcome.places { place.exemption is not none })
+
+  if not files.unreadable.is_empty() or files.sources.is_empty() { return exit_incomplete }
+  if outcome.is_clean() { exit_clean } else { exit_findings }
 }
 
 fn main() -> u8 {
@@ -53,33 +79,13 @@ fn main() -> u8 {
     return io.report(exit_incomplete, "stray: can't read the file of placeholders: {e.reason}")
   }
 
-  var sources = List<Source>(), problems = List<io.Error>()
-  for file in options.paths {
-    text = io.read(file.path()) catch e {
-      problems.push(e)
-      continue
-    }
-
-    sources.push(Source { name: file.text(), text })
-  }
-
-  outcome = checking.check(sources, declared)
-  errors = problems.map(
-    e => "stray: can't read {report.file_label(outcome.suspects, e.path)}: {e.reason}\n"
-  )
-  publish(
-    outcome.suspects,
-    report.write(outcome, sources.size, problems.size),
-    errors.join(""),
-  ) catch _ {
+  files = read_files(options)
+  outcome = checking.check(files.sources, declared)
+  errors = report.errors(files, outcome)
+  publish(outcome.suspects, report.write(files, outcome), errors) catch e {
+    _ = Stderr.write(hiding.without(outcome.suspects, "stray: the report was lost: {e.reason}\n"))
     return exit_incomplete
   }
 
-  if problems.size > 0 {
-    exit_incomplete
-  } else if not outcome.is_clean() {
-    exit_findings
-  } else {
-    exit_clean
-  }
+  exit_code(files, outcome)
 }

@@ -110,3 +110,26 @@ test "an exempt place stays under its value, and a missing reason is pointed out
     },
   )
 }
+
+test "the current folder is checked by default, and what's skipped is listed" with scenarios {
+  with_files([("src/a.yml", "password: hunter2"), ("b", ""), ("logo.png", "\0")], () => {
+    expect run_command("").stdout.contains("\n  src/a.yml:1:11: password: ********\n")
+    expect run_command("--exclude src/") == CommandResult {
+      stdout: "Not checked\n  logo.png: a binary file\n\nChecked 1 file, and found 0 suspected values.\n",
+    }
+  })
+}
+
+test "having nothing to check isn't a pass" with scenarios {
+  with_files([("src/a.yml", "password: hunter2")], () => {
+    result = run_command("src --exclude *.yml")
+    expect result.exit_code == 2 and result.stderr == "stray: there are no text files to check\n"
+  })
+}
+
+test "an exemption ends at any kind of line break" with scenarios {
+  text = "secret: swordfish # stray:allow a demo{each("\n", "\r\n", "\r")}password: hunter2"
+  with_files([("a", text)], () => {
+    expect run_command("a").stdout.contains("\n  a:2:11: password: ********\n")
+  })
+}

@@ -4,6 +4,7 @@ import system
 import ./checking { Outcome, Place }
 import ./exemptions
 import ./hiding
+import ./reading { Files }
 import ./reasons { Reason }
 import ./value_set { ValueSet }
 
@@ -28,7 +29,7 @@ fn printable(suspects: ValueSet, text: [u8]) -> Text {
   printf.replace_control_chars(hiding.without(suspects, text).utf8_lossy().replace("\t", " "))
 }
 
-pub fn file_label(suspects: ValueSet, name: Str) -> Text {
+fn file_label(suspects: ValueSet, name: Str) -> Text {
   printable(suspects, system.raw_name_bytes(name))
 }
 
@@ -74,13 +75,21 @@ fn finding_text(suspects: ValueSet, number: Int, finding: Finding) -> Text {
   text + "\n"
 }
 
-pub fn write(outcome: Outcome, file_count: Int, problem_count: Int) -> Text {
+fn skipped_section(files: Files, suspects: ValueSet) -> Text {
+  section(
+    "Not checked",
+    files.skipped.map(file => "  {file_label(suspects, file.name)}: {file.reason.wording}\n"),
+  )
+}
+
+pub fn write(files: Files, outcome: Outcome) -> Text {
   findings = findings_of(outcome.places)
   var text = ""
   for index, finding in findings { text.add(finding_text(outcome.suspects, index + 1, finding)) }
 
   text.add(missing_reasons_section(outcome))
   text.add(exempt_section(outcome))
+  text.add(skipped_section(files, outcome.suspects))
 
   var found = findings.size.with_noun("suspected value", "suspected values")
   if not outcome.missing_reasons.is_empty() {
@@ -89,12 +98,22 @@ pub fn write(outcome: Outcome, file_count: Int, problem_count: Int) -> Text {
     )
   }
 
-  text.add("Checked {file_count.with_noun("file", "files")}, and found {found}.\n")
-  if problem_count > 0 {
-    text.add(
-      "The check is incomplete: {problem_count.with_noun("path", "paths")} couldn't be read.\n"
-    )
+  text.add("Checked {files.sources.size.with_noun("file", "files")}, and found {found}.\n")
+  if not files.unreadable.is_empty() {
+    count = files.unreadable.size.with_noun("path", "paths")
+    text.add("The check is incomplete: {count} couldn't be read.\n")
   }
 
   text
+}
+
+// Returns what goes to standard error.
+pub fn errors(files: Files, outcome: Outcome) -> Text {
+  if files.sources.is_empty() and files.unreadable.is_empty() {
+    return "stray: there are no text files to check\n"
+  }
+
+  files.unreadable
+    .map(file => "stray: can't read {file_label(outcome.suspects, file.name)}: {file.reason}\n")
+    .join("")
 }
