@@ -5,9 +5,11 @@ import ./names
 const name_bytes = ascii_set_where(c => c.is_letter() or c.is_digit() or c is '_' | '-' | '.')
 const punctuation_to_skip = ascii_set(" \t\n\"'`\\])&*@")
 
-// These come between a name and its value, as in `key: Optional[str] = b"…"` or `key, value="…"`.
+const string_prefixes = names.vocabulary("b r u f br rb")
+
+// These come between a name and its value, as in `key: Optional[str] = "…"` or `key, value="…"`.
 const go_betweens = names.vocabulary(
-  "b r u f br rb str string secretstr byte bytes u8 optional static const new value default or by"
+  "str string secretstr byte bytes u8 optional static const new value default or by"
 )
 
 const assignments =
@@ -40,6 +42,7 @@ fn Tail.follows_one_of(self, vocabulary: Set<List<u8>>) -> Bool {
 // Returns whether the word names the value that comes straight after the gap.
 fn Tail.binds(self) -> Bool {
   operator = @operator()
+  if operator == ":".bytes and @gap.has(')') { return false }  // This ends `def f(key):`.
   if assignments.has(operator) { return true }
   if operator == ">".bytes { return @front.ends_with("<") }
   if operator == ",".bytes {
@@ -54,7 +57,8 @@ fn Tail.binds(self) -> Bool {
     return parts.size == 1 or parts.first() == "set".bytes or parts.first() == "with".bytes
   }
 
-  operator.is_empty() and @is_named_by_space()
+  is_fallback = @word == "or".bytes and @front.trim_end().last() is some(')' | ']')
+  operator.is_empty() and (is_fallback or @is_named_by_space())
 }
 
 // This rules out sentences, such as `wrong password "…"`.
@@ -84,7 +88,11 @@ fn Tail.leads_to(self, word: [u8]) -> Bool {
 // Returns the name that's given the value which follows `lead`.
 pub fn name_before(lead: [u8]) -> [u8]? {
   var tail = tail_of(lead)
-  if not go_betweens.has(tail.word.lower_ascii()) and not tail.binds() { return none }
+  if string_prefixes.has(tail.word) and tail.gap.first() is some('"' | '\'') {
+    tail = tail_of(tail.front)
+  }
+
+  if not tail.binds() { return none }
 
   while go_betweens.has(tail.word.lower_ascii()) {
     earlier = tail_of(tail.front)

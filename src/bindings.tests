@@ -45,3 +45,7 @@ test "a call that sets something" {
   expect name(each(`get_key("`, `only("key", "`, `["key", "`, `key["`, `f(key, b"`, "", `"`))
     is none
 }
+
+test "a sentence or a docstring isn't given a name" {
+  expect name(each("# the key or '", "# wrap the key string '", "def f(key):\n  '''")) is none
+}

@@ -53,6 +53,24 @@ test "a variable, a call or a sentence isn't a value" {
   expect named(:code, text).is_empty()
 }
 
+test "a type or a variable in code isn't a value, even with a digit" {
+  text = each("secret int32", "  PrivateKey: p256Key,", "secret = sha256", "x := T\{secret: k2}")
+  expect named(:code, text).is_empty()
+}
+
+test "a setting in a string of many lines is a value" {
+  expect named(:code, each("  PASSWORD=hunter2", "  password: hunter2")) == ["hunter2"]
+}
+
+test "the setting after an empty one isn't its value" {
+  expect named(:settings, each(" password:\n user: robert", "password:\n  file: abcd")).is_empty()
+}
+
+test "a comment on the line above doesn't hide the name" {
+  expect named(:settings, "password: | # note\n  open sesame") == ["open sesame"]
+  expect named(:code, "password = ( # note\n  'open sesame')") == ["open sesame"]
+}
+
 test "a string is a candidate even without a name" {
   line = Line { text: `f(1, "abc")`, syntax: :code }
   expect find(line).map(candidate => candidate.value) == [Span { start: 6, end: 9 }]

@@ -130,6 +130,7 @@ fn suspects_in(sources: [Source], assessments: [Map<Int, Assessment>]) -> ValueS
   for at, source in sources {
     lines = source.text.lines()
     for index, assessment in assessments[at] {
+      // allow(slow-guard): it nearly always stops at the value's first byte.
       for suspect in assessment.suspects { suspects.add(suspect.span.of(lines[index])) }
     }
   }
