@@ -39,6 +39,8 @@ pub fn is_reference(value: [u8]) -> Bool {
   if lookups.any(lookup => value.starts_with_no_case_ascii(lookup)) { return true }
   if templates.any(((opener, closer)) => has_template(value, opener, closer)) { return true }
 
+  if value is ['%', 's' | 'v' | 'd', ..] and not randomness.is_random(value) { return true }
+
   first = value.cut_in(ascii_set(" /:")).0
   variable = first.strip_prefix("$") else between(value, "%", "%") else between(value, "@", "@")
   if variable is some(name) { return not name.is_empty() and is_variable(name) }

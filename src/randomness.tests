@@ -37,7 +37,13 @@ test "what people write isn't random" {
     "12345938475610293847",
     "k9Xq2mZv",
     "your_api_key_here",
+    "__objclass__",
     "",
   )
   expect not is_random(value)
+}
+
+test "an identifier with few small letters isn't like a key" {
+  expect is_like_a_key("q7Zk2LmX9vRt4Bw8NcY3pHs6Jd")
+    and not is_like_a_key("OpAMD64VGF2P8AFFINEQB128")
 }

@@ -52,6 +52,8 @@ test "placeholders, references and checksums are discounted" {
     `client_id = "q7Zk2LmX9vRt4Bw8NcY3pHs6Jd"`,
     `"password": "Enter your password"`,
     "secret: /run/secrets/db",
+    "example.com/a v1.0.0 h1:q7Zk2LmX9vRt4Bw8NcY3pHs6Jd=",
+    `user_pass = "%s:%s"`,
   )
   expect values_in(text).is_empty()
 }
