@@ -29,6 +29,7 @@ test "findings have reasons and places, and the likeliest comes first" with scen
     Finding 2: score 55, in 2 places
       +55 its name says that it's a secret
       a.py:1:13: password = "********"
+      It also appears at:
       b.md:1:13: Log in with ********.
 
     Checked 2 files, and found 2 suspected values.
@@ -95,6 +96,7 @@ test "an exempt place stays under its value, and a missing reason is pointed out
     Finding 1: score 55, in 2 places
       +55 its name says that it's a secret
       a:1:11: exempt: a demo
+      It also appears at:
       a:2:5: use ******** # stray:allow
 
     Exemptions that don't count, because no reason follows stray:allow

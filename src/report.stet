@@ -71,7 +71,14 @@ fn finding_text(suspects: ValueSet, number: Int, finding: Finding) -> Text {
     text.add("  {if points > 0 { "+" } else { "" }}{points} {wording}\n")
   }
 
-  for place in finding.places { text.add(place_line(suspects, place)) }
+  // A false alarm may have many repeats, so the places that raised it come first.
+  repeats = finding.places.filter(place => place.reasons.is_empty())
+  for place in finding.places {
+    if not place.reasons.is_empty() { text.add(place_line(suspects, place)) }
+  }
+
+  if not repeats.is_empty() { text.add("  It also appears at:\n") }
+  for place in repeats { text.add(place_line(suspects, place)) }
   text + "\n"
 }
 
