@@ -13,7 +13,7 @@ const go_betweens = names.vocabulary(
 )
 
 const assignments =
-  names.vocabulary("= : := => == === != !== ?= ||= <- :- || ?? ?: =( :| :|- :> :>-")
+  names.vocabulary("= : := =: => == === != !== ?= ||= <- :- || ?? ?: =( :| :|- :> :>-")
 
 // A call with one of these words takes a name and then its value, as `getenv("KEY", "…")` does.
 const pair_callers =

@@ -11,7 +11,12 @@ import ./spans { Span }
 // In code, `key = abc` names a variable. In a file of settings, it gives a value.
 pub type Syntax = code | settings
 
-pub data Line { text: [u8], previous: [u8] = [], syntax: Syntax }
+pub data Line {
+  text: [u8],
+  previous: [u8] = [],
+  syntax: Syntax,
+  whole_of: Str? = none,  // This is the file's name, if the file has no other line.
+}
 
 pub data Candidate {
   value: Span,
@@ -46,6 +51,7 @@ pub fn find(line: Line) -> List<Candidate> {
     found.push(Candidate { value: span, extent: span, name: line.name_at(span.start) else [] })
   }
 
+  if line.whole_file_value() is some(candidate) { found.push(candidate) }
   for edit candidate in found { candidate.value = line.without_scheme(candidate.value) }
 
   for shape in shapes.find(line.text) {
@@ -55,6 +61,18 @@ pub fn find(line: Line) -> List<Candidate> {
 
   found
 }
+
+// A file such as `db_password.txt` may hold a value and nothing else.
+fn Line.whole_file_value(self) -> Candidate? {
+  path = try @whole_of
+  word = @run_from(0, word_enders)
+  if word.end < @text.trim_end().size or has_operator(word.of(@text)) { return none }
+  file = (path.cut_last('/').1 else path).trim_start_chars(".")
+  Candidate { value: word, extent: word, name: file.cut('.').0.bytes }
+}
+
+// The padding at the end of base64 doesn't count.
+fn has_operator(text: [u8]) -> Bool { text.trim_end_chars("=").find_in(operators) is not none }
 
 // In `Bearer abc`, the value is `abc`.
 fn Line.without_scheme(self, span: Span) -> Span {
@@ -102,6 +120,11 @@ fn Line.unquoted_values(self, strings: [Span]) -> List<Candidate> {
     if is_bare_code and not @is_embedded_setting(at) { continue }
     name = @name_at(at) else continue
 
+    if @text[..at].ends_with(">") and @rest_of_element(at) is some(content) {
+      found.push(Candidate { value: content, extent: content, name })
+      continue
+    }
+
     if @syntax is :settings and (@follows_sole_name(at) or @is_continuation(at)) {
       extent = @rest_of_setting(at)
       found.push(Candidate { value: @setting_value(extent), extent, name })
@@ -138,6 +161,13 @@ fn Line.run_from(self, start: Size, enders: AsciiSet) -> Span {
   Span { start, end: start + @text[start..].find_in_or_end(enders) }
 }
 
+// Returns the text up to a closing tag, if the next tag is one and this follows an opening tag.
+fn Line.rest_of_element(self, start: Size) -> Span? {
+  if @text[..start].ends_with("=>") { return none }
+  content = @run_from(start, "<")
+  if @text[content.end..].starts_with("</") { content } else { none }
+}
+
 // The symbol that seemed to end a word may be part of it, so this goes on to the next space.
 fn Line.extent_of(self, word: Span) -> Span {
   more = @text[word.end..].first_items(name_reach).find_in_or_end(blanks)
@@ -148,7 +178,8 @@ fn Line.extent_of(self, word: Span) -> Span {
 fn Line.follows_sole_name(self, at: Size) -> Bool {
   if at > name_reach { return false }
   (name, operator) = @text[..at].trim().trim_start_chars(ascii_set("-#; \t")).cut_in(operators)
-  operator is some([] | ['='])
+  operator is some(more)
+    and more.trim_start() is [] | ['=' | ':' | '>']
     and not name.has('(')
     and (name.words().count() == 1 or name.starts_with("export ") or name.starts_with("ENV "))
 }
@@ -159,7 +190,7 @@ fn indentation(text: [u8]) -> Int { text.skip(0, blanks) }
 fn Line.is_continuation(self, at: Size) -> Bool {
   if at > name_reach or at != indentation(@text) or at <= indentation(@previous) { return false }
   rest = @rest_of_setting(at).of(@text)
-  rest.trim_end_chars("=").find_in(operators) is none and not rest.starts_with("- ")
+  not has_operator(rest) and not rest.starts_with("- ")
 }
 
 // A string in code may have many lines, and this takes `KEY=abc1` or `key: abc1` for one of them.
@@ -193,5 +224,13 @@ fn Line.is_literal(self, span: Span, is_in_string: Bool) -> Bool {
   is_parameter = @text[span.start - 1] == '='
     and @text.get(span.end) is not some(',' | ')')
     and (@syntax is :settings or is_in_string)
-  is_parameter or randomness.has_letter_and_digit(value)
+  is_parameter or @is_directive(span) or randomness.has_letter_and_digit(value)
+}
+
+// Returns whether the line is only a name in small letters and this value, as in a .netrc file.
+fn Line.is_directive(self, value: Span) -> Bool {
+  @syntax is :settings
+    and value.end == @text.size
+    and not @text.ends_with(".")
+    and @text[..value.start].trim().all(byte => byte is 'a'..='z' | '_' | '-')
 }

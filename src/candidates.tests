@@ -36,6 +36,20 @@ test "values in commands, markup and connection strings" {
   expect named(:settings, text) == ["hunter2"]
 }
 
+test "an element's text is a value, whatever is in it" {
+  expect named(:settings, "<db><password>open (se;same</password></db>") == ["open (se;same"]
+}
+
+test "a file that's only one word is named by the file" {
+  line = Line { text: "swordfish", syntax: :settings, whole_of: "secrets/db_password.txt" }
+  expect find(line).map(candidate => candidate.name) == ["db_password".bytes]
+}
+
+test "a directive in small letters gives a value" {
+  expect named(:settings, each("requirepass sesame", "  password sesame")) == ["sesame"]
+  expect named(:settings, each("Password reset", "password field.", "password is set")).is_empty()
+}
+
 test "code has values in its strings and its comments" {
   text = each(`password = "hunter2"`, `# password: hunter2`, `open("db?password=hunter2")`)
   expect named(:code, text) == ["hunter2"]

@@ -48,10 +48,11 @@ fn is_distinctive(value: [u8]) -> Bool { value.size >= 6 and not everyday_values
 fn assess(source: Source, declared: [List<u8>]) -> Map<Int, Assessment> {
   syntax = candidates.syntax_of(source.name)
   lines = source.text.lines()
+  whole_of: Str? = if source.text.trim().has('\n') { none } else { source.name }
   pem_parts = pem.find(lines)
   var assessments = Map<Int, Assessment>()
   for index, text in lines {
-    line = Line { text, previous: lines.get(index - 1) else [], syntax }
+    line = Line { text, previous: lines.get(index - 1) else [], syntax, whole_of }
     var assessment = scoring.assess(line, pem_parts.get(index) else [])
     assessment.suspects.retain(suspect => not placeholders.covers(declared, text, suspect.span))
     if not assessment.doubtful.is_empty() { assessments[index] = assessment }

@@ -41,7 +41,7 @@ pub fn is_reference(value: [u8]) -> Bool {
 
   if value is ['%', 's' | 'v' | 'd', ..] and not randomness.is_random(value) { return true }
 
-  first = value.cut_in(ascii_set(" /:")).0
+  first = value.cut_in(ascii_set(" /")).0
   variable = first.strip_prefix("$") else between(value, "%", "%") else between(value, "@", "@")
   if variable is some(name) { return not name.is_empty() and is_variable(name) }
 
@@ -105,13 +105,22 @@ pub fn has_digest_shape(value: [u8]) -> Bool {
     and value.count(byte => byte != '-') is 32 | 40 | 56 | 64 | 96 | 128
 }
 
+const path_bytes = ascii_set_where(c => variable_bytes.has(c) or "/\\.-~: ".has(c))
 const path_starts: List<Text> = ["./", "../", "~/", "/", "C:\\"]
 
 // Returns whether the value is a URL or a path.
 pub fn is_location(value: [u8]) -> Bool {
   is_url = value.cut_bytes("://") is (scheme, some(_))
     and scheme.all(byte => byte.is_letter() or byte is '+' | ':')
-  is_url or (path_starts.any(start => value.starts_with(start)) and not randomness.is_random(value))
+  is_url or is_path(value)
+}
+
+// One password in 64 that's written in base64 begins with a slash, so that isn't enough.
+fn is_path(value: [u8]) -> Bool {
+  path_starts.any(start => value.starts_with(start))
+    and value.all(byte => path_bytes.has(byte))
+    and not randomness.is_random(value)
+    and (value.count(byte => byte is '/' | '\\' | '.') > 1 or not randomness.has_both_cases(value))
 }
 
 const sentence_words = names.vocabulary(

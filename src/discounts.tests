@@ -57,6 +57,6 @@ test "checksums" {
 
 test "locations and sentences" {
   expect is_location(each("https://host/token", "/run/secrets/db", "./key.pem"))
-  expect not is_location("/k9Xq2mZv7Lp4w8Rt")
+  expect not is_location(each("/k9Xq2mZv7Lp4w8Rt", "/un7Mh2E7B", "/j)%^7o[bx"))
   expect is_sentence("Must be 8 characters") and not is_sentence("correct horse battery staple")
 }
