@@ -116,7 +116,7 @@ fn Line.unquoted_values(self, strings: [Span]) -> List<Candidate> {
   var found = List<Candidate>(), last_end = 0, is_last_a_credential = false
   for at in 0..@text.size {
     if not @may_start_value(at) or (at < last_end and is_last_a_credential) { continue }
-    is_bare_code = @syntax is :code and at < comment_start and not is_inside(strings, at)
+    is_bare_code = @syntax is :code and at < comment_start and not spans.is_inside(strings, at)
     if is_bare_code and not @is_embedded_setting(at) { continue }
     name = @name_at(at) else continue
 
@@ -138,7 +138,7 @@ fn Line.unquoted_values(self, strings: [Span]) -> List<Candidate> {
     value = @run_from(at, word_enders)
     last_end = value.end
     is_last_a_credential = is_credential
-    if @is_literal(value, is_inside(strings, at)) {
+    if @is_literal(value, spans.is_inside(strings, at)) {
       found.push(Candidate { value, extent: @extent_of(value), name })
     }
   }
@@ -146,15 +146,11 @@ fn Line.unquoted_values(self, strings: [Span]) -> List<Candidate> {
   found
 }
 
-fn is_inside(merged: [Span], at: Size) -> Bool {
-  merged.get(merged.partition_point(span => span.end <= at)) is some(next) and next.start <= at
-}
-
 // Returns where a comment begins in a line of code, or else the line's size.
 fn Line.comment_start(self, strings: [Span]) -> Int {
   if @text.trim_start().starts_with("* ") { return 0 }
   openers = ["# ", "//", "/*", "-- "].flat_map(opener => @text.find_all_bytes(opener))
-  openers.filter(at => not is_inside(strings, at)).min() else @text.size
+  openers.filter(at => not spans.is_inside(strings, at)).min() else @text.size
 }
 
 fn Line.run_from(self, start: Size, enders: AsciiSet) -> Span {

@@ -4,6 +4,7 @@ import cores
 import ./candidates { Line }
 import ./context
 import ./exemptions
+import ./hiding
 import ./names
 import ./pem
 import ./placeholders
@@ -15,7 +16,7 @@ import ./value_set { ValueSet }
 pub data Source { name: Text, text: List<u8> }
 
 pub data Place {
-  value: List<u8>,
+  value: [u8],
   file: Text,
   line_number: Int,
   column: Int,  // This counts bytes, from 1.
@@ -69,6 +70,7 @@ fn places_on_line(
   suspects: ValueSet,
   declared: [List<u8>],
 ) -> List<Place> {
+  from line
   claim every place in result { not declared.has(place.value) }
 
   found = suspects.find_all(line)
@@ -76,7 +78,8 @@ fn places_on_line(
 
   hidden = spans.merged(found + assessment.doubtful)
   reasons_at = Map.of(assessment.suspects, suspect => (suspect.span, suspect.reasons))
-  exemption = exemptions.reason_on(line)
+  exemption =
+    exemptions.reason_on(line).map(reason => context.shortened(hiding.without(suspects, reason)))
   var places = List<Place>()
   for span in found {
     value = span.of(line)
@@ -102,6 +105,7 @@ fn places_in(
   suspects: ValueSet,
   declared: [List<u8>],
 ) -> List<Place> {
+  from source
   claim every place in result { not declared.has(place.value) }
 
   nothing = Assessment {}
@@ -141,6 +145,7 @@ fn suspects_in(sources: [Source], assessments: [Map<Int, Assessment>]) -> ValueS
 
 // `declared` has the user's placeholders.
 pub fn check(sources: [Source], declared: [List<u8>] = []) -> Outcome {
+  from sources
   claim every place in result.places { not declared.has(place.value) }
 
   assessments = cores.map(sources, source => assess(source, declared))

@@ -20,6 +20,12 @@ pub fn excerpt(line: [u8], hidden: [Span], focus: Span) -> List<u8> {
   concat([if start > 0 { "…" } else { "" }, shown.trim(), if end < line.size { "…" } else { "" }])
 }
 
+// Returns the start of a text in which values have already been hidden.
+pub fn shortened(text: [u8]) -> List<u8> {
+  if text.size <= 4 * reach { return copy text }
+  concat([text[..boundary_near(text, 4 * reach)], "…"])
+}
+
 // Moves a position forward to the start of a character, if it's inside one.
 fn boundary_near(line: [u8], position: Size) -> Size {
   var at = position
@@ -33,3 +39,5 @@ test "a long line is cut between characters, and a value at the cut stays hidden
   expect excerpt(line, [Span { start: 0, end: 11 }, focus], focus).utf8_lossy()
     == "…********{" ".repeat(55)}******** x{"é".repeat(29)}…"
 }
+
+expect shortened("a".repeat(241)) == "{"a".repeat(240)}…".bytes

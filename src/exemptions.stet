@@ -1,5 +1,6 @@
 // Reads exemptions, which are comments such as `# stray:allow only used by the tests`.
 import ./quotes
+import ./spans
 
 pub const marker = "stray:allow"
 
@@ -17,11 +18,13 @@ fn find_marker(line: [u8]) -> Int? {
     end <= line.size and appears_at(line, marker, end - marker.size)
   }
 
+  if not line.contains(marker) { return none }
+  strings = spans.merged(quotes.strings_in(line))
   var from = 0
   while line[from..].find_bytes(marker) is some(offset) {
     start = from + offset
     from = start + marker.size
-    if begins_comment(line, start) and not is_quoted(line, start) { return from }
+    if begins_comment(line, start) and not spans.is_inside(strings, start) { return from }
   }
 
   none
@@ -29,10 +32,6 @@ fn find_marker(line: [u8]) -> Int? {
 
 fn begins_comment(line: [u8], start: Size) -> Bool {
   comment_openers.any(opener => line[..start].trim_end().ends_with(opener))
-}
-
-fn is_quoted(line: [u8], at: Size) -> Bool {
-  quotes.strings_in(line).any(span => span.start <= at < span.end)
 }
 
 // Returns the rest of the comment, so that code after it isn't taken for a reason.

@@ -27,6 +27,11 @@ pub fn merged(spans: [Span]) -> List<Span> {
   joined
 }
 
+// Returns whether a position is in one of the spans, which have to be merged.
+pub fn is_inside(sorted: [Span], at: Size) -> Bool {
+  sorted.get(sorted.partition_point(span => span.end <= at)) is some(next) and next.start <= at
+}
+
 test "spans that overlap, touch or nest are joined" {
   spans = [(8, 9), (0, 3), (2, 5), (5, 6), (1, 2)].map(((start, end)) => Span { start, end })
   expect merged(spans) == [Span { start: 0, end: 6 }, Span { start: 8, end: 9 }]
