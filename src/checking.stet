@@ -62,6 +62,14 @@ fn assess(source: Source, declared: [List<u8>]) -> Map<Int, Assessment> {
   assessments
 }
 
+// True if a place's exemption, or its lack of one, is what its own line says.
+spec fn follows_its_line(place: Place, source: Source) -> Bool {
+  place.file == source.name
+    and 1 <= place.line_number <= source.text.lines().size
+    and (place.exemption is not none)
+      == exemptions.is_exempt(source.text.lines()[place.line_number - 1])
+}
+
 fn places_on_line(
   file: Str,
   line_number: Int,
@@ -72,6 +80,12 @@ fn places_on_line(
 ) -> List<Place> {
   from line
   claim every place in result { not declared.has(place.value) }
+  claim every place in result { suspects.values.has(place.value) }
+  claim every place in result {
+    place.file == file
+      and place.line_number == line_number
+      and (place.exemption is not none) == exemptions.is_exempt(line)
+  }
 
   found = suspects.find_all(line)
   if found.is_empty() { return [] }
@@ -107,6 +121,8 @@ fn places_in(
 ) -> List<Place> {
   from source
   claim every place in result { not declared.has(place.value) }
+  claim every place in result { suspects.values.has(place.value) }
+  claim every place in result { follows_its_line(place, source) }
 
   nothing = Assessment {}
   var places = List<Place>()
@@ -147,6 +163,10 @@ fn suspects_in(sources: [Source], assessments: [Map<Int, Assessment>]) -> ValueS
 pub fn check(sources: [Source], declared: [List<u8>] = []) -> Outcome {
   from sources
   claim every place in result.places { not declared.has(place.value) }
+  claim every place in result.places { result.suspects.values.has(place.value) }
+  claim every place in result.places {
+    any source in sources { follows_its_line(place, source) }
+  }
 
   assessments = cores.map(sources, source => assess(source, declared))
   suspects = suspects_in(sources, assessments)

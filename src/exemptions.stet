@@ -57,6 +57,10 @@ pub fn mark_on(line: [u8]) -> Mark {
   if reason.any(byte => is_part_of_word(byte)) { :exempt(reason) } else { :no_reason }
 }
 
+pub fn is_exempt(line: [u8]) -> Bool { mark_on(line) is :exempt(_) }
+
 pub fn reason_on(line: [u8]) -> List<u8>? {
+  claim (result is not none) == is_exempt(line)
+
   if mark_on(line) is :exempt(reason) { reason } else { none }
 }

@@ -26,6 +26,10 @@ Options is cli.Cli {
   exclude as "--exclude PATTERN"
 }
 
+// Nothing but `publish` prints once the files have been read, so its claims cover all of that.
+claim never uses Console except [publish, cli.read, cli.report]
+claim never uses Log except [publish, cli.report, refuse_placeholders]
+
 const exit_clean: u8 = 0
 const exit_findings: u8 = 1
 const exit_incomplete: u8 = 2
@@ -39,6 +43,11 @@ fn declared_placeholders(options: Options) -> List<List<u8>> {
   declared
 }
 
+// This leaves out the file's name, since it isn't known yet what has to be hidden.
+fn refuse_placeholders(reason: system.FsError) -> u8 {
+  io.report(exit_incomplete, "stray: can't read the file of placeholders: {reason}")
+}
+
 fn read_files(options: Options) -> Files {
   var reader = reading.Reader.new(options.exclude)
   if options.paths.is_empty() { reader.add(".", ".") }
@@ -46,8 +55,8 @@ fn read_files(options: Options) -> Files {
   reader.finish()
 }
 
-// Once files have been read, everything is printed through here.
-fn publish(suspects: ValueSet, output: Str, errors: Str) {
+// Prints the report and the errors, and returns false if the report was lost.
+fn publish(suspects: ValueSet, output: Str, errors: Str) -> Bool {
   claim before io.write_stdout(bytes) {
     every value in suspects.values { not bytes.contains(value) }
   }
@@ -57,7 +66,12 @@ fn publish(suspects: ValueSet, output: Str, errors: Str) {
   }
 
   _ = Stderr.write(hiding.without(suspects, errors))
-  io.write_stdout(hiding.without(suspects, output))
+  io.write_stdout(hiding.without(suspects, output)) catch e {
+    _ = Stderr.write(hiding.without(suspects, "stray: the report was lost: {e.reason}\n"))
+    return false
+  }
+
+  true
 }
 
 // Having checked nothing counts as incomplete, since it's usually a wrong path or pattern.
@@ -73,19 +87,16 @@ fn exit_code(files: Files, outcome: Outcome) -> u8 {
 }
 
 fn main() -> u8 {
-  options = cli.read<Options>("stray") catch e { return cli.report(e) }
-  declared = declared_placeholders(options) catch e {
-    // This leaves out the file's name, since it isn't known yet what has to be hidden.
-    return io.report(exit_incomplete, "stray: can't read the file of placeholders: {e.reason}")
+  claim before publish(hidden, _, _) {
+    any checking.check(_, _) returned checked { hidden.values == checked.suspects.values }
   }
 
+  options = cli.read<Options>("stray") catch e { return cli.report(e) }
+  declared = declared_placeholders(options) catch e { return refuse_placeholders(e.reason) }
   files = read_files(options)
   outcome = checking.check(files.sources, declared)
-  errors = report.errors(files, outcome)
-  publish(outcome.suspects, report.write(files, outcome), errors) catch e {
-    _ = Stderr.write(hiding.without(outcome.suspects, "stray: the report was lost: {e.reason}\n"))
-    return exit_incomplete
-  }
-
+  is_printed =
+    publish(outcome.suspects, report.write(files, outcome), report.errors(files, outcome))
+  if not is_printed { return exit_incomplete }
   exit_code(files, outcome)
 }
