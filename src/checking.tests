@@ -104,3 +104,50 @@ test "an exemption without a reason covers nothing, and is a mistake by itself" 
   expect outcome.missing_reasons == [Location { file: "f1", line_number: 2 }]
   expect not outcome.is_clean()
 }
+
+// These are what the checker looks for, so jumbles of them reach its corners.
+const fragments: List<Text> = [
+  "password",
+  "token",
+  "value",
+  "=",
+  ":",
+  ":-",
+  " ",
+  "\n",
+  "\"",
+  "'",
+  "\\",
+  "(",
+  ")",
+  ",",
+  "<",
+  ">",
+  "</",
+  "#",
+  "*",
+  "é",
+  "$\{",
+  "}",
+  "://",
+  "@",
+  "Bearer ",
+  "ghp_",
+  "hunter2",
+  "stray:allow",
+  "-----",
+  "-----BEGIN PRIVATE KEY-----",
+  "-----END",
+  body[0],
+]
+
+test "any jumble is checked, and each place is where its value is" (
+  picks: List<u8>,
+  is_code: Bool,
+) {
+  text = picks.map(pick => fragments[Int(pick) % fragments.size]).join("")
+  sources = [Source { name: if is_code { "a.py" } else { "a" }, text: text.bytes }]
+  for place in check(sources).places {
+    expect text.bytes.lines()[place.line_number - 1][place.column - 1..].starts_with(place.value)
+  }
+}

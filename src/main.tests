@@ -135,3 +135,78 @@ test "an exemption ends at any kind of line break" with scenarios {
     expect run_command("a").stdout.contains("\n  a:2:11: password: ********\n")
   })
 }
+
+// The rest of this file compares the program with a model, on generated projects.
+
+// Some of these contain or overlap each other, and some have quotes or bytes beyond ASCII.
+table Value   | text: Str {
+  short       | "hunter2"
+  long        | "hunter2000"
+  overlapping | "2000miles"
+  token       | "ghp_q7Zk2LmX9vRt4Bw8NcY3pHs6Jd"
+  foreign     | "mot-de-päss'é"
+}
+
+// A line is `before`, a value and `after`. `assigns` says whether that makes the value suspected.
+table Form | before: Str                          | after: Str | assigns: Bool {
+  quoted   | "password = \""                      | "\""       | true
+  call     | "connect(user=\"robert\", secret=\"" | "\")"      | true
+  setting  | "DB_PASSWORD="                       | ""         | true
+  mention  | "log in with "                       | " today"   | false
+}
+
+table Comment    | text: Str {
+  absent         | ""
+  with_reason    | " # stray:allow a demo"
+  without_reason | " # stray:allow"
+}
+
+data ModelLine { form: Form, value: Value, comment: Comment }
+
+fn ModelLine.text(self) -> Text { "{@form.before}{@value.text}{@form.after}{@comment.text}" }
+
+fn suspected(lines: [ModelLine], declared: Value?) -> List<Value> {
+  Value.all.filter(value => {
+    declared != value
+      and lines.any(line => line.value == value and (line.form.assigns or value is :token))
+  })
+}
+
+// Returns the places where a value should be listed, and whether each is exempt.
+fn expected_places(lines: [ModelLine], value: Value, declared: Value?) -> List<(Text, Bool)> {
+  var places = List<(Text, Bool)>()
+  for index, line in lines {
+    offset = line.value.text.bytes.find_bytes(value.text) else continue
+    if declared == line.value { continue }
+    location = "f{index % 2}:{index / 2 + 1}:{line.form.before.size + offset + 1}"
+    places.push((location, line.comment is :with_reason))
+  }
+
+  places.sorted()
+}
+
+// Reads back the places under each finding of a report.
+fn reported_places(report: Str) -> List<List<(Text, Bool)>> {
+  findings = report.split_text("\n\n").filter(part => part.starts_with("Finding "))
+  findings.map(finding => {
+    lines = finding.lines().filter(line => line.starts_with("  f"))
+    lines.map(line => ("{line.trim().cut_text(": ").0}", line.contains(": exempt: "))).sorted()
+  })
+}
+
+test "the report matches a model" (lines: List<ModelLine>, declared: Value?) with scenarios {
+  var texts: List<Text> = ["", ""]
+  for index, line in lines { texts[index % 2].add("{line.text()}\n") }
+  values = suspected(lines, declared)
+  findings = values
+    .map(value => expected_places(lines, value, declared))
+    .filter(places => places.any(((_, is_exempt)) => not is_exempt))
+  is_clean = findings.is_empty() and not lines.any(line => line.comment is :without_reason)
+
+  with_files([("f0", texts[0]), ("f1", texts[1]), ("list", declared?.text else "")], () => {
+    result = run_command("f0 f1 --placeholders list")
+    expect reported_places(result.stdout).sorted() == findings.sorted()
+    expect result.exit_code == if is_clean { 0 } else { 1 }
+    expect result.stderr == "" and not values.any(value => result.stdout.contains(value.text))
+  })
+}
