@@ -1,0 +1,45 @@
+#!/usr/bin/env python3
+"""Runs the built program, $PROGRAM, on a large project and on very long lines."""
+import os
+import random
+import re
+import string
+import subprocess
+
+random.seed(1)
+
+
+def new_token():
+    return "ghp_" + "".join(random.choices(string.ascii_letters + string.digits, k=36))
+
+
+def write(path, text):
+    os.makedirs(os.path.dirname(path), exist_ok=True)
+    with open(path, "w") as file:
+        file.write(text)
+
+
+def check(folder, exit_code):
+    command = [os.environ["PROGRAM"], folder]
+    result = subprocess.run(command, capture_output=True, text=True, timeout=120)
+    assert (result.returncode, result.stderr) == (exit_code, ""), result.stderr
+    return result.stdout
+
+
+# 2,000 files and 40 MB. Each has ten tokens, and a minified file repeats them all on one line.
+tokens = [new_token() for _ in range(20_000)]
+filler = 'total = add(total, "an ordinary line of code", 12)\n' * 400
+for number in range(2_000):
+    lines = [f'token = "{token}"\n' for token in tokens[number * 10 : number * 10 + 10]]
+    write(f"project/{number % 50}/{number}.py", filler + "".join(lines))
+write("project/bundle.js", "".join(f'f("{token}");' for token in tokens))
+
+report = check("project", 1)
+assert report.endswith("Checked 2,001 files, and found 20,000 suspected values.\n")
+assert report.count(", in 2 places\n") == len(tokens)
+assert not re.search(r"ghp_|[A-Za-z0-9]{12}", report), "part of a token was shown"
+
+# A megabyte of each of these would take minutes if the line were searched again at every one.
+for number, piece in enumerate(["a=", '"', "\\", "a: ", "://a:b", "sk-", '"# stray:allow" ']):
+    write(f"lines/{number}.txt", piece * (1_000_000 // len(piece)))
+assert check("lines", 0) == "Checked 7 files, and found 0 suspected values.\n"
