@@ -70,6 +70,42 @@ spec fn follows_its_line(place: Place, source: Source) -> Bool {
       == exemptions.is_exempt(source.text.lines()[place.line_number - 1])
 }
 
+// True if the places have each distinctive suspect that's on this line and isn't a placeholder.
+spec fn has_all_repeats(
+  places: [Place],
+  file: Str,
+  line_number: Int,
+  line: [u8],
+  suspects: ValueSet,
+  declared: [List<u8>],
+) -> Bool {
+  every start in 0..line.size {
+    every end in start..=line.size {
+      if suspects.values.has(line[start..end])
+          and is_distinctive(line[start..end])
+          and not placeholders.covers(declared, line, Span { start, end }) {
+        any place in places {
+          place.file == file
+            and place.line_number == line_number
+            and place.column == start + 1
+            and place.value == line[start..end]
+        }
+      }
+    }
+  }
+}
+
+spec fn lists_all_repeats(
+  places: [Place],
+  source: Source,
+  suspects: ValueSet,
+  declared: [List<u8>],
+) -> Bool {
+  every index, line in source.text.lines() {
+    has_all_repeats(places, source.name, index + 1, line, suspects, declared)
+  }
+}
+
 fn places_on_line(
   file: Str,
   line_number: Int,
@@ -87,6 +123,8 @@ fn places_on_line(
       and (place.exemption is not none) == exemptions.is_exempt(line)
   }
 
+  claim has_all_repeats(result, file, line_number, line, suspects, declared)
+
   found = suspects.find_all(line)
   if found.is_empty() { return [] }
 
@@ -95,7 +133,16 @@ fn places_on_line(
   exemption =
     exemptions.reason_on(line).map(reason => context.shortened(hiding.without(suspects, reason)))
   var places = List<Place>()
-  for span in found {
+  for at, span in found {
+    invariant every done in found[..at] {
+      if is_distinctive(line[done.start..done.end])
+          and not placeholders.covers(declared, line, done) {
+        any place in places {
+          place.column == done.start + 1 and place.value == line[done.start..done.end]
+        }
+      }
+    }
+
     value = span.of(line)
     if not is_distinctive(value) and not reasons_at.has(span) { continue }
     if placeholders.covers(declared, line, span) { continue }
@@ -123,10 +170,16 @@ fn places_in(
   claim every place in result { not declared.has(place.value) }
   claim every place in result { suspects.values.has(place.value) }
   claim every place in result { follows_its_line(place, source) }
+  claim lists_all_repeats(result, source, suspects, declared)
 
   nothing = Assessment {}
   var places = List<Place>()
-  for index, line in source.text.lines() {
+  lines = source.text.lines()
+  for index, line in lines {
+    invariant every done in 0..index {
+      has_all_repeats(places, source.name, done + 1, lines[done], suspects, declared)
+    }
+
     assessment = assessments.get(index) else nothing
     places.append(places_on_line(source.name, index + 1, line, assessment, suspects, declared))
   }
@@ -168,10 +221,16 @@ pub fn check(sources: [Source], declared: [List<u8>] = []) -> Outcome {
     any source in sources { follows_its_line(place, source) }
   }
 
+  claim every source in sources {
+    lists_all_repeats(result.places, source, result.suspects, declared)
+  }
+
   assessments = cores.map(sources, source => assess(source, declared))
   suspects = suspects_in(sources, assessments)
   var places = List<Place>()
   for at, source in sources {
+    invariant every done in sources[..at] { lists_all_repeats(places, done, suspects, declared) }
+
     places.append(places_in(source, assessments[at], suspects, declared))
   }
 
