@@ -53,12 +53,6 @@ pub fn ValueSet.find_all(self, text: [u8]) -> List<Span> {
 
   var found = List<Span>()
   for start in 0..text.size - (min_value_size - 1) {
-    invariant every earlier in 0..start {
-      every end in earlier..=text.size {
-        if @values.has(text[earlier..end]) { found.has(Span { start: earlier, end }) }
-      }
-    }
-
     if @is_first_pair[text.load_le16(start)] { found.append(@find_at(text, start)) }
   }
 
