@@ -80,9 +80,17 @@ pub fn is_placeholder(name: [u8], value: [u8]) -> Bool {
   parts = value.split_in(ascii_set("-_ "))
   if parts.any(part => randomness.is_random(part)) or randomness.is_random(value) { return false }
 
+  // Someone who adds capitals and digits, as in `Change2024`, means it to be a password.
+  if randomness.has_both_cases(value) and randomness.has_letter_and_digit(value) { return false }
+
   words = names.words(value)
-  own_words = names.words(name)
-  if words.any(word => placeholder_words.has(word)) { return true }
+  words.any(word => placeholder_words.has(word)) or says_nothing(name, value)
+}
+
+// `db_password` only repeats a name, but `root` is a real value for `ROOT_PASSWORD`.
+fn says_nothing(name: [u8], value: [u8]) -> Bool {
+  words = names.words(value)
+  own_words = if names.mentions_credential(value) { names.words(name) } else { [] }
   not words.is_empty()
     and value.all(byte => byte.is_letter() or byte is '_' | '-' | ' ' | '.' | ':')
     and words.all(

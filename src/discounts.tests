@@ -60,3 +60,7 @@ test "locations and sentences" {
   expect not is_location(each("/k9Xq2mZv7Lp4w8Rt", "/un7Mh2E7B", "/j)%^7o[bx"))
   expect is_sentence("Must be 8 characters") and not is_sentence("correct horse battery staple")
 }
+
+test "nor is a password that only has a word from its name, or a placeholder's word" {
+  expect not is_placeholder("MYSQL_ROOT_PASSWORD", each("root", "mysql", "Change#2024now"))
+}
