@@ -17,3 +17,20 @@
 4. A value is reported once, with every place where it appears, so I can replace it everywhere.
 5. I'm never told that all is well when a file couldn't be read.
 6. Checking changes none of my files, and sends nothing anywhere.
+
+## Other rules
+- A marker with no reason is a mistake even on a line with no finding, and the exit code is 1.
+- The marker has to begin a comment, outside any string. Its reason ends where the comment does.
+- An exempt value is still suspected, so it's hidden, and its repeats on other lines are flagged.
+- A placeholder has to match exactly. What's inside one isn't flagged, but a longer value is.
+- In a file of placeholders, blank lines and those that begin with `#` are left out.
+- A value under six bytes, or an everyday word, is listed only where it scores as a credential.
+- A private key is reported, declared and exempted by its first line of base64, or for OpenSSH its
+  second.
+- An excerpt also hides values that had 30 points in their favor, even if they aren't suspected.
+- A value in a file's name is hidden, but isn't listed as a place.
+- Columns count bytes of UTF-8. LF, CR LF and CR each end a line.
+- UTF-16 is read if it has a byte-order mark. A file with a NUL in its first 8,000 bytes is binary.
+- Skipping a binary file or a link doesn't change the exit code. Having no file to check gives 2.
+- `--exclude` patterns start from each folder that's named, and never leave out a file that's named.
+- Folders named .git, .hg and .svn are left out.
