@@ -1,14 +1,5 @@
 # Notes
 
-## Open questions about the spec
-- **What "any output" covers.** It's taken literally. If a password is `admin`, that word is hidden
-  in file names and in the report's own wording too, although a reader may guess it from the gap.
-- **How a placeholder is declared.** By an option, and never by a comment in a checked file, since
-  such a comment would be an exemption that reaches beyond its line.
-- **Which line an exemption marks.** The one that it's written on. So a format without comments,
-  such as JSON, can't have exemptions.
-- **Whether history is checked.** It isn't. The spec speaks of files, so only those are read.
-
 ## Rules that must always hold
 1. No suspected value appears in full in anything that the checker prints: not in a line shown for
    another finding, a file's name, an exemption's reason or an error.
@@ -19,6 +10,10 @@
 6. Checking changes none of my files, and sends nothing anywhere.
 
 ## Other rules
+- "Any output" is meant literally. If a password is `admin`, that word is hidden in file names and
+  in the report's own wording too, although a reader may guess it from the gap.
+- A placeholder is declared only by an option, and never by a comment in a checked file.
+- A format without comments, such as JSON, can't have exemptions.
 - A marker with no reason is a mistake even on a line with no finding, and the exit code is 1.
 - The marker has to begin a comment, outside any string. Its reason ends where the comment does.
 - An exempt value is still suspected, so it's hidden, and its repeats on other lines are flagged.
