@@ -136,6 +136,47 @@ test "an exemption ends at any kind of line break" with scenarios {
   })
 }
 
+test "a setting inside quotes is listed with its repeats, and hidden in them" with scenarios {
+  files = [
+    ("compose.yml", "environment:\n  - \"POSTGRES_PASSWORD=marmot77\"\n"),
+    ("notes.md", "Use marmot77 and api_key = \"k9xq2mzv7lp4w8rt\"\n"),
+  ]
+  expected = """
+    Finding 1: score 85, in 1 place
+      +55 its name says that it's a secret
+      +30 it looks random
+      notes.md:1:29: Use ******** and api_key = "********"
+
+    Finding 2: score 70, in 2 places
+      +55 its name says that it's a secret
+      +15 it mixes letters and digits
+      compose.yml:2:24: - "POSTGRES_PASSWORD=********"
+      It also appears at:
+      notes.md:1:5: Use ******** and api_key = "********"
+
+    Checked 2 files, and found 2 suspected values.
+
+    """
+  with_files(files, () => {
+    expect run_command("compose.yml notes.md") == CommandResult { exit_code: 1, stdout: expected }
+  })
+}
+
+test "a setting inside quotes may be a placeholder or a reference" with scenarios {
+  compose = """
+    environment:
+      - 'POSTGRES_PASSWORD=marmot77'
+      - "DB_PASSWORD=marmot77"  # the demo
+      - "ADMIN_PASSWORD=$DB_PASSWORD"
+
+    """
+  task = "\{\"env\": [\n  \"POSTGRES_PASSWORD=marmot77\",\n  \"MODE=dev\"\n]}\n"
+  with_files([("compose.yml", compose), ("task.json", task)], () => {
+    expect run_command("compose.yml task.json --placeholder marmot77")
+      == CommandResult { stdout: "Checked 2 files, and found 0 suspected values.\n" }
+  })
+}
+
 // The rest of this file compares the program with a model, on generated projects.
 
 // Some of these contain or overlap each other, and some have quotes or bytes beyond ASCII.
