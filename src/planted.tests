@@ -1,0 +1,73 @@
+// These tests plant a value in each kind of line that gives it no quotes of its own. They know
+// what they planted, so they notice if the checker takes any more or less for the value.
+import ./checking { Source }
+
+// `line` has `VALUE` where the value goes, and a password there may contain any of the `marks`.
+// `excerpt` is how a report shows the line.
+data Frame { file: Text, line: Text, excerpt: Text, marks: Text }
+
+fn Frame.holding(self, value: Str) -> Source {
+  Source { name: @file, text: copy @line.replace("VALUE", value).bytes }
+}
+
+// A value in the middle of a command ends at most punctuation, but not at these.
+const word_marks = "!#%+-/:=@^|>~"
+const setting_marks = word_marks + ",;&<()[]\{}"
+
+fn quoted_frames() -> List<Frame> {
+  lines = [
+    ("compose.yml", "  - Q_PASSWORD=VALUE_Q", setting_marks),
+    ("compose.yml", "  - Q_PASSWORD=VALUE_Q  # the '90s demo", setting_marks),
+    ("task.json", "  Q_PASSWORD=VALUE_Q,", setting_marks),
+    ("task.json", "[Q_PASSWORD=VALUE_Q,Q_MODE=dev_Q]", setting_marks),
+    ("deploy.sh", "export Q_PASSWORD=VALUE_Q; psql", setting_marks),
+    ("deploy.sh", "docker run -e Q_PASSWORD=VALUE_Q db", word_marks),
+    ("app.py", "run(env=[Q_PASSWORD=VALUE_Q])", word_marks),
+    ("app.py", "connect(Q_Host=db;Password=VALUE_Q)", word_marks),
+  ]
+  lines.flat_map(((file, pattern, marks)) => {
+    ["\"", "'", "`", "\\\""].map(quote => {
+      line = pattern.replace("Q_", quote).replace("_Q", quote)
+      Frame { file, line, excerpt: line.trim().replace("VALUE", "********"), marks }
+    })
+  })
+}
+
+const frames: List<Frame> = quoted_frames()
+
+// More than this could make the whole line look random, which would hide more of it.
+type Picks = List<u8> where it.size <= 2
+
+fn Frame.password(self, picks: Picks) -> Text {
+  "marmot{picks.map(pick => "{Char(@marks.bytes[Int(pick) % @marks.size])}").join("")}77"
+}
+
+fn flagged(source: Source, declared: [List<u8>] = []) -> List<Text> {
+  checking.check([copy source], declared).places.map(place => place.value.utf8_lossy())
+}
+
+test "a password is one value, which is listed and hidden wherever it appears" (picks: Picks) {
+  for frame in frames {
+    password = frame.password(picks)
+    notes = Source { name: "notes.md", text: copy "Use {password} today.".bytes }
+    sources = [frame.holding(password), notes]
+    found = checking.check(sources).places
+      .map(place => (place.value.utf8_lossy(), place.excerpt.utf8_lossy()))
+    expect found == [(password, frame.excerpt), (password, "Use ******** today.")]
+  }
+}
+
+test "a declared placeholder isn't flagged, but a longer value is" (picks: Picks) {
+  for frame in frames {
+    password = frame.password(picks)
+    expect flagged(frame.holding(password), [copy password.bytes]).is_empty()
+    for size in 4..password.size {
+      expect flagged(frame.holding(password), [copy password.bytes[..size]]) == [password]
+    }
+  }
+}
+
+test "a variable or an obvious placeholder isn't flagged" {
+  value = each("$DB_PASSWORD", `${DB_PASSWORD}`, "changeme", "<your-password>", "<db-pass>")
+  for frame in frames { expect flagged(frame.holding(value)) == [] }
+}
