@@ -19,6 +19,8 @@
 - An exempt value is still suspected, so it's hidden, and its repeats on other lines are flagged.
 - A placeholder has to match exactly. What's inside one isn't flagged, but a longer value is.
 - In a file of placeholders, blank lines and those that begin with `#` are left out.
+- A value inside quotes never takes in the closing quote, even after `:`. A doubled quote, as in
+  `'PASSWORD=it''s'`, doesn't close them.
 - A value under six bytes, or an everyday word, is listed only where it scores as a credential.
 - A private key is reported, declared and exempted by its first line of base64, or for OpenSSH its
   second.

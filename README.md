@@ -62,6 +62,17 @@ report.
 It holds all the text in memory. On four cores, 150 MB of source in 10,000 files takes about four
 seconds.
 
+## Where a value ends
+A value in quotes of its own ends at its closing quote. One without them ends like this:
+
+- **A setting that begins its line** runs to the end of the line, without a comment. Straight after
+  `=`, it ends at a space if it has four bytes by then, as in `PASSWORD=swordfish42 ./run`.
+- **In a setting that's inside quotes,** such as `- "PASSWORD=swordfish42"`, the closing quote and
+  what follows it aren't part of the value.
+
+Elsewhere, as in a sentence, where a value ends is a guess. It's taken to end at a space, a quote or
+punctuation such as `,`, `;` or `&`, and the excerpt hides the rest of the word too.
+
 ## What's proved
 - No value that's flagged or exempt appears in full in the report or in the errors about files.
   Every run masks its output and searches it again until none is left.

@@ -1,6 +1,7 @@
 // Pulls the values that are worth scoring out of a line: its quoted strings, its assignments, and
 // anything that has a credential's shape.
 import ./bindings
+import ./endings { Layout }
 import ./names
 import ./quotes
 import ./randomness
@@ -46,7 +47,7 @@ pub fn syntax_of(file_name: Str) -> Syntax {
 
 pub fn find(line: Line) -> List<Candidate> {
   strings = quotes.strings_in(line.text)
-  var found = line.unquoted_values(spans.merged(strings))
+  var found = line.unquoted_values(spans.merged(strings), Layout(line.text, strings))
   for span in strings {
     found.push(Candidate { value: span, extent: span, name: line.name_at(span.start) else [] })
   }
@@ -111,7 +112,7 @@ fn Line.may_start_value(self, at: Size) -> Bool {
 }
 
 // `strings` are the line's quoted stretches, merged.
-fn Line.unquoted_values(self, strings: [Span]) -> List<Candidate> {
+fn Line.unquoted_values(self, strings: [Span], layout: Layout) -> List<Candidate> {
   comment_start = @comment_start(strings)
   var found = List<Candidate>(), last_end = 0, is_last_a_credential = false
   for at in 0..@text.size {
@@ -126,8 +127,9 @@ fn Line.unquoted_values(self, strings: [Span]) -> List<Candidate> {
     }
 
     if @syntax is :settings and (@follows_sole_name(at) or @is_continuation(at)) {
-      extent = @rest_of_setting(at)
-      found.push(Candidate { value: @setting_value(extent), extent, name })
+      rest = @rest_of_setting(at)
+      value = @setting_value(layout.before_closing_quote(rest))
+      found.push(Candidate { value, extent: layout.extent_within(rest), name })
       continue
     }
 
@@ -139,7 +141,7 @@ fn Line.unquoted_values(self, strings: [Span]) -> List<Candidate> {
     last_end = value.end
     is_last_a_credential = is_credential
     if @is_literal(value, spans.is_inside(strings, at)) {
-      found.push(Candidate { value, extent: @extent_of(value), name })
+      found.push(Candidate { value, extent: layout.extent_within(@extent_of(value)), name })
     }
   }
 

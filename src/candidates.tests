@@ -22,6 +22,18 @@ test "punctuation stays in a setting's value" {
   expect named(:settings, "export PASSWORD=a#b;c(d),e=f") == ["a#b;c(d),e=f"]
 }
 
+test "a setting inside quotes ends before the quote that closes it" {
+  expect named(:settings, each(`- "password: hunter2"`, `"""PASSWORD=hunter2"""`)) == ["hunter2"]
+  expect named(:settings, `- "PASSWORD=hunter2 ./run"`) == ["hunter2"]
+  expect named(:settings, `- "PASSWORD=hunter2'x" # the '90s`) == ["hunter2'x"]
+  expect named(:settings, `- "PASSWORD=hunter2\"x,"`) == [`hunter2\"x,`]
+  expect named(:settings, `- 'PASSWORD=hunter2''x'`) == ["hunter2''x"]
+}
+
+test "quotes inside a value don't end it" {
+  expect named(:settings, `PASSWORD=hunter2"x"y`) == [`hunter2"x"y`]
+}
+
 test "values in commands, markup and connection strings" {
   text = each(
     "PASSWORD=hunter2 ./run",

@@ -3,8 +3,8 @@
 import ./checking { Source }
 
 // `line` has `VALUE` where the value goes, and a password there may contain any of the `marks`.
-// `excerpt` is how a report shows the line.
-data Frame { file: Text, line: Text, excerpt: Text, marks: Text }
+// `shown` is what an excerpt shows after it.
+data Frame { file: Text, line: Text, shown: Text, marks: Text }
 
 fn Frame.holding(self, value: Str) -> Source {
   Source { name: @file, text: copy @line.replace("VALUE", value).bytes }
@@ -28,14 +28,14 @@ fn quoted_frames() -> List<Frame> {
   lines.flat_map(((file, pattern, marks)) => {
     ["\"", "'", "`", "\\\""].map(quote => {
       line = pattern.replace("Q_", quote).replace("_Q", quote)
-      Frame { file, line, excerpt: line.trim().replace("VALUE", "********"), marks }
+      Frame { file, line, shown: line.cut_text("VALUE").1 else panic("it has a value"), marks }
     })
   })
 }
 
 const frames: List<Frame> = quoted_frames()
 
-// More than this could make the whole line look random, which would hide more of it.
+// Three marks could spell `://`, and a URL is rightly discounted.
 type Picks = List<u8> where it.size <= 2
 
 fn Frame.password(self, picks: Picks) -> Text {
@@ -51,9 +51,10 @@ test "a password is one value, which is listed and hidden wherever it appears" (
     password = frame.password(picks)
     notes = Source { name: "notes.md", text: copy "Use {password} today.".bytes }
     sources = [frame.holding(password), notes]
-    found = checking.check(sources).places
-      .map(place => (place.value.utf8_lossy(), place.excerpt.utf8_lossy()))
-    expect found == [(password, frame.excerpt), (password, "Use ******** today.")]
+    places = checking.check(sources).places
+    expect places.map(place => place.value.utf8_lossy()) == [password, password]
+    expect places[0].excerpt.utf8_lossy().cut_text("********").1 == frame.shown
+    expect places[1].excerpt.utf8_lossy() == "Use ******** today."
   }
 }
 

@@ -49,6 +49,11 @@ fn is_misread(line: [u8], start: Size, at: Size, after: Size) -> Bool {
     and line[start..at].trim_end().last() is some('=' | ':' | '(' | ',' | '>')
 }
 
+// Returns whether the quote only stands for itself, as in YAML's 'it''s'. A triple one doesn't.
+pub fn is_doubled(line: [u8], at: Size) -> Bool {
+  line.get(at + 1) == line[at] and line.get(at + 2) != line[at]
+}
+
 fn texts(line: Str) -> List<Text> { strings_in(line).map(span => span.of(line).utf8_lossy()) }
 
 expect texts(`f("a", 'b', "")`) == ["a", "", "b"]
