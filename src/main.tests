@@ -177,6 +177,99 @@ test "a setting inside quotes may be a placeholder or a reference" with scenario
   })
 }
 
+test "a setting that's followed by a command is the same value as elsewhere" with scenarios {
+  files = [
+    ("app.py", "password = \"marmot77\"\n"),
+    ("deploy.sh", "export PGPASSWORD=marmot77; psql\n"),
+  ]
+  expected = """
+    Finding 1: score 70, in 2 places
+      +55 its name says that it's a secret
+      +15 it mixes letters and digits
+      app.py:1:13: password = "********"
+      deploy.sh:1:19: export PGPASSWORD=********
+
+    Checked 2 files, and found 1 suspected value.
+
+    """
+  with_files(files, () => {
+    expect run_command("app.py deploy.sh") == CommandResult { exit_code: 1, stdout: expected }
+  })
+}
+
+test "a placeholder may be followed by a command" with scenarios {
+  script = """
+    PASSWORD=marmot77&&psql
+    mysqldump --password=marmot77|gzip
+    mysqldump \\
+      --password=marmot77>out.sql
+
+    """
+  files = [
+    ("deploy.sh", script[..]),
+    ("ci.yml", "script:\n  - export PGPASSWORD=marmot77; psql\n"),
+    ("Makefile", "load:\n\tPGPASSWORD=marmot77; psql\n"),
+  ]
+  with_files(files, () => {
+    expect run_command("deploy.sh ci.yml Makefile --placeholder marmot77")
+      == CommandResult { stdout: "Checked 3 files, and found 0 suspected values.\n" }
+  })
+}
+
+test "a script is known by its first line" with scenarios {
+  files = [
+    ("run", "#!/usr/bin/env bash\nPASSWORD=marmot77;psql\n"),
+    ("notes.md", "Log in with marmot77 today.\n"),
+  ]
+  expected = """
+    Finding 1: score 70, in 2 places
+      +55 its name says that it's a secret
+      +15 it mixes letters and digits
+      run:2:10: PASSWORD=********
+      It also appears at:
+      notes.md:1:13: Log in with ******** today.
+
+    Checked 2 files, and found 1 suspected value.
+
+    """
+  with_files(files, () => {
+    expect run_command("run notes.md") == CommandResult { exit_code: 1, stdout: expected }
+  })
+}
+
+test "a password may have a semicolon in a .env file, or in quotes" with scenarios {
+  files = [(".env", "PASSWORD=marmot77;x9\n"), ("deploy.sh", "PASSWORD=\"marmot77;x9\"; psql\n")]
+  expected = """
+    Finding 1: score 70, in 2 places
+      +55 its name says that it's a secret
+      +15 it mixes letters and digits
+      .env:1:10: PASSWORD=********
+      deploy.sh:1:11: PASSWORD="********"; psql
+
+    Checked 2 files, and found 1 suspected value.
+
+    """
+  with_files(files, () => {
+    expect run_command(".env deploy.sh --placeholder marmot77")
+      == CommandResult { exit_code: 1, stdout: expected }
+  })
+}
+
+test "a sign in a password's first four bytes doesn't end it" with scenarios {
+  expected = """
+    Finding 1: score 70, in 1 place
+      +55 its name says that it's a secret
+      +15 it mixes letters and digits
+      setup.sh:2:10: PASSWORD=********
+
+    Checked 1 file, and found 1 suspected value.
+
+    """
+  with_files([("setup.sh", "cat > .env <<EOF\nPASSWORD=ab&marmot7\nEOF\n")], () => {
+    expect run_command("setup.sh") == CommandResult { exit_code: 1, stdout: expected }
+  })
+}
+
 // The rest of this file compares the program with a model, on generated projects.
 
 // Some of these contain or overlap each other, and some have quotes or bytes beyond ASCII.
