@@ -21,6 +21,9 @@
 - In a file of placeholders, blank lines and those that begin with `#` are left out.
 - A value inside quotes never takes in the closing quote, even after `:`. A doubled quote, as in
   `'PASSWORD=it''s'`, doesn't close them.
+- A sign such as `;` or `>` doesn't end a value if it's in quotes, in a template such as
+  `{{ key | quote }}`, or in brackets that begin the value, as in `<password>`. Spaces may come
+  between the `=` and a value that such a sign ends.
 - A value under six bytes, or an everyday word, is listed only where it scores as a credential.
 - A private key is reported, declared and exempted by its first line of base64, or for OpenSSH its
   second.

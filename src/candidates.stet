@@ -9,8 +9,9 @@ import ./reasons { Reason }
 import ./shapes
 import ./spans { Span }
 
-// In code, `key = abc` names a variable. In a file of settings, it gives a value.
-pub type Syntax = code | settings
+// In code, `key = abc` names a variable. In a file of settings, it gives a value, as it does in a
+// shell script, where a command may follow.
+pub type Syntax = code | settings | shell
 
 pub data Line {
   text: [u8],
@@ -24,12 +25,15 @@ pub data Candidate {
   extent: Span,  // The value may really reach this far, so a report hides all of it.
   name: List<u8> = [],
   shape: Reason? = none,
+  runs_into_command: Bool = false,  // If so, it may be worth hiding, but it isn't the value.
 }
 
 const code_extensions = names.vocabulary("""
   c cc cjs clj cpp cs cxx dart erl ex exs go groovy h hpp hs htm html java js jsx kt kts lua m mjs ml mm php
   pl pm py pyi r rb rs s scala stet svelte swift ts tsx vb vue zig
   """)
+
+const shells = names.vocabulary("sh bash zsh")
 
 // How many bytes before a value are searched for its name.
 const name_reach = 120
@@ -39,15 +43,21 @@ const operators = ascii_set("=:")
 const not_first_in_value = ascii_set(" \t\"'`\\=:>")
 const word_enders = ascii_set(" \t\"'`\\,;&<)}]")
 
-pub fn syntax_of(file_name: Str) -> Syntax {
-  is_code =
-    file_name.cut_last('.').1 is some(last) and code_extensions.has(last.lower_ascii().bytes)
-  if is_code { :code } else { :settings }
+pub fn syntax_of(file_name: Str, text: [u8] = []) -> Syntax {
+  extension = (file_name.cut_last('.').1 else "").lower_ascii()
+  if shells.has(extension.bytes) or begins_with_shell(text) { return :shell }
+  if code_extensions.has(extension.bytes) { :code } else { :settings }
+}
+
+// Returns whether the first line is like `#!/bin/sh` or `#!/usr/bin/env bash`.
+fn begins_with_shell(text: [u8]) -> Bool {
+  command = text.strip_prefix("#!") else return false
+  command.cut('\n').0.words().any(word => shells.has(word.cut_last('/').1 else word))
 }
 
 pub fn find(line: Line) -> List<Candidate> {
   strings = quotes.strings_in(line.text)
-  var found = line.unquoted_values(spans.merged(strings), Layout(line.text, strings))
+  var found = line.unquoted_values(Layout(line.text, strings, line.syntax))
   for span in strings {
     found.push(Candidate { value: span, extent: span, name: line.name_at(span.start) else [] })
   }
@@ -111,12 +121,14 @@ fn Line.may_start_value(self, at: Size) -> Bool {
   @text[at - 1] is ' ' | '\t' | '=' | '>' or @text[..at].ends_with(":-")
 }
 
-// `strings` are the line's quoted stretches, merged.
-fn Line.unquoted_values(self, strings: [Span], layout: Layout) -> List<Candidate> {
+fn Line.unquoted_values(self, layout: Layout) -> List<Candidate> {
+  strings = layout.quoted
   comment_start = @comment_start(strings)
-  var found = List<Candidate>(), last_end = 0, is_last_a_credential = false
+
+  // These are how far the last word, any value and a credential's value have reached.
+  var found = List<Candidate>(), word_end = 0, value_end = 0, credential_end = 0
   for at in 0..@text.size {
-    if not @may_start_value(at) or (at < last_end and is_last_a_credential) { continue }
+    if not @may_start_value(at) or at < credential_end { continue }
     is_bare_code = @syntax is :code and at < comment_start and not spans.is_inside(strings, at)
     if is_bare_code and not @is_embedded_setting(at) { continue }
     name = @name_at(at) else continue
@@ -126,22 +138,36 @@ fn Line.unquoted_values(self, strings: [Span], layout: Layout) -> List<Candidate
       continue
     }
 
-    if @syntax is :settings and (@follows_sole_name(at) or @is_continuation(at)) {
+    if @syntax is not :code and (@follows_sole_name(at) or @is_continuation(at)) {
       rest = @rest_of_setting(at)
-      value = @setting_value(layout.before_closing_quote(rest))
-      found.push(Candidate { value, extent: layout.extent_within(rest), name })
+      whole = @setting_value(layout.before_closing_quote(rest))
+      value = layout.before_command(whole)
+      extent = layout.extent_within(rest)
+      found.push(Candidate { value, extent, name })
+      if value != whole {
+        found.push(Candidate { value: whole, extent, name, runs_into_command: true })
+      }
+
       continue
     }
 
     // Inside another value, as in `url=/?token=abc`, only a credential's name starts a new one.
     is_credential = names.meaning(name).is_credential
-    if not is_credential and (at < last_end or @text[at - 1] != '=') { continue }
+    if not is_credential and (at < value_end or @text[at - 1] != '=') { continue }
 
-    value = @run_from(at, word_enders)
-    last_end = value.end
-    is_last_a_credential = is_credential
-    if @is_literal(value, spans.is_inside(strings, at)) {
-      found.push(Candidate { value, extent: layout.extent_within(@extent_of(value)), name })
+    // A word such as `a=abcd|b=efgh` has many values, but it's only searched and weighed once.
+    is_new_word = at >= word_end
+    if is_new_word { word_end = @run_from(at, word_enders).end }
+    word = Span { start: at, end: word_end }
+    value = layout.before_command(word)
+    value_end = max(value_end, value.end)
+    if is_credential { credential_end = value.end }
+
+    extent = layout.extent_within(@extent_of(word))
+    is_in_string = spans.is_inside(strings, at)
+    if @is_literal(value, is_in_string) { found.push(Candidate { value, extent, name }) }
+    if value != word and is_new_word and @is_literal(word, is_in_string) {
+      found.push(Candidate { value: word, extent, name, runs_into_command: true })
     }
   }
 
@@ -221,13 +247,13 @@ fn Line.is_literal(self, span: Span, is_in_string: Bool) -> Bool {
   // This is how a URL's query, a connection string or a command line gives a value.
   is_parameter = @text[span.start - 1] == '='
     and @text.get(span.end) is not some(',' | ')')
-    and (@syntax is :settings or is_in_string)
+    and (@syntax is not :code or is_in_string)
   is_parameter or @is_directive(span) or randomness.has_letter_and_digit(value)
 }
 
 // Returns whether the line is only a name in small letters and this value, as in a .netrc file.
 fn Line.is_directive(self, value: Span) -> Bool {
-  @syntax is :settings
+  @syntax is not :code
     and value.end == @text.size
     and not @text.ends_with(".")
     and @text[..value.start].trim().all(byte => byte is 'a'..='z' | '_' | '-')

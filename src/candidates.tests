@@ -4,6 +4,7 @@ fn named(syntax: Syntax, text: Str) -> List<Text> {
   line = Line { text: second else first, previous: if second is none { "" } else { first }, syntax }
   find(line)
     .filter(candidate => names.meaning(candidate.name).is_credential)
+    .filter(candidate => not candidate.runs_into_command)
     .map(candidate => candidate.value.of(line.text).utf8_lossy())
 }
 
@@ -32,6 +33,24 @@ test "a setting inside quotes ends before the quote that closes it" {
 
 test "quotes inside a value don't end it" {
   expect named(:settings, `PASSWORD=hunter2"x"y`) == [`hunter2"x"y`]
+}
+
+test "a sign doesn't end a value if it's escaped or quoted, or would leave under four bytes" {
+  value = each(`hunter\;2`, `$'hunter;2'`, "hun;ter2;x", "hun|ter2", "abc && run")
+  expect named(:shell, "PASSWORD={value}") == [value]
+  expect named(:shell, `run "--password=hunter|2"`) == ["hunter|2"]
+  expect named(:shell, "password: hunter;2") == ["hunter;2"]
+  expect named(:settings, "PASSWORD=abc; run") == ["abc;"]
+  expect named(:shell, each("PASSWORD=abcd;run", "password = abcd | run")) == ["abcd"]
+}
+
+test "a sign doesn't cut a template or a placeholder in two" {
+  value = each(`{{ key | quote }}`, "<%= key %>", "%(key)s", "db-$(hostname)", "<key>", "[a|b]")
+  expect named(:shell, "PASSWORD={value};run") == [value]
+}
+
+test "the command after a value may have a value too" {
+  expect named(:shell, "run --password=hunter2|SECRET=sesame cat") == ["hunter2", "sesame"]
 }
 
 test "values in commands, markup and connection strings" {
@@ -105,6 +124,14 @@ test "a string is a candidate even without a name" {
 test "a file's extension says whether it's code" {
   expect syntax_of(each("a.py", "src/A.JS")) == :code
   expect syntax_of(each(".env", "a.yml", "Dockerfile", "a.py/config")) == :settings
+}
+
+test "a shell script is known by its name or its first line" {
+  expect syntax_of(each("a.sh", "bin/a.bash", "a.zsh")) == :shell
+  first_line = each("#!/bin/sh", "#! /bin/zsh -e", "#!/usr/bin/env -S bash -e")
+  expect syntax_of(each("run", "run.pl"), "{first_line}\nls") == :shell
+  text = each("#!/bin/fish", "#!/opt/sh/python", "#!/bin/perl\nexec sh", "\n#!/bin/sh", "# sh")
+  expect syntax_of(each("sh", "a.fish", "a.sh/run"), text) == :settings
 }
 
 test "every candidate lies inside its extent, and that inside the line" (

@@ -47,7 +47,7 @@ fn is_distinctive(value: [u8]) -> Bool { value.size >= 6 and not everyday_values
 
 // Returns what was found on each line, by its index. Most lines have nothing, and are left out.
 fn assess(source: Source, declared: [List<u8>]) -> Map<Int, Assessment> {
-  syntax = candidates.syntax_of(source.name)
+  syntax = candidates.syntax_of(source.name, source.text)
   lines = source.text.lines()
   whole_of: Str? = if source.text.trim().has('\n') { none } else { source.name }
   pem_parts = pem.find(lines)

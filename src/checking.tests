@@ -33,6 +33,17 @@ test "an excerpt hides what may be the rest of a value" {
   expect places(["PASSWORD=correct horse battery"]) == ["f1:1:10 PASSWORD=********"]
 }
 
+test "an excerpt hides a value that's only doubtful with the command after it" {
+  lead = each("", "run ")
+  text = "#!/bin/sh\n{lead}mode=abcd|k9xq2mzv7lp4w8rt ; use hunter2\npassword: hunter2"
+  expect places([text])[0].cut(' ').1 == "{lead}mode=******** ; use ********"
+}
+
+test "but not an ordinary value before a command" {
+  expect places(["#!/bin/sh\nMODE=debug;run --password=hunter2"])
+    == ["f1:2:27 MODE=debug;run --password=********"]
+}
+
 test "a value inside another is listed there too" {
   outcome = check(sources_of(["password: hunter2\nsecret: hunter2000"]))
   expect outcome.places.map(place => (place.line_number, place.value.utf8_lossy()))
@@ -121,6 +132,8 @@ const fragments: List<Text> = [
   "(",
   ")",
   ",",
+  ";",
+  "|",
   "<",
   ">",
   "</",
@@ -143,10 +156,16 @@ const fragments: List<Text> = [
 
 test "any jumble is checked, and each place is where its value is" (
   picks: List<u8>,
-  is_code: Bool,
+  syntax: candidates.Syntax,
 ) {
   text = picks.map(pick => fragments[Int(pick) % fragments.size]).join("")
-  sources = [Source { name: if is_code { "a.py" } else { "a" }, text: text.bytes }]
+  name = match syntax {
+    :code => "a.py"
+    :settings => "a"
+    :shell => "a.sh"
+  }
+
+  sources = [Source { name, text: text.bytes }]
   for place in check(sources).places {
     expect text.bytes.lines()[place.line_number - 1][place.column - 1..].starts_with(place.value)
   }

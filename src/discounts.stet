@@ -20,6 +20,10 @@ const templates: List<(Text, Text)> = [
   ("\{%", "%}"),
 ]
 
+pub fn begins_template(text: [u8]) -> Bool {
+  templates.any(((opener, _)) => text.starts_with(opener))
+}
+
 // Returns whether the text could name a variable. `DB_PASS2` and `dbPass` could, but `uperS3cret`
 // is more likely the rest of a password.
 fn is_variable(text: [u8]) -> Bool {

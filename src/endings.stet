@@ -1,17 +1,46 @@
 // Finds what ends a value that has no quotes of its own, from the punctuation around it.
+import ./candidates { Syntax }
+import ./discounts
 import ./quotes
 import ./spans { Span }
+import ./value_set
+
+const shell_signs = ascii_set(";&|)>")
+const bracket_pairs: List<(u8, u8)> = [('(', ')'), ('{', '}'), ('[', ']'), ('<', '>')]
 
 // What's known of a whole line, so that it needn't be searched again for each value.
 pub type Layout {
   text: [u8],
+  syntax: Syntax,
   strings: List<Span>,  // These are in order of their ends, and may nest.
+  pub readonly quoted: List<Span>,  // These are the strings, merged.
+  closers: Map<Size, Size>,  // This leads from each opening bracket to the one that matches it.
 }
 
-pub fn Layout.new(text: [u8], strings: [Span]) -> Layout {
+pub fn Layout.new(text: [u8], strings: [Span], syntax: Syntax) -> Layout {
   from text
 
-  Layout { text, strings: strings.sorted_by(string => string.end) }
+  Layout {
+    text,
+    syntax,
+    strings: strings.sorted_by(string => string.end),
+    quoted: spans.merged(strings),
+    // Code is full of brackets, but no command follows a value there.
+    closers: if syntax is :code { Map() } else { match_brackets(text) },
+  }
+}
+
+fn match_brackets(text: [u8]) -> Map<Size, Size> {
+  var closers = Map<Size, Size>()
+  for (opener, closer) in bracket_pairs {
+    var open = List<Size>()
+    for at in text.find_or_end(opener)..text.size {
+      if text[at] == opener { open.push(at) }
+      if text[at] == closer and open.pop() is some(start) { closers[start] = at }
+    }
+  }
+
+  closers
 }
 
 // Returns the span as far as the quote that closes the innermost string which it begins in.
@@ -37,3 +66,39 @@ pub fn Layout.extent_within(self, reach: Span) -> Span {
 }
 
 fn Layout.follows_equals(self, at: Size) -> Bool { @text[..at].trim_end().ends_with("=") }
+
+// Returns the value without a command that follows it, as in `KEY=abcd; run`.
+pub fn Layout.before_command(self, value: Span) -> Span {
+  if not @follows_equals(value.start) or spans.is_inside(@quoted, value.start) { return value }
+  var at = value.start
+  while at < value.end {
+    if @is_command_sign(at) {
+      kept = @text[value.start..at].trim_end()
+      if not value_set.can_hold(kept) { break }
+      return Span { start: value.start, end: value.start + kept.size }
+    }
+
+    at = (@stand_in_closer(value, at) else at) + 1
+  }
+
+  value
+}
+
+fn Layout.is_command_sign(self, at: Size) -> Bool {
+  is_sign = if @syntax is :shell {
+    shell_signs.has(@text[at]) and @text[at - 1] != '\\'
+  } else {
+    @text[at..] is [';', ' ' | '\t', ..]
+  }
+
+  is_sign and not spans.is_inside(@quoted, at)
+}
+
+// If a stand-in such as `<password>` or `{{ key | quote }}` opens at this position in the value,
+// returns where it closes. Half of one would be taken for a password.
+fn Layout.stand_in_closer(self, value: Span, at: Size) -> Size? {
+  is_template = discounts.begins_template(@text[at..])
+  if not is_template and at != value.start { return none }
+  closer = try @closers.get(if is_template and @text[at] is '$' | '#' | '%' { at + 1 } else { at })
+  if closer < value.end { closer } else { none }
+}

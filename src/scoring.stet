@@ -101,6 +101,7 @@ pub fn assess(line: Line, parts: [pem.Part] = []) -> Assessment {
     if reasons.score(evidence) < doubt_threshold { continue }
 
     doubtful.push(candidate.extent)
+    if candidate.runs_into_command { continue }
     if is_in_block(parts, candidate.value) { evidence.push(:in_block) }
     if discount_for(line.text, candidate) is some(discount) { evidence.push(discount) }
     if reasons.score(evidence) >= reasons.threshold {

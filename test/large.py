@@ -43,3 +43,9 @@ assert not re.search(r"ghp_|[A-Za-z0-9]{12}", report), "part of a token was show
 for number, piece in enumerate(["a=", '"', "\\", "a: ", "://a:b", "sk-", '"# stray:allow" ']):
     write(f"lines/{number}.txt", piece * (1_000_000 // len(piece)))
 assert check("lines", 0) == "Checked 7 files, and found 0 suspected values.\n"
+
+# In a script, each sign ends one value and lets another begin, all in the same word.
+for number, piece in enumerate(["a=abcd|", "a=ab|pw=null|", "pw=null>", "{{"]):
+    write(f"scripts/{number}.sh", "run -" + piece * (1_000_000 // len(piece)))
+    write(f"scripts/{number}.bash", "mode=" + piece * (1_000_000 // len(piece)))
+assert check("scripts", 0) == "Checked 8 files, and found 0 suspected values.\n"
