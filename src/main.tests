@@ -270,6 +270,29 @@ test "a sign in a password's first four bytes doesn't end it" with scenarios {
   })
 }
 
+test "a reference with a space in it isn't flagged, but its default is" with scenarios {
+  script = [
+    "SECRET_KEY=$(openssl rand -hex 32)",
+    "PASSWORD=$(cat file | head -1); psql",
+    `PASSWORD=${PW:?set it first}`,
+    "PASSWORD=$DB_PASSWORD; psql",
+    "PASSWORD=<your-password>",
+    `PASSWORD=${PW:-marmot77}`,
+  ].join("\n") + "\n"
+  expected = """
+    Finding 1: score 70, in 1 place
+      +55 its name says that it's a secret
+      +15 it mixes letters and digits
+      deploy.sh:6:16: PASSWORD=********
+
+    Checked 2 files, and found 1 suspected value.
+
+    """
+  with_files([("deploy.sh", script), ("Makefile", "PASSWORD=$(shell cat file)\nall:\n")], () => {
+    expect run_command("deploy.sh Makefile") == CommandResult { exit_code: 1, stdout: expected }
+  })
+}
+
 // The rest of this file compares the program with a model, on generated projects.
 
 // Some of these contain or overlap each other, and some have quotes or bytes beyond ASCII.
