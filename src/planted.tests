@@ -51,12 +51,15 @@ fn script_frames() -> List<Frame> {
 
 fn other_frames() -> List<Frame> {
   lines = [
-    (".env", "PASSWORD=VALUE"),
-    ("ci.yml", "  - export PGPASSWORD=VALUE; psql"),
-    ("Makefile", "\tPGPASSWORD=VALUE;\tpsql"),
-    ("db.ini", "password = VALUE; for the demo"),
+    (".env", "PASSWORD=VALUE", "", setting_marks),
+    ("ci.yml", "  - export PGPASSWORD=VALUE; psql", "", setting_marks),
+    ("Makefile", "\tPGPASSWORD=VALUE;\tpsql", "", setting_marks),
+    ("db.ini", "password = VALUE; for the demo", "", setting_marks),
+    ("db.yml", "password: VALUE # the demo", " # the demo", setting_marks),
+    ("notes.md", "Run psql --password=VALUE today.", " today.", word_marks),
+    ("app.py", "env = '''\nPASSWORD=VALUE\n'''", "", word_marks),
   ]
-  lines.map(((file, line)) => Frame { file, line, shown: "", marks: setting_marks })
+  lines.map(((file, line, shown, marks)) => Frame { file, line, shown, marks })
 }
 
 const frames: List<Frame> = quoted_frames() + script_frames() + other_frames()
@@ -97,4 +100,31 @@ test "a declared placeholder isn't flagged, but a longer value is" (picks: Picks
 test "a variable or an obvious placeholder isn't flagged" {
   value = each("$DB_PASSWORD", `${DB_PASSWORD}`, "changeme", "<your-password>", "<db-pass>")
   for frame in frames { expect flagged(frame.holding(value)) == [] }
+}
+
+// Outside brackets, nearly all of these would end a value.
+table Piece | text: Str {
+  word      | " file"
+  pipe      | " | head"
+  sequence  | "; true"
+  spaced    | " ; true"
+  both      | "&&true"
+  comment   | " # why"
+  list      | ", more"
+  redirect  | "<in>out"
+  group     | " (a b)"
+  command   | " $(c d)"
+  variable  | ` ${e:?f g}`
+}
+
+type Pieces = List<Piece> where it.size <= 4
+
+test "a reference isn't flagged, whatever is in it, but a password in it is" (pieces: Pieces) {
+  inside = pieces.map(piece => piece.text).join("")
+  for frame in frames {
+    expect flagged(frame.holding("$(cat{inside})")) == []
+    expect flagged(frame.holding("$\{PW:?set{inside}}")) == []
+    expect flagged(frame.holding("$\{PW:-marmot77{inside}}")) == ["marmot77"]
+    expect flagged(frame.holding("$(psql --password=marmot77 -c{inside})")) == ["marmot77"]
+  }
 }
