@@ -53,6 +53,21 @@ test "the command after a value may have a value too" {
   expect named(:shell, "run --password=hunter2|SECRET=sesame cat") == ["hunter2", "sesame"]
 }
 
+test "a reference runs to its matching bracket" {
+  value = each("$(cat (a b) c)", `$(cat "a b")`, `${A:?b c}-$(d e)`, "$(cat a)-b")
+  line = each("PASSWORD=VALUE ./run", "run --password=VALUE -v", `export "PASSWORD=VALUE"`)
+  expect named(each(:settings, :shell), line.replace("VALUE", value)) == [value]
+}
+
+test "a sign doesn't end a reference's default" {
+  expect named(:shell, each(`A=${PW:-hunter|2}`, `A=${PW:=hunter|2}`)) == ["hunter|2"]
+}
+
+test "without that bracket, it's read like any other value" {
+  expect named(:settings, each("PASSWORD=$(hunter2 (a) b", `- "PASSWORD=$(hunter2" # :)`))
+    == ["$(hunter2"]
+}
+
 test "values in commands, markup and connection strings" {
   text = each(
     "PASSWORD=hunter2 ./run",

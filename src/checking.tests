@@ -141,6 +141,7 @@ const fragments: List<Text> = [
   "*",
   "é",
   "$\{",
+  "$(",
   "}",
   "://",
   "@",

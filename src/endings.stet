@@ -20,13 +20,14 @@ pub type Layout {
 pub fn Layout.new(text: [u8], strings: [Span], syntax: Syntax) -> Layout {
   from text
 
+  // Only references and signs need these, and matching them on every line would be slow.
+  may_need_brackets = text.has('$') or syntax is :shell or (syntax is :settings and text.has(';'))
   Layout {
     text,
     syntax,
     strings: strings.sorted_by(string => string.end),
     quoted: spans.merged(strings),
-    // Code is full of brackets, but no command follows a value there.
-    closers: if syntax is :code { Map() } else { match_brackets(text) },
+    closers: if may_need_brackets { match_brackets(text) } else { Map() },
   }
 }
 
@@ -43,9 +44,27 @@ fn match_brackets(text: [u8]) -> Map<Size, Size> {
   closers
 }
 
+// If `$(` or `${` is at the position, returns where the bracket that matches it ends.
+pub fn Layout.reference_end(self, at: Size) -> Size? {
+  if @text[at..] is not ['$', '(' | '{', ..] { return none }
+  closer = try @closers.get(at + 1)
+  is_past_closing_quote = spans.is_inside(@quoted, at) and not spans.is_inside(@quoted, closer)
+  if is_past_closing_quote { none } else { closer + 1 }
+}
+
+// Returns the text up to one of the enders. If it begins with a reference, those in it don't count.
+pub fn Layout.word_from(self, start: Size, enders: AsciiSet) -> Span {
+  var end = @reference_end(start)
+    else return Span { start, end: start + @text[start..].find_in_or_end(enders) }
+
+  while end < @text.size and not enders.has(@text[end]) { end = @reference_end(end) else (end + 1) }
+  Span { start, end }
+}
+
 // Returns the span as far as the quote that closes the innermost string which it begins in.
 pub fn Layout.before_closing_quote(self, span: Span) -> Span {
-  var inside = span.start
+  // A reference may have quotes of its own, as in "KEY=$(cat "$file")".
+  var inside = if @reference_end(span.start) is some(end) { end - 1 } else { span.start }
   for string in @strings[@strings.partition_point(each => each.end < inside)..] {
     if string.end >= span.end { break }
     if string.start > inside { continue }
@@ -70,6 +89,9 @@ fn Layout.follows_equals(self, at: Size) -> Bool { @text[..at].trim_end().ends_w
 // Returns the value without a command that follows it, as in `KEY=abcd; run`.
 pub fn Layout.before_command(self, value: Span) -> Span {
   if not @follows_equals(value.start) or spans.is_inside(@quoted, value.start) { return value }
+
+  // The default in `${KEY:=abcd|e}` is read as it would be in quotes.
+  if @syntax is :shell and @text[..value.start].ends_with(":=") { return value }
   var at = value.start
   while at < value.end {
     if @is_command_sign(at) {
@@ -97,6 +119,7 @@ fn Layout.is_command_sign(self, at: Size) -> Bool {
 // If a stand-in such as `<password>` or `{{ key | quote }}` opens at this position in the value,
 // returns where it closes. Half of one would be taken for a password.
 fn Layout.stand_in_closer(self, value: Span, at: Size) -> Size? {
+  if @closers.is_empty() { return none }
   is_template = discounts.begins_template(@text[at..])
   if not is_template and at != value.start { return none }
   closer = try @closers.get(if is_template and @text[at] is '$' | '#' | '%' { at + 1 } else { at })

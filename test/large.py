@@ -49,3 +49,9 @@ for number, piece in enumerate(["a=abcd|", "a=ab|pw=null|", "pw=null>", "{{"]):
     write(f"scripts/{number}.sh", "run -" + piece * (1_000_000 // len(piece)))
     write(f"scripts/{number}.bash", "mode=" + piece * (1_000_000 // len(piece)))
 assert check("scripts", 0) == "Checked 8 files, and found 0 suspected values.\n"
+
+# References may nest or follow each other without end, and may never close.
+write("references/nested.sh", "run " + "pw=$( " * 150_000 + ")" * 150_000)
+for number, piece in enumerate(["pw=$( ", "pw=${a}", "pw=${a}|", "'pw=$(a)' "]):
+    write(f"references/{number}.sh", "run -x " + piece * (1_000_000 // len(piece)))
+assert check("references", 0) == "Checked 5 files, and found 0 suspected values.\n"
