@@ -22,8 +22,8 @@
 - A value inside quotes never takes in the closing quote, even after `:`. A doubled quote, as in
   `'PASSWORD=it''s'`, doesn't close them.
 - A sign such as `;` or `>` doesn't end a value if it's in quotes, in a template such as
-  `{{ key | quote }}`, or in brackets that begin the value, as in `<password>`. Spaces may come
-  between the `=` and a value that such a sign ends.
+  `{{ key | quote }}`, or in the brackets of a value that begins with some, as in `<id>/<key>`.
+  Spaces may come between the `=` and a value that such a sign ends.
 - A reference's brackets are matched by counting, even those in quotes. If the reference begins in
   quotes, the matching bracket has to be in quotes too.
 - A value under six bytes, or an everyday word, is listed only where it scores as a credential.

@@ -47,6 +47,7 @@ test "a sign doesn't end a value if it's escaped or quoted, or would leave under
 test "a sign doesn't cut a template or a placeholder in two" {
   value = each(`{{ key | quote }}`, "<%= key %>", "%(key)s", "db-$(hostname)", "<key>", "[a|b]")
   expect named(:shell, "PASSWORD={value};run") == [value]
+  expect named(:shell, "SECRET=<id>/<key>;run") == ["<id>/<key>"]
 }
 
 test "the command after a value may have a value too" {
