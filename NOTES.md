@@ -1,5 +1,11 @@
 # Notes
 
+## Open questions about the spec
+- **Whether a quoted setting's value always reaches the closing quote.** It doesn't: the quote is
+  only the latest that it can end. So `- "PASSWORD=open sesame"` gives `open`, since the rest may be
+  a command. In the middle of a line, `"Password=marmot77;x9"` gives `marmot77`, since it may be a
+  connection string. The excerpt hides the rest in both.
+
 ## Rules that must always hold
 1. No suspected value appears in full in anything that the checker prints: not in a line shown for
    another finding, a file's name, an exemption's reason or an error.
@@ -8,6 +14,8 @@
 4. A value is reported once, with every place where it appears, so I can replace it everywhere.
 5. I'm never told that all is well when a file couldn't be read.
 6. Checking changes none of my files, and sends nothing anywhere.
+7. Where README.md says that a value ends, the suspected value is the password itself. A declared
+   placeholder isn't flagged there, but a longer value that begins with it is.
 
 ## Other rules
 - "Any output" is meant literally. If a password is `admin`, that word is hidden in file names and

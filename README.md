@@ -69,20 +69,21 @@ A value in quotes of its own ends at its closing quote. One without them ends li
   `=`, it ends at a space if it has four bytes by then, as in `PASSWORD=swordfish42 ./run`.
 - **In a setting that's inside quotes,** such as `- "PASSWORD=swordfish42"`, the closing quote and
   what follows it aren't part of the value.
-- **A value that begins with `$(` or `${`** doesn't end before the matching bracket, if that's on its
-  line. It's then judged as it would be in double quotes, so the default in `${PW:-swordfish42}` is
-  flagged.
+- **A value that begins with `$(` or `${`** doesn't end before the matching bracket, if that's on
+  its line. It's then judged as it would be in double quotes, so the default in `${PW:-swordfish42}`
+  is flagged.
 - **In a shell script,** a value after `=` that's outside all quotes also ends at the first `;`,
   `&`, `|`, `)` or `>` that has no backslash before it. That's a file whose name ends in `.sh`,
   `.bash` or `.zsh`, or whose first line begins with `#!` and names `sh`, `bash` or `zsh`.
 - **In other files,** such a value also ends at a `;` that has a space or a tab after it. So
   `PASSWORD=sword;fish42` in a .env file is one value.
 
-Those last two rules don't apply if they'd leave fewer than four bytes. Where they do, the excerpt
-hides what follows too, since it may belong to the password.
+Those last two rules don't apply if they'd leave fewer than four bytes. Where one of them ends a
+value, the excerpt hides what follows too, since it may belong to the password.
 
-Elsewhere, as in a sentence, where a value ends is a guess. It's taken to end at a space, a quote or
-punctuation such as `,`, `;` or `&`, and the excerpt hides the rest of the word too.
+Elsewhere, as in a sentence, where a value ends is a guess. There, and in the middle of a command,
+it's taken to end at a space, a quote, a backslash or punctuation such as `,`, `;` or `&` at the
+latest. The excerpt hides the rest of the word too.
 
 ## What's proved
 - No value that's flagged or exempt appears in full in the report or in the errors about files.
@@ -96,6 +97,8 @@ punctuation such as `,`, `;` or `&`, and the excerpt hides the rest of the word 
   every place is exempt and no exemption lacks a reason.
 
 ## What's only tested
-Which values are suspected, reading folders, encodings and options, the syntax of an exemption,
-and grouping the places into a report. Whole reports are also compared with a model on generated
-projects, and the built program is run on a project of 40 MB.
+Which values are suspected and where each one ends, reading folders, encodings and options, the
+syntax of an exemption, and grouping the places into a report. The proofs are about the value as it
+was read, so generated passwords are planted in many kinds of line, and have to come back exactly.
+Whole reports are also compared with a model on generated projects, and the built program is run on
+a project of 40 MB.

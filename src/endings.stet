@@ -52,7 +52,8 @@ pub fn Layout.reference_end(self, at: Size) -> Size? {
   if is_past_closing_quote { none } else { closer + 1 }
 }
 
-// Returns the text up to one of the enders. If it begins with a reference, those in it don't count.
+// Returns the text up to one of the enders. A word that begins with a reference doesn't end inside
+// that one, or inside any that follow it.
 pub fn Layout.word_from(self, start: Size, enders: AsciiSet) -> Span {
   var end = @reference_end(start)
     else return Span { start, end: start + @text[start..].find_in_or_end(enders) }
