@@ -55,7 +55,10 @@ fn assess(source: Source, declared: [List<u8>]) -> Map<Int, Assessment> {
   for index, text in lines {
     line = Line { text, previous: lines.get(index - 1) else [], syntax, whole_of }
     var assessment = scoring.assess(line, pem_parts.get(index) else [])
+
+    // Placeholders go first, or a value could give way to one and never be flagged.
     assessment.suspects.retain(suspect => not placeholders.covers(declared, text, suspect.span))
+    assessment.suspects = scoring.without_overlaps(assessment.suspects)
     if not assessment.doubtful.is_empty() { assessments[index] = assessment }
   }
 

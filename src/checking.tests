@@ -97,6 +97,11 @@ test "a value that only contains a placeholder is flagged" {
   expect flagged("password: hunter2000", "hunter2") == ["hunter2000"]
 }
 
+test "that holds even if the placeholder would score more" {
+  token = "ghp_q7Zk2LmX9vRt4Bw8NcY3pHs6Jd"
+  expect flagged("password = \"{token}:marmot77\"", token) == ["{token}:marmot77"]
+}
+
 fn flagged_lines(text: Str) -> List<Int> {
   outcome = check(sources_of([text]))
   outcome.places.filter(place => place.exemption is none).map(place => place.line_number)

@@ -11,7 +11,7 @@ import ./value_set
 pub data Suspect { span: Span, reasons: List<Reason> }
 
 pub data Assessment {
-  suspects: List<Suspect> = [],  // These are in order, and don't overlap.
+  suspects: List<Suspect> = [],  // These may overlap.
   doubtful: List<Span> = [],     // A report hides these, even where they fell short of suspicion.
 }
 
@@ -70,7 +70,7 @@ fn discount_for(line: [u8], candidate: Candidate) -> Reason? {
 }
 
 // Where suspects overlap, keeps the one that scores more, or else the shorter.
-fn without_overlaps(suspects: [Suspect]) -> List<Suspect> {
+pub fn without_overlaps(suspects: [Suspect]) -> List<Suspect> {
   var kept = List<Suspect>()
   for suspect in suspects.sorted_by(each => each.span.start) {
     if kept.last() is some(last) and suspect.span.start < last.span.end {
@@ -109,7 +109,7 @@ pub fn assess(line: Line, parts: [pem.Part] = []) -> Assessment {
     }
   }
 
-  Assessment { suspects: without_overlaps(suspects), doubtful }
+  Assessment { suspects, doubtful }
 }
 
 fn is_in_block(parts: [pem.Part], span: Span) -> Bool {

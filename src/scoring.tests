@@ -1,4 +1,6 @@
-fn suspects_in(text: Str) -> List<Suspect> { assess(Line { text, syntax: :settings }).suspects }
+fn suspects_in(text: Str) -> List<Suspect> {
+  without_overlaps(assess(Line { text, syntax: :settings }).suspects)
+}
 
 fn values_in(text: Str) -> List<Text> {
   suspects_in(text).map(suspect => suspect.span.of(text).utf8_lossy())
