@@ -34,6 +34,8 @@
   Spaces may come between the `=` and a value that such a sign ends.
 - A reference's brackets are matched by counting, even those in quotes. If the reference begins in
   quotes, the matching bracket has to be in quotes too.
+- Where suspected values overlap, each is reported, unless another inside it scores as much. The
+  inner one then stands for it.
 - A value under six bytes, or an everyday word, is listed only where it scores as a credential.
 - A private key is reported, declared and exempted by its first line of base64, or for OpenSSH its
   second.

@@ -58,7 +58,7 @@ fn assess(source: Source, declared: [List<u8>]) -> Map<Int, Assessment> {
 
     // Placeholders go first, or a value could give way to one and never be flagged.
     assessment.suspects.retain(suspect => not placeholders.covers(declared, text, suspect.span))
-    assessment.suspects = scoring.without_overlaps(assessment.suspects)
+    assessment.suspects = scoring.without_wrappers(assessment.suspects)
     if not assessment.doubtful.is_empty() { assessments[index] = assessment }
   }
 

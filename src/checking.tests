@@ -50,6 +50,16 @@ test "a value inside another is listed there too" {
     == [(1, "hunter2"), (2, "hunter2"), (2, "hunter2000")]
 }
 
+test "a value that overlaps a likelier one is still listed, and hidden where it's repeated" {
+  setting =
+    each("user=bob1;password=swordfish", "password=swordfish;x=ghp_q7Zk2LmX9vRt4Bw8NcY3pHs6Jd")
+  found = places(["secret = \"{setting}\"", `Use swordfish and api_key = "k9xq2mzv7lp4w8rt"`])
+  expect found.filter(place => place.starts_with("f2:")) == [
+    `f2:1:5 Use ******** and api_key = "********"`,
+    `f2:1:30 Use ******** and api_key = "********"`,
+  ]
+}
+
 const body: List<Text> = [
   "MIIBq7Zk2LmX9vRt4Bw8NcY3pHs6JdE5gUa1FoK0iVx7+/Zk",
   "Hs6JdE5gUa1FoK0iVx7q7Zk2LmX9vRt4Bw8NcY3p/+Rt4Bw8",

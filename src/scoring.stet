@@ -69,21 +69,23 @@ fn discount_for(line: [u8], candidate: Candidate) -> Reason? {
   if discounts.is_sentence(value) { :sentence } else { none }
 }
 
-// Where suspects overlap, keeps the one that scores more, or else the shorter.
-pub fn without_overlaps(suspects: [Suspect]) -> List<Suspect> {
+// Leaves out each suspect that has another inside it which scores as much. Giving way to any other
+// wouldn't be safe, since only a value's own bytes are sure to be hidden wherever it appears.
+pub fn without_wrappers(suspects: [Suspect]) -> List<Suspect> {
   var kept = List<Suspect>()
-  for suspect in suspects.sorted_by(each => each.span.start) {
-    if kept.last() is some(last) and suspect.span.start < last.span.end {
-      if suspect.rank() > last.rank() { kept[kept.size - 1] = suspect }
-    } else {
-      kept.push(suspect)
-    }
+  for suspect in suspects.sorted_by(each => (each.span.end, each.span.size(), -each.score())) {
+    nearby = kept[kept.partition_point(each => each.span.end <= suspect.span.start)..]
+    if not nearby.any(inner => suspect.gives_way_to(inner)) { kept.push(suspect) }
   }
 
   kept
 }
 
-fn Suspect.rank(self) -> (Int, Int) { (reasons.score(@reasons), -@span.size()) }
+fn Suspect.score(self) -> Int { reasons.score(@reasons) }
+
+fn Suspect.gives_way_to(self, inner: Suspect) -> Bool {
+  @span.covers(inner.span) and inner.score() >= @score()
+}
 
 // `parts` are the pieces of keys and certificates on this line, in order.
 pub fn assess(line: Line, parts: [pem.Part] = []) -> Assessment {

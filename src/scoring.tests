@@ -1,5 +1,5 @@
 fn suspects_in(text: Str) -> List<Suspect> {
-  without_overlaps(assess(Line { text, syntax: :settings }).suspects)
+  without_wrappers(assess(Line { text, syntax: :settings }).suspects)
 }
 
 fn values_in(text: Str) -> List<Text> {
