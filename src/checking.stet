@@ -86,7 +86,7 @@ spec fn has_all_repeats(
     every end in start..=line.size {
       if suspects.values.has(line[start..end])
           and is_distinctive(line[start..end])
-          and not placeholders.covers(declared, line, Span { start, end }) {
+          and not placeholders.is_covered(declared, line, Span { start, end }) {
         any place in places {
           place.file == file
             and place.line_number == line_number
@@ -139,7 +139,7 @@ fn places_on_line(
   for at, span in found {
     invariant every done in found[..at] {
       if is_distinctive(line[done.start..done.end])
-          and not placeholders.covers(declared, line, done) {
+          and not placeholders.is_covered(declared, line, done) {
         any place in places {
           place.column == done.start + 1 and place.value == line[done.start..done.end]
         }

@@ -9,21 +9,48 @@ pub fn parse(text: [u8]) -> List<List<u8>> {
   })
 }
 
+// True if a placeholder appears in the line, and reaches over the whole span.
+pub spec fn is_covered(declared: [List<u8>], line: [u8], span: Span) -> Bool {
+  any placeholder in declared {
+    any at in 0..=span.start {
+      appears_at(line, placeholder, at) and span.end <= at + placeholder.size
+    }
+  }
+}
+
 // Returns whether the span is a placeholder or a part of one, as the password in a declared URL is.
 // A longer value that only contains a placeholder isn't covered.
 pub fn covers(declared: [List<u8>], line: [u8], span: Span) -> Bool {
   require span.end <= line.size
 
   claim if declared.has(line[span.start..span.end]) { result }
-  claim if result {
-    any placeholder in declared { placeholder.size >= span.size() }
+  claim result == is_covered(declared, line, span)
+
+  declared.any(placeholder => reaches_over(placeholder, line, span))
+}
+
+fn reaches_over(placeholder: [u8], line: [u8], span: Span) -> Bool {
+  require span.end <= line.size
+
+  claim if placeholder == line[span.start..span.end] { result }
+  claim result == any at in 0..=span.start {
+    appears_at(line, placeholder, at) and span.end <= at + placeholder.size
   }
 
+  if placeholder.size < span.size() { return false }
+
   // Wherever a placeholder fits in this window, it reaches over the whole span.
-  declared.any(placeholder => {
-    placeholder.size >= span.size()
-      and line[
-        max(span.end - placeholder.size, 0)..min(span.start + placeholder.size, line.size)
-      ].contains(placeholder)
-  })
+  start = max(span.end - placeholder.size, 0)
+  window = line[start..min(span.start + placeholder.size, line.size)]
+  prove every at in 0..=span.start {
+    if appears_at(line, placeholder, at) and span.end <= at + placeholder.size {
+      appears_at(window, placeholder, at - start)
+    }
+  }
+
+  prove every at in 0..=window.size {
+    if appears_at(window, placeholder, at) { appears_at(line, placeholder, start + at) }
+  }
+
+  window.contains(placeholder)
 }
