@@ -65,12 +65,21 @@ fn assess(source: Source, declared: [List<u8>]) -> Map<Int, Assessment> {
   assessments
 }
 
-// True if a place's exemption, or its lack of one, is what its own line says.
-spec fn follows_its_line(place: Place, source: Source) -> Bool {
+// True if a place's value is at its column, outside any placeholder, and is exempt if the line is.
+spec fn fits_line(place: Place, line: [u8], declared: [List<u8>]) -> Bool {
+  start = place.column - 1
+  end = start + place.value.size
+  0 <= start
+    and end <= line.size
+    and line[start..end] == place.value
+    and not placeholders.is_covered(declared, line, Span { start, end })
+    and (place.exemption is not none) == exemptions.is_exempt(line)
+}
+
+spec fn follows_its_line(place: Place, source: Source, declared: [List<u8>]) -> Bool {
   place.file == source.name
     and 1 <= place.line_number <= source.text.lines().size
-    and (place.exemption is not none)
-      == exemptions.is_exempt(source.text.lines()[place.line_number - 1])
+    and fits_line(place, source.text.lines()[place.line_number - 1], declared)
 }
 
 // True if the places have each distinctive suspect that's on this line and isn't a placeholder.
@@ -121,9 +130,7 @@ fn places_on_line(
   claim every place in result { not declared.has(place.value) }
   claim every place in result { suspects.values.has(place.value) }
   claim every place in result {
-    place.file == file
-      and place.line_number == line_number
-      and (place.exemption is not none) == exemptions.is_exempt(line)
+    place.file == file and place.line_number == line_number and fits_line(place, line, declared)
   }
 
   claim has_all_repeats(result, file, line_number, line, suspects, declared)
@@ -172,7 +179,7 @@ fn places_in(
   from source
   claim every place in result { not declared.has(place.value) }
   claim every place in result { suspects.values.has(place.value) }
-  claim every place in result { follows_its_line(place, source) }
+  claim every place in result { follows_its_line(place, source, declared) }
   claim lists_all_repeats(result, source, suspects, declared)
 
   nothing = Assessment {}
@@ -221,7 +228,7 @@ pub fn check(sources: [Source], declared: [List<u8>] = []) -> Outcome {
   claim every place in result.places { not declared.has(place.value) }
   claim every place in result.places { result.suspects.values.has(place.value) }
   claim every place in result.places {
-    any source in sources { follows_its_line(place, source) }
+    any source in sources { follows_its_line(place, source, declared) }
   }
 
   claim every source in sources {
