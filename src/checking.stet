@@ -1,5 +1,7 @@
 // Checks a set of files in two passes. The first decides which values are suspected, and the second
 // finds every place where one of them appears, whether or not it looks suspicious there.
+part checking_terms
+
 import cores
 import ./candidates { Line }
 import ./context
@@ -45,33 +47,6 @@ const everyday_values = names.vocabulary(
 // Returns whether a value is unusual enough that wherever it appears, it's probably the same thing.
 fn is_distinctive(value: [u8]) -> Bool { value.size >= 6 and not everyday_values.has(value) }
 
-// Returns the values that score 50 on one line of a file. Only claims use this.
-fn scored_on(source: Source, index: Int) -> List<Suspect> {
-  lines = source.text.lines()
-  line = Line {
-    text: lines[index],
-    previous: lines.get(index - 1) else [],
-    syntax: candidates.syntax_of(source.name, source.text),
-    whole_of: if source.text.trim().has('\n') { none } else { source.name },
-  }
-
-  scoring.assess(line, pem.find(lines).get(index) else []).suspects
-}
-
-// True if what's kept scored and is no placeholder, and each other such value has a kept one
-// inside.
-spec fn stands_for(kept: [Suspect], scored: [Suspect], line: [u8], declared: [List<u8>]) -> Bool {
-  (every suspect in kept {
-    scored.has(suspect)
-      and suspect.span.end <= line.size
-      and not placeholders.is_covered(declared, line, suspect.span)
-  })
-    and every suspect in scored {
-      placeholders.is_covered(declared, line, suspect.span)
-        or any inner in kept { suspect.span.covers(inner.span) }
-    }
-}
-
 fn worth_reporting(scored: [Suspect], line: [u8], declared: [List<u8>]) -> List<Suspect> {
   claim stands_for(result, scored, line, declared)
 
@@ -79,10 +54,6 @@ fn worth_reporting(scored: [Suspect], line: [u8], declared: [List<u8>]) -> List<
   scoring.without_wrappers(
     scored.filter(suspect => not placeholders.covers(declared, line, suspect.span))
   )
-}
-
-spec fn kept_on(assessments: Map<Int, Assessment>, index: Int) -> [Suspect] {
-  if assessments.get(index) is some(assessment) { assessment.suspects } else { [] }
 }
 
 // Returns what was found on each line, by its index. Most lines have nothing, and are left out.
@@ -110,89 +81,6 @@ fn assess(source: Source, declared: [List<u8>]) -> Map<Int, Assessment> {
   }
 
   assessments
-}
-
-// True if a place's value is at its column, outside any placeholder, and is exempt if the line is.
-spec fn fits_line(place: Place, line: [u8], declared: [List<u8>]) -> Bool {
-  start = place.column - 1
-  end = start + place.value.size
-  0 <= start
-    and end <= line.size
-    and line[start..end] == place.value
-    and not placeholders.is_covered(declared, line, Span { start, end })
-    and (place.exemption is not none) == exemptions.is_exempt(line)
-}
-
-spec fn follows_its_line(place: Place, source: Source, declared: [List<u8>]) -> Bool {
-  place.file == source.name
-    and 1 <= place.line_number <= source.text.lines().size
-    and fits_line(place, source.text.lines()[place.line_number - 1], declared)
-}
-
-spec fn is_listed(places: [Place], file: Str, line_number: Int, line: [u8], span: Span) -> Bool {
-  span.end <= line.size and any place in places {
-    place.file == file
-      and place.line_number == line_number
-      and place.column == span.start + 1
-      and place.value == line[span.start..span.end]
-  }
-}
-
-// True if the places have each distinctive suspect that's on this line and isn't a placeholder.
-spec fn has_all_repeats(
-  places: [Place],
-  file: Str,
-  line_number: Int,
-  line: [u8],
-  suspects: ValueSet,
-  declared: [List<u8>],
-) -> Bool {
-  every start in 0..line.size {
-    every end in start..=line.size {
-      if suspects.values.has(line[start..end])
-          and is_distinctive(line[start..end])
-          and not placeholders.is_covered(declared, line, Span { start, end }) {
-        any place in places {
-          place.file == file
-            and place.line_number == line_number
-            and place.column == start + 1
-            and place.value == line[start..end]
-        }
-      }
-    }
-  }
-}
-
-// True if each value that scored 50, and is no placeholder, has a place or has one inside it that
-// does.
-spec fn lists_all_scored(places: [Place], source: Source, declared: [List<u8>]) -> Bool {
-  every index, line in source.text.lines() {
-    every suspect in scored_on(source, index) {
-      placeholders.is_covered(declared, line, suspect.span)
-        or any inner in scored_on(source, index) {
-          suspect.span.covers(inner.span)
-            and is_listed(places, source.name, index + 1, line, inner.span)
-        }
-    }
-  }
-}
-
-// True if each of the spans that were kept on a line is among the suspects, and is no placeholder.
-spec fn holds_suspect(span: Span, line: [u8], suspects: ValueSet, declared: [List<u8>]) -> Bool {
-  span.end <= line.size
-    and suspects.values.has(line[span.start..span.end])
-    and not placeholders.is_covered(declared, line, span)
-}
-
-spec fn lists_all_repeats(
-  places: [Place],
-  source: Source,
-  suspects: ValueSet,
-  declared: [List<u8>],
-) -> Bool {
-  every index, line in source.text.lines() {
-    has_all_repeats(places, source.name, index + 1, line, suspects, declared)
-  }
 }
 
 fn places_on_line(
@@ -326,14 +214,6 @@ fn suspects_in(sources: [Source], assessments: [Map<Int, Assessment>]) -> ValueS
   suspects
 }
 
-spec fn has_all_kept(
-  suspects: ValueSet,
-  source: Source,
-  assessments: Map<Int, Assessment>,
-) -> Bool {
-  every index, line in source.text.lines() { has_all(suspects, kept_on(assessments, index), line) }
-}
-
 fn add_suspects(edit suspects: ValueSet, source: Source, assessments: Map<Int, Assessment>) {
   claim has_all_kept(suspects, source, assessments)
   claim every value in (old suspects).values { suspects.values.has(value) }
@@ -355,13 +235,6 @@ fn add_from_line(edit suspects: ValueSet, kept: [Suspect], line: [u8]) {
 
   // allow(slow-guard): it nearly always stops at the value's first byte.
   for suspect in kept { suspects.add(suspect.span.of(line)) }
-}
-
-spec fn has_all(suspects: ValueSet, kept: [Suspect], line: [u8]) -> Bool {
-  every suspect in kept {
-    suspect.span.end <= line.size
-      and suspects.values.has(line[suspect.span.start..suspect.span.end])
-  }
 }
 
 // `declared` has the user's placeholders.

@@ -1,0 +1,134 @@
+// The terms that the claims in checking.stet are written in. None of this runs.
+part of checking
+
+// Returns the values that score 50 on one line of a file. This checks `assess`, so the two have to
+// stay apart.
+fn scored_on(source: Source, index: Int) -> List<Suspect> {
+  lines = source.text.lines()
+  line = Line {
+    text: lines[index],
+    previous: lines.get(index - 1) else [],
+    syntax: candidates.syntax_of(source.name, source.text),
+    whole_of: if source.text.trim().has('\n') { none } else { source.name },
+  }
+
+  scoring.assess(line, pem.find(lines).get(index) else []).suspects
+}
+
+// True if each value that scored 50 and isn't a placeholder has a place, or if another that scored
+// 50 is inside it and has one.
+spec fn lists_all_scored(places: [Place], source: Source, declared: [List<u8>]) -> Bool {
+  every index, line in source.text.lines() {
+    every suspect in scored_on(source, index) {
+      placeholders.is_covered(declared, line, suspect.span)
+        or any inner in scored_on(source, index) {
+          suspect.span.covers(inner.span)
+            and is_listed(places, source.name, index + 1, line, inner.span)
+        }
+    }
+  }
+}
+
+spec fn is_listed(places: [Place], file: Str, line_number: Int, line: [u8], span: Span) -> Bool {
+  span.end <= line.size and any place in places {
+    place.file == file
+      and place.line_number == line_number
+      and place.column == span.start + 1
+      and place.value == line[span.start..span.end]
+  }
+}
+
+spec fn lists_all_repeats(
+  places: [Place],
+  source: Source,
+  suspects: ValueSet,
+  declared: [List<u8>],
+) -> Bool {
+  every index, line in source.text.lines() {
+    has_all_repeats(places, source.name, index + 1, line, suspects, declared)
+  }
+}
+
+// True if the places have each distinctive suspect that's on this line and isn't a placeholder.
+spec fn has_all_repeats(
+  places: [Place],
+  file: Str,
+  line_number: Int,
+  line: [u8],
+  suspects: ValueSet,
+  declared: [List<u8>],
+) -> Bool {
+  every start in 0..line.size {
+    every end in start..=line.size {
+      if suspects.values.has(line[start..end])
+          and is_distinctive(line[start..end])
+          and not placeholders.is_covered(declared, line, Span { start, end }) {
+        any place in places {
+          place.file == file
+            and place.line_number == line_number
+            and place.column == start + 1
+            and place.value == line[start..end]
+        }
+      }
+    }
+  }
+}
+
+spec fn follows_its_line(place: Place, source: Source, declared: [List<u8>]) -> Bool {
+  place.file == source.name
+    and 1 <= place.line_number <= source.text.lines().size
+    and fits_line(place, source.text.lines()[place.line_number - 1], declared)
+}
+
+// True if a place's value is at its column, outside any placeholder, and is exempt if the line is.
+spec fn fits_line(place: Place, line: [u8], declared: [List<u8>]) -> Bool {
+  start = place.column - 1
+  end = start + place.value.size
+  0 <= start
+    and end <= line.size
+    and line[start..end] == place.value
+    and not placeholders.is_covered(declared, line, Span { start, end })
+    and (place.exemption is not none) == exemptions.is_exempt(line)
+}
+
+// The rest are only for the helpers' claims.
+
+// True if only values that scored and aren't placeholders are kept, and each of those is either
+// kept or has a kept one inside it.
+spec fn stands_for(kept: [Suspect], scored: [Suspect], line: [u8], declared: [List<u8>]) -> Bool {
+  (every suspect in kept {
+    scored.has(suspect)
+      and suspect.span.end <= line.size
+      and not placeholders.is_covered(declared, line, suspect.span)
+  })
+    and every suspect in scored {
+      placeholders.is_covered(declared, line, suspect.span)
+        or any inner in kept { suspect.span.covers(inner.span) }
+    }
+}
+
+spec fn kept_on(assessments: Map<Int, Assessment>, index: Int) -> [Suspect] {
+  if assessments.get(index) is some(assessment) { assessment.suspects } else { [] }
+}
+
+// True if the span holds one of the suspects, and isn't part of a placeholder.
+spec fn holds_suspect(span: Span, line: [u8], suspects: ValueSet, declared: [List<u8>]) -> Bool {
+  span.end <= line.size
+    and suspects.values.has(line[span.start..span.end])
+    and not placeholders.is_covered(declared, line, span)
+}
+
+spec fn has_all_kept(
+  suspects: ValueSet,
+  source: Source,
+  assessments: Map<Int, Assessment>,
+) -> Bool {
+  every index, line in source.text.lines() { has_all(suspects, kept_on(assessments, index), line) }
+}
+
+spec fn has_all(suspects: ValueSet, kept: [Suspect], line: [u8]) -> Bool {
+  every suspect in kept {
+    suspect.span.end <= line.size
+      and suspects.values.has(line[suspect.span.start..suspect.span.end])
+  }
+}
