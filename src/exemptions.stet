@@ -24,14 +24,30 @@ fn find_marker(line: [u8]) -> Int? {
   while line[from..].find_bytes(marker) is some(offset) {
     start = from + offset
     from = start + marker.size
-    if begins_comment(line, start) and not spans.is_inside(strings, start) { return from }
+    if begins_comment(line, start)
+        and ends_word(line, from)
+        and not spans.is_inside(strings, start) {
+      return from
+    }
   }
 
   none
 }
 
+// The slashes of a URL don't open a comment.
 fn begins_comment(line: [u8], start: Size) -> Bool {
   comment_openers.any(opener => line[..start].trim_end().ends_with(opener))
+    and not line[..start].ends_with("://")
+}
+
+// Returns false for some other word, such as `stray:allowed` or `stray:allow-file`.
+fn ends_word(line: [u8], end: Size) -> Bool {
+  next = line.get(end) else return true
+  if next == '-' {
+    line[end..].starts_with("--")
+  } else {
+    not is_part_of_word(next) and next != '_'
+  }
 }
 
 // Returns the rest of the comment, so that code after it isn't taken for a reason.
@@ -48,11 +64,6 @@ pub fn mark_on(line: [u8]) -> Mark {
   }
 
   end = find_marker(line) else return :unmarked
-
-  // This is some other word, such as `stray:allowed` or `stray:allow-file`.
-  if line.get(end) is some(next) and (is_part_of_word(next) or next == '_') { return :unmarked }
-  if line.get(end) is some('-') and not line[end..].starts_with("--") { return :unmarked }
-
   reason = reason_in(line[end..])
   if reason.any(byte => is_part_of_word(byte)) { :exempt(reason) } else { :no_reason }
 }

@@ -5,6 +5,7 @@ test "an exemption in any kind of comment" {
     "/* stray:allow - for the demo */ a = 1",
     "<a/> <!-- stray:allow for the demo -->",
     `a = "# stray:allow no"; -- stray:allow for the demo`,
+    "# stray:allow-file no # stray:allow for the demo",
   )
   expect mark_on(line) == :exempt("for the demo".bytes)
 }
@@ -32,6 +33,7 @@ test "only the marker itself, at the start of a comment, is one" {
     "# never stray:allow it",
     "# stray:allowed it",
     "# stray:allow-file it",
+    "url: https://stray:allow@host",
     `f("# stray:allow it", password="hunter2")`,
   )
   expect mark_on(line) == :unmarked
