@@ -188,6 +188,9 @@ fn places_in(
 }
 
 fn missing_reasons_in(source: Source) -> List<Location> {
+  claim lists_missing_reasons(result, source)
+  claim every location in result { lacks_reason(location, source) }
+
   var found = List<Location>()
   for index, line in source.text.lines() {
     if exemptions.mark_on(line) is :no_reason {
@@ -251,6 +254,11 @@ pub fn check(sources: [Source], declared: [List<u8>] = []) -> Outcome {
   }
 
   claim every source in sources { lists_all_scored(result.places, source, declared) }
+
+  claim every source in sources { lists_missing_reasons(result.missing_reasons, source) }
+  claim every location in result.missing_reasons {
+    any source in sources { lacks_reason(location, source) }
+  }
 
   assessments = cores.map(sources, source => assess(source, declared))
   suspects = suspects_in(sources, assessments)

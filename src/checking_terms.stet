@@ -91,6 +91,22 @@ spec fn fits_line(place: Place, line: [u8], declared: [List<u8>]) -> Bool {
     and (place.exemption is not none) == exemptions.is_exempt(line)
 }
 
+spec fn lists_missing_reasons(locations: [Location], source: Source) -> Bool {
+  every index, line in source.text.lines() {
+    if exemptions.mark_on(line) is :no_reason {
+      any location in locations {
+        location.file == source.name and location.line_number == index + 1
+      }
+    }
+  }
+}
+
+spec fn lacks_reason(location: Location, source: Source) -> Bool {
+  location.file == source.name
+    and source.text.lines().get(location.line_number - 1) is some(line)
+    and exemptions.mark_on(line) is :no_reason
+}
+
 // The rest are only for the helpers' claims.
 
 // True if only values that scored and aren't placeholders are kept, and each of those is either

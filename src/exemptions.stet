@@ -12,23 +12,61 @@ const comment_closers: List<Text> = ["*/", "-->", "#}", "%>", "*)", "?>"]
 // Bytes beyond ASCII count, so that a reason can be in any language.
 fn is_part_of_word(byte: u8) -> Bool { byte.is_letter() or byte.is_digit() or byte >= 0x80 }
 
-// Returns where the line's marker ends. It has to begin a comment, and not be inside a string.
+// True if the marker is at this position as a word of its own, begins a comment and is in no
+// string.
+spec fn is_marker_at(line: [u8], start: Int) -> Bool {
+  appears_at(line, marker, start)
+    and begins_comment(line, start)
+    and ends_word(line, start + marker.size)
+    and not spans.any_has(quotes.strings_in(line), start)
+}
+
+spec fn is_first_marker(line: [u8], start: Int) -> Bool {
+  is_marker_at(line, start) and every earlier in 0..start { not is_marker_at(line, earlier) }
+}
+
+spec fn is_in_comment(rest: [u8], at: Int) -> Bool {
+  every closer in comment_closers {
+    every start in 0..=at { not appears_at(rest, closer, start) }
+  }
+}
+
+// True if a letter, a digit or a byte beyond ASCII comes before anything that closes a comment.
+spec fn gives_reason(rest: [u8]) -> Bool {
+  any at, byte in rest {
+    byte is 'a'..='z' | 'A'..='Z' | '0'..='9' | 0x80..=0xff and is_in_comment(rest, at)
+  }
+}
+
+// Returns where the line's first marker begins.
 fn find_marker(line: [u8]) -> Int? {
-  claim if result is some(end) {
-    end <= line.size and appears_at(line, marker, end - marker.size)
+  claim if result is some(start) { is_first_marker(line, start) }
+  claim if result is none {
+    every start in 0..line.size { not is_marker_at(line, start) }
   }
 
   if not line.contains(marker) { return none }
   strings = spans.merged(quotes.strings_in(line))
   var from = 0
   while line[from..].find_bytes(marker) is some(offset) {
+    invariant every earlier in 0..from { not is_marker_at(line, earlier) }
+
     start = from + offset
-    from = start + marker.size
-    if begins_comment(line, start)
-        and ends_word(line, from)
-        and not spans.is_inside(strings, start) {
-      return from
+    prove every earlier in from..start { not appears_at(line, marker, earlier) } by {
+      prove not appears_at(line[from..], marker, earlier - from)
     }
+
+    if begins_comment(line, start)
+        and ends_word(line, start + marker.size)
+        and not spans.is_inside(strings, start) {
+      return start
+    }
+
+    from = start + 1
+  }
+
+  prove every later in from..line.size { not appears_at(line, marker, later) } by {
+    prove not appears_at(line[from..], marker, later - from)
   }
 
   none
@@ -36,6 +74,8 @@ fn find_marker(line: [u8]) -> Int? {
 
 // The slashes of a URL don't open a comment.
 fn begins_comment(line: [u8], start: Size) -> Bool {
+  require start <= line.size
+
   comment_openers.any(opener => line[..start].trim_end().ends_with(opener))
     and not line[..start].ends_with("://")
 }
@@ -51,10 +91,36 @@ fn ends_word(line: [u8], end: Size) -> Bool {
 }
 
 // Returns the rest of the comment, so that code after it isn't taken for a reason.
-fn reason_in(rest: [u8]) -> [u8] {
-  var reason = rest
-  for closer in comment_closers { reason = reason.cut_bytes(closer).0 }
-  reason.trim_start_chars(ascii_set(":- \t")).trim_end()
+fn comment_in(rest: [u8]) -> [u8] {
+  claim result.size <= rest.size and result == rest[..result.size]
+  claim every at in 0..rest.size { (at < result.size) == is_in_comment(rest, at) }
+
+  var end = rest.size
+  for index, closer in comment_closers {
+    invariant 0 <= end <= rest.size
+    invariant every done in comment_closers[..index] {
+      every start in 0..end { not appears_at(rest, done, start) }
+    }
+
+    invariant end == rest.size or any done in comment_closers { appears_at(rest, done, end) }
+
+    if rest.find_bytes(closer) is some(start) { end = min(end, start) }
+  }
+
+  rest[..end]
+}
+
+fn reason_in(rest: [u8]) -> [u8]? {
+  claim (result is not none) == gives_reason(rest)
+  claim if result is some(reason) {
+    reason.any(byte => byte is 'a'..='z' | 'A'..='Z' | '0'..='9' | 0x80..=0xff)
+  }
+
+  comment = comment_in(rest)
+  word = try comment.find_where(byte => is_part_of_word(byte))
+  reason = comment.trim_start_chars(ascii_set(":- \t")).trim_end()
+  prove reason[word - comment.skip(0, ascii_set(":- \t"))] == comment[word]
+  reason
 }
 
 pub fn mark_on(line: [u8]) -> Mark {
@@ -63,9 +129,19 @@ pub fn mark_on(line: [u8]) -> Mark {
     reason.any(byte => byte is 'a'..='z' | 'A'..='Z' | '0'..='9' | 0x80..=0xff)
   }
 
-  end = find_marker(line) else return :unmarked
-  reason = reason_in(line[end..])
-  if reason.any(byte => is_part_of_word(byte)) { :exempt(reason) } else { :no_reason }
+  claim (result is :unmarked) == every start in 0..line.size { not is_marker_at(line, start) }
+  claim every start in 0..line.size {
+    if is_first_marker(line, start) {
+      if gives_reason(line[start + marker.size..]) {
+        result is :exempt(_)
+      } else {
+        result is :no_reason
+      }
+    }
+  }
+
+  start = find_marker(line) else return :unmarked
+  if reason_in(line[start + marker.size..]) is some(reason) { :exempt(reason) } else { :no_reason }
 }
 
 pub fn is_exempt(line: [u8]) -> Bool { mark_on(line) is :exempt(_) }
@@ -74,4 +150,45 @@ pub fn reason_on(line: [u8]) -> List<u8>? {
   claim (result is not none) == is_exempt(line)
 
   if mark_on(line) is :exempt(reason) { reason } else { none }
+}
+
+// True if the line's first `stray:allow` follows `# `, and there's no quote before it.
+spec fn has_plain_marker(line: [u8], start: Int) -> Bool {
+  appears_at(line, "# stray:allow", start - 2)
+    and (every earlier in 0..start { not appears_at(line, "stray:allow", earlier) })
+    and every byte in line[..start] { byte is not '"' | '\'' | '`' }
+}
+
+// This spells out the usual way to write an exemption, so that a slip in a helper can't hide.
+pub proof fn plain_exemption_counts(line: [u8], start: Size) {
+  require has_plain_marker(line, start), mark_on(line) returns _
+
+  claim if appears_at(line, "stray:allow ", start)
+      and line.get(start + 12) is some('a'..='z' | 'A'..='Z') {
+    mark_on(line) is :exempt(_)
+  }
+
+  claim if line[start..] == "stray:allow".bytes { mark_on(line) is :no_reason }
+
+  prove line[start - 2] == '#' and line[start - 1] == ' '
+  prove appears_at(line, marker, start)
+  prove line[..start].trim_end() == line[..start - 1]
+  prove line[..start - 1].ends_with(comment_openers[0])
+  prove begins_comment(line, start)
+  prove not spans.any_has(quotes.strings_in(line), start)
+
+  if appears_at(line, "stray:allow ", start)
+      and line.get(start + 12) is some('a'..='z' | 'A'..='Z') {
+    rest = line[start + marker.size..]
+    prove rest[0] == ' '
+    prove is_first_marker(line, start)
+    prove every closer in comment_closers {
+      closer.size > 0 and closer.bytes[0] != ' ' and not closer.bytes[0].is_letter()
+    }
+
+    prove is_in_comment(rest, 1)
+    prove gives_reason(rest)
+  }
+
+  if line[start..] == "stray:allow".bytes { prove is_first_marker(line, start) }
 }

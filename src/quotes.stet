@@ -4,13 +4,21 @@ import ./spans { Span }
 // The last is for a string inside another, as in "{\"key\": \"value\"}".
 const delimiters: List<Text> = ["\"", "'", "`", "\\\""]
 
+pub spec fn follows_quote(line: [u8], at: Int) -> Bool {
+  line.get(at - 1) is some('"' | '\'' | '`')
+}
+
 // Returns the span between each pair of quotes. Each kind of quote is paired by itself, so strings
 // inside strings are found too, and an odd quote of one kind doesn't upset the others.
 pub fn strings_in(line: [u8]) -> List<Span> {
+  claim every span in result { follows_quote(line, span.start) }
+
   var found = List<Span>()
   for delimiter in delimiters {
     var open: Size? = none
     for at in positions_of(delimiter, line) {
+      invariant if open is some(start) { follows_quote(line, start) }
+
       after = at + delimiter.size
       if open is some(start) {
         if not is_misread(line, start, at, after) { found.push(Span { start, end: at }) }
@@ -26,6 +34,8 @@ pub fn strings_in(line: [u8]) -> List<Span> {
 
 // Returns where the delimiter appears, other than after a backslash that escapes it.
 fn positions_of(delimiter: [u8], line: [u8]) -> List<Int> {
+  claim every at in result { appears_at(line, delimiter, at) }
+
   line.find_all_bytes(delimiter).filter(at => {
     var start = at
     while start > 0 and line[start - 1] == '\\' { start -= 1 }
