@@ -9,15 +9,37 @@ import ./reasons { Reason }
 import ./value_set { ValueSet }
 
 // One value, with its places and the reasons from the one where it scored most.
-data Finding { reasons: List<Reason>, places: List<Place> }
+data Finding { value: [u8], reasons: List<Reason>, places: List<Place> }
 
 // Returns a finding for each value that has a place which isn't exempt, the highest score first.
 fn findings_of(places: [Place]) -> List<Finding> {
+  from places
+  claim result.all_distinct(finding => finding.value)
+  claim every finding in result {
+    finding.places == places.filter(place => place.value == finding.value)
+      and any place in finding.places { place.exemption is none }
+  }
+
+  claim every place in places {
+    if place.exemption is none {
+      any finding in result { finding.value == place.value }
+    }
+  }
+
   var findings = List<Finding>()
-  for _, group in places.group_by(place => place.value) {
+  groups = places.group_by(place => place.value)
+  for value, group in groups {
+    invariant findings.all_distinct(finding => finding.value)
+    invariant every finding in findings { not _rest.has(finding.value) }
+    invariant every place in places {
+      if place.exemption is none and not _rest.has(place.value) {
+        any finding in findings { finding.value == place.value }
+      }
+    }
+
     if group.all(place => place.exemption is not none) { continue }
     best = group.max_by(place => reasons.score(place.reasons)) else panic("no group is empty")
-    findings.push(Finding { reasons: best.reasons, places: group })
+    findings.push(Finding { value, reasons: best.reasons, places: group })
   }
 
   findings.sorted_by(finding => -reasons.score(finding.reasons))
