@@ -95,8 +95,11 @@ fn main() -> u8 {
   declared = declared_placeholders(options) catch e { return refuse_placeholders(e.reason) }
   files = read_files(options)
   outcome = checking.check(files.sources, declared)
-  is_printed =
-    publish(outcome.suspects, report.write(files, outcome), report.errors(files, outcome))
+  is_printed = publish(
+    outcome.suspects,
+    report.write(files, outcome).join(""),
+    report.errors(files, outcome).join(""),
+  )
   if not is_printed { return exit_incomplete }
   exit_code(files, outcome)
 }

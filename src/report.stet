@@ -1,10 +1,10 @@
 // Words the report. It's only safe to print once it has been through `hiding.without`.
 import printf
 import system
-import ./checking { Outcome, Place }
+import ./checking { Location, Outcome, Place }
 import ./exemptions
 import ./hiding
-import ./reading { Files }
+import ./reading { Files, Skipped, Unreadable }
 import ./reasons { Reason }
 import ./value_set { ValueSet }
 
@@ -55,7 +55,14 @@ fn file_label(suspects: ValueSet, name: Str) -> Text {
   printable(suspects, system.raw_name_bytes(name))
 }
 
+spec fn is_heading(line: Str) -> Bool { line.starts_with("Finding ") }
+
 fn place_line(suspects: ValueSet, place: Place) -> Text {
+  claim result.starts_with(
+    "  {file_label(suspects, place.file)}:{place.line_number}:{place.column}: "
+  )
+  claim not is_heading(result)
+
   location = "{file_label(suspects, place.file)}:{place.line_number}:{place.column}"
   if place.exemption is some(reason) {
     return "  {location}: exempt: {printable(suspects, reason)}\n"
@@ -64,85 +71,161 @@ fn place_line(suspects: ValueSet, place: Place) -> Text {
   "  {location}: {printable(suspects, place.excerpt)}\n"
 }
 
-fn section(title: Str, lines: [Text]) -> Text {
-  if lines.is_empty() { "" } else { "{title}\n{lines.join("")}\n" }
+fn missing_reason_line(suspects: ValueSet, at: Location) -> Text {
+  "  {file_label(suspects, at.file)}:{at.line_number}\n"
+}
+
+fn skipped_line(suspects: ValueSet, file: Skipped) -> Text {
+  "  {file_label(suspects, file.name)}: {file.reason.wording}\n"
+}
+
+fn reason_line(reason: Reason) -> Text {
+  (points, wording) = reasons.weigh(reason)
+  "  {if points > 0 { "+" } else { "" }}{points} {wording}\n"
+}
+
+fn section(title: Text, lines: List<Text>) -> List<Text> {
+  claim every line in lines { result.has(line) }
+  claim if not is_heading(title) and not lines.any(is_heading) { not result.any(is_heading) }
+
+  if lines.is_empty() { [] } else { [title] + lines + ["\n"] }
 }
 
 // Lists the exempt places that aren't already under a finding.
-fn exempt_section(outcome: Outcome) -> Text {
+fn exempt_section(outcome: Outcome) -> List<Text> {
+  claim every place in outcome.places {
+    result.has(place_line(outcome.suspects, place))
+      or any other in outcome.places { other.value == place.value and other.exemption is none }
+  }
+
+  claim not result.any(is_heading)
+
   flagged =
     Set.of(outcome.places.filter(place => place.exemption is none).map(place => place.value))
   exempt = outcome.places.filter(place => not flagged.has(place.value))
-  section("Exempted", exempt.map(place => place_line(outcome.suspects, place)))
+  section("Exempted\n", exempt.map(place => place_line(outcome.suspects, place)))
 }
 
-fn missing_reasons_section(outcome: Outcome) -> Text {
+fn missing_reasons_section(outcome: Outcome) -> List<Text> {
+  claim every at in outcome.missing_reasons {
+    result.has(missing_reason_line(outcome.suspects, at))
+  }
+
+  claim not result.any(is_heading)
+
   section(
-    "Exemptions that don't count, because no reason follows {exemptions.marker}",
-    outcome.missing_reasons.map(
-      at => "  {file_label(outcome.suspects, at.file)}:{at.line_number}\n"
-    ),
+    "Exemptions that don't count, because no reason follows {exemptions.marker}\n",
+    outcome.missing_reasons.map(at => missing_reason_line(outcome.suspects, at)),
   )
 }
 
-fn finding_text(suspects: ValueSet, number: Int, finding: Finding) -> Text {
+fn skipped_section(files: Files, suspects: ValueSet) -> List<Text> {
+  claim every file in files.skipped { result.has(skipped_line(suspects, file)) }
+  claim not result.any(is_heading)
+
+  section("Not checked\n", files.skipped.map(file => skipped_line(suspects, file)))
+}
+
+fn finding_lines(suspects: ValueSet, number: Int, finding: Finding) -> List<Text> {
+  claim result.count(is_heading) == 1
+  claim every place in finding.places { result.has(place_line(suspects, place)) }
+
   count = finding.places.size.with_noun("place", "places")
-  var text = "Finding {number}: score {reasons.score(finding.reasons)}, in {count}\n"
-  for reason in finding.reasons {
-    (points, wording) = reasons.weigh(reason)
-    text.add("  {if points > 0 { "+" } else { "" }}{points} {wording}\n")
-  }
+  heading = "Finding {number}: score {reasons.score(finding.reasons)}, in {count}\n"
 
   // A false alarm may have many repeats, so the places that raised it come first.
+  raised = finding.places.filter(place => not place.reasons.is_empty())
   repeats = finding.places.filter(place => place.reasons.is_empty())
-  for place in finding.places {
-    if not place.reasons.is_empty() { text.add(place_line(suspects, place)) }
+  var body = finding.reasons.map(reason => reason_line(reason))
+  body.append(raised.map(place => place_line(suspects, place)))
+  if not repeats.is_empty() { body.push("  It also appears at:\n") }
+  body.append(repeats.map(place => place_line(suspects, place)))
+  body.push("\n")
+  prove not body.any(is_heading)
+  prove is_heading(heading)
+  [heading] + body
+}
+
+fn findings_section(suspects: ValueSet, findings: [Finding]) -> List<Text> {
+  claim result.count(is_heading) == findings.size
+  claim every finding in findings {
+    every place in finding.places { result.has(place_line(suspects, place)) }
   }
 
-  if not repeats.is_empty() { text.add("  It also appears at:\n") }
-  for place in repeats { text.add(place_line(suspects, place)) }
-  text + "\n"
+  var lines = List<Text>()
+  for index, finding in findings {
+    invariant lines.count(is_heading) == index
+    invariant every done in findings[..index] {
+      every place in done.places { lines.has(place_line(suspects, place)) }
+    }
+
+    lines.append(finding_lines(suspects, index + 1, finding))
+  }
+
+  lines
 }
 
-fn skipped_section(files: Files, suspects: ValueSet) -> Text {
-  section(
-    "Not checked",
-    files.skipped.map(file => "  {file_label(suspects, file.name)}: {file.reason.wording}\n"),
-  )
-}
+fn summary(files: Files, outcome: Outcome, finding_count: Int) -> List<Text> {
+  claim not result.any(is_heading)
 
-pub fn write(files: Files, outcome: Outcome) -> Text {
-  findings = findings_of(outcome.places)
-  var text = ""
-  for index, finding in findings { text.add(finding_text(outcome.suspects, index + 1, finding)) }
-
-  text.add(missing_reasons_section(outcome))
-  text.add(exempt_section(outcome))
-  text.add(skipped_section(files, outcome.suspects))
-
-  var found = findings.size.with_noun("suspected value", "suspected values")
+  var found = finding_count.with_noun("suspected value", "suspected values")
   if not outcome.missing_reasons.is_empty() {
     found.add(
       " and {outcome.missing_reasons.size.with_noun("exemption", "exemptions")} without a reason"
     )
   }
 
-  text.add("Checked {files.sources.size.with_noun("file", "files")}, and found {found}.\n")
+  var lines: List<Text> = [
+    "Checked {files.sources.size.with_noun("file", "files")}, and found {found}.\n",
+  ]
   if not files.unreadable.is_empty() {
     count = files.unreadable.size.with_noun("path", "paths")
-    text.add("The check is incomplete: {count} couldn't be read.\n")
+    lines.push("The check is incomplete: {count} couldn't be read.\n")
   }
 
-  text
+  lines
 }
 
-// Returns what goes to standard error.
-pub fn errors(files: Files, outcome: Outcome) -> Text {
-  if files.sources.is_empty() and files.unreadable.is_empty() {
-    return "stray: there are no text files to check\n"
+// Returns the report's lines, each with its line break.
+pub fn write(files: Files, outcome: Outcome) -> List<Text> {
+  claim result.count(is_heading) == findings_of(outcome.places).size
+  claim every place in outcome.places { result.has(place_line(outcome.suspects, place)) }
+  claim every at in outcome.missing_reasons {
+    result.has(missing_reason_line(outcome.suspects, at))
   }
 
-  files.unreadable
-    .map(file => "stray: can't read {file_label(outcome.suspects, file.name)}: {file.reason}\n")
-    .join("")
+  claim every file in files.skipped { result.has(skipped_line(outcome.suspects, file)) }
+
+  findings = findings_of(outcome.places)
+  flagged = findings_section(outcome.suspects, findings)
+  exempt = exempt_section(outcome)
+  prove every place in outcome.places {
+    flagged.has(place_line(outcome.suspects, place))
+      or exempt.has(place_line(outcome.suspects, place))
+  } by {
+    if findings.first_where(finding => finding.value == place.value) is some(finding) {
+      prove finding.places.has(place)
+    }
+  }
+
+  flagged
+    + missing_reasons_section(outcome)
+    + exempt
+    + skipped_section(files, outcome.suspects)
+    + summary(files, outcome, findings.size)
+}
+
+fn unreadable_line(suspects: ValueSet, file: Unreadable) -> Text {
+  "stray: can't read {file_label(suspects, file.name)}: {file.reason}\n"
+}
+
+// Returns the lines that go to standard error.
+pub fn errors(files: Files, outcome: Outcome) -> List<Text> {
+  claim every file in files.unreadable { result.has(unreadable_line(outcome.suspects, file)) }
+
+  if files.sources.is_empty() and files.unreadable.is_empty() {
+    return ["stray: there are no text files to check\n"]
+  }
+
+  files.unreadable.map(file => unreadable_line(outcome.suspects, file))
 }
