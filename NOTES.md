@@ -45,4 +45,6 @@
 - UTF-16 is read if it has a byte-order mark. A file with a NUL in its first 8,000 bytes is binary.
 - Skipping a binary file or a link doesn't change the exit code. Having no file to check gives 2.
 - `--exclude` patterns start from each folder that's named, and never leave out a file that's named.
+- A name that can't be looked up counts as unreadable, unless it's excluded both as a file and as a
+  folder. So `--exclude cache` passes over it, but `--exclude cache/` doesn't.
 - Folders named .git, .hg and .svn are left out.

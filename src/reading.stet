@@ -35,10 +35,15 @@ pub fn Reader.add(edit self, path: Path, name: Str) {
   stat = io.stat(path) catch e { return @add_unreadable(name, e.reason) }
   match stat?.kind {
     none => @add_unreadable(name, :missing)
-    some(:folder) => @add_folder(path, "{name.trim_end_chars("/")}/".trim_prefix("./"), "")
-    some(:file) => @add_file(path, name.trim_prefix("./"))
+    some(:folder) => @add_folder(path, without_dot("{name.trim_end_chars("/")}/"), "")
+    some(:file) => @add_file(path, without_dot(name))
     else => @add_unreadable(name, :not_file)
   }
+}
+
+// A file is only read once under each name, so `.//a` mustn't become `/a`.
+fn without_dot(name: Str) -> Text {
+  if name.strip_prefix("./") is some(rest) { rest.trim_start_chars("/") } else { name }
 }
 
 pub fn Reader.finish(take self) -> Files { take @files }
@@ -62,8 +67,9 @@ fn Reader.add_folder(edit self, folder: Path, top: Str, below: Str) {
     path: Path = "{folder}/{entry}"
     relative = below + entry
     name = top + relative
+    if @excluded.ignores(relative, true) and @excluded.ignores(relative, false) { continue }
     details = file_details.metadata(path, follow: false) catch e {
-      if not @excluded.ignores(relative, true) { @add_unreadable(name, e.reason) }
+      @add_unreadable(name, e.reason)
       continue
     }
 

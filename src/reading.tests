@@ -46,3 +46,25 @@ test "what can't be read is recorded, and the rest is still read" {
   expect reader.files.unreadable.size == 1 and reader.files.unreadable[0].reason == :denied
   expect names_of(reader).has("p/vendor/b.py")
 }
+
+test "two files aren't taken for one because of how their paths are spelled" {
+  Fs.files["/tmp/a"] = "one".bytes
+  Fs.files["tmp/a"] = "another".bytes
+  var reader = Reader.new([])
+  reader.add("/tmp/a", "/tmp/a")
+  if each(true, false) {
+    reader.add(".//tmp/a", ".//tmp/a")
+  } else {
+    reader.add(".//tmp", ".//tmp")
+  }
+
+  expect names_of(reader) == ["/tmp/a", "tmp/a"]
+}
+
+test "what can't be looked up is only passed over if it would be excluded as a file too" {
+  Fs.denied = ["p/.env"]
+  (pattern, expected) = each((".env/", 1), (".env", 0))
+  var reader = Reader.new([pattern])
+  reader.add("p", "p")
+  expect reader.files.unreadable.size == expected
+}
