@@ -49,9 +49,18 @@ fn refuse_placeholders(reason: system.FsError) -> u8 {
 }
 
 fn read_files(options: Options) -> Files {
+  claim reading.accounts_for_calls(result)
+  claim every file in options.paths { io.stat(file.path()) called }
+
   var reader = reading.Reader.new(options.exclude)
   if options.paths.is_empty() { reader.add(".", ".") }
-  for file in options.paths { reader.add(file.path(), file.text()) }
+  for at, file in options.paths {
+    invariant reading.accounts_for_calls(reader.files)
+    invariant every done in options.paths[..at] { io.stat(done.path()) called }
+
+    reader.add(file.path(), file.text())
+  }
+
   reader.finish()
 }
 

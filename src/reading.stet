@@ -13,7 +13,7 @@ pub table SkipReason | wording: Str {
 }
 
 pub data Skipped { name: Text, reason: SkipReason }
-pub data Unreadable { name: Text, reason: system.FsError }
+pub data Unreadable { path: ProofOnly<Path>, name: Text, reason: system.FsError }
 
 pub data Files {
   sources: List<Source> = [],
@@ -21,9 +21,42 @@ pub data Files {
   unreadable: List<Unreadable> = [],
 }
 
+spec fn is_recorded(files: Files, path: Path) -> Bool {
+  any file in files.unreadable { file.path == path }
+}
+
+// True if each path that couldn't be looked up, listed or read so far is recorded as unreadable,
+// and each text that was read is among the sources.
+pub spec fn accounts_for_calls(files: Files) -> Bool {
+  (every io.stat(path) failed _ { is_recorded(files, path) })
+    and (every io.stat(path) returned found {
+      found?.kind is some(:file | :folder) or is_recorded(files, path)
+    })
+    and (every io.list_names(path) failed _ { is_recorded(files, path) })
+    and (every file_details.metadata(path, _) failed _ { is_recorded(files, path) })
+    and (every file_details.metadata(path, _) returned found {
+      found is not none or is_recorded(files, path)
+    })
+    and (every read_text(path) failed _ { is_recorded(files, path) })
+    and (every read_text(_) returned found {
+      if found is some(text) {
+        any source in files.sources { source.text == text }
+      }
+    })
+}
+
+spec fn keeps_records(before: Files, after: Files) -> Bool {
+  (every file in before.unreadable { is_recorded(after, file.path) })
+    and every source in before.sources { after.sources.has(source) }
+}
+
 const history_folders: List<Text> = [".git/", ".hg/", ".svn/"]
 
-pub type Reader { excluded: glob.Gitignore, seen: Set<Text> = Set(), files: Files = Files {} }
+pub type Reader {
+  excluded: glob.Gitignore,
+  seen: Set<Text> = Set(),
+  pub readonly files: Files = Files {},
+}
 
 // `patterns` say what to leave out of each folder, as the lines of a .gitignore file would.
 pub fn Reader.new(patterns: List<Text>) -> Reader {
@@ -32,12 +65,15 @@ pub fn Reader.new(patterns: List<Text>) -> Reader {
 
 // Adds a file, or all that's below a folder. `name` is what the report calls it.
 pub fn Reader.add(edit self, path: Path, name: Str) {
-  stat = io.stat(path) catch e { return @add_unreadable(name, e.reason) }
+  claim io.stat(path) called
+  claim accounts_for_calls(@files) and keeps_records(old @files, @files)
+
+  stat = io.stat(path) catch e { return @add_unreadable(path, name, e.reason) }
   match stat?.kind {
-    none => @add_unreadable(name, :missing)
+    none => @add_unreadable(path, name, :missing)
     some(:folder) => @add_folder(path, without_dot("{name.trim_end_chars("/")}/"), "")
     some(:file) => @add_file(path, without_dot(name))
-    else => @add_unreadable(name, :not_file)
+    else => @add_unreadable(path, name, :not_file)
   }
 }
 
@@ -48,34 +84,39 @@ fn without_dot(name: Str) -> Text {
 
 pub fn Reader.finish(take self) -> Files { take @files }
 
-fn Reader.add_unreadable(edit self, name: Str, reason: system.FsError) {
-  @files.unreadable.push(Unreadable { name, reason })
+fn Reader.add_unreadable(edit self, path: Path, name: Str, reason: system.FsError) {
+  @files.unreadable.push(Unreadable { path: proof_only(path), name, reason })
 }
 
 // `below` is the way from the folder that the user named to this one, and `top` is what the report
 // calls the former. Each is empty or ends in a slash. This looks up the entries one at a time,
 // since `io.walk` gives up on a whole folder when one lookup fails.
 fn Reader.add_folder(edit self, folder: Path, top: Str, below: Str) {
+  claim accounts_for_calls(@files) and keeps_records(old @files, @files)
+
   entries = io.list_names(folder) catch e {
     return @add_unreadable(
+      folder,
       if top.is_empty() and below.is_empty() { "." } else { top + below },
       e.reason,
     )
   }
 
   for entry in entries {
+    invariant accounts_for_calls(@files) and keeps_records(old @files, @files)
+
     path: Path = "{folder}/{entry}"
     relative = below + entry
     name = top + relative
     if @excluded.ignores(relative, true) and @excluded.ignores(relative, false) { continue }
     details = file_details.metadata(path, follow: false) catch e {
-      @add_unreadable(name, e.reason)
+      @add_unreadable(path, name, e.reason)
       continue
     }
 
-    if @excluded.ignores(relative, details?.kind is some(:folder)) { continue }
+    if details is some(found) and @excluded.ignores(relative, found.kind is :folder) { continue }
     match details?.kind {
-      none => @add_unreadable(name, :missing)
+      none => @add_unreadable(path, name, :missing)
       some(:folder) => @add_folder(path, top, relative + "/")
       some(:file) => @add_file(path, name)
       some(:link) => @files.skipped.push(Skipped { name, reason: :link })
@@ -85,9 +126,11 @@ fn Reader.add_folder(edit self, folder: Path, top: Str, below: Str) {
 }
 
 fn Reader.add_file(edit self, path: Path, name: Str) {
+  claim accounts_for_calls(@files) and keeps_records(old @files, @files)
+
   if @seen.has(name) { return }
   @seen.add(name)
-  match read_text(path) catch e { return @add_unreadable(name, e.reason) } {
+  match read_text(path) catch e { return @add_unreadable(path, name, e.reason) } {
     some(text) => @files.sources.push(Source { name, text })
     none => @files.skipped.push(Skipped { name, reason: :binary })
   }
@@ -95,6 +138,14 @@ fn Reader.add_file(edit self, path: Path, name: Str) {
 
 // Returns none for a binary file, of which it reads only the start.
 fn read_text(path: Path) -> List<u8>? {
+  claim if succeeds {
+    if result is some(text) {
+      any io.File.read_all(_) returned bytes { text == decoding.decode(bytes) }
+    } else {
+      decoding.is_binary returned true
+    }
+  }
+
   file = io.open(path)
   head = file.read_exact(0, min(file.size(), decoding.head_size)) else fail file.error(:changed)
   if decoding.is_binary(head) { none } else { decoding.decode(file.read_all()) }
