@@ -27,8 +27,16 @@ Options is cli.Cli {
 }
 
 // Nothing but `publish` prints once the files have been read, so its claims cover all of that.
-claim never uses Console except [publish, cli.read, cli.report]
+claim never uses Stdout except [publish, cli.read, cli.report]
 claim never uses Log except [publish, cli.report, refuse_placeholders]
+claim before cli.report(_) { read_files never called }
+claim before refuse_placeholders(_) { read_files never called }
+claim before cli.read(_) { read_files never called }
+
+// Checking changes no file, and sends nothing anywhere.
+claim never uses files except [files.read]
+claim never uses network
+claim never uses programs
 
 const exit_clean: u8 = 0
 const exit_findings: u8 = 1
@@ -66,6 +74,12 @@ fn read_files(options: Options) -> Files {
 
 // Prints the report and the errors, and returns false if the report was lost.
 fn publish(suspects: ValueSet, output: Str, errors: Str) -> Bool {
+  claim never uses Stdout except [io.write_stdout]
+  claim never uses Log except [Stderr.write]
+  claim before io.write_stdout(bytes) { bytes == hiding.without(suspects, output) }
+  claim io.write_stdout.calls.size == 1
+  claim result == io.write_stdout returned _
+  claim Stderr.write(hiding.without(suspects, errors)) called
   claim before io.write_stdout(bytes) {
     every value in suspects.values { not bytes.contains(value) }
   }
@@ -96,9 +110,23 @@ fn exit_code(files: Files, outcome: Outcome) -> u8 {
 }
 
 fn main() -> u8 {
-  claim before publish(hidden, _, _) {
-    any checking.check(_, _) returned checked { hidden.values == checked.suspects.values }
+  // What's printed is the report on the files that were read, with the check's suspects hidden.
+  claim before checking.check(sources, placeholders) {
+    (any read_files(_) returned read { sources == read.sources })
+      and any declared_placeholders(_) returned given { placeholders == given }
   }
+
+  claim before publish(hidden, output, errors) {
+    any read_files(_) returned read {
+      any checking.check(_, _) returned checked {
+        hidden.values == checked.suspects.values
+          and output == report.write(read, checked).join("")
+          and errors == report.errors(read, checked).join("")
+      }
+    }
+  }
+
+  claim read_files.calls.size <= 1 and checking.check.calls.size <= 1 and publish.calls.size <= 1
 
   options = cli.read<Options>("stray") catch e { return cli.report(e) }
   declared = declared_placeholders(options) catch e { return refuse_placeholders(e.reason) }
