@@ -1,4 +1,5 @@
 import cli
+import file_details
 import io
 import system
 import ./checking { Outcome }
@@ -43,6 +44,14 @@ const exit_findings: u8 = 1
 const exit_incomplete: u8 = 2
 
 fn declared_placeholders(options: Options) -> List<List<u8>> {
+  claim if succeeds {
+    (every value in options.placeholder { result.has(system.raw_name_bytes(value.text())) })
+      and (every file in options.placeholders { io.read(file.path()) returned _ })
+      and every io.read(_) returned bytes {
+        every value in placeholders.parse(decoding.decode(bytes)) { result.has(value) }
+      }
+  }
+
   var declared = options.placeholder.map(value => system.raw_name_bytes(value.text()))
   for file in options.placeholders {
     declared.append(placeholders.parse(decoding.decode(io.read(file.path()))))
@@ -105,11 +114,22 @@ fn exit_code(files: Files, outcome: Outcome) -> u8 {
       and outcome.missing_reasons.is_empty()
       and every place in outcome.places { place.exemption is not none })
 
+  claim (result == 2) == (not files.unreadable.is_empty() or files.sources.is_empty())
+  claim result <= 2
+
   if not files.unreadable.is_empty() or files.sources.is_empty() { return exit_incomplete }
   if outcome.is_clean() { exit_clean } else { exit_findings }
 }
 
 fn main() -> u8 {
+  claim before read_files(used) {
+    any cli.read<Options>(_) returned given { identical(used, given) }
+  }
+
+  claim before declared_placeholders(used) {
+    any cli.read<Options>(_) returned given { identical(used, given) }
+  }
+
   // What's printed is the report on the files that were read, with the check's suspects hidden.
   claim before checking.check(sources, placeholders) {
     (any read_files(_) returned read { sources == read.sources })
@@ -127,6 +147,22 @@ fn main() -> u8 {
   }
 
   claim read_files.calls.size <= 1 and checking.check.calls.size <= 1 and publish.calls.size <= 1
+
+  // Once the command line is accepted, the exit code is 2 unless the report was printed.
+  claim cli.read failed _ or publish returned true or result == 2
+  claim if publish returned true {
+    every read_files(_) returned read {
+      every checking.check(_, _) returned checked { result == exit_code(read, checked) }
+    }
+  }
+
+  // The check doesn't pass if a file or a folder couldn't be read.
+  claim if result == 0 {
+    io.stat never failed
+      and io.list_names never failed
+      and file_details.metadata never failed
+      and reading.read_text never failed
+  }
 
   options = cli.read<Options>("stray") catch e { return cli.report(e) }
   declared = declared_placeholders(options) catch e { return refuse_placeholders(e.reason) }
