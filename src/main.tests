@@ -57,6 +57,26 @@ test "a file that can't be read makes the check incomplete" with scenarios {
   })
 }
 
+test "whichever call of the disk fails, the check is either whole or incomplete" with scenarios {
+  with_files([("p/a", "user: robert"), ("p/deep/b", "password: hunter2"), ("p/c", "")], () => {
+    whole = run_command("p")
+    expect whole.exit_code == 1
+
+    var incomplete_runs = 0
+    for call in 0..40 {
+      scenarios.main_host().edit_disk(disk => disk.failing_calls = [call])
+      result = run_command("p")
+      if result == whole { continue }
+      incomplete_runs += 1
+      expect result.exit_code == 2 and result.stderr.starts_with("stray: can't read p")
+      expect result.stdout.ends_with("The check is incomplete: 1 path couldn't be read.\n")
+    }
+
+    // There are two folders and three files, and each is looked up and then read.
+    expect incomplete_runs >= 10
+  })
+}
+
 test "a checked file can't control the terminal" with scenarios {
   with_files([("a", "\u{1b}[2J\tpassword=\"hunter2\"")], () => {
     expect run_command("a").stdout.contains("a:1:16: \u{fffd}[2J password=\"********\"\n")

@@ -1,4 +1,5 @@
 import file_details
+import io
 import system { FakeDisk }
 
 fn project() -> FakeDisk {
@@ -47,6 +48,14 @@ test "what can't be read is recorded, and the rest is still read" {
   expect names_of(reader).has("p/vendor/b.py")
 }
 
+test "a file that fails after it's found is recorded" {
+  Disk.read_at.answer_next(:failed(:denied))
+  var reader = Reader.new([])
+  reader.add("outside", "outside")
+  expect reader.files.sources.is_empty()
+  expect reader.files.unreadable.map(file => (file.name, file.reason)) == [("outside", :denied)]
+}
+
 test "two files aren't taken for one because of how their paths are spelled" {
   Fs.files["/tmp/a"] = "one".bytes
   Fs.files["tmp/a"] = "another".bytes
@@ -67,4 +76,56 @@ test "what can't be looked up is only passed over if it would be excluded as a f
   var reader = Reader.new([pattern])
   reader.add("p", "p")
   expect reader.files.unreadable.size == expected
+}
+
+// The rest of this file compares the reader with a model, on generated trees.
+
+// `is_history` says whether the reader should leave the folder out without being told to.
+table Folder | path: Str     | is_history: Bool {
+  top        | "t/"          | false
+  source     | "t/src/"      | false
+  deep       | "t/src/a/b/"  | false
+  hidden     | "t/.config/"  | false
+  github     | "t/.github/"  | false
+  git        | "t/.git/"     | true
+  nested_svn | "t/src/.svn/" | true
+}
+
+type Content = text | empty | binary | link | denied
+data Entry { folder: Folder, content: Content, is_excluded: Bool }
+type Entries = List<Entry> where it.size <= 12
+
+fn path_of(name: Str) -> Path {
+  Path.inside(".", name) else panic("it's a plain relative path")
+}
+
+test "each file of a tree is read, skipped or unreadable, unless it's excluded" (entries: Entries) {
+  Fs.files["t/first"] = []
+  var read: List<Text> = ["t/first"], skipped = List<Text>(), unreadable = List<Text>()
+  for index, entry in entries {
+    name = "{entry.folder.path}{index}{if entry.is_excluded { ".lock" } else { ".txt" }}"
+    match entry.content {
+      :text | :denied => Fs.files[name] = "text".bytes
+      :empty => Fs.files[name] = []
+      :binary => Fs.files[name] = [1, 0, 2]
+      :link => {
+        io.make_folders(path_of(entry.folder.path.trim_suffix("/")))
+        file_details.make_symlink("first", path_of(name))
+      }
+    }
+
+    if entry.content is :denied { Fs.denied.push(name) }
+    if entry.is_excluded or entry.folder.is_history { continue }
+    match entry.content {
+      :text | :empty => read.push(name)
+      :binary | :link => skipped.push(name)
+      :denied => unreadable.push(name)
+    }
+  }
+
+  var reader = Reader.new(["*.lock"])
+  reader.add("t", "t")
+  expect names_of(reader).sorted() == read.sorted()
+  expect reader.files.skipped.map(file => file.name).sorted() == skipped.sorted()
+  expect reader.files.unreadable.map(file => file.name).sorted() == unreadable.sorted()
 }
