@@ -24,6 +24,11 @@ test "an everyday word is listed only where it's a password, but it's always hid
     == [`f1:2:36 connect(user="********", password="********")`]
 }
 
+test "a value's repeats are listed from six bytes up" {
+  expect places(["password: tr0ub\nuse tr0ub"]) == ["f1:1:11 password: ********"]
+  expect places(["password: tr0ub4\nuse tr0ub4"]).size == 2
+}
+
 test "an excerpt hides the other values on its line, suspected or only doubtful" {
   expect places([`a(password="hunter2", token="swordfish", user="robert")`])
     == [`f1:1:13 a(password="********", token="********", user="robert")`]

@@ -83,6 +83,20 @@ test "a checked file can't control the terminal" with scenarios {
   })
 }
 
+test "a value isn't shown with its odd characters replaced either" with scenarios {
+  password = "sword{each("\t", "\u{7}", "\u{202e}")}fish42"
+  files = [
+    ("p/a", "password = \"{password}\""),
+    ("p/b", "use {password} # stray:allow {password} is the demo's"),
+    ("p/{password}", "{password} or {password}"),
+  ]
+  with_files(files.map(((name, text)) => (name[..], text[..])), () => {
+    result = run_command("p")
+    expect result.stdout.contains(", in 5 places\n")
+    expect not result.stdout.contains("fish")
+  })
+}
+
 test "placeholders are declared by an option or in a file" with scenarios {
   with_files(
     [("a", "password: hunter2\nsecret: swordfish"), ("list", "# ours\nswordfish\n")],

@@ -34,6 +34,11 @@ test "of two values that overlap, the likelier is kept" {
   expect values_in("secret: Server=db;Password=q7Zk2LmX9vRt;Port=1") == ["q7Zk2LmX9vRt"]
 }
 
+test "unless it's the one around the other, when both are" {
+  expect values_in(`secret = "user=bob1;password=swordfish"`)
+    == ["swordfish", "user=bob1;password=swordfish"]
+}
+
 test "a value that falls short is still doubtful" {
   assessment = assess(Line { text: `token="swordfish" user="robert"`, syntax: :code })
   expect assessment == Assessment { doubtful: [Span { start: 7, end: 16 }] }
