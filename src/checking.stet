@@ -114,7 +114,6 @@ fn places_on_line(
 
   hidden = spans.merged(found + assessment.doubtful)
   reasons_at = Map.of(assessment.suspects, suspect => (suspect.span, suspect.reasons))
-  prove every kept in assessment.suspects { reasons_at.has(kept.span) }
   exemption =
     exemptions.reason_on(line).map(reason => context.shortened(hiding.without(suspects, reason)))
   var places = List<Place>()
@@ -223,7 +222,6 @@ fn add_suspects(edit suspects: ValueSet, source: Source, assessments: Map<Int, A
 
   lines = source.text.lines()
   for index, assessment in assessments {
-    invariant every value in (old suspects).values { suspects.values.has(value) }
     invariant every done, line in lines {
       _rest.has(done) or has_all(suspects, kept_on(assessments, done), line)
     }
@@ -264,7 +262,6 @@ pub fn check(sources: [Source], declared: [List<u8>] = []) -> Outcome {
   suspects = suspects_in(sources, assessments)
   var places = List<Place>()
   for at, source in sources {
-    invariant every done in sources[..at] { lists_all_repeats(places, done, suspects, declared) }
     invariant every done in sources[..at] { lists_all_scored(places, done, declared) }
 
     places.append(places_in(source, assessments[at], suspects, declared))

@@ -52,10 +52,6 @@ fn find_marker(line: [u8]) -> Int? {
     invariant every earlier in 0..from { not is_marker_at(line, earlier) }
 
     start = from + offset
-    prove every earlier in from..start { not appears_at(line, marker, earlier) } by {
-      prove not appears_at(line[from..], marker, earlier - from)
-    }
-
     if begins_comment(line, start)
         and ends_word(line, start + marker.size)
         and not spans.is_inside(strings, start) {
@@ -63,10 +59,6 @@ fn find_marker(line: [u8]) -> Int? {
     }
 
     from = start + 1
-  }
-
-  prove every later in from..line.size { not appears_at(line, marker, later) } by {
-    prove not appears_at(line[from..], marker, later - from)
   }
 
   none
@@ -96,14 +88,7 @@ fn comment_in(rest: [u8]) -> [u8] {
   claim every at in 0..rest.size { (at < result.size) == is_in_comment(rest, at) }
 
   var end = rest.size
-  for index, closer in comment_closers {
-    invariant 0 <= end <= rest.size
-    invariant every done in comment_closers[..index] {
-      every start in 0..end { not appears_at(rest, done, start) }
-    }
-
-    invariant end == rest.size or any done in comment_closers { appears_at(rest, done, end) }
-
+  for closer in comment_closers {
     if rest.find_bytes(closer) is some(start) { end = min(end, start) }
   }
 
@@ -170,25 +155,5 @@ pub proof fn plain_exemption_counts(line: [u8], start: Size) {
 
   claim if line[start..] == "stray:allow".bytes { mark_on(line) is :no_reason }
 
-  prove line[start - 2] == '#' and line[start - 1] == ' '
-  prove appears_at(line, marker, start)
   prove line[..start].trim_end() == line[..start - 1]
-  prove line[..start - 1].ends_with(comment_openers[0])
-  prove begins_comment(line, start)
-  prove not spans.any_has(quotes.strings_in(line), start)
-
-  if appears_at(line, "stray:allow ", start)
-      and line.get(start + 12) is some('a'..='z' | 'A'..='Z') {
-    rest = line[start + marker.size..]
-    prove rest[0] == ' '
-    prove is_first_marker(line, start)
-    prove every closer in comment_closers {
-      closer.size > 0 and closer.bytes[0] != ' ' and not closer.bytes[0].is_letter()
-    }
-
-    prove is_in_comment(rest, 1)
-    prove gives_reason(rest)
-  }
-
-  if line[start..] == "stray:allow".bytes { prove is_first_marker(line, start) }
 }

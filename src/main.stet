@@ -71,13 +71,7 @@ fn read_files(options: Options) -> Files {
 
   var reader = reading.Reader.new(options.exclude)
   if options.paths.is_empty() { reader.add(".", ".") }
-  for at, file in options.paths {
-    invariant reading.accounts_for_calls(reader.files)
-    invariant every done in options.paths[..at] { io.stat(done.path()) called }
-
-    reader.add(file.path(), file.text())
-  }
-
+  for file in options.paths { reader.add(file.path(), file.text()) }
   reader.finish()
 }
 

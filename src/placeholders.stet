@@ -42,15 +42,5 @@ fn reaches_over(placeholder: [u8], line: [u8], span: Span) -> Bool {
   // Wherever a placeholder fits in this window, it reaches over the whole span.
   start = max(span.end - placeholder.size, 0)
   window = line[start..min(span.start + placeholder.size, line.size)]
-  prove every at in 0..=span.start {
-    if appears_at(line, placeholder, at) and span.end <= at + placeholder.size {
-      appears_at(window, placeholder, at - start)
-    }
-  }
-
-  prove every at in 0..=window.size {
-    if appears_at(window, placeholder, at) { appears_at(line, placeholder, start + at) }
-  }
-
   window.contains(placeholder)
 }

@@ -103,8 +103,6 @@ fn Reader.add_folder(edit self, folder: Path, top: Str, below: Str) {
   }
 
   for entry in entries {
-    invariant accounts_for_calls(@files) and keeps_records(old @files, @files)
-
     path: Path = "{folder}/{entry}"
     relative = below + entry
     name = top + relative

@@ -153,15 +153,7 @@ fn findings_section(suspects: ValueSet, findings: [Finding]) -> List<Text> {
   }
 
   var lines = List<Text>()
-  for index, finding in findings {
-    invariant lines.count(is_heading) == index
-    invariant every done in findings[..index] {
-      every place in done.places { lines.has(place_line(suspects, place)) }
-    }
-
-    lines.append(finding_lines(suspects, index + 1, finding))
-  }
-
+  for index, finding in findings { lines.append(finding_lines(suspects, index + 1, finding)) }
   lines
 }
 

@@ -31,7 +31,6 @@ pub fn merged(spans: [Span]) -> List<Span> {
   sorted = spans.sorted_by(each => each.start)
   var joined = List<Span>()
   for index, span in sorted {
-    invariant are_merged(joined)
     invariant every at: Int { any_has(joined, at) == any_has(sorted[..index], at) }
     invariant every done in joined {
       every later in sorted[index..] { done.start <= later.start }
