@@ -5,6 +5,11 @@
   only the latest that it can end. So `- "PASSWORD=open sesame"` gives `open`, since the rest may be
   a command. In the middle of a line, `"Password=marmot77;x9"` gives `marmot77`, since it may be a
   connection string. The excerpt hides the rest in both.
+- **Whether a declared placeholder clears a longer value that scores too.** It doesn't, since the
+  rest may be a password. So in `secret: Server=db;Password=q7Zk2LmX9vRt;Port=1`, declaring the
+  password leaves the whole setting flagged, until that's declared or the line is exempted.
+- **Whether a line's second marker matters.** It doesn't: the first one decides. So a later marker
+  with no reason isn't listed, and a later one with a reason doesn't mend the first.
 
 ## Rules that must always hold
 1. No suspected value appears in full in anything that the checker prints: not in a line shown for
@@ -16,6 +21,7 @@
 6. Checking changes none of my files, and sends nothing anywhere.
 7. Where README.md says that a value ends, the suspected value is the password itself. A declared
    placeholder isn't flagged there, but a longer value that begins with it is.
+8. A value that scores 50, and that I haven't declared, is reported, or else one inside it is.
 
 ## Other rules
 - "Any output" is meant literally. If a password is `admin`, that word is hidden in file names and
@@ -24,6 +30,7 @@
 - A format without comments, such as JSON, can't have exemptions.
 - A marker with no reason is a mistake even on a line with no finding, and the exit code is 1.
 - The marker has to begin a comment, outside any string. Its reason ends where the comment does.
+  The `//` of a URL doesn't begin one, and a longer word such as `stray:allow-file` isn't a marker.
 - An exempt value is still suspected, so it's hidden, and its repeats on other lines are flagged.
 - A placeholder has to match exactly. What's inside one isn't flagged, but a longer value is.
 - In a file of placeholders, blank lines and those that begin with `#` are left out.

@@ -117,6 +117,12 @@ test "that holds even if the placeholder would score more" {
   expect flagged("password = \"{token}:marmot77\"", token) == ["{token}:marmot77"]
 }
 
+test "so declaring the password in a setting that scores by itself leaves the setting flagged" {
+  setting = "Server=db;Password=q7Zk2LmX9vRt;Port=1"
+  expect flagged("secret: {setting}", "q7Zk2LmX9vRt") == [setting]
+  expect flagged("connection: {setting}", "q7Zk2LmX9vRt").is_empty()
+}
+
 fn flagged_lines(text: Str) -> List<Int> {
   outcome = check(sources_of([text]))
   outcome.places.filter(place => place.exemption is none).map(place => place.line_number)

@@ -38,3 +38,8 @@ test "only the marker itself, at the start of a comment, is one" {
   )
   expect mark_on(line) == :unmarked
 }
+
+test "a line's first marker decides" {
+  expect mark_on("/* stray:allow */ a # stray:allow why") == :no_reason
+  expect mark_on("/* stray:allow why */ a # stray:allow") == :exempt("why".bytes)
+}
