@@ -44,12 +44,25 @@ const exit_findings: u8 = 1
 const exit_incomplete: u8 = 2
 
 fn declared_placeholders(options: Options) -> List<List<u8>> {
+  claim fails == io.read failed _
   claim if succeeds {
     (every value in options.placeholder { result.has(system.raw_name_bytes(value.text())) })
       and (every file in options.placeholders { io.read(file.path()) returned _ })
       and every io.read(_) returned bytes {
         every value in placeholders.parse(decoding.decode(bytes)) { result.has(value) }
       }
+  }
+
+  // Nothing else is taken for a placeholder.
+  claim if succeeds {
+    every value in result {
+      (any given in options.placeholder { value == system.raw_name_bytes(given.text()) })
+        or any io.read(_) returned bytes { placeholders.parse(decoding.decode(bytes)).has(value) }
+    }
+  }
+
+  claim before io.read(path) {
+    any file in options.placeholders { path == file.path() }
   }
 
   var declared = options.placeholder.map(value => system.raw_name_bytes(value.text()))
@@ -65,9 +78,13 @@ fn refuse_placeholders(reason: system.FsError) -> u8 {
   io.report(exit_incomplete, "stray: can't read the file of placeholders: {reason}")
 }
 
+// This is for the claim below, since a claim can't write out a Path.
+fn current_folder() -> Path { "." }
+
 fn read_files(options: Options) -> Files {
   claim reading.accounts_for_calls(result)
   claim every file in options.paths { io.stat(file.path()) called }
+  claim if options.paths.is_empty() { io.stat(current_folder()) called }
 
   var reader = reading.Reader.new(options.exclude)
   if options.paths.is_empty() { reader.add(".", ".") }
@@ -141,6 +158,9 @@ fn main() -> u8 {
   }
 
   claim read_files.calls.size <= 1 and checking.check.calls.size <= 1 and publish.calls.size <= 1
+
+  // It only gives up early on a wrong command line, or a file of placeholders that it can't read.
+  claim cli.read failed _ or declared_placeholders failed _ or publish called
 
   // Once the command line is accepted, the exit code is 2 unless the report was printed.
   claim cli.read failed _ or publish returned true or result == 2
