@@ -61,7 +61,8 @@ spec fn has_all_repeats(
   every start in 0..line.size {
     every end in start..=line.size {
       if suspects.values.has(line[start..end])
-          and is_distinctive(line[start..end])
+          and end - start >= 6
+          and not everyday_values.has(line[start..end])
           and not placeholders.is_covered(declared, line, Span { start, end }) {
         any place in places {
           place.file == file
