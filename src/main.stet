@@ -83,6 +83,7 @@ fn current_folder() -> Path { "." }
 
 fn read_files(options: Options) -> Files {
   claim reading.accounts_for_calls(result)
+  claim every file in result.unreadable { reading.could_not_read(file.path) }
   claim every file in options.paths { io.stat(file.path()) called }
   claim if options.paths.is_empty() { io.stat(current_folder()) called }
 

@@ -50,6 +50,22 @@ spec fn keeps_records(before: Files, after: Files) -> Bool {
     and every source in before.sources { after.sources.has(source) }
 }
 
+// True if a call on this path failed, found nothing, or found neither a file nor a folder.
+pub spec fn could_not_read(path: Path) -> Bool {
+  io.stat(path) failed _
+    or (any io.stat(asked) returned found {
+      asked == path and found?.kind is not some(:file | :folder)
+    })
+    or io.list_names(path) failed _
+    or file_details.metadata(path, _) failed _
+    or file_details.metadata(path, _) returned none
+    or read_text(path) failed _
+}
+
+spec fn records_only_failures(before: Files, after: Files) -> Bool {
+  every file in after.unreadable { is_recorded(before, file.path) or could_not_read(file.path) }
+}
+
 const history_folders: List<Text> = [".git/", ".hg/", ".svn/"]
 
 pub type Reader {
@@ -67,6 +83,7 @@ pub fn Reader.new(patterns: List<Text>) -> Reader {
 pub fn Reader.add(edit self, path: Path, name: Str) {
   claim io.stat(path) called
   claim accounts_for_calls(@files) and keeps_records(old @files, @files)
+  claim records_only_failures(old @files, @files)
 
   stat = io.stat(path) catch e { return @add_unreadable(path, name, e.reason) }
   match stat?.kind {
@@ -93,6 +110,7 @@ fn Reader.add_unreadable(edit self, path: Path, name: Str, reason: system.FsErro
 // since `io.walk` gives up on a whole folder when one lookup fails.
 fn Reader.add_folder(edit self, folder: Path, top: Str, below: Str) {
   claim accounts_for_calls(@files) and keeps_records(old @files, @files)
+  claim records_only_failures(old @files, @files)
 
   entries = io.list_names(folder) catch e {
     return @add_unreadable(
@@ -125,6 +143,7 @@ fn Reader.add_folder(edit self, folder: Path, top: Str, below: Str) {
 
 fn Reader.add_file(edit self, path: Path, name: Str) {
   claim accounts_for_calls(@files) and keeps_records(old @files, @files)
+  claim records_only_failures(old @files, @files)
 
   if @seen.has(name) { return }
   @seen.add(name)
