@@ -86,19 +86,44 @@ it's taken to end at a space, a quote, a backslash or punctuation such as `,`, `
 latest. The excerpt hides the rest of the word too.
 
 ## What's proved
-- No value that's flagged or exempt appears in full in the report or in the errors about files.
-  Every run masks its output and searches it again until none is left.
-- No value in the list of declared placeholders is flagged.
-- A place is exempt exactly when its own line is. A line can't be exempt without the marker and a
-  reason that has a letter or a digit, or a character beyond ASCII.
-- Once a value is suspected, every place where it appears in the text that was read is collected,
-  unless it's inside a declared placeholder, under six bytes, or an everyday word like `postgres`.
-- The exit code that's worked out is 0 only if a file was checked, none was recorded as unreadable,
-  every place is exempt and no exemption lacks a reason.
+The proofs are about runs that finish, and about each value as the checker read it from its line.
+
+- **Nothing that scores is dropped.** Each value that scores 50 is suspected and has a place, unless
+  it's a declared placeholder or a part of one. If another such value is inside it, that one may be
+  listed in its stead. A value under four bytes, or of asterisks alone, isn't scored. Pulling values
+  out of a line, and the points that each earns, are only tested.
+- **No suspected value appears in full** in the report or in the errors about files, even if it's
+  exempt. Every run masks its output and searches it again until none is left, and nothing else is
+  printed once the files are being read. That the rest of the text survives a mask is only tested.
+- **A declared placeholder is never flagged,** and nor is a part of one where it stands. Each
+  `--placeholder` counts, and so does each value read from a `--placeholders` file. Splitting that
+  file into values is only tested.
+- **Every repeat is found.** Once a value is suspected, each place where it appears in the text that
+  was read is collected, unless it's inside a declared placeholder, under six bytes, or an everyday
+  word like `postgres`. Each place really has its value at that line and column.
+- **The report has a line for every place,** which begins with its file, line and column. It has one
+  finding for each value with a place that isn't exempt, and no others. It also has a line for each
+  missing reason and each file that was skipped, and the errors have one for each unreadable path.
+  That's what is printed, after masking. The lines' order and the rest of their wording are only
+  tested.
+- **A place is exempt exactly when its own line is.** That's when the line's first marker has a
+  letter, a digit or a character beyond ASCII after it, before the comment closes. If it has none,
+  the line is listed as lacking a reason. A marker has to begin a comment, outside any string. That's
+  proved to hold of the usual `# stray:allow why` with no quote before it. Telling where other
+  comments and strings begin is only tested.
+- **What can't be read is recorded.** Each path that you name is looked up, every failure to look
+  up, list or read a path is recorded, and each text that's read is checked. That the walk reaches
+  every file in a folder, apart from what's excluded, is only tested.
+- **The exit code** is 2 if a path couldn't be read, there was no text file or the report was lost.
+  Otherwise it's 0 if every place is exempt and no exemption lacks a reason, and 1 if not. The code
+  for a wrong command line comes from Stet's library.
+
+The compiler also checks that no code can change a file, use the network or run a program.
 
 ## What's only tested
-Which values are suspected and where each one ends, reading folders, encodings and options, the
-syntax of an exemption, and grouping the places into a report. The proofs are about the value as it
-was read, so generated passwords are planted in many kinds of line, and have to come back exactly.
-Whole reports are also compared with a model on generated projects, and the built program is run on
-a project of 40 MB.
+Besides what's named above: where a value ends, encodings, telling a binary file from text, the
+patterns of `--exclude`, and what an excerpt hides beyond the suspected values themselves.
+
+Generated passwords are planted in many kinds of line, and have to come back exactly. Whole reports,
+masking and the walk through a folder are each compared with a model, on generated input. One test
+fails each call of the disk in turn, and the built program is run on a project of 40 MB.
