@@ -6,6 +6,8 @@ const min_value_size = 4
 
 // A row of asterisks is left out too, because it looks the same once it's masked.
 pub fn can_hold(value: [u8]) -> Bool {
+  claim result == (value.size >= 4 and any byte in value { byte != '*' })
+
   value.size >= min_value_size and value.any(byte => byte != '*')
 }
 
