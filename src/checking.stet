@@ -205,6 +205,9 @@ fn suspects_in(sources: [Source], assessments: [Map<Int, Assessment>]) -> ValueS
   require assessments.size == sources.size
 
   claim every at, source in sources { has_all_kept(result, source, assessments[at]) }
+  claim every value in result.values {
+    any at, source in sources { was_kept(value, source, assessments[at]) }
+  }
 
   var suspects = ValueSet.new()
   for at, source in sources {
@@ -219,6 +222,9 @@ fn suspects_in(sources: [Source], assessments: [Map<Int, Assessment>]) -> ValueS
 fn add_suspects(edit suspects: ValueSet, source: Source, assessments: Map<Int, Assessment>) {
   claim has_all_kept(suspects, source, assessments)
   claim every value in (old suspects).values { suspects.values.has(value) }
+  claim every value in suspects.values {
+    (old suspects).values.has(value) or was_kept(value, source, assessments)
+  }
 
   lines = source.text.lines()
   for index, assessment in assessments {
@@ -233,6 +239,9 @@ fn add_suspects(edit suspects: ValueSet, source: Source, assessments: Map<Int, A
 fn add_from_line(edit suspects: ValueSet, kept: [Suspect], line: [u8]) {
   claim has_all(suspects, kept, line)
   claim every value in (old suspects).values { suspects.values.has(value) }
+  claim every value in suspects.values {
+    (old suspects).values.has(value) or any suspect in kept { is_at(value, line, suspect.span) }
+  }
 
   // allow(slow-guard): it nearly always stops at the value's first byte.
   for suspect in kept { suspects.add(suspect.span.of(line)) }
@@ -252,6 +261,9 @@ pub fn check(sources: [Source], declared: [List<u8>] = []) -> Outcome {
   }
 
   claim every source in sources { lists_all_scored(result.places, source, declared) }
+  claim every value in result.suspects.values {
+    any source in sources { has_scored(value, source, declared) }
+  }
 
   claim every source in sources { lists_missing_reasons(result.missing_reasons, source) }
   claim every location in result.missing_reasons {

@@ -29,6 +29,19 @@ spec fn lists_all_scored(places: [Place], source: Source, declared: [List<u8>]) 
   }
 }
 
+// True if the value scored 50 somewhere in the file, outside any placeholder.
+spec fn has_scored(value: [u8], source: Source, declared: [List<u8>]) -> Bool {
+  any index, line in source.text.lines() {
+    any suspect in scored_on(source, index) {
+      is_at(value, line, suspect.span) and not placeholders.is_covered(declared, line, suspect.span)
+    }
+  }
+}
+
+spec fn is_at(value: [u8], line: [u8], span: Span) -> Bool {
+  span.end <= line.size and line[span.start..span.end] == value
+}
+
 spec fn is_listed(places: [Place], file: Str, line_number: Int, line: [u8], span: Span) -> Bool {
   span.end <= line.size and any place in places {
     place.file == file
@@ -133,6 +146,12 @@ spec fn holds_suspect(span: Span, line: [u8], suspects: ValueSet, declared: [Lis
   span.end <= line.size
     and suspects.values.has(line[span.start..span.end])
     and not placeholders.is_covered(declared, line, span)
+}
+
+spec fn was_kept(value: [u8], source: Source, assessments: Map<Int, Assessment>) -> Bool {
+  any index, line in source.text.lines() {
+    any suspect in kept_on(assessments, index) { is_at(value, line, suspect.span) }
+  }
 }
 
 spec fn has_all_kept(
