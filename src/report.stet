@@ -57,6 +57,11 @@ fn file_label(suspects: ValueSet, name: Str) -> Text {
 
 spec fn is_heading(line: Str) -> Bool { line.starts_with("Finding ") }
 
+// True if the block is among the lines, with nothing else in between.
+spec fn has_block(lines: [Text], block: [Text]) -> Bool {
+  any start in 0..=lines.size - block.size { lines[start..start + block.size] == block }
+}
+
 fn place_line(suspects: ValueSet, place: Place) -> Text {
   claim result.starts_with(
     "  {file_label(suspects, place.file)}:{place.line_number}:{place.column}: "
@@ -80,6 +85,8 @@ fn skipped_line(suspects: ValueSet, file: Skipped) -> Text {
 }
 
 fn reason_line(reason: Reason) -> Text {
+  claim not is_heading(result)
+
   (points, wording) = reasons.weigh(reason)
   "  {if points > 0 { "+" } else { "" }}{points} {wording}\n"
 }
@@ -126,9 +133,19 @@ fn skipped_section(files: Files, suspects: ValueSet) -> List<Text> {
   section("Not checked\n", files.skipped.map(file => skipped_line(suspects, file)))
 }
 
+const repeats_title = "  It also appears at:\n"
+
 fn finding_lines(suspects: ValueSet, number: Int, finding: Finding) -> List<Text> {
-  claim result.count(is_heading) == 1
+  claim result.count(is_heading) == 1 and is_heading(result[0])
   claim every place in finding.places { result.has(place_line(suspects, place)) }
+
+  // No other value's place is under this heading.
+  claim every line in result[1..] {
+    (any place in finding.places { line == place_line(suspects, place) })
+      or (any reason in finding.reasons { line == reason_line(reason) })
+      or line == repeats_title
+      or line == "\n"
+  }
 
   count = finding.places.size.with_noun("place", "places")
   heading = "Finding {number}: score {reasons.score(finding.reasons)}, in {count}\n"
@@ -138,7 +155,7 @@ fn finding_lines(suspects: ValueSet, number: Int, finding: Finding) -> List<Text
   repeats = finding.places.filter(place => place.reasons.is_empty())
   var body = finding.reasons.map(reason => reason_line(reason))
   body.append(raised.map(place => place_line(suspects, place)))
-  if not repeats.is_empty() { body.push("  It also appears at:\n") }
+  if not repeats.is_empty() { body.push(repeats_title) }
   body.append(repeats.map(place => place_line(suspects, place)))
   body.push("\n")
   prove not body.any(is_heading)
@@ -150,6 +167,10 @@ fn findings_section(suspects: ValueSet, findings: [Finding]) -> List<Text> {
   claim result.count(is_heading) == findings.size
   claim every finding in findings {
     every place in finding.places { result.has(place_line(suspects, place)) }
+  }
+
+  claim every index, finding in findings {
+    has_block(result, finding_lines(suspects, index + 1, finding))
   }
 
   var lines = List<Text>()
@@ -181,6 +202,10 @@ fn summary(files: Files, outcome: Outcome, finding_count: Int) -> List<Text> {
 // Returns the report's lines, each with its line break.
 pub fn write(files: Files, outcome: Outcome) -> List<Text> {
   claim result.count(is_heading) == findings_of(outcome.places).size
+  claim every index, finding in findings_of(outcome.places) {
+    has_block(result, finding_lines(outcome.suspects, index + 1, finding))
+  }
+
   claim every place in outcome.places { result.has(place_line(outcome.suspects, place)) }
   claim every at in outcome.missing_reasons {
     result.has(missing_reason_line(outcome.suspects, at))
