@@ -45,13 +45,24 @@ fn findings_of(places: [Place]) -> List<Finding> {
   findings.sorted_by(finding => -reasons.score(finding.reasons))
 }
 
+// True if the text is printable ASCII, with nothing to hide.
+spec fn is_plain(suspects: ValueSet, text: [u8]) -> Bool {
+  (every byte in text { byte is ' '..='~' })
+    and every value in suspects.values { not text.contains(value) }
+}
+
 // Makes text from a checked file safe for a terminal. Values are hidden first, since one that had a
 // character replaced could no longer be recognized.
 fn printable(suspects: ValueSet, text: [u8]) -> Text {
+  claim if is_plain(suspects, text) { result.bytes == text }
+
   printf.replace_control_chars(hiding.without(suspects, text).utf8_lossy().replace("\t", " "))
 }
 
 fn file_label(suspects: ValueSet, name: Str) -> Text {
+  spec on_disk = system.raw_name_bytes(name)
+  claim if is_plain(suspects, on_disk) { result.bytes == on_disk }
+
   printable(suspects, system.raw_name_bytes(name))
 }
 
@@ -77,10 +88,14 @@ fn place_line(suspects: ValueSet, place: Place) -> Text {
 }
 
 fn missing_reason_line(suspects: ValueSet, at: Location) -> Text {
+  claim result.starts_with("  {file_label(suspects, at.file)}:{at.line_number}\n")
+
   "  {file_label(suspects, at.file)}:{at.line_number}\n"
 }
 
 fn skipped_line(suspects: ValueSet, file: Skipped) -> Text {
+  claim result.starts_with("  {file_label(suspects, file.name)}: ")
+
   "  {file_label(suspects, file.name)}: {file.reason.wording}\n"
 }
 
@@ -233,6 +248,8 @@ pub fn write(files: Files, outcome: Outcome) -> List<Text> {
 }
 
 fn unreadable_line(suspects: ValueSet, file: Unreadable) -> Text {
+  claim result.starts_with("stray: can't read {file_label(suspects, file.name)}: ")
+
   "stray: can't read {file_label(suspects, file.name)}: {file.reason}\n"
 }
 
