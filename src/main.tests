@@ -40,6 +40,26 @@ test "findings have reasons and places, and the likeliest comes first" with scen
   })
 }
 
+test "what counts against a value is shown with what counts for it" with scenarios {
+  expected = """
+    Finding 1: score 75, in 1 place
+      +55 its name says that it's a secret
+      +50 it's long and random, like a generated key
+      -30 it's one piece of a key or a certificate
+      a.py:2:11: secret = "********"
+
+    Checked 1 file, and found 1 suspected value.
+
+    """
+  text = """
+    header = "-----BEGIN CERTIFICATE-----"
+    secret = "MIIBq7Zk2LmX9vRt4Bw8NcY3pHs6JdE5gUa1FoK0iVx7+/Zk"
+    """
+  with_files([("a.py", text)], () => {
+    expect run_command("a.py") == CommandResult { exit_code: 1, stdout: expected }
+  })
+}
+
 test "a value is hidden in a file's name, an error and the report's own words" with scenarios {
   with_files([("hunter2.env", "PASSWORD=hunter2\nSECRET=Finding\n")], () => {
     result = run_command("hunter2.env no-hunter2")
@@ -54,6 +74,13 @@ test "a file that can't be read makes the check incomplete" with scenarios {
     result = run_command("a missing")
     expect result.exit_code == 2
     expect result.stdout.ends_with("The check is incomplete: 1 path couldn't be read.\n")
+  })
+}
+
+test "a wrong command line isn't a pass" with scenarios {
+  with_files([("a", "")], () => {
+    result = run_command(each("a --unknown", "a --placeholder"))
+    expect result.exit_code == 2 and result.stdout == "" and result.stderr != ""
   })
 }
 

@@ -56,6 +56,23 @@ test "a file that fails after it's found is recorded" {
   expect reader.files.unreadable.map(file => (file.name, file.reason)) == [("outside", :denied)]
 }
 
+test "so is one that shrinks while it's read" {
+  Disk.read_at.answer_next(:ok(0))
+  var reader = Reader.new([])
+  reader.add("outside", "outside")
+  expect reader.files.sources.is_empty() and reader.files.skipped.is_empty()
+  expect reader.files.unreadable.map(file => (file.name, file.reason)) == [("outside", :changed)]
+}
+
+test "and one that's gone after its folder was listed" {
+  FileInfo.stat.answer_next(:failed(:missing))
+  var reader = Reader.new([])
+  reader.add_folder("p/src", "p/src/", "")
+  expect names_of(reader) == ["p/src/a.py"]
+  expect reader.files.unreadable.map(file => (file.name, file.reason))
+    == [("p/src/a.lock", :missing)]
+}
+
 test "two files aren't taken for one because of how their paths are spelled" {
   Fs.files["/tmp/a"] = "one".bytes
   Fs.files["tmp/a"] = "another".bytes
