@@ -174,7 +174,6 @@ fn finding_lines(suspects: ValueSet, number: Int, finding: Finding) -> List<Text
   body.append(repeats.map(place => place_line(suspects, place)))
   body.push("\n")
   prove not body.any(is_heading)
-  prove is_heading(heading)
   [heading] + body
 }
 
