@@ -92,6 +92,7 @@ The proofs are about runs that finish, and about each value as the checker read 
   it's a declared placeholder or a part of one. If another such value is inside it, that one may be
   listed in its stead. A value under four bytes, or of asterisks alone, isn't scored. Pulling values
   out of a line, and the points that each earns, are only tested.
+- **Nothing else is suspected.** Each suspected value scored 50 somewhere, outside any placeholder.
 - **No suspected value appears in full** in the report or in the errors about files, even if it's
   exempt. Every run masks its output and searches it again until none is left, and nothing else is
   printed once the files are being read. That the rest of the text survives a mask is only tested.
@@ -102,18 +103,21 @@ The proofs are about runs that finish, and about each value as the checker read 
   was read is collected, unless it's inside a declared placeholder, under six bytes, or an everyday
   word like `postgres`. Each place really has its value at that line and column.
 - **The report has a line for every place,** which begins with its file, line and column. It has one
-  finding for each value with a place that isn't exempt, and no others. It also has a line for each
-  missing reason and each file that was skipped, and the errors have one for each unreadable path.
-  That's what is printed, after masking. The lines' order and the rest of their wording are only
-  tested.
+  finding for each value with a place that isn't exempt, and no others. Under a finding's heading
+  are all of that value's places, and no other value's. It also has a line that names each missing
+  reason and each file recorded as skipped, and the errors have one for each unreadable path. That's
+  what is printed, after masking. The lines' order, the rest of their wording, and how a name is
+  shown if it isn't plain ASCII or has a value in it, are only tested.
 - **A place is exempt exactly when its own line is.** That's when the line's first marker has a
   letter, a digit or a character beyond ASCII after it, before the comment closes. If it has none,
-  the line is listed as lacking a reason. A marker has to begin a comment, outside any string. That's
-  proved to hold of the usual `# stray:allow why` with no quote before it. Telling where other
-  comments and strings begin is only tested.
+  the line is listed as lacking a reason. A marker has to begin a comment, outside any string. The
+  usual `# stray:allow why` is proved to count, if no quote or other `stray:allow` comes before it.
+  Telling where other comments and strings begin, and where a comment closes, is only tested.
 - **What can't be read is recorded.** Each path that you name is looked up, every failure to look
-  up, list or read a path is recorded, and each text that's read is checked. That the walk reaches
-  every file in a folder, apart from what's excluded, is only tested.
+  up, list or read a path is recorded, and each text that's read is checked. No other path is called
+  unreadable, except one that's missing or is neither a file nor a folder. It's only tested that
+  every file you name, or that's in a folder and isn't excluded, is then read or recorded as
+  skipped, and that it's given the right name.
 - **The exit code** is 2 if a path couldn't be read, there was no text file or the report was lost.
   Otherwise it's 0 if every place is exempt and no exemption lacks a reason, and 1 if not. The code
   for a wrong command line comes from Stet's library.
