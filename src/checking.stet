@@ -276,7 +276,11 @@ pub fn check(sources: [Source], declared: [List<u8>] = []) -> Outcome {
   for at, source in sources {
     invariant every done in sources[..at] { lists_all_scored(places, done, declared) }
 
-    places.append(places_in(source, assessments[at], suspects, declared))
+    found = places_in(source, assessments[at], suspects, declared)
+
+    // The proof needs a long search without this step.
+    prove lists_all_scored(found, source, declared)
+    places.append(found)
   }
 
   Outcome {
