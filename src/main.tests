@@ -354,6 +354,133 @@ test "a reference with a space in it isn't flagged, but its default is" with sce
   })
 }
 
+const demo_key = "q7Zk2LmX9vRt4Bw8NcY3"
+const long_key = "Vx7pHs6JdE5gUa1FoK0iNc3YwB8tR4vm"
+const demo_token = "[REDACTED]"
+
+test "a placeholder may follow a setting's name inside quotes" with scenarios {
+  compose = "environment:\n  - \"API_KEY={demo_key}\"\n  - 'DB_PASSWORD={demo_key}'\n"
+  task = "\{\"env\": [\"DB_PASSWORD={demo_key}\", \"API_KEY={demo_key}\"]}\n"
+  with_files([("compose.yml", compose), ("task.json", task)], () => {
+    expect run_command("compose.yml task.json --placeholder {demo_key}")
+      == CommandResult { stdout: "Checked 2 files, and found 0 suspected values.\n" }
+  })
+}
+
+test "that name needn't be a credential's" with scenarios {
+  compose = """
+    environment:
+      - "GITHUB_TOKEN={demo_token}"
+      - "GH={demo_token}"
+      - "SALT={long_key}"
+
+    """
+  with_files([("compose.yml", compose), ("demo.txt", "{demo_token}\n{long_key}\n")], () => {
+    expect run_command("compose.yml --placeholders demo.txt")
+      == CommandResult { stdout: "Checked 1 file, and found 0 suspected values.\n" }
+  })
+}
+
+test "a placeholder may follow an option, or several names" with scenarios {
+  script = """
+    docker run -e "API_KEY={long_key}" app
+    kubectl create secret generic db --from-literal=password={long_key}
+    OPTS=--token={long_key}
+
+    """
+  files: List<(Str, Str)> = [
+    ("deploy.sh", script),
+    ("app.service", "[Service]\nEnvironment=API_KEY={long_key}\n"),
+    ("run.py", "import tool\nrun([\"tool\", \"--api-key={long_key}\"])\n"),
+    ("README.md", "# Demo\nSet `API_KEY={long_key}` first.\n"),
+  ]
+  with_files(files, () => {
+    expect run_command("deploy.sh app.service run.py README.md --placeholder {long_key}")
+      == CommandResult { stdout: "Checked 4 files, and found 0 suspected values.\n" }
+  })
+}
+
+test "the password in the next setting is still flagged" with scenarios {
+  compose = "environment:\n  - \"API_KEY={demo_key}\"\n  - \"POSTGRES_PASSWORD=marmot77\"\n"
+  expected = """
+    Finding 1: score 70, in 1 place
+      +55 its name says that it's a secret
+      +15 it mixes letters and digits
+      compose.yml:3:24: - "POSTGRES_PASSWORD=********"
+
+    Checked 1 file, and found 1 suspected value.
+
+    """
+  with_files([("compose.yml", compose)], () => {
+    expect run_command("compose.yml --placeholder {demo_key}")
+      == CommandResult { exit_code: 1, stdout: expected }
+  })
+}
+
+test "a password that contains a placeholder is flagged, even after an equals sign" with scenarios {
+  code = "password = \"Tulip42={long_key}\"\nconnect()\nsecret = \"{demo_token}:marmot77\"\n"
+  expected = """
+    Finding 1: score 105, in 1 place
+      +55 its name says that it's a secret
+      +50 it's long and random, like a generated key
+      app.py:1:13: password = "********"
+
+    Finding 2: score 85, in 1 place
+      +55 its name says that it's a secret
+      +30 it looks random
+      app.py:3:11: secret = "********"
+
+    Checked 1 file, and found 2 suspected values.
+
+    """
+  with_files([("app.py", code)], () => {
+    expect run_command("app.py --placeholder {long_key} --placeholder {demo_token}")
+      == CommandResult { exit_code: 1, stdout: expected }
+  })
+}
+
+test "a setting is flagged if its value goes on, or its name is like a key" with scenarios {
+  compose = "environment:\n  - \"API_KEY={demo_key}x9\"\n  - \"{long_key}={demo_key}\"\n"
+  expected = """
+    Finding 1: score 85, in 1 place
+      +55 its name says that it's a secret
+      +30 it looks random
+      compose.yml:2:14: - "********"
+
+    Finding 2: score 50, in 1 place
+      +50 it's long and random, like a generated key
+      compose.yml:3:6: - "********"
+
+    Checked 1 file, and found 2 suspected values.
+
+    """
+  with_files([("compose.yml", compose)], () => {
+    expect run_command("compose.yml --placeholder {demo_key}")
+      == CommandResult { exit_code: 1, stdout: expected }
+  })
+}
+
+test "a key after a setting's name is reported by itself, with its repeats" with scenarios {
+  files: List<(Str, Str)> = [
+    ("compose.yml", "environment:\n  - \"API_KEY={demo_key}\"\n"),
+    ("notes.md", "Log in with {demo_key} today.\n"),
+  ]
+  expected = """
+    Finding 1: score 85, in 2 places
+      +55 its name says that it's a secret
+      +30 it looks random
+      compose.yml:2:14: - "********"
+      It also appears at:
+      notes.md:1:13: Log in with ******** today.
+
+    Checked 2 files, and found 1 suspected value.
+
+    """
+  with_files(files, () => {
+    expect run_command("compose.yml notes.md") == CommandResult { exit_code: 1, stdout: expected }
+  })
+}
+
 // The rest of this file compares the program with a model, on generated projects.
 
 // Some of these contain or overlap each other, and some have quotes or bytes beyond ASCII.
