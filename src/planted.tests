@@ -1,5 +1,6 @@
 // These tests plant a value in each kind of line that gives it no quotes of its own. They know
 // what they planted, so they notice if the checker takes any more or less for the value.
+import random
 import ./checking { Source }
 
 // `line` has `VALUE` where the value goes, and a password there may contain any of the `marks`.
@@ -126,5 +127,74 @@ test "a reference isn't flagged, whatever is in it, but a password in it is" (pi
     expect flagged(frame.holding("$\{PW:?set{inside}}")) == []
     expect flagged(frame.holding("$\{PW:-marmot77{inside}}")) == ["marmot77"]
     expect flagged(frame.holding("$(psql --password=marmot77 -c{inside})")) == ["marmot77"]
+  }
+}
+
+// The rest of this file plants generated keys. These are random enough to make the text around them
+// score too, which a password like `marmot77` never does.
+
+const letters_and_digits = "abcdefghijklmnopqrstuvwxyzABCDEFGHIJKLMNOPQRSTUVWXYZ0123456789"
+
+table Alphabet | symbols: Str              | padding: Str {
+  plain        | letters_and_digits        | ""
+  hex          | "0123456789abcdef"        | ""
+  url_safe     | letters_and_digits + "-_" | ""
+  base64       | letters_and_digits + "+/" | "=="
+}
+
+data Key { alphabet: Alphabet, extra_size: u8, seed: u64 }
+
+fn Key.text(self) -> Text {
+  var rng = random.new(@seed), text = "k7"
+  symbols = @alphabet.symbols
+  for _ in 0..10 + Int(@extra_size) { text.push_char(Char(symbols.bytes[rng.below(symbols.size)])) }
+  text + @alphabet.padding
+}
+
+fn frames_of(lines: [(Str, Str)]) -> List<Frame> {
+  lines.map(((file, line)) => Frame { file, line, shown: "", marks: "" })
+}
+
+// In these, `NAME` is where a setting's name goes.
+fn setting_frames(name: Str) -> List<Frame> {
+  lines: List<(Str, Str)> = [
+    ("compose.yml", `  - "NAME=VALUE"`),
+    ("task.json", `{"env": ["DB_PASSWORD=$PW", "NAME=VALUE"]}`),
+    ("deploy.sh", "docker run -e 'NAME=VALUE' app"),
+    ("deploy.sh", "kubectl create secret generic db --from-literal=NAME=VALUE"),
+    ("deploy.sh", "OPTS=--NAME=VALUE"),
+    ("app.service", "Environment=NAME=VALUE"),
+    ("app.service", `Environment="JAVA_OPTS=-Dapp.NAME=VALUE"`),
+    ("run.py", `run(["tool", "--NAME=VALUE"])`),
+    ("README.md", "Set `NAME=VALUE` first."),
+  ]
+  frames_of(lines).map(frame => Frame { ..frame, line: frame.line.replace("NAME", name) })
+}
+
+// These give their value to a credential's name.
+const key_frames: List<Frame> = frames + setting_frames("API_KEY") + setting_frames("db.password")
+
+test "declaring a key clears its line, however long or random it is" (key: Key) {
+  text = key.text()
+  for frame in key_frames + setting_frames("SALT") + setting_frames("s3-id_2") {
+    expect (frame.line, flagged(frame.holding(text), [copy text.bytes])) == (frame.line, [])
+  }
+}
+
+test "declaring a key doesn't clear a password that contains it" (key: Key) {
+  text = key.text()
+  for password in ["{text}x9", "x9{text}", "Tulip42={text}", "{text}:marmot77"] {
+    for frame in key_frames {
+      expect flagged(frame.holding(password), [copy text.bytes]).has(password)
+    }
+  }
+}
+
+test "nor one that's beside it" (key: Key) {
+  text = key.text()
+
+  // Outside quotes, a line of code is only read as a setting if that's all there is on it.
+  for frame in key_frames.filter(each => not each.line.contains("'''")) {
+    expect flagged(frame.holding("{text} --secret=hunter22"), [copy text.bytes]).has("hunter22")
   }
 }
