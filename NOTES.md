@@ -21,7 +21,12 @@
 6. Checking changes none of my files, and sends nothing anywhere.
 7. Where README.md says that a value ends, the suspected value is the password itself. A declared
    placeholder isn't flagged there, but a longer value that begins with it is.
-8. A value that scores 50, and that I haven't declared, is reported, or else one inside it is.
+8. A value that scores 50 is reported, or else one inside it is, unless I declared it or it's a
+   placeholder with one of the lead-ins that README.md lists.
+9. On the lines that README.md gives for a placeholder, declaring the value that was reported clears
+   the line, however long or random that value is.
+10. Declaring a placeholder never clears a different password, whether it's beside the placeholder
+    or contains it.
 
 ## Other rules
 - "Any output" is meant literally. If a password is `admin`, that word is hidden in file names and
@@ -32,7 +37,12 @@
 - The marker has to begin a comment, outside any string. Its reason ends where the comment does.
   The `//` of a URL doesn't begin one, and a longer word such as `stray:allow-file` isn't a marker.
 - An exempt value is still suspected, so it's hidden, and its repeats on other lines are flagged.
-- A placeholder has to match exactly. What's inside one isn't flagged, but a longer value is.
+- A placeholder has to match exactly. What's inside one isn't flagged. An empty one clears nothing.
+- `Tulip42=` and a placeholder is still flagged as a URL's password, after `Bearer` or `Basic`, or as
+  a line of a private key, since there it's a different password (rule 10).
+- A name before a placeholder may be like a generated key if it's declared too.
+- A placeholder with a lead-in is still listed as a repeat if all of it is suspected elsewhere
+  (rule 4).
 - In a file of placeholders, blank lines and those that begin with `#` are left out.
 - A value inside quotes never takes in the closing quote, even after `:`. A doubled quote, as in
   `'PASSWORD=it''s'`, doesn't close them.

@@ -28,6 +28,12 @@ there's something to mend, and 2 if the check is incomplete or the command line 
 
       stray demo --placeholder swordfish42
 
+  A longer value that contains it is still flagged, unless the rest is only a lead-in:
+  - **One or more names, each followed by `=`,** as in `- "API_KEY=swordfish42"` or
+    `--from-literal=password=swordfish42`. A name is made of ASCII letters, digits, `_`, `-` and `.`.
+    That doesn't count if the whole value is given to a name like `password` or `token`, or if one of
+    the names would be flagged alone in quotes, since the rest may then be a password.
+
 - **Exempt a line,** by a comment on it that gives a reason. The same value on another line is still
   flagged. The report lists each exempt place with its reason.
 

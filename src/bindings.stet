@@ -2,7 +2,7 @@
 // serves all languages, so it's a good guess and not a parse.
 import ./names
 
-const name_bytes = ascii_set_where(c => c.is_letter() or c.is_digit() or c is '_' | '-' | '.')
+pub const name_bytes = ascii_set_where(c => c.is_letter() or c.is_digit() or c is '_' | '-' | '.')
 const punctuation_to_skip = ascii_set(" \t\n\"'`\\])&*@")
 
 const string_prefixes = names.vocabulary("b r u f br rb")

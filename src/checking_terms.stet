@@ -15,25 +15,30 @@ fn scored_on(source: Source, index: Int) -> List<Suspect> {
   scoring.assess(line, pem.find(lines).get(index) else []).suspects
 }
 
-// True if each value that scored 50 and isn't a placeholder has a place, or if another that scored
-// 50 is inside it and has one.
+// True if the suspect is a placeholder, a part of one, or one with the text that leads up to it.
+spec fn is_declared(suspect: Suspect, line: [u8], declared: [List<u8>]) -> Bool {
+  placeholders.is_covered(declared, line, suspect.span)
+    or lead_ins.is_cleared(suspect, line, declared)
+}
+
+// True if each value that scored 50 and isn't declared has a place, or if another that scored 50 is
+// inside it and has one.
 spec fn lists_all_scored(places: [Place], source: Source, declared: [List<u8>]) -> Bool {
   every index, line in source.text.lines() {
     every suspect in scored_on(source, index) {
-      placeholders.is_covered(declared, line, suspect.span)
-        or any inner in scored_on(source, index) {
-          suspect.span.covers(inner.span)
-            and is_listed(places, source.name, index + 1, line, inner.span)
-        }
+      is_declared(suspect, line, declared) or any inner in scored_on(source, index) {
+        suspect.span.covers(inner.span)
+          and is_listed(places, source.name, index + 1, line, inner.span)
+      }
     }
   }
 }
 
-// True if the value scored 50 somewhere in the file, outside any placeholder.
+// True if the value scored 50 somewhere in the file, where it isn't declared.
 spec fn has_scored(value: [u8], source: Source, declared: [List<u8>]) -> Bool {
   any index, line in source.text.lines() {
     any suspect in scored_on(source, index) {
-      is_at(value, line, suspect.span) and not placeholders.is_covered(declared, line, suspect.span)
+      is_at(value, line, suspect.span) and not is_declared(suspect, line, declared)
     }
   }
 }
@@ -123,17 +128,16 @@ spec fn lacks_reason(location: Location, source: Source) -> Bool {
 
 // The rest are only for the helpers' claims.
 
-// True if only values that scored and aren't placeholders are kept, and each of those is either
+// True if only values that scored and aren't declared are kept, and each of those is either
 // kept or has a kept one inside it.
 spec fn stands_for(kept: [Suspect], scored: [Suspect], line: [u8], declared: [List<u8>]) -> Bool {
   (every suspect in kept {
     scored.has(suspect)
       and suspect.span.end <= line.size
-      and not placeholders.is_covered(declared, line, suspect.span)
+      and not is_declared(suspect, line, declared)
   })
     and every suspect in scored {
-      placeholders.is_covered(declared, line, suspect.span)
-        or any inner in kept { suspect.span.covers(inner.span) }
+      is_declared(suspect, line, declared) or any inner in kept { suspect.span.covers(inner.span) }
     }
 }
 
