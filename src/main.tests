@@ -481,6 +481,17 @@ test "a key after a setting's name is reported by itself, with its repeats" with
   })
 }
 
+test "a placeholder may be a URL's password, whatever the user is called" with scenarios {
+  files = [
+    ("deploy.sh", "git clone https://x-access-token:[REDACTED]@github.com/a/b\ncd b\n"),
+    ("ci.yml", "script:\n  - git push https://gitlab-ci-token:[REDACTED]@gitlab.com/a/b.git\n"),
+  ]
+  with_files(files, () => {
+    expect run_command("deploy.sh ci.yml --placeholder [REDACTED]")
+      == CommandResult { stdout: "Checked 2 files, and found 0 suspected values.\n" }
+  })
+}
+
 // The rest of this file compares the program with a model, on generated projects.
 
 // Some of these contain or overlap each other, and some have quotes or bytes beyond ASCII.
