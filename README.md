@@ -78,6 +78,8 @@ A value in quotes of its own ends at its closing quote. One without them ends li
 - **A value that begins with `$(` or `${`** doesn't end before the matching bracket, if that's on
   its line. It's then judged as it would be in double quotes, so the default in `${PW:-[REDACTED]}`
   is flagged.
+- **The password in a URL** ends at its `@`, whatever the user is called. So in
+  `https://x-access-token:[REDACTED]@github.com/a/b`, it's `[REDACTED]`.
 - **In a shell script,** a value after `=` that's outside all quotes also ends at the first `;`,
   `&`, `|`, `)` or `>` that has no backslash before it. That's a file whose name ends in `.sh`,
   `.bash` or `.zsh`, or whose first line begins with `#!` and names `sh`, `bash` or `zsh`.

@@ -4,7 +4,7 @@ fn named(syntax: Syntax, text: Str) -> List<Text> {
   line = Line { text: second else first, previous: if second is none { "" } else { first }, syntax }
   find(line)
     .filter(candidate => names.meaning(candidate.name).is_credential)
-    .filter(candidate => not candidate.runs_into_command)
+    .filter(candidate => not candidate.runs_too_far)
     .map(candidate => candidate.value.of(line.text).utf8_lossy())
 }
 
@@ -81,6 +81,13 @@ test "values in commands, markup and connection strings" {
     `echo ${PASSWORD:-hunter2}`,
   )
   expect named(:settings, text) == ["hunter2"]
+}
+
+test "an @ only ends a value that's the password in a URL" {
+  expect named(:settings, "run https://token:hunter2@host/a") == ["hunter2"]
+  expect named(:settings, "run token:hunter2@host/a") == ["hunter2@host/a"]
+  expect named(:settings, "url: sqlserver://db:1433;password=hunter@22") == ["hunter@22"]
+  expect named(:settings, "url: sqlserver://auth:1433;password=hunter@22").has("hunter@22")
 }
 
 test "an element's text is a value, whatever is in it" {

@@ -49,6 +49,11 @@ test "but not an ordinary value before a command" {
     == ["f1:2:27 MODE=debug;run --password=********"]
 }
 
+test "an excerpt hides what follows a URL's password if the user is named like a credential" {
+  expect places(["run https://token:hunter2@host/a now"])
+    == ["f1:1:19 run https://token:******** now"]
+}
+
 test "a value inside another is listed there too" {
   outcome = check(sources_of(["password: hunter2\nsecret: hunter2000"]))
   expect outcome.places.map(place => (place.line_number, place.value.utf8_lossy()))

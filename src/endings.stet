@@ -2,6 +2,7 @@
 import ./candidates { Syntax }
 import ./discounts
 import ./quotes
+import ./shapes { Shape }
 import ./spans { Span }
 import ./value_set
 
@@ -15,9 +16,10 @@ pub type Layout {
   strings: List<Span>,  // These are in order of their ends, and may nest.
   pub readonly quoted: List<Span>,  // These are the strings, merged.
   closers: Map<Size, Size>,  // This leads from each opening bracket to the one that matches it.
+  url_passwords: List<Span>,  // These are in order.
 }
 
-pub fn Layout.new(text: [u8], strings: [Span], syntax: Syntax) -> Layout {
+pub fn Layout.new(text: [u8], strings: [Span], shaped: [Shape], syntax: Syntax) -> Layout {
   from text
 
   // Only references and signs need these, and matching them on every line would be slow.
@@ -28,6 +30,7 @@ pub fn Layout.new(text: [u8], strings: [Span], syntax: Syntax) -> Layout {
     strings: strings.sorted_by(string => string.end),
     quoted: spans.merged(strings),
     closers: if may_need_brackets { match_brackets(text) } else { Map() },
+    url_passwords: shaped.filter(shape => shape.reason is :url_password).map(shape => shape.span),
   }
 }
 
@@ -86,6 +89,21 @@ pub fn Layout.extent_within(self, reach: Span) -> Span {
 }
 
 fn Layout.follows_equals(self, at: Size) -> Bool { @text[..at].trim_end().ends_with("=") }
+
+// If a word runs from a URL's password on into its host, returns where the host begins. A
+// credential that begins partway through is let be, since what looks like a password may be a port
+// and some settings, as in `sqlserver://db:1433;password=abc@123`.
+pub fn Layout.host_start(self, word: Span, is_credential: Bool) -> Size? {
+  next = @url_passwords.partition_point(each => each.end < word.start)
+  password = try @url_passwords.get(next)
+  begins_in_it = if is_credential {
+    word.start == password.start
+  } else {
+    word.start >= password.start
+  }
+
+  if begins_in_it and word.end > password.end { password.end + 1 } else { none }
+}
 
 // Returns the value without a command that follows it, as in `KEY=abcd; run`.
 pub fn Layout.before_command(self, value: Span) -> Span {

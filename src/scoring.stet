@@ -124,7 +124,7 @@ pub fn assess(line: Line, parts: [pem.Part] = []) -> Assessment {
 
   claim every candidate in candidates.find(line) {
     if value_set.can_hold(candidate.value.of(line.text))
-        and not candidate.runs_into_command
+        and not candidate.runs_too_far
         and reasons.score(reasons_for(line.text, parts, candidate)) >= 50 {
       any suspect in result.suspects { suspect.span == candidate.value }
     }
@@ -147,7 +147,7 @@ pub fn assess(line: Line, parts: [pem.Part] = []) -> Assessment {
     if reasons.score(evidence) < doubt_threshold { continue }
 
     doubtful.push(candidate.extent)
-    if candidate.runs_into_command { continue }
+    if candidate.runs_too_far { continue }
     weighed = with_discounts(evidence, line.text, parts, candidate)
     if reasons.score(weighed) >= reasons.threshold {
       suspects.push(Suspect { span: candidate.value, reasons: weighed })
