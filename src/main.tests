@@ -492,6 +492,14 @@ test "a placeholder may be a URL's password, whatever the user is called" with s
   })
 }
 
+test "a placeholder may follow a bold label" with scenarios {
+  readme = "# Demo\n**Password:** marmot77\n\n- **Password:** `marmot77` (demo only)\n"
+  with_files([("README.md", readme)], () => {
+    expect run_command("README.md --placeholder marmot77")
+      == CommandResult { stdout: "Checked 1 file, and found 0 suspected values.\n" }
+  })
+}
+
 // The rest of this file compares the program with a model, on generated projects.
 
 // Some of these contain or overlap each other, and some have quotes or bytes beyond ASCII.
