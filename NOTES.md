@@ -41,6 +41,9 @@
 - `Tulip42=` and a placeholder is still flagged as a URL's password, after `Bearer` or `Basic`, or as
   a line of a private key, since there it's a different password (rule 10).
 - A name before a placeholder may be like a generated key if it's declared too.
+- Asterisks only close a label if some opened it, so `password: ** abcd` is a different password
+  from `abcd`. After a label, a `,` or `;` may follow a placeholder before the next space, and if
+  it's in quotes, so may `.`, `:`, `!`, `?` or `)`. The placeholder may have spaces in it.
 - A placeholder with a lead-in is still listed as a repeat if all of it is suspected elsewhere
   (rule 4).
 - In a file of placeholders, blank lines and those that begin with `#` are left out.

@@ -164,6 +164,43 @@ test "a password is listed where it's repeated, even if it looks like a setting 
   expect flagged("password: {value}\nf(\"{value}\")", key) == [value, value]
 }
 
+test "a placeholder after a label may have spaces, or be followed by punctuation" {
+  label = each("**Password:** ", "*Password:* ", "**Password: ** ", "**Password=** ")
+  expect flagged(label + each("open sesame", "`open sesame`."), "open sesame").is_empty()
+  expect flagged(label + each("swordfish", "swordfish; ask Bob"), "swordfish").is_empty()
+  expect flagged(label + "\"open #sesame\" (demo only)", "open #sesame").is_empty()
+}
+
+test "the word after a label is flagged if there's more to it than the placeholder" {
+  word = each(
+    "swordfish!",
+    "swordfish,x",
+    "my-swordfish",
+    "open swordfish",
+    "`swordfish`/`sesame`",
+    "'swordfish''s'",
+    "`swordfish'",
+    "`swordfish sesame`",
+  )
+  expect not flagged("**Password:** {word}", "swordfish").is_empty()
+}
+
+test "asterisks that close no label are part of the password" {
+  line = each(
+    "password: ** swordfish",
+    `password = "** swordfish"`,
+    `*password = "* swordfish"`,
+    "*password:** swordfish",
+    "***password:*** swordfish",
+    "**password:**swordfish",
+  )
+  expect flagged(line, "swordfish") is [value] and value.starts_with("*")
+}
+
+test "a second label's password is still flagged" {
+  expect flagged("**Password:** marmot77, **Secret:** hunter22", "marmot77") == ["hunter22"]
+}
+
 fn flagged_lines(text: Str) -> List<Int> {
   outcome = check(sources_of([text]))
   outcome.places.filter(place => place.exemption is none).map(place => place.line_number)

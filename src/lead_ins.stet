@@ -1,16 +1,31 @@
 // Recognizes a value that's only a declared placeholder with the text that leads up to it, as in
-// `API_KEY=…`. Any other value that contains a placeholder may be a different password.
+// `API_KEY=…` and `**Password:** …`. Any other value that contains one may be a different password.
 import ./bindings
 import ./candidates { Line }
 import ./placeholders
 import ./reasons { Reason }
 import ./scoring { Suspect }
+import ./spans { Span }
+
+const blanks = ascii_set(" \t")
+const quote_marks = ascii_set("\"'`")
+
+// These may end a placeholder's word. Without quotes, a `.` or a `!` may be part of a password.
+const after_bare_word = ascii_set(",;")
+const after_quoted_word = ascii_set(",;.:!?)")
 
 // Returns whether the suspect is cleared by a placeholder that it leads in to.
 pub fn is_cleared(suspect: Suspect, line: [u8], declared: [List<u8>]) -> Bool {
   claim if result {
-    not suspect.reasons.any(says_it_is_a_password)
-      and any placeholder in declared { is_after_names(placeholder, suspect.span.of(line)) }
+    any placeholder in declared {
+      is_after_asterisks(placeholder, line, suspect.span)
+        or (is_after_names(placeholder, suspect.span.of(line))
+          and not suspect.reasons.any(says_it_is_a_password))
+    }
+  }
+
+  if closes_label(line, suspect.span) {
+    return declared.any(placeholder => is_next_word(placeholder, line, suspect.span))
   }
 
   value = suspect.span.of(line)
@@ -49,4 +64,57 @@ fn is_flagged_alone(name: [u8], declared: [List<u8>]) -> Bool {
   text = concat(["\"", name, "\""])
   scored = scoring.assess(Line { text, syntax: :settings }).suspects
   scored.any(suspect => not placeholders.covers(declared, text, suspect.span))
+}
+
+// Returns whether the span begins with the asterisks that close a label, and then a space. Those in
+// `password = "** abc"` close nothing, so they're part of the password.
+fn closes_label(line: [u8], span: Span) -> Bool {
+  claim if result { span.of(line) is ['*', ' ', ..] | ['*', '*', ' ', ..] }
+
+  value = span.of(line)
+  if value is not ['*', ' ', ..] | ['*', '*', ' ', ..] { return false }
+  opener = line[..span.start].find_last('*') else return false
+  label = line[opener + 1..span.start]
+  line[..opener + 1].ends_with(value.cut(' ').0)
+    and label.trim_end().last() is some(':' | '=')
+    and not blanks.has(label[0])
+}
+
+// True if the span begins with an asterisk, and the placeholder is the first thing after that which
+// isn't an asterisk, a blank or a quote.
+spec fn is_after_asterisks(placeholder: [u8], line: [u8], span: Span) -> Bool {
+  line.get(span.start) is some('*')
+    and any at in span.start..line.size { comes_first_at(placeholder, line, span.start, at) }
+}
+
+spec fn comes_first_at(placeholder: [u8], line: [u8], start: Size, at: Int) -> Bool {
+  placeholder.size > 0
+    and appears_at(line, placeholder, at)
+    and every before in start..at { line[before] is '*' | ' ' | '\t' | '"' | '\'' | '`' }
+}
+
+// Returns whether the word after the span's asterisks is the placeholder, bare or in quotes. It may
+// reach past the span, which stops at what looks like a comment.
+fn is_next_word(placeholder: [u8], line: [u8], span: Span) -> Bool {
+  claim if result and line.get(span.start) is some('*') {
+    is_after_asterisks(placeholder, line, span)
+  }
+
+  if placeholder.is_empty() { return false }
+  start = line.skip(line.skip(span.start, "*"), blanks)
+  end = start + placeholder.size
+  if line[start..].starts_with(placeholder) and ends_word(line[..span.end], end, after_bare_word) {
+    prove comes_first_at(placeholder, line, span.start, start)
+    return true
+  }
+
+  quote = line.get(start) else return false
+  if not quote_marks.has(quote) or not line[start + 1..].starts_with(placeholder) { return false }
+  prove comes_first_at(placeholder, line, span.start, start + 1)
+  line.get(end + 1) == quote and ends_word(line[..span.end], end + 2, after_quoted_word)
+}
+
+// Returns whether there's only punctuation from the position to the next blank, or to the end.
+fn ends_word(text: [u8], at: Size, punctuation: AsciiSet) -> Bool {
+  at >= text.size or text.get(text.skip(at, punctuation)) is none | some(' ' | '\t')
 }
