@@ -54,8 +54,9 @@
   Spaces may come between the `=` and a value that such a sign ends.
 - A reference's brackets are matched by counting, even those in quotes. If the reference begins in
   quotes, the matching bracket has to be in quotes too.
-- A URL's password ends at the last `@` before its path, so a `/` in it has to be written `%2F`. If
-  the user's name is like a credential's, the excerpt may hide the host and the path too.
+- A URL's password ends at the last `@` before its path. If the user's name is like a credential's,
+  the excerpt may hide the host and the path too. A password with a `/` in it is only found after
+  such a name, and gets no points for being in a URL.
 - Where suspected values overlap, each is reported, unless another inside it scores as much. The
   inner one then stands for it.
 - A value under six bytes, or an everyday word, is listed only where it scores as a credential.

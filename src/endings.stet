@@ -7,6 +7,7 @@ import ./spans { Span }
 import ./value_set
 
 const shell_signs = ascii_set(";&|)>")
+const not_in_user = ascii_set(" \t\"'`/<>:")
 const bracket_pairs: List<(u8, u8)> = [('(', ')'), ('{', '}'), ('[', ']'), ('<', '>')]
 
 // What's known of a whole line, so that it needn't be searched again for each value.
@@ -95,14 +96,22 @@ fn Layout.follows_equals(self, at: Size) -> Bool { @text[..at].trim_end().ends_w
 // and some settings, as in `sqlserver://db:1433;password=abc@123`.
 pub fn Layout.host_start(self, word: Span, is_credential: Bool) -> Size? {
   next = @url_passwords.partition_point(each => each.end < word.start)
-  password = try @url_passwords.get(next)
-  begins_in_it = if is_credential {
-    word.start == password.start
-  } else {
-    word.start >= password.start
+  if @url_passwords.get(next) is some(password) and password.start <= word.start {
+    is_let_be = is_credential and word.start > password.start
+    return if word.end > password.end and not is_let_be { password.end + 1 } else { none }
   }
 
-  if begins_in_it and word.end > password.end { password.end + 1 } else { none }
+  // A password with a `/` in it looks like a port and a path, so only its user's name gives it
+  // away.
+  if not is_credential or not @follows_url_user(word.start) { return none }
+  first_sign = word.start + try word.of(@text).find('@')
+  first_sign + (try @text[first_sign..word.end].cut('/').0.find_last('@')) + 1
+}
+
+fn Layout.follows_url_user(self, at: Size) -> Bool {
+  front = @text[..at].strip_suffix(":") else return false
+  user_start = (front.find_last_where(byte => not_in_user.has(byte)) else -1) + 1
+  front[..user_start].ends_with("://")
 }
 
 // Returns the value without a command that follows it, as in `KEY=abcd; run`.
