@@ -19,8 +19,8 @@ def write(path, text):
         file.write(text)
 
 
-def check(folder, exit_code):
-    command = [os.environ["PROGRAM"], folder]
+def check(folder, exit_code, *options):
+    command = [os.environ["PROGRAM"], folder, *options]
     result = subprocess.run(command, capture_output=True, text=True, timeout=120)
     assert (result.returncode, result.stderr) == (exit_code, ""), result.stderr
     return result.stdout
@@ -55,3 +55,13 @@ write("references/nested.sh", "run " + "pw=$( " * 150_000 + ")" * 150_000)
 for number, piece in enumerate(["pw=$( ", "pw=${a}", "pw=${a}|", "'pw=$(a)' "]):
     write(f"references/{number}.sh", "run -x " + piece * (1_000_000 // len(piece)))
 assert check("references", 0) == "Checked 5 files, and found 0 suspected values.\n"
+
+# A placeholder may follow any number of names, and one word may hold any number of URLs.
+key = tokens[0]
+write("declared/names.yml", '- "' + "a=" * 500_000 + key + '"')
+pieces = [f'"API_KEY={key}" ', f"://pw:{key}@h/", "://pw:a/b@h/", "://a:b=c@h/"]
+for number, piece in enumerate(pieces):
+    write(f"declared/{number}.txt", "run " + piece * (1_000_000 // len(piece)))
+write("declared/labels.md", f"**Password:** `{key}` (demo only)\n" * 20_000)
+report = check("declared", 0, "--placeholder", key)
+assert report == "Checked 6 files, and found 0 suspected values.\n"
