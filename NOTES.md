@@ -1,15 +1,9 @@
 # Notes
 
 ## Open questions about the spec
-- **Whether a quoted setting's value always reaches the closing quote.** It doesn't: the quote is
-  only the latest that it can end. So `- "PASSWORD=open sesame"` gives `open`, since the rest may be
-  a command. In the middle of a line, `"Password=marmot77;x9"` gives `marmot77`, since it may be a
-  connection string. The excerpt hides the rest in both.
-- **Whether a declared placeholder clears a longer value that scores too.** It doesn't, since the
-  rest may be a password. So in `secret: Server=db;Password=q7Zk2LmX9vRt;Port=1`, declaring the
-  password leaves the whole setting flagged, until that's declared or the line is exempted.
-- **Whether a line's second marker matters.** It doesn't: the first one decides. So a later marker
-  with no reason isn't listed, and a later one with a reason doesn't mend the first.
+- **Whether the words after a label's placeholder may hold a password.** They're taken for a remark,
+  like `(demo only)`, unless they score by themselves. So `**Password:** open sesame` is cleared by
+  declaring `open`, although the password may be both words (rule 10).
 
 ## Rules that must always hold
 1. No suspected value appears in full in anything that the checker prints: not in a line shown for
@@ -36,6 +30,8 @@
 - A marker with no reason is a mistake even on a line with no finding, and the exit code is 1.
 - The marker has to begin a comment, outside any string. Its reason ends where the comment does.
   The `//` of a URL doesn't begin one, and a longer word such as `stray:allow-file` isn't a marker.
+- A line's first marker decides. So a later one with no reason isn't listed, and a later one with a
+  reason doesn't mend the first.
 - An exempt value is still suspected, so it's hidden, and its repeats on other lines are flagged.
 - A placeholder has to match exactly. What's inside one isn't flagged. An empty one clears nothing.
 - `Tulip42=` and a placeholder is still flagged as a URL's password, after `Bearer` or `Basic`, or as
@@ -49,6 +45,8 @@
 - In a file of placeholders, blank lines and those that begin with `#` are left out.
 - A value inside quotes never takes in the closing quote, even after `:`. A doubled quote, as in
   `'PASSWORD=it''s'`, doesn't close them.
+- That quote is only the latest that the value can end. In the middle of a line,
+  `"Password=marmot77;x9"` gives `marmot77`, since it may be a connection string.
 - A sign such as `;` or `>` doesn't end a value if it's in quotes, in a template such as
   `{{ key | quote }}`, or in the brackets of a value that begins with some, as in `<id>/<key>`.
   Spaces may come between the `=` and a value that such a sign ends.

@@ -95,13 +95,22 @@ Elsewhere, as in a sentence, where a value ends is a guess. There, and in the mi
 it's taken to end at a space, a quote, a backslash or punctuation such as `,`, `;` or `&` at the
 latest. The excerpt hides the rest of the word too.
 
+After `=`, a password with spaces is only sure to be taken whole in quotes of its own, as in
+`PASSWORD="open sesame"`. So `- "PASSWORD=open sesame"` gives `open`, since the rest may be a
+command, and the password's later words may show where it's repeated.
+
 ## What's proved
 The proofs are about runs that finish, and about each value as the checker read it from its line.
 
 - **Nothing that scores is dropped.** Each value that scores 50 is suspected and has a place, unless
-  it's a declared placeholder or a part of one. If another such value is inside it, that one may be
-  listed in its stead. A value under four bytes, or of asterisks alone, isn't scored. Pulling values
-  out of a line, and the points that each earns, are only tested.
+  it's a declared placeholder, a part of one, or one with a lead-in. If another such value is inside
+  it, that one may be listed in its stead. A value under four bytes, or of asterisks alone, isn't
+  scored. Pulling values out of a line, and the points that each earns, are only tested.
+- **A lead-in lets off only two kinds of value.** One ends with `=` and a placeholder, has only names
+  and `=` before that, and earned no points for a name like `password` or `token`, for being a URL's
+  password, for following `Bearer` or `Basic`, or as a private key. The other begins with an
+  asterisk, and has only asterisks, blanks and quotes before a placeholder. The other conditions
+  above, and that a value which meets them all is cleared, are only tested.
 - **Nothing else is suspected.** Each suspected value scored 50 somewhere, outside any placeholder.
 - **No suspected value appears in full** in the report or in the errors about files, even if it's
   exempt. Every run masks its output and searches it again until none is left, and nothing else is
@@ -138,6 +147,8 @@ The compiler also checks that no code can change a file, use the network or run 
 Besides what's named above: where a value ends, encodings, telling a binary file from text, the
 patterns of `--exclude`, and what an excerpt hides beyond the suspected values themselves.
 
-Generated passwords are planted in many kinds of line, and have to come back exactly. Whole reports,
-masking and the walk through a folder are each compared with a model, on generated input. One test
-fails each call of the disk in turn, and the built program is run on a project of 40 MB.
+Generated passwords are planted in many kinds of line, and have to come back exactly. Generated keys
+are planted too. Declaring one has to clear its line, and leave a password that contains it or is
+beside it flagged. Whole reports, masking and the walk through a folder are each compared with a
+model, on generated input. One test fails each call of the disk in turn, and the built program is
+run on a project of 40 MB.
