@@ -164,6 +164,17 @@ test "a password is listed where it's repeated, even if it looks like a setting 
   expect flagged("password: {value}\nf(\"{value}\")", key) == [value, value]
 }
 
+test "a key that happens to end like a name doesn't make a URL's host a password" {
+  password = "{key}Pw=="
+  user = each("app", "token-bot", "x-access-token")
+  expect flagged("run https://{user}:{password}@github.com/a/b", password) == []
+}
+
+test "nor the word after it, however long the key is" {
+  password = "{key.repeat(each(1, 9))}Pw"
+  expect flagged("docker run -e PASSWORD={password} app2", password) == []
+}
+
 test "a placeholder after a label may have spaces, or be followed by punctuation" {
   label = each("**Password:** ", "*Password:* ", "**Password: ** ", "**Password=** ")
   expect flagged(label + each("open sesame", "`open sesame`."), "open sesame").is_empty()
