@@ -88,6 +88,7 @@ test "an @ only ends a value that's the password in a URL" {
   expect named(:settings, "run token:hunter2@host/a") == ["hunter2@host/a"]
   expect named(:settings, "url: sqlserver://db:1433;password=hunter@22") == ["hunter@22"]
   expect named(:settings, "url: sqlserver://auth:1433;password=hunter@22").has("hunter@22")
+  expect named(:settings, `run https://${PW:-hunter@22}`).has("hunter@22")
 }
 
 test "an element's text is a value, whatever is in it" {

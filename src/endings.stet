@@ -7,6 +7,7 @@ import ./spans { Span }
 import ./value_set
 
 const shell_signs = ascii_set(";&|)>")
+const setting_starts = ascii_set(";?&\{")
 const not_in_user = ascii_set(" \t\"'`/<>:")
 const bracket_pairs: List<(u8, u8)> = [('(', ')'), ('{', '}'), ('[', ']'), ('<', '>')]
 
@@ -91,14 +92,13 @@ pub fn Layout.extent_within(self, reach: Span) -> Span {
 
 fn Layout.follows_equals(self, at: Size) -> Bool { @text[..at].trim_end().ends_with("=") }
 
-// If a word runs from a URL's password on into its host, returns where the host begins. A
-// credential that begins partway through is let be, since what looks like a password may be a port
-// and some settings, as in `sqlserver://db:1433;password=abc@123`.
+// If a word runs from a URL's password on into its host, returns where the host begins.
 pub fn Layout.host_start(self, word: Span, is_credential: Bool) -> Size? {
   next = @url_passwords.partition_point(each => each.end < word.start)
   if @url_passwords.get(next) is some(password) and password.start <= word.start {
-    is_let_be = is_credential and word.start > password.start
-    return if word.end > password.end and not is_let_be { password.end + 1 } else { none }
+    if word.end <= password.end { return none }
+    is_own_value = is_credential and leads_to_setting(@text[password.start..word.start])
+    return if is_own_value { none } else { password.end + 1 }
   }
 
   // A password with a `/` in it looks like a port and a path, so only its user's name gives it
@@ -106,6 +106,12 @@ pub fn Layout.host_start(self, word: Span, is_credential: Bool) -> Size? {
   if not is_credential or not @follows_url_user(word.start) { return none }
   first_sign = word.start + try word.of(@text).find('@')
   first_sign + (try @text[first_sign..word.end].cut('/').0.find_last('@')) + 1
+}
+
+// What looks like the start of a URL's password may be a port and some settings, as in
+// `sqlserver://db:1433;password=abc@123`, or lead to a default, as in `https://${PW:-abc@123}`.
+fn leads_to_setting(start: [u8]) -> Bool {
+  start.ends_with("-") or start.find_in(setting_starts) is not none
 }
 
 fn Layout.follows_url_user(self, at: Size) -> Bool {
