@@ -30,9 +30,9 @@ there's something to mend, and 2 if the check is incomplete or the command line 
 
   A longer value that contains it is still flagged, unless the rest is only a lead-in:
   - **One or more names, each followed by `=`,** as in `- "API_KEY=swordfish42"` or
-    `--from-literal=password=swordfish42`. A name is made of ASCII letters, digits, `_`, `-` and `.`.
-    That doesn't count if the whole value is given to a name like `password` or `token`, or if one of
-    the names would be flagged alone in quotes, since the rest may then be a password.
+    `--from-literal=password=swordfish42`. A name is made of ASCII letters, digits, `_`, `-` and
+    `.`. That doesn't count if the whole value is given to a name like `password` or `token`, or if
+    one of the names would be flagged alone in quotes, since the rest may then be a password.
   - **The one or two asterisks that close a label, and a space,** as in `**Password:** swordfish42`.
     The placeholder has to be the next word, bare or in quotes or backticks. A remark may follow it.
 

@@ -96,7 +96,13 @@ fn Line.without_scheme(self, span: Span) -> Span {
 
 // Returns the text before a position, which goes back into the line above if there's room.
 fn Line.lead(self, at: Size) -> List<u8> {
-  if at >= name_reach { return copy @text[at - name_reach..at] }
+  if at >= name_reach {
+    // What's left of a word that's cut, such as a long key, mustn't seem to begin the line.
+    start = at - name_reach
+    is_cut = start > 0 and not blanks.has(@text[start - 1])
+    return concat([if is_cut { "…" } else { "" }, @text[start..at]])
+  }
+
   concat([
     without_comment(@previous.last_items(4 * name_reach)).last_items(name_reach - at),
     "\n",
