@@ -34,8 +34,8 @@
   reason doesn't mend the first.
 - An exempt value is still suspected, so it's hidden, and its repeats on other lines are flagged.
 - A placeholder has to match exactly. What's inside one isn't flagged. An empty one clears nothing.
-- `Tulip42=` and a placeholder is still flagged as a URL's password, after `Bearer` or `Basic`, or as
-  a line of a private key, since there it's a different password (rule 10).
+- `Tulip42=` and a placeholder is still flagged as a URL's password, after `Bearer` or `Basic`, or
+  as a line of a private key, since there it's a different password (rule 10).
 - A name before a placeholder may be like a generated key if it's declared too.
 - Asterisks only close a label if some opened it, so `password: ** abcd` is a different password
   from `abcd`. After a label, a `,` or `;` may follow a placeholder before the next space, and if
@@ -55,6 +55,7 @@
 - A URL's password ends at the last `@` before its path. If the user's name is like a credential's,
   the excerpt may hide the host and the path too. A password with a `/` in it is only found after
   such a name, and gets no points for being in a URL.
+- A key that happens to end like `Pw==` reads as a name, so the word after it may be flagged too.
 - Where suspected values overlap, each is reported, unless another inside it scores as much. The
   inner one then stands for it.
 - A value under six bytes, or an everyday word, is listed only where it scores as a credential.

@@ -106,8 +106,8 @@ The proofs are about runs that finish, and about each value as the checker read 
   it's a declared placeholder, a part of one, or one with a lead-in. If another such value is inside
   it, that one may be listed in its stead. A value under four bytes, or of asterisks alone, isn't
   scored. Pulling values out of a line, and the points that each earns, are only tested.
-- **A lead-in lets off only two kinds of value.** One ends with `=` and a placeholder, has only names
-  and `=` before that, and earned no points for a name like `password` or `token`, for being a URL's
+- **A lead-in lets off only two kinds of value.** One ends with `=` and a placeholder, has only
+  names and `=` before that, and earned no points for a name like `password` or `token`, as a URL's
   password, for following `Bearer` or `Basic`, or as a private key. The other begins with an
   asterisk, and has only asterisks, blanks and quotes before a placeholder. The other conditions
   above, and that a value which meets them all is cleared, are only tested.
