@@ -231,6 +231,15 @@ test "an exemption without a reason covers nothing, and is a mistake by itself" 
   expect not outcome.is_clean()
 }
 
+test "nor does a dash, a space that can't be seen, or the code after the comment" {
+  text = each(
+    "password: hunter2 # stray:allow —",
+    "password: hunter2 # stray:allow \u{a0}",
+    `<# stray:allow #> $password = "hunter2"`,
+  )
+  expect flagged_lines(text) == [1]
+}
+
 // These are what the checker looks for, so jumbles of them reach its corners.
 const fragments: List<Text> = [
   "password",
