@@ -1,3 +1,5 @@
+import unicode
+
 test "an exemption in any kind of comment" {
   line = each(
     "a = 1  # stray:allow for the demo",
@@ -42,4 +44,44 @@ test "only the marker itself, at the start of a comment, is one" {
 test "a line's first marker decides" {
   expect mark_on("/* stray:allow */ a # stray:allow why") == :no_reason
   expect mark_on("/* stray:allow why */ a # stray:allow") == :exempt("why".bytes)
+}
+
+test "a character is only a reason if it's a letter or a digit that can be seen" {
+  for code in 0..0x20000 {
+    character = Char.of(u32(code)) else continue
+    kind = unicode.category(character).label
+    is_word =
+      (kind.starts_with("L") or kind == "Nd") and not unicode.is_default_ignorable(character)
+    expect (code, is_exempt("# stray:allow {character}")) == (code, is_word)
+  }
+}
+
+test "a reason needn't be in UTF-8" {
+  // These are a word in Windows-1251, and a no-break space in Latin-1.
+  expect is_exempt(concat(["# stray:allow ", [0xf2, 0xe5, 0xf1, 0xf2]]))
+  expect not is_exempt(concat(["# stray:allow ", [0xa0]]))
+}
+
+test "in every kind of comment that closes, the reason is what's inside it" {
+  (opener, closer) = each(
+    ("/*", "*/"),
+    ("(*", "*)"),
+    ("<!--", "-->"),
+    ("<#", "#>"),
+    ("<#--", "-->"),
+    ("<%#", "%>"),
+    ("<%--", "--%>"),
+    ("<?php //", "?>"),
+    (`{#`, `#}`),
+    (`{% #`, `%}`),
+    (`{/*`, `*/}`),
+    (`{--`, `--}`),
+    (`{{--`, `--}}`),
+    (`{{!--`, `--}}`),
+    (`{{/*`, `*/}}`),
+  )
+  expect mark_on("{opener} stray:allow {closer} code") == :no_reason
+  expect reason_on("{opener} stray:allow why {closer} code") is some(reason)
+    and reason.starts_with("why")
+    and not reason.contains("code")
 }
