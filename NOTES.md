@@ -30,6 +30,8 @@
 - A marker with no reason is a mistake even on a line with no finding, and the exit code is 1.
 - The marker has to begin a comment, outside any string. Its reason ends where the comment does.
   The `//` of a URL doesn't begin one, and a longer word such as `stray:allow-file` isn't a marker.
+- A dash, an emoji or a character that can't be seen isn't a reason. In text that isn't UTF-8, a
+  byte from 0xc0 up counts as a letter.
 - A line's first marker decides. So a later one with no reason isn't listed, and a later one with a
   reason doesn't mend the first.
 - An exempt value is still suspected, so it's hidden, and its repeats on other lines are flagged.

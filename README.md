@@ -128,10 +128,11 @@ The proofs are about runs that finish, and about each value as the checker read 
   what is printed, after masking. The lines' order, the rest of their wording, and how a name is
   shown if it isn't plain ASCII or has a value in it, are only tested.
 - **A place is exempt exactly when its own line is.** That's when the line's first marker has a
-  letter, a digit or a character beyond ASCII after it, before the comment closes. If it has none,
-  the line is listed as lacking a reason. A marker has to begin a comment, outside any string. The
+  letter or a digit after it, in any script, before the comment closes. If it has none, the line is
+  listed as lacking a reason. A marker has to begin a comment, outside any string. The
   usual `# stray:allow why` is proved to count, if no quote or other `stray:allow` comes before it.
-  Telling where other comments and strings begin, and where a comment closes, is only tested.
+  Telling where other comments and strings begin, and where a comment closes, is only tested,
+  and so is which characters beyond ASCII are letters.
 - **What can't be read is recorded.** Each path that you name is looked up, every failure to look
   up, list or read a path is recorded, and each text that's read is checked. No other path is called
   unreadable, except one that's missing or is neither a file nor a folder. It's only tested that

@@ -1,4 +1,5 @@
 // Reads exemptions, which are comments such as `# stray:allow only used by the tests`.
+import unicode
 import ./quotes
 import ./spans
 
@@ -7,10 +8,19 @@ pub const marker = "stray:allow"
 pub type Mark = unmarked | no_reason | exempt(reason: List<u8>)
 
 const comment_openers: List<Text> = ["#", "//", "/*", "--", ";", "%", "(*", "REM"]
-const comment_closers: List<Text> = ["*/", "-->", "#}", "%>", "*)", "?>"]
+const comment_closers: List<Text> = ["*/", "-->", "--}", "#}", "#>", "%}", "%>", "*)", "?>"]
 
-// Bytes beyond ASCII count, so that a reason can be in any language.
-fn is_part_of_word(byte: u8) -> Bool { byte.is_letter() or byte.is_digit() or byte >= 0x80 }
+// A reason can be in any language, and in any encoding. Most older ones have letters from 0xc0 up.
+fn is_foreign_letter_at(text: [u8], at: Size) -> Bool {
+  (character, _) = text.decode_char(at) else return text.get(at) is some(0xc0..=0xff)
+  (unicode.is_letter(character) or unicode.is_digit(character))
+    and not unicode.is_default_ignorable(character)
+}
+
+fn is_word_at(text: [u8], at: Size) -> Bool {
+  byte = text.get(at) else return false
+  byte.is_letter() or byte.is_digit() or (byte >= 0x80 and is_foreign_letter_at(text, at))
+}
 
 // True if the marker is at this position as a word of its own, begins a comment and is in no
 // string.
@@ -31,10 +41,12 @@ spec fn is_in_comment(rest: [u8], at: Int) -> Bool {
   }
 }
 
-// True if a letter, a digit or a byte beyond ASCII comes before anything that closes a comment.
+// True if a letter or a digit comes before anything that closes a comment.
 spec fn gives_reason(rest: [u8]) -> Bool {
   any at, byte in rest {
-    byte is 'a'..='z' | 'A'..='Z' | '0'..='9' | 0x80..=0xff and is_in_comment(rest, at)
+    is_in_comment(rest, at)
+      and (byte is 'a'..='z' | 'A'..='Z' | '0'..='9'
+        or (byte >= 0x80 and is_foreign_letter_at(rest, at)))
   }
 }
 
@@ -78,7 +90,7 @@ fn ends_word(line: [u8], end: Size) -> Bool {
   if next == '-' {
     line[end..].starts_with("--")
   } else {
-    not is_part_of_word(next) and next != '_'
+    not is_word_at(line, end) and next != '_'
   }
 }
 
@@ -95,6 +107,20 @@ fn comment_in(rest: [u8]) -> [u8] {
   rest[..end]
 }
 
+// Returns where the first letter or digit is, if that's before `end`.
+fn first_word(text: [u8], end: Size) -> Size? {
+  claim if result is some(at) { at < end and is_word_at(text, at) }
+  claim if result is none {
+    every at in 0..end { not is_word_at(text, at) }
+  }
+
+  for at in 0..end {
+    if is_word_at(text, at) { return at }
+  }
+
+  none
+}
+
 fn reason_in(rest: [u8]) -> [u8]? {
   claim (result is not none) == gives_reason(rest)
   claim if result is some(reason) {
@@ -102,7 +128,7 @@ fn reason_in(rest: [u8]) -> [u8]? {
   }
 
   comment = comment_in(rest)
-  word = try comment.find_where(byte => is_part_of_word(byte))
+  word = try first_word(rest, comment.size)
   reason = comment.trim_start_chars(ascii_set(":- \t")).trim_end()
   prove reason[word - comment.skip(0, ascii_set(":- \t"))] == comment[word]
   reason
