@@ -224,6 +224,20 @@ test "an exemption covers its own line, and not the same value above or below it
   expect flagged_lines("password: # stray:allow a demo\npassword: hunter2") == [2]
 }
 
+test "an exemption doesn't become part of its line's password, and so let off the repeats" {
+  line = each(
+    "password = swordfish -- stray:allow for the demo",
+    "password = swordfish % stray:allow demo",
+    "requirepass swordfish # stray:allow demo",
+  )
+  expect flagged_lines("{line}\nLog in with swordfish.") == [2]
+}
+
+test "nor is a link in its reason taken for the private key below it" {
+  comment = "# stray:allow see https://example.org/acme/widgets/blob/main/docs/testing/keys"
+  expect flagged_lines("-----BEGIN PRIVATE KEY----- {comment}\n{body.join("\n")}") == [2]
+}
+
 test "an exemption without a reason covers nothing, and is a mistake by itself" {
   expect flagged_lines("password: hunter2 # stray:allow") == [1]
   outcome = check(sources_of(["\na = 1 # stray:allow"]))
