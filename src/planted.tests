@@ -103,6 +103,66 @@ test "a variable or an obvious placeholder isn't flagged" {
   for frame in frames { expect flagged(frame.holding(value)) == [] }
 }
 
+// Returns the source with the text added to the end of its last line that has `part` in it.
+fn extended(source: Source, part: Str, added: Str) -> Source {
+  (front, some(back)) = source.text.cut_last_bytes(part) else panic("the part is there")
+  (rest, below) = back.cut('\n')
+  Source { ..source, text: concat([front, part, rest, added, "\n", below else []]) }
+}
+
+// Returns the file, the line and the value of each place that isn't exempt.
+fn still_flagged(sources: [Source]) -> List<(Text, Int, Text)> {
+  places = checking.check(sources).places.filter(place => place.exemption is none)
+  places.map(place => (place.file, place.line_number, place.value.utf8_lossy()))
+}
+
+const exemptions: List<Text> = [
+  " # stray:allow for the demo",
+  "\t// stray:allow see https://example.org/acme/widgets/blob/main/docs/testing/keys",
+  "# stray:allow a --> b",
+  "\t; stray:allow demo",
+  " -- stray:allow a demo",
+  " %% stray:allow the old password:",
+  " REM stray:allow demo",
+  " /* stray:allow demo */",
+  " (* stray:allow demo *)",
+  " <!-- stray:allow demo -->",
+  ` {# stray:allow demo #}`,
+]
+
+// In these, a value is only found if it ends its line.
+const bare_frames: List<Frame> = frames_of([
+  ("redis.conf", "requirepass VALUE"),
+  ("db_password.txt", "VALUE"),
+  ("app.py", "env = '''\nPASSWORD=VALUE\n'''"),
+])
+
+test "an exemption changes nothing about any other line" (picks: Picks) {
+  for frame in frames + bare_frames {
+    password = frame.password(if frame.marks.is_empty() { [] } else { picks })
+    notes = Source { name: "notes.md", text: copy "\nUse {password} today.".bytes }
+    for exemption in exemptions {
+      sources = [extended(frame.holding(password), password, exemption), copy notes]
+      expect (frame.line, exemption, still_flagged(sources))
+        == (frame.line, exemption, [("notes.md", 2, password)])
+    }
+  }
+}
+
+test "not even the one below it, whose value its line introduces" {
+  key = "MIIBq7Zk2LmX9vRt4Bw8NcY3pHs6JdE5gUa1FoK0iVx7+/Zk"
+  (above, value) = each(("password: |", "swordfish"), ("-----BEGIN PRIVATE KEY-----", key))
+  for exemption in exemptions {
+    source = Source { name: "a.yml", text: copy "{above}{exemption}\n  {value}".bytes }
+    expect still_flagged([source]) == [("a.yml", 2, value)]
+  }
+}
+
+test "a password in an exemption's reason, or after its comment, is still suspected" {
+  line = each("a = 1 # stray:allow was password=marmot77", "f(/* stray:allow a */ pw='marmot77')")
+  expect flagged(Source { name: each("a.py", "a.conf"), text: copy line.bytes }) == ["marmot77"]
+}
+
 // Outside brackets, nearly all of these would end a value.
 table Piece | text: Str {
   word      | " file"
