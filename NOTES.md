@@ -35,6 +35,7 @@
 - A line's first marker decides. So a later one with no reason isn't listed, and a later one with a
   reason doesn't mend the first.
 - An exempt value is still suspected, so it's hidden, and its repeats on other lines are flagged.
+  An exemption's comment is never part of the value before it, even with no space between them.
 - A placeholder has to match exactly. What's inside one isn't flagged. An empty one clears nothing.
 - `Tulip42=` and a placeholder is still flagged as a URL's password, after `Bearer` or `Basic`, or
   as a line of a private key, since there it's a different password (rule 10).

@@ -8,6 +8,7 @@ pub const marker = "stray:allow"
 pub type Mark = unmarked | no_reason | exempt(reason: List<u8>)
 
 const comment_openers: List<Text> = ["#", "//", "/*", "--", ";", "%", "(*", "REM"]
+const opener_bytes = ascii_set("#/*-;%(<!\{")
 const comment_closers: List<Text> = ["*/", "-->", "--}", "#}", "#>", "%}", "%>", "*)", "?>"]
 
 // A reason can be in any language, and in any encoding. Most older ones have letters from 0xc0 up.
@@ -74,6 +75,18 @@ fn find_marker(line: [u8]) -> Int? {
   }
 
   none
+}
+
+// Returns where the comment with the line's first marker begins.
+pub fn comment_start(line: [u8]) -> Size? {
+  front = line[..try find_marker(line)].trim_end()
+
+  // An opener such as `--` may be the end of a longer one, such as `<!--`.
+  before_signs = front.trim_end_chars(opener_bytes)
+  if before_signs.last() is none | some(' ' | '\t') { return before_signs.size }
+  opener = comment_openers.first_where(each => front.ends_with(each))
+    else panic("a marker begins a comment")
+  front.size - opener.size
 }
 
 // The slashes of a URL don't open a comment.

@@ -1,4 +1,5 @@
 // Finds the base64 that follows `-----BEGIN …-----`, which may take many lines or be part of one.
+import ./exemptions
 import ./spans { Span }
 
 // A private key is reported at one of its lines, and that line's base64 is its value. So copies are
@@ -74,6 +75,7 @@ fn next_block(line: [u8], from: Size) -> (Block, Size)? {
 pub fn find(lines: [[u8]]) -> Map<Int, List<Part>> {
   var found = Map<Int, List<Part>>(), open: Block? = none
   for index, line in lines {
+    comment = exemptions.comment_start(line)
     var at = 0
     loop {
       var block = open.take() else {
@@ -83,7 +85,11 @@ pub fn find(lines: [[u8]]) -> Map<Int, List<Part>> {
       }
 
       footer = line[at..].find_bytes("-----")
-      within = Span { start: at, end: at + (footer else line.size - at) }
+      var end = at + (footer else line.size - at)
+
+      // A link in an exemption's reason may look like base64.
+      if comment is some(start) and at <= start { end = min(end, start) }
+      within = Span { start: at, end }
       is_before_footer = lines.get(index + 1) is some(next) and next.contains("-----END")
       parts = block.parts_in(line, within, is_last: footer is not none or is_before_footer)
       is_finished = footer is not none or (block.has_body and parts.is_empty())
