@@ -105,6 +105,11 @@ test "a directive in small letters gives a value" {
   expect named(:settings, each("Password reset", "password field.", "password is set")).is_empty()
 }
 
+test "a comment or a space after a value doesn't change it" {
+  text = each("requirepass sesame ", "requirepass sesame # old", "password: sesame\t// old")
+  expect named(:settings, text) == ["sesame"]
+}
+
 test "code has values in its strings and its comments" {
   text = each(`password = "hunter2"`, `# password: hunter2`, `open("db?password=hunter2")`)
   expect named(:code, text) == ["hunter2"]
