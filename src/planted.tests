@@ -116,6 +116,28 @@ fn still_flagged(sources: [Source]) -> List<(Text, Int, Text)> {
   places.map(place => (place.file, place.line_number, place.value.utf8_lossy()))
 }
 
+// In these, a value is only found if it ends its line.
+const bare_frames: List<Frame> = frames_of([
+  ("redis.conf", "requirepass VALUE"),
+  ("db_password.txt", "VALUE"),
+  ("app.py", "env = '''\nPASSWORD=VALUE\n'''"),
+])
+
+test "blanks at the end of a line don't change its value" {
+  blanks = each(" ", "\t", " \t ")
+  for frame in frames + bare_frames {
+    source = extended(frame.holding("marmot77"), "marmot77", blanks)
+    expect (frame.line, flagged(source)) == (frame.line, ["marmot77"])
+  }
+}
+
+test "nor does a comment after a setting" {
+  line = each("password: VALUE", "password = VALUE", "PASSWORD=VALUE", "  requirepass VALUE")
+  comment = each("# old", "; old", "// old", "/* old */", "<!-- old -->")
+  text = "{line.replace("VALUE", "swordfish")}{each(" ", "\t", "  \t")}{comment}"
+  expect flagged(Source { name: "a.conf", text: text.bytes }) == ["swordfish"]
+}
+
 const exemptions: List<Text> = [
   " # stray:allow for the demo",
   "\t// stray:allow see https://example.org/acme/widgets/blob/main/docs/testing/keys",
@@ -129,13 +151,6 @@ const exemptions: List<Text> = [
   " <!-- stray:allow demo -->",
   ` {# stray:allow demo #}`,
 ]
-
-// In these, a value is only found if it ends its line.
-const bare_frames: List<Frame> = frames_of([
-  ("redis.conf", "requirepass VALUE"),
-  ("db_password.txt", "VALUE"),
-  ("app.py", "env = '''\nPASSWORD=VALUE\n'''"),
-])
 
 test "an exemption changes nothing about any other line" (picks: Picks) {
   for frame in frames + bare_frames {
