@@ -127,9 +127,14 @@ fn Line.lead(self, at: Size) -> List<u8> {
 }
 
 fn without_comment(text: [u8]) -> [u8] {
-  var rest = text
-  for opener in [" #", "\t#", " ;", " //", " /*", " <!--"] { rest = rest.cut_bytes(opener).0 }
-  rest
+  for at, byte in text {
+    if not blanks.has(byte) { continue }
+    if text[at + 1..] is ['#' | ';', ..] | ['/', '/' | '*', ..] | ['<', '!', '-', '-', ..] {
+      return text[..at]
+    }
+  }
+
+  text
 }
 
 fn Line.name_at(self, at: Size) -> List<u8>? { copy try bindings.name_before(@lead(at)) }
@@ -272,7 +277,7 @@ fn Line.is_continuation(self, at: Size, layout: Layout) -> Bool {
 fn Line.is_embedded_setting(self, at: Size, layout: Layout) -> Bool {
   @follows_sole_name(at)
     and (@text[at - 1] == '=' or @text[..at].ends_with(": "))
-    and layout.word_from(at, word_enders).end == @text.size
+    and @text[layout.word_from(at, word_enders).end..].trim_start().is_empty()
 }
 
 // Returns the rest of the line, without a comment or a closing comma.
@@ -306,7 +311,7 @@ fn Line.is_literal(self, span: Span, is_in_string: Bool) -> Bool {
 // Returns whether the line is only a name in small letters and this value, as in a .netrc file.
 fn Line.is_directive(self, value: Span) -> Bool {
   @syntax is not :code
-    and value.end == @text.size
-    and not @text.ends_with(".")
+    and not value.of(@text).ends_with(".")
     and @text[..value.start].trim().all(byte => byte is 'a'..='z' | '_' | '-')
+    and without_comment(@text[value.end..]).trim().is_empty()
 }
