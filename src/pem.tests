@@ -33,6 +33,13 @@ test "an encrypted key has headers first" {
     == [(4, :key, first)]
 }
 
+test "an exported PGP key has comments first, and one may be its fingerprint" {
+  comments: List<Text> = ["Comment: Bob", "Comment: RSA", "Comment: Signing", "", first]
+  expect parts(key("PGP PRIVATE KEY BLOCK", comments)) == [(5, :key, first)]
+  with_fingerprint: List<Text> = ["Comment: 3F2504E04F8941D39A0C0305E82C33013F2504E0", "", first]
+  expect parts(key("PGP PRIVATE KEY BLOCK", with_fingerprint)) == [(3, :key, first)]
+}
+
 test "an OpenSSH key is known by its second line" {
   expect parts(key("OPENSSH PRIVATE KEY", [openssh_start + first, second]))[1] == (2, :key, second)
 }
