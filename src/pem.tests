@@ -52,3 +52,35 @@ test "a header with no body isn't a key" {
   expect parts([`if s.starts_with("-----BEGIN PRIVATE KEY-----"):`, "a", "b", "c", "d", first])
     .is_empty()
 }
+
+table Header  | text: Str {
+  version     | "Version: GnuPG v2"
+  comment     | "Comment: Bob <bob@example.org>"
+  fingerprint | "Comment: Fingerprint: 3F2504E04F8941D39A0C0305E82C33013F2504E0"
+  link        | "Comment: https://example.org/acme/widgets/blob/main/docs/testing/keys"
+  charset     | "Charset: UTF-8"
+  procedure   | "Proc-Type: 4,ENCRYPTED"
+  cipher      | "DEK-Info: AES-256-CBC,3F2504E04F8941D39A0C0305E82C3301"
+}
+
+// This is what comes between two lines of a key.
+table Break    | text: Str {
+  plain        | "\n"
+  indented     | "\n    "
+  commented    | "\n# "
+  in_strings   | "\\n\" +\n  \""
+  escaped      | `\n`
+  with_return  | `\r\n`
+  twice_quoted | `\\n`
+}
+
+test "a key is known by its first line, whatever its headers and however it's written" (
+  headers: List<Header>,
+  line_break: Break,
+) {
+  var inside = headers.map(header => "{header.text}")
+  inside.append(["", first, second])
+  text = key("PGP PRIVATE KEY BLOCK", inside).join(line_break.text)
+  found = parts(text.lines().map(line => "{line}"))
+  expect found.filter(part => part.1 is :key).map(part => part.2) == [first]
+}
