@@ -13,7 +13,12 @@ const base64 = ascii_set_where(c => c.is_letter() or c.is_digit() or c is '+' | 
 // Every line of a body but the last is longer than this, and words in code seldom are.
 const min_run_size = 40
 
-// Lines such as `Proc-Type: 4,ENCRYPTED` may come before the body.
+// Any number of lines such as `Proc-Type: 4,ENCRYPTED` may come before the body.
+const field_names: List<Text> = [
+  "Proc-Type:", "DEK-Info:", "Version:", "Comment:", "Charset:", "Hash:", "MessageID:",
+]
+
+// A header that has no body within this many other lines is only mentioned.
 const max_header_lines = 4
 
 // Every OpenSSH key begins with this, so its first line can't tell it from another.
@@ -30,13 +35,31 @@ type Block {
 fn first_run(line: [u8], within: Span) -> Span? {
   var start = within.start
   while start < within.end {
-    if line[start] == '\\' { start = min(start + 2, within.end) }  // The n of `\n` isn't base64.
+    // The n of `\n` or `\\n` isn't base64.
+    if line[start] == '\\' { start = min(line.skip(start, "\\") + 1, within.end) }
     end = line[..within.end].skip(start, base64)
     if end - start >= min_run_size { return Span { start, end } }
     start = if line.get(end) is some('\\') { end } else { end + 1 }
   }
 
   none
+}
+
+// Returns the stretch without the fields that begin it, since a fingerprint or a link in one may
+// look like base64. Before a footer, a field that no `\n` ends is left in, as the body may follow
+// it.
+fn without_fields(line: [u8], within: Span, has_footer: Bool) -> Span {
+  var start = within.start
+  for at in within.start..within.end {
+    if at < start or not line[at].is_letter() or line[..at].ends_with("\\") { continue }
+    rest = line[at..within.end]
+    if not field_names.any(name => rest.starts_with(name)) { break }
+    size = rest.find_bytes(`\n`)
+    if size is none and has_footer { break }
+    start = at + (size else rest.size)
+  }
+
+  Span { start, end: within.end }
 }
 
 // Returns the parts in a stretch of a line that's inside this block. If the stretch is the block's
@@ -89,7 +112,9 @@ pub fn find(lines: [[u8]]) -> Map<Int, List<Part>> {
 
       // A link in an exemption's reason may look like base64.
       if comment is some(start) and at <= start { end = min(end, start) }
-      within = Span { start: at, end }
+      var within = Span { start: at, end }
+      if not block.has_body { within = without_fields(line, within, footer is not none) }
+      has_fields = within.start > at
       is_before_footer = lines.get(index + 1) is some(next) and next.contains("-----END")
       parts = block.parts_in(line, within, is_last: footer is not none or is_before_footer)
       is_finished = footer is not none or (block.has_body and parts.is_empty())
@@ -97,7 +122,7 @@ pub fn find(lines: [[u8]]) -> Map<Int, List<Part>> {
       at = within.end
       if is_finished { continue }
 
-      if not block.has_body { block.header_lines += 1 }
+      if not block.has_body and not has_fields { block.header_lines += 1 }
       if block.header_lines <= max_header_lines { open = block }
       break
     }
