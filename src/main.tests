@@ -500,6 +500,18 @@ test "a placeholder may follow a bold label" with scenarios {
   })
 }
 
+test "a password after a bold label is listed with its repeats, and hidden in them" with scenarios {
+  files = [
+    ("README.md", "# Demo\n**Password:** swordfish\n"),
+    ("notes.md", "Use swordfish and api_key = \"k9xq2mzv7lp4w8rt\"\n"),
+  ]
+  with_files(files, () => {
+    report = run_command("README.md notes.md").stdout
+    expect not report.contains("swordfish")
+    expect report.contains("\n  README.md:2:15: ") and report.contains("\n  notes.md:1:5: ")
+  })
+}
+
 // The rest of this file compares the program with a model, on generated projects.
 
 // Some of these contain or overlap each other, and some have quotes or bytes beyond ASCII.
