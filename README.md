@@ -28,8 +28,8 @@ there's something to mend, and 2 if the check is incomplete or the command line 
 
       stray demo --placeholder [REDACTED]
 
-  A longer value that contains it is still flagged, unless the rest is only a lead-in:
-  - **One or more names, each followed by `=`,** as in `- "API_KEY=[REDACTED]"` or
+  A longer value that contains it is still flagged, unless it has one of two lead-ins:
+  - **Only one or more names, each followed by `=`,** as in `- "API_KEY=[REDACTED]"` or
     `--from-literal=password=[REDACTED]`. A name is made of ASCII letters, digits, `_`, `-` and
     `.`. That doesn't count if the whole value is given to a name like `password` or `token`, or if
     one of the names would be flagged alone in quotes, since the rest may then be a password.
@@ -75,6 +75,9 @@ A value in quotes of its own ends at its closing quote. One without them ends li
 
 - **A setting that begins its line** runs to the end of the line, without a comment. Straight after
   `=`, it ends at a space if it has four bytes by then, as in `PASSWORD=[REDACTED] ./run`.
+- **After a label such as `**Password:**` or `__Password:__`,** the value begins after the closing
+  marks. A remark in brackets, or after `,` or `;`, isn't part of a value that's one word or one
+  string.
 - **In a setting that's inside quotes,** such as `- "PASSWORD=[REDACTED]"`, the closing quote and
   what follows it aren't part of the value.
 - **A value that begins with `$(` or `${`** doesn't end before the matching bracket, if that's on
@@ -108,9 +111,10 @@ The proofs are about runs that finish, and about each value as the checker read 
   scored. Pulling values out of a line, and the points that each earns, are only tested.
 - **A lead-in lets off only two kinds of value.** One ends with `=` and a placeholder, has only
   names and `=` before that, and earned no points for a name like `password` or `token`, as a URL's
-  password, for following `Bearer` or `Basic`, or as a private key. The other begins with an
-  asterisk, and has only asterisks, blanks and quotes before a placeholder. The other conditions
-  above, and that a value which meets them all is cleared, are only tested.
+  password, for following `Bearer` or `Basic`, or as a private key. The other comes after an
+  asterisk, and begins with a placeholder, or a quote and one. If it goes on, that's with a blank, a
+  quote, `,` or `;`. The other conditions above, and that a value which meets them all is cleared,
+  are only tested.
 - **Nothing else is suspected.** Each suspected value scored 50 somewhere, outside any placeholder.
 - **No suspected value appears in full** in the report or in the errors about files, even if it's
   exempt. Every run masks its output and searches it again until none is left, and nothing else is

@@ -3,6 +3,7 @@
 import ./bindings
 import ./endings { Layout }
 import ./exemptions
+import ./labels
 import ./names
 import ./quotes
 import ./randomness
@@ -225,7 +226,12 @@ fn Line.unquoted_values(self, layout: Layout) -> List<Candidate> {
 fn Line.setting_candidates(self, at: Size, name: List<u8>, layout: Layout) -> List<Candidate> {
   rest = @rest_of_setting(at, layout)
   whole = @setting_value(layout.before_closing_quote(rest), layout)
-  own = Candidate { value: layout.before_command(whole), extent: layout.extent_within(rest), name }
+  extent = layout.extent_within(rest)
+  if labels.text_after(@text, whole) is some(labeled) {
+    return [Candidate { value: layout.before_remark(labeled), extent, name }]
+  }
+
+  own = Candidate { value: layout.before_command(whole), extent, name }
   if own.value == whole { return [own] }
   [own, Candidate { ..own, value: whole, runs_too_far: true }]
 }

@@ -6,6 +6,7 @@ import ./shapes { Shape }
 import ./spans { Span }
 import ./value_set
 
+const blanks = ascii_set(" \t")
 const shell_signs = ascii_set(";&|)>")
 const setting_starts = ascii_set(";?&\{")
 const not_in_user = ascii_set(" \t\"'`/<>:")
@@ -118,6 +119,15 @@ fn Layout.follows_url_user(self, at: Size) -> Bool {
   front = @text[..at].strip_suffix(":") else return false
   user_start = (front.find_last_where(byte => not_in_user.has(byte)) else -1) + 1
   front[..user_start].ends_with("://")
+}
+
+// Returns just the first word or string of the text after a label, if all else is a remark.
+pub fn Layout.before_remark(self, text: Span) -> Span {
+  string = @quoted.first_where(each => each.start == text.start + 1 and each.end < text.end)
+  word = @word_from(text.start, blanks).of(@text).trim_end_chars(ascii_set(",;"))
+  end = if string is some(inside) { inside.end + 1 } else { min(text.start + word.size, text.end) }
+  is_remark = @text[end..text.end] is [] | [',' | ';', ' ', ..] | [' ', '(', ..]
+  if is_remark { string else Span { start: text.start, end } } else { text }
 }
 
 // Returns the value without a command that follows it, as in `KEY=abcd; run`.
