@@ -39,6 +39,11 @@ test "unless it's the one around the other, when both are" {
     == ["swordfish", "user=bob1;password=swordfish"]
 }
 
+test "a password in quotes may begin with a sign, or have a doubled quote" {
+  expect values_in(`SECRET_KEY = "=x39jl4kd8w2mq7z"`) == ["=x39jl4kd8w2mq7z"]
+  expect values_in("password: 'it''s-marmot77'") == ["it''s-marmot77"]
+}
+
 test "a value that falls short is still doubtful" {
   assessment = assess(Line { text: `token="swordfish" user="robert"`, syntax: :code })
   expect assessment == Assessment { doubtful: [Span { start: 7, end: 16 }] }
