@@ -71,7 +71,8 @@ It holds all the text in memory. On four cores, 150 MB of source in 10,000 files
 seconds.
 
 ## Where a value ends
-A value in quotes of its own ends at its closing quote. One without them ends like this:
+A value in quotes of its own ends at its closing quote, which isn't a doubled one as in `'it''s'`.
+One without them ends like this:
 
 - **A setting that begins its line** runs to the end of the line, without a comment. Straight after
   `=`, it ends at a space if it has four bytes by then, as in `PASSWORD=swordfish42 ./run`.

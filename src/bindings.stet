@@ -4,6 +4,8 @@ import ./names
 
 pub const name_bytes = ascii_set_where(c => c.is_letter() or c.is_digit() or c is '_' | '-' | '.')
 const punctuation_to_skip = ascii_set(" \t\n\"'`\\])&*@")
+const name_closers = ascii_set("\"'`\\])*")
+const quote_marks = ascii_set("\"'`")
 
 const string_prefixes = names.vocabulary("b r u f br rb")
 
@@ -35,12 +37,20 @@ fn Tail.operator(self) -> List<u8> {
   @gap.replace("[]", "").filter(byte => not punctuation_to_skip.has(byte))
 }
 
+// Returns whether a string opens in the gap and has a sign in it, as in `key = "=abc`. That sign
+// belongs to the value.
+fn Tail.has_quoted_sign(self) -> Bool {
+  (_, some(quoted)) = @gap.trim_start_chars(name_closers).cut_in(quote_marks) else return false
+  quoted.any(byte => not punctuation_to_skip.has(byte))
+}
+
 fn Tail.follows_one_of(self, vocabulary: Set<List<u8>>) -> Bool {
   names.words(tail_of(@front).word).any(word => vocabulary.has(word))
 }
 
 // Returns whether the word names the value that comes straight after the gap.
 fn Tail.binds(self) -> Bool {
+  if @has_quoted_sign() { return false }
   operator = @operator()
   if operator == ":".bytes and @gap.has(')') { return false }  // This ends `def f(key):`.
   if assignments.has(operator) { return true }

@@ -6,6 +6,7 @@ test "assignments in many languages" {
     `  key: `,
     `key := "`,
     `{"key": "`,
+    `{"key*": "`,
     `'key' => '`,
     `config["key"] = "`,
     `if key == "`,

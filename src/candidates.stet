@@ -76,7 +76,7 @@ fn candidates_in(line: Line) -> List<Candidate> {
   strings = quotes.strings_in(line.text)
   shaped = shapes.find(line.text)
   var found = line.unquoted_values(Layout(line.text, strings, shaped, line.syntax))
-  for span in strings {
+  for span in quotes.joined(line.text, strings) {
     found.push(Candidate { value: span, extent: span, name: line.name_at(span.start) else [] })
   }
 

@@ -64,6 +64,22 @@ pub fn is_doubled(line: [u8], at: Size) -> Bool {
   line.get(at + 1) == line[at] and line.get(at + 2) != line[at]
 }
 
+// Returns what `strings_in` found, with each string extended over the doubled quotes in it. Its
+// later pieces are kept too, since one may be a value, as in "{""key"": ""value""}".
+pub fn joined(line: [u8], strings: [Span]) -> List<Span> {
+  var whole = copy strings, first = 0
+  for index, piece in strings {
+    before = whole[first]
+    if before.size() > 0 and piece.start == before.end + 2 and is_doubled(line, before.end) {
+      whole[first] = Span { start: before.start, end: piece.end }
+    } else {
+      first = index
+    }
+  }
+
+  whole
+}
+
 fn texts(line: Str) -> List<Text> { strings_in(line).map(span => span.of(line).utf8_lossy()) }
 
 expect texts(`f("a", 'b', "")`) == ["a", "", "b"]
