@@ -260,14 +260,17 @@ fn Line.extent_of(self, word: Span, layout: Layout) -> Span {
   layout.extent_within(Span { start: word.start, end: word.end + more })
 }
 
-// Returns whether all that's before the position is one name, and `=` or `:`.
+// Returns whether all that's before the position is one name, and `=`, `?=` or `:`.
 fn Line.follows_sole_name(self, at: Size) -> Bool {
   if at > name_reach { return false }
   (name, operator) = @text[..at].trim().trim_start_chars(ascii_set("-#; \t")).cut_in(operators)
   operator is some(more)
     and more.trim_start() is [] | ['=' | ':' | '>']
     and not name.has('(')
-    and (name.words().count() == 1 or name.starts_with("export ") or name.starts_with("ENV "))
+    and not name.contains("$\{")
+    and (name.trim_end_chars("?").words().count() == 1
+      or name.starts_with("export ")
+      or name.starts_with("ENV "))
 }
 
 fn indentation(text: [u8]) -> Int { text.skip(0, blanks) }
@@ -307,17 +310,25 @@ fn Line.is_literal(self, span: Span, is_in_string: Bool) -> Bool {
   if value.any(byte => byte is '(' | '[' | '{') or value.starts_with("0x") { return false }
   if @syntax is :code and value.has('.') and not randomness.is_random(value) { return false }
 
-  // This is how a URL's query, a connection string or a command line gives a value.
-  is_parameter = @text[span.start - 1] == '='
-    and @text.get(span.end) is not some(',' | ')')
+  // This is how a URL's query, a connection string, a command line or a default gives a value.
+  is_parameter = @text[..span.start] is [.., '='] | [.., ':', '-']
+    and (@syntax is :shell or @text.get(span.end) is not some(',' | ')'))
     and (@syntax is not :code or is_in_string)
   is_parameter or @is_directive(span) or randomness.has_letter_and_digit(value)
 }
 
-// Returns whether the line is only a name in small letters and this value, as in a .netrc file.
+// Returns whether the line is only a name and this value. The name is in small letters, as in a
+// .netrc file, or comes after a Dockerfile's `ENV`.
 fn Line.is_directive(self, value: Span) -> Bool {
-  @syntax is not :code
+  if @syntax is :code or value.start > name_reach { return false }
+  front = @text[..value.start].trim()
+  is_name = if front.strip_prefix("ENV ") is some(name) {
+    name.all(byte => bindings.name_bytes.has(byte))
+  } else {
+    front.all(byte => byte is 'a'..='z' | '_' | '-')
+  }
+
+  is_name
     and not value.of(@text).ends_with(".")
-    and @text[..value.start].trim().all(byte => byte is 'a'..='z' | '_' | '-')
     and without_comment(@text[value.end..]).trim().is_empty()
 }
