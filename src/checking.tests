@@ -128,6 +128,12 @@ test "so declaring the password in a setting that scores by itself leaves the se
   expect flagged("connection: {setting}", "q7Zk2LmX9vRt").is_empty()
 }
 
+test "a URL's query isn't part of its password, and its port isn't a password" {
+  expect flagged("MAIL=smtp://bob:marmot77@mail:587?from=bot@acme.io", "") == ["marmot77"]
+  expect flagged("curl http://auth:8080/login?password=hunter22", "") == ["hunter22"]
+  expect flagged("AUTH_URL=http://auth:8080/login", "") == []
+}
+
 const key = "q7Zk2LmX9vRt4Bw8NcY3"
 const other_key = "Vx7pHs6JdE5gUa1FoK0iNc3YwB8tR4vm"
 
