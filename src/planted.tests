@@ -393,6 +393,22 @@ test "declaring it doesn't clear a password after the host" (key: Key) {
   }
 }
 
+test "whatever a URL's host, port and query are, only its passwords are flagged" {
+  passwords: List<Text> = ["marmot77", "hunter@22"]
+  host = each("db", "auth", "token-service", "mail.acme.io")
+  port = each("", ":587", ":8080")
+  path = each("", "/", "/v2/login")
+  for login in ["", "bob:marmot77@", "x-access-token:marmot77@"] {
+    for query in ["", "?from=bot@acme.io", ";user=bob@corp", "?password=hunter@22"] {
+      expected = passwords.filter(password => (login + query).contains(password))
+      for frame in url_frames {
+        source = frame.holding("smtp://{login}{host}{port}{path}{query}")
+        expect (source.text.utf8_lossy(), flagged(source)) == (source.text.utf8_lossy(), expected)
+      }
+    }
+  }
+}
+
 test "after a credential's name, a URL's password may have a slash in it" (key: Key) {
   password = "k7/{key.text()}"
   for frame in url_frames {
