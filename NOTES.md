@@ -55,9 +55,10 @@
   Spaces may come between the `=` and a value that such a sign ends.
 - A reference's brackets are matched by counting, even those in quotes. If the reference begins in
   quotes, the matching bracket has to be in quotes too.
-- A URL's password ends at the last `@` before its path. If the user's name is like a credential's,
-  the excerpt may hide the host and the path too. A password with a `/` in it is only found after
-  such a name, and gets no points for being in a URL.
+- A URL's password ends at the last `@` before its path or its parameters. Those begin at `?name=`
+  or `;name=` after a host or a port, so `//bob:1234?a=b@host` has no password. If the user's name
+  is like a credential's, the excerpt may hide the host and the path too. A password with a `/` in
+  it is only found after such a name, and gets no points for being in a URL.
 - A key that happens to end like `Pw==` reads as a name, so the word after it may be flagged too.
 - Where suspected values overlap, each is reported, unless another inside it scores as much. The
   inner one then stands for it.

@@ -192,6 +192,7 @@ fn Line.unquoted_values(self, layout: Layout) -> List<Candidate> {
     is_new_word = at >= word_end
     if is_new_word { word_end = @run_from(at, word_enders).end }
     word = Span { start: at, end: word_end }
+    if layout.begins_with_port(word) { continue }
 
     if layout.host_start(word, is_credential) is some(host) {
       value_end = max(value_end, host)

@@ -115,6 +115,16 @@ fn leads_to_setting(start: [u8]) -> Bool {
   start.ends_with("-") or start.find_in(setting_starts) is not none
 }
 
+// Returns whether the word begins with a URL's port, as in `http://auth:8080/login`. If an `@`
+// comes before any query, it may be a password that begins with digits.
+pub fn Layout.begins_with_port(self, word: Span) -> Bool {
+  front = @text[..word.start].strip_suffix(":") else return false
+  before_host = front.trim_end_chars(shapes.host_bytes)
+  if not before_host.ends_with("://") and not before_host.ends_with("@") { return false }
+  before_query = word.of(@text).cut_in(ascii_set("?:")).0
+  shapes.is_port(before_query.cut('/').0) and not before_query.has('@')
+}
+
 fn Layout.follows_url_user(self, at: Size) -> Bool {
   front = @text[..at].strip_suffix(":") else return false
   user_start = (front.find_last_where(byte => not_in_user.has(byte)) else -1) + 1

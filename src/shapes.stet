@@ -38,6 +38,7 @@ const alphanumeric = ascii_set_where(c => c.is_letter() or c.is_digit())
 const not_alphanumeric = ascii_set_where(c => not alphanumeric.has(c))
 const token_bytes = ascii_set_where(c => alphanumeric.has(c) or "-_.~+/=".has(c))
 const authority_enders = ascii_set(" \t\"'`/<>")
+pub const host_bytes = ascii_set_where(c => alphanumeric.has(c) or "-_.".has(c))
 
 pub fn find(line: [u8]) -> List<Shape> {
   prefixed_tokens(line) + url_passwords(line) + authorizations(line)
@@ -77,12 +78,40 @@ fn is_generated(body: [u8]) -> Bool {
 fn url_passwords(line: [u8]) -> List<Shape> {
   line.find_all_bytes("://").filter_map(at => {
     start = at + 3
-    authority = line[start..].cut_in(authority_enders).0
+    authority = without_parameters(line[start..].cut_in(authority_enders).0)
     end = try authority.find_last('@')
     colon = try authority[..end].find(':')
     Shape { span: Span { start: start + colon + 1, end: start + end }, reason: :url_password }
   })
 }
+
+// A password may have a `?` or a `;` in it, so these only begin a URL's parameters if a host comes
+// before them and a name and `=` after, as in `host:587?from=a@b`.
+fn without_parameters(authority: [u8]) -> [u8] {
+  for at, byte in authority {
+    if byte is not '?' | ';' { continue }
+    name_end = authority.skip(at + 1, host_bytes)
+    if name_end > at + 1
+        and authority.get(name_end) is some('=')
+        and ends_with_host(authority[..at]) {
+      return authority[..at]
+    }
+  }
+
+  authority
+}
+
+// Without an `@` before it, only its port tells a host from a user.
+fn ends_with_host(text: [u8]) -> Bool {
+  front = text.trim_end_chars(host_bytes)
+  if front.strip_suffix(":") is some(host) and is_port(text[front.size..]) {
+    return host.trim_end_chars(host_bytes) is [] | [.., '@']
+  }
+
+  front.ends_with("@") and front.size < text.size
+}
+
+pub fn is_port(text: [u8]) -> Bool { text.parse_digits(10) is some(number) and number < 1 << 16 }
 
 // Finds what follows `Bearer` or `Basic`, as in an Authorization header.
 fn authorizations(line: [u8]) -> List<Shape> {

@@ -59,9 +59,9 @@ assert check("references", 0) == "Checked 5 files, and found 0 suspected values.
 # A placeholder may follow any number of names, and one word may hold any number of URLs.
 key = tokens[0]
 write("declared/names.yml", '- "' + "a=" * 500_000 + key + '"')
-pieces = [f'"API_KEY={key}" ', f"://pw:{key}@h/", "://pw:a/b@h/", "://a:b=c@h/"]
+pieces = [f'"API_KEY={key}" ', f"://pw:{key}@h/", "://pw:a/b@h/", "://a:b=c@h/", "://pw:1/", "://a:b;c=d"]
 for number, piece in enumerate(pieces):
     write(f"declared/{number}.txt", "run " + piece * (1_000_000 // len(piece)))
 write("declared/labels.md", f"**Password:** `{key}` (demo only)\n" * 20_000)
 report = check("declared", 0, "--placeholder", key)
-assert report == "Checked 6 files, and found 0 suspected values.\n"
+assert report == "Checked 8 files, and found 0 suspected values.\n"
