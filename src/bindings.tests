@@ -50,3 +50,9 @@ test "a call that sets something" {
 test "a sentence or a docstring isn't given a name" {
   expect name(each("# the key or '", "# wrap the key string '", "def f(key):\n  '''")) is none
 }
+
+test "a name may have its equals signs straight after it" {
+  name_given =
+    each("pw", "DB_PASSWORD", "Oauth2ClientPassword", "S3_X509_KMS_PWD", "app.db2.smtpPwd")
+  expect name("{name_given}{each("= ", "== \"", "=\"")}") == name_given
+}
