@@ -59,7 +59,6 @@
   or `;name=` after a host or a port, so `//bob:1234?a=b@host` has no password. If the user's name
   is like a credential's, the excerpt may hide the host and the path too. A password with a `/` in
   it is only found after such a name, and gets no points for being in a URL.
-- A key that happens to end like `Pw==` reads as a name, so the word after it may be flagged too.
 - Where suspected values overlap, each is reported, unless another inside it scores as much. The
   inner one then stands for it.
 - A value under six bytes, or an everyday word, is listed only where it scores as a credential.

@@ -1,9 +1,11 @@
 // Finds the name that a value is given to, by reading backward from the value. One set of rules
 // serves all languages, so it's a good guess and not a parse.
 import ./names
+import ./randomness
 
 pub const name_bytes = ascii_set_where(c => c.is_letter() or c.is_digit() or c is '_' | '-' | '.')
 const punctuation_to_skip = ascii_set(" \t\n\"'`\\])&*@")
+const base64 = ascii_set_where(c => c.is_letter() or c.is_digit() or c is '+' | '/')
 const name_closers = ascii_set("\"'`\\])*")
 const quote_marks = ascii_set("\"'`")
 
@@ -44,13 +46,29 @@ fn Tail.has_quoted_sign(self) -> Bool {
   quoted.any(byte => not punctuation_to_skip.has(byte))
 }
 
+// Returns whether the word and its `=` are the end of a key in base64, as in `KEY=…x9Pw== next`.
+fn Tail.ends_padded_key(self) -> Bool {
+  after = @gap.trim_start_chars("=")
+  if after.size == @gap.size
+      or after.trim_start_chars(name_closers) is not [' ' | '\t' | '\n', ..] {
+    return false
+  }
+
+  text = concat([@front, @word])
+  before = text.trim_end_chars(base64)
+  key = text[before.size..]
+  is_given_to_name = before.trim_end_chars(quote_marks).ends_with("=")
+  randomness.is_random(key)
+    or (is_given_to_name and key.size >= 12 and randomness.has_letter_and_digit(key))
+}
+
 fn Tail.follows_one_of(self, vocabulary: Set<List<u8>>) -> Bool {
   names.words(tail_of(@front).word).any(word => vocabulary.has(word))
 }
 
 // Returns whether the word names the value that comes straight after the gap.
 fn Tail.binds(self) -> Bool {
-  if @has_quoted_sign() { return false }
+  if @has_quoted_sign() or @ends_padded_key() { return false }
   operator = @operator()
   if operator == ":".bytes and @gap.has(')') { return false }  // This ends `def f(key):`.
   if assignments.has(operator) { return true }

@@ -52,7 +52,8 @@ test "a sentence or a docstring isn't given a name" {
 }
 
 test "a name may have its equals signs straight after it" {
+  front = each("", "if a:\n  ", "# note: ")
   name_given =
     each("pw", "DB_PASSWORD", "Oauth2ClientPassword", "S3_X509_KMS_PWD", "app.db2.smtpPwd")
-  expect name("{name_given}{each("= ", "== \"", "=\"")}") == name_given
+  expect name("{front}{name_given}{each("= ", "== \"", "=\"")}") == name_given
 }
