@@ -3,7 +3,22 @@
 ## Open questions about the spec
 - **Whether the words after a label's placeholder may hold a password.** They're taken for a remark,
   like `(demo only)`, unless they score by themselves. So `**Password:** open sesame` is cleared by
-  declaring `open`, although the password may be both words (rule 10).
+  declaring `open`, although the password may be both words (rule 10). The other choice is to
+  take only words in brackets, or after `,` or `;`, for a remark.
+- **Whether a private key should be known by more than its first line.** Keys that spell out their
+  parameters, such as DH keys or EC keys with an explicit curve, may have the same first line. Two
+  of those are one finding, and declaring one clears the other (rule 10). Using a later line would
+  mend that, but keys that are declared or exempted today would be flagged again.
+- **Whether every repeat of a short or everyday password should be listed.** With `password: tr0ub`
+  or `password: postgres`, the repeats are hidden but not listed (rule 4), so exempting that one
+  line gives a clean check. Listing them would flag every `postgres` in the project.
+- **Whether a skipped file should fail the check.** A text file in UTF-16 with no byte-order mark,
+  or with a stray NUL, is listed as binary, and the exit code may be 0 (rule 5). Failing would mean
+  excluding every picture.
+- **Whether another tool's comment is a reason.** `# stray:allow # noqa` is exempt, since any word
+  counts. The other choice is to end a reason at the next `#`.
+- **Whether to read each language's own syntax.** One set of rules serves all of them, so some named
+  passwords are missed or taken with too much around them. README.md lists those that are known.
 
 ## Rules that must always hold
 1. No suspected value appears in full in anything that the checker prints: not in a line shown for
