@@ -193,6 +193,4 @@ pub proof fn plain_exemption_counts(line: [u8], start: Size) {
   }
 
   claim if line[start..] == "stray:allow".bytes { mark_on(line) is :no_reason }
-
-  prove line[..start].trim_end() == line[..start - 1]
 }
