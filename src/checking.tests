@@ -186,6 +186,11 @@ test "nor if it ends like a name and an operator" {
   expect flagged("docker run -e PASSWORD={password} app2", password) == []
 }
 
+test "nor the line below, even if the key happens to have words in it" {
+  password = "k72hLITCAypex9Qz7Kd2WqPass="
+  expect flagged("secret: {password}\n  app2", password) == []
+}
+
 test "a placeholder after a label may have spaces, or be followed by punctuation" {
   label = each("**Password:** ", "*Password:* ", "**Password: ** ", "**Password=** ")
   expect flagged(label + each("open sesame", "`open sesame`."), "open sesame").is_empty()
