@@ -57,7 +57,10 @@ fn Tail.ends_padded_key(self) -> Bool {
   text = concat([@front, @word])
   before = text.trim_end_chars(base64)
   key = text[before.size..]
-  is_given_to_name = before.trim_end_chars(quote_marks).ends_with("=")
+
+  // A name may come after a colon too, as in `note: db2Password= abc`, but seldom ends the line.
+  lead = before.trim_end_chars(quote_marks)
+  is_given_to_name = lead.ends_with("=") or (lead.ends_with(": ") and after.has('\n'))
   randomness.is_random(key)
     or (is_given_to_name and key.size >= 12 and randomness.has_letter_and_digit(key))
 }
