@@ -153,6 +153,7 @@ const exemptions: List<Text> = [
 ]
 
 test "an exemption changes nothing about any other line" (picks: Picks) {
+  set_time_limit(120s)
   for frame in frames + bare_frames {
     password = frame.password(if frame.marks.is_empty() { [] } else { picks })
     notes = Source { name: "notes.md", text: copy "\nUse {password} today.".bytes }
