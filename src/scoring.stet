@@ -141,7 +141,16 @@ pub fn assess(line: Line, parts: [pem.Part] = []) -> Assessment {
     }
   }
 
-  for candidate in candidates.find(line) {
+  found = candidates.find(line)
+  for at, candidate in found {
+    invariant every done in found[..at] {
+      if value_set.can_hold(done.value.of(line.text))
+          and not done.runs_too_far
+          and reasons.score(reasons_for(line.text, parts, done)) >= 50 {
+        any suspect in suspects { suspect.span == done.value }
+      }
+    }
+
     if not value_set.can_hold(candidate.value.of(line.text)) { continue }
     evidence = evidence_for(line.text, candidate)
     if reasons.score(evidence) < doubt_threshold { continue }
