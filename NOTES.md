@@ -1,24 +1,8 @@
 # Notes
 
 ## Open questions about the spec
-- **Whether the words after a label's placeholder may hold a password.** They're taken for a remark,
-  like `(demo only)`, unless they score by themselves. So `**Password:** open sesame` is cleared by
-  declaring `open`, although the password may be both words (rule 10). The other choice is to
-  take only words in brackets, or after `,` or `;`, for a remark.
-- **Whether a private key should be known by more than its first line.** Keys that spell out their
-  parameters, such as DH keys or EC keys with an explicit curve, may have the same first line. Two
-  of those are one finding, and declaring one clears the other (rule 10). Using a later line would
-  mend that, but keys that are declared or exempted today would be flagged again.
-- **Whether every repeat of a short or everyday password should be listed.** With `password: tr0ub`
-  or `password: postgres`, the repeats are hidden but not listed (rule 4), so exempting that one
-  line gives a clean check. Listing them would flag every `postgres` in the project.
-- **Whether a skipped file should fail the check.** A text file in UTF-16 with no byte-order mark,
-  or with a stray NUL, is listed as binary, and the exit code may be 0 (rule 5). Failing would mean
-  excluding every picture.
 - **Whether another tool's comment is a reason.** `# stray:allow # noqa` is exempt, since any word
   counts. The other choice is to end a reason at the next `#`.
-- **Whether to read each language's own syntax.** One set of rules serves all of them, so some named
-  passwords are missed or taken with too much around them. README.md lists those that are known.
 
 ## Rules that must always hold
 1. No suspected value appears in full in anything that the checker prints: not in a line shown for
@@ -35,7 +19,9 @@
 9. On the lines that README.md gives for a placeholder, declaring the value that was reported clears
    the line, however long or random that value is.
 10. Declaring a placeholder never clears a different password, whether it's beside the placeholder
-    or contains it.
+    or contains it. There are two exceptions. The words after a label's placeholder are a remark, so
+    declaring `open` clears `**Password:** open sesame`. And private keys that share the line which
+    they're known by are one value, so declaring one clears the others.
 
 ## Other rules
 - "Any output" is meant literally. If a password is `admin`, that word is hidden in file names and
@@ -76,14 +62,11 @@
   it is only found after such a name, and gets no points for being in a URL.
 - Where suspected values overlap, each is reported, unless another inside it scores as much. The
   inner one then stands for it.
-- A value under six bytes, or an everyday word, is listed only where it scores as a credential.
-- A private key is reported, declared and exempted by its first line of base64, or for OpenSSH its
-  second.
 - An excerpt also hides values that had 30 points in their favor, even if they aren't suspected.
 - A value in a file's name is hidden, but isn't listed as a place.
 - Columns count bytes of UTF-8. LF, CR LF and CR each end a line.
 - UTF-16 is read if it has a byte-order mark. A file with a NUL in its first 8,000 bytes is binary.
-- Skipping a binary file or a link doesn't change the exit code. Having no file to check gives 2.
+- Skipping a link doesn't change the exit code. Having no file to check gives 2.
 - `--exclude` patterns start from each folder that's named, and never leave out a file that's named.
 - A name that can't be looked up counts as unreadable, unless it's excluded both as a file and as a
   folder. So `--exclude cache` passes over it, but `--exclude cache/` doesn't.

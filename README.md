@@ -35,6 +35,8 @@ there's something to mend, and 2 if the check is incomplete or the command line 
     one of the names would be flagged alone in quotes, since the rest may then be a password.
   - **The one or two asterisks that close a label, and a space,** as in `**Password:** [REDACTED]`.
     The placeholder has to be the next word, bare or in quotes or backticks. A remark may follow it.
+    Any words count as a remark unless they score by themselves, so declaring `open` clears
+    `**Password:** open sesame`.
 
 - **Exempt a line,** by a comment on it that gives a reason. The same value on another line is still
   flagged. The report lists each exempt place with its reason.
@@ -65,9 +67,17 @@ suspected at 50 points.
 The scoring is a good guess, so a clean report isn't a guarantee. It misses a plain password with
 nothing to mark it, a value under four bytes, and a copy that's encoded or split up. It doesn't look
 in git's history, in binary files or through links inside a folder. The last two are listed in the
-report.
+report as not checked, and don't change the exit code. That includes a text file that's taken for
+binary, such as one in UTF-16 with no byte-order mark.
 
-It doesn't parse any language, so it also misses some passwords that have a name:
+A password under six bytes, or an everyday one such as `postgres`, is listed only where it scores.
+Its repeats are hidden, but not listed.
+
+A private key is reported, declared and exempted by its first line of base64, or for OpenSSH its
+second. Keys that share that line, as DH keys may, are one finding, and declaring one clears them
+all.
+
+It only knows the syntax that's described here, so it also misses some passwords that have a name:
 - in `N'…'`, `L"…"`, `r#"…"#` or CDATA, or in an element with attributes
 - in quotes that never close, or that end in a backslash
 - as the default of a variable with a plain name, as in `PASSWORD=${X:-[REDACTED]}`
