@@ -512,6 +512,66 @@ test "a password after a bold label is listed with its repeats, and hidden in th
   })
 }
 
+test "a default is scored by its setting's name" with scenarios {
+  script = """
+    PASSWORD=$\{1:-marmot77}
+    PASSWORD=$\{1:-changeme}
+    PASSWORD=$\{X:-$OTHER}
+    HOST=$\{1:-badger55}
+
+    """
+  files: List<(Str, Str)> = [
+    ("compose.yml", "environment:\n  POSTGRES_PASSWORD: $\{PG_ROOT:-otter991}\n"),
+    ("deploy.sh", script),
+    ("notes.md", "Log in with marmot77 today.\n"),
+  ]
+  expected = """
+    Finding 1: score 70, in 1 place
+      +55 its name says that it's a secret
+      +15 it mixes letters and digits
+      compose.yml:2:33: POSTGRES_PASSWORD: ********
+
+    Finding 2: score 70, in 2 places
+      +55 its name says that it's a secret
+      +15 it mixes letters and digits
+      deploy.sh:1:15: PASSWORD=********
+      It also appears at:
+      notes.md:1:13: Log in with ******** today.
+
+    Checked 3 files, and found 2 suspected values.
+
+    """
+  with_files(files, () => {
+    expect run_command("compose.yml deploy.sh notes.md")
+      == CommandResult { exit_code: 1, stdout: expected }
+  })
+}
+
+test "declaring a value doesn't clear a longer default, or one with a comma in YAML"
+    with scenarios {
+  files: List<(Str, Str)> = [
+    ("app.yml", "db:\n  password: marmot77, x9\n"),
+    ("deploy.sh", "PASSWORD=$\{1:-marmot77x9}\n"),
+  ]
+  expected = """
+    Finding 1: score 70, in 1 place
+      +55 its name says that it's a secret
+      +15 it mixes letters and digits
+      deploy.sh:1:15: PASSWORD=********
+
+    Finding 2: score 55, in 1 place
+      +55 its name says that it's a secret
+      app.yml:2:13: password: ********
+
+    Checked 2 files, and found 2 suspected values.
+
+    """
+  with_files(files, () => {
+    expect run_command("app.yml deploy.sh --placeholder marmot77")
+      == CommandResult { exit_code: 1, stdout: expected }
+  })
+}
+
 // The rest of this file compares the program with a model, on generated projects.
 
 // Some of these contain or overlap each other, and some have quotes or bytes beyond ASCII.
