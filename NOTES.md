@@ -56,6 +56,8 @@
   Spaces may come between the `=` and a value that such a sign ends.
 - A reference's brackets are matched by counting, even those in quotes. If the reference begins in
   quotes, the matching bracket has to be in quotes too.
+- A default that has a reference in it, or is a sentence with a digit, isn't taken whole. Its first
+  word is still scored by its variable's name, so `${PW:-abc1 $(date)}` gives `abc1`.
 - A URL's password ends at the last `@` before its path or its parameters. Those begin at `?name=`
   or `;name=` after a host or a port, so `//bob:1234?a=b@host` has no password. If the user's name
   is like a credential's, the excerpt may hide the host and the path too. A password with a `/` in

@@ -4,7 +4,7 @@ fn named(syntax: Syntax, text: Str) -> List<Text> {
   line = Line { text: second else first, previous: if second is none { "" } else { first }, syntax }
   find(line)
     .filter(candidate => names.meaning(candidate.name).is_credential)
-    .filter(candidate => not candidate.runs_too_far)
+    .filter(candidate => not candidate.is_only_hidden)
     .map(candidate => candidate.value.of(line.text).utf8_lossy())
 }
 

@@ -80,6 +80,20 @@ pub fn joined(line: [u8], strings: [Span]) -> List<Span> {
   whole
 }
 
+// Returns the span without the blanks at its ends, or the quotes if it's one string. A reference
+// may have quotes of its own.
+pub fn unwrapped(line: [u8], span: Span) -> Span {
+  text = span.trimmed(line)
+  for quote in ["\"", "'", "\\\""] {
+    inside = text.of(line).strip_prefix(quote)?.strip_suffix(quote) else continue
+    if inside.starts_with("$\{") or not inside.contains(quote) {
+      return Span { start: text.start + quote.size, end: text.end - quote.size }
+    }
+  }
+
+  text
+}
+
 fn texts(line: Str) -> List<Text> { strings_in(line).map(span => span.of(line).utf8_lossy()) }
 
 expect texts(`f("a", 'b', "")`) == ["a", "", "b"]

@@ -9,6 +9,12 @@ pub fn Span.of(self, text: [u8]) -> [u8] {
   text[@start..@end]
 }
 
+pub fn Span.trimmed(self, text: [u8]) -> Span {
+  rest = @of(text).trim_start()
+  start = @end - rest.size
+  Span { start, end: start + rest.trim_end().size }
+}
+
 pub fn Span.covers(self, other: Span) -> Bool { @start <= other.start and other.end <= @end }
 
 pub fn Span.overlaps(self, other: Span) -> Bool { @start < other.end and other.start < @end }

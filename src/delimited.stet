@@ -1,0 +1,43 @@
+// Most values without quotes are found by a guess. Here, those whose syntax says just where they
+// begin and end take the place of the guesses at them.
+import ./candidates { Candidate }
+import ./spans { Span }
+
+pub data Delimited {
+  start: Size,  // The syntax that leads up to the value begins here.
+  value: Span,
+  names: List<List<u8>>,  // It's scored by whichever gives most.
+} where start <= value.start
+
+// If a value begins with these, a guess takes them for part of the operator.
+const operator_bytes = ascii_set("=:> \t")
+
+// Returns the candidates, with the delimited values in place of the guesses at them. Those guesses
+// are still hidden, in case the syntax isn't what it seems.
+pub fn applied(line: [u8], take found: List<Candidate>, known: [Delimited]) -> List<Candidate> {
+  if known.is_empty() { return found }
+  openings = spans.merged(known.map(each => {
+    Span {
+      start: each.start,
+      end: line[..each.value.end].skip(each.value.start, operator_bytes) + 1,
+    }
+  }))
+
+  var added = List<Candidate>(), tokens = Map<Size, Candidate>()
+  for edit guess in found {
+    if guess.shape is not none {
+      tokens[guess.value.start] = guess
+    } else if spans.is_inside(openings, guess.value.start) {
+      guess.is_only_hidden = true
+    }
+  }
+
+  for each in known {
+    for name in each.names {
+      added.push(Candidate { value: each.value, extent: each.value, name })
+      if tokens.get(each.value.start) is some(token) { added.push(Candidate { ..token, name }) }
+    }
+  }
+
+  found + added
+}
