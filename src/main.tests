@@ -572,6 +572,37 @@ test "declaring a value doesn't clear a longer default, or one with a comma in Y
   })
 }
 
+test "an element's text is found if it has attributes, or is in CDATA" with scenarios {
+  markup = """
+    <string name="api_key">q7Zk2LmX9vRt4Bw8NcY3</string>
+    <password encrypted="false">marmot77</password>
+    <password><![CDATA[marmot77]]></password>
+    <entry key="password">marmot77</entry>
+    <string name="title">otter991</string>
+
+    """
+  files: List<(Str, Str)> = [("app.xml", markup)]
+  expected = """
+    Finding 1: score 85, in 1 place
+      +55 its name says that it's a secret
+      +30 it looks random
+      app.xml:1:24: <string name="api_key">********</string>
+
+    Finding 2: score 70, in 3 places
+      +55 its name says that it's a secret
+      +15 it mixes letters and digits
+      app.xml:2:29: <password encrypted="false">********</password>
+      app.xml:3:20: <password><![CDATA[********]]></password>
+      app.xml:4:23: <entry key="password">********</entry>
+
+    Checked 1 file, and found 2 suspected values.
+
+    """
+  with_files(files, () => {
+    expect run_command("app.xml") == CommandResult { exit_code: 1, stdout: expected }
+  })
+}
+
 // The rest of this file compares the program with a model, on generated projects.
 
 // Some of these contain or overlap each other, and some have quotes or bytes beyond ASCII.
