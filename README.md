@@ -78,7 +78,7 @@ second. Keys that share that line, as DH keys may, are one finding, and declarin
 all.
 
 It only knows the syntax that's described here, so it also misses some passwords that have a name:
-- in `N'…'`, `L"…"`, `r#"…"#` or CDATA, or in an element with attributes
+- in `N'…'`, `L"…"` or `r#"…"#`
 - in quotes that never close, or that end in a backslash
 - wrapped in `[…]` or `{…}`, or with a word such as `a` or `the` between spaces
 - alone in a file such as db_password.txt, if it has a sign such as `&` or `:`
@@ -102,6 +102,8 @@ One without them ends like this:
 - **A default** runs to its closing brace, without any quotes of its own. That's where a setting's
   value is `${X:-[REDACTED]}` or `${X:=[REDACTED]}`, bare, quoted or nested. It's scored by the
   setting's name or a variable's, whichever gives more.
+- **An element's text** is a value if the element opens and closes on one line, without any CDATA
+  wrapper. It's scored by the element's name or its `name` or `key` attribute, whichever gives more.
 - **The password in a URL** ends at its `@`, whatever the user is called. So in
   `https://x-access-token:[REDACTED]@github.com/a/b`, it's `[REDACTED]`.
 - **In a shell script,** a value after `=` that's outside all quotes also ends at the first `;`,

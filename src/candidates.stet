@@ -3,6 +3,7 @@
 import ./bindings
 import ./defaults
 import ./delimited
+import ./elements
 import ./endings { Layout }
 import ./exemptions
 import ./labels
@@ -89,6 +90,8 @@ fn candidates_in(line: Line) -> List<Candidate> {
     found.push(Candidate { value: shape.span, extent: shape.span, name, shape: shape.reason })
   }
 
+  // Any of these values may have a default, so that comes last.
+  found = delimited.applied(line.text, found, elements.find(line.text))
   with_defaults = found.filter_map(setting => defaults.of(line.text, setting, layout))
   found = delimited.applied(line.text, found, with_defaults)
   for edit candidate in found { candidate.value = line.without_scheme(candidate.value) }

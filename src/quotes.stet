@@ -4,6 +4,9 @@ import ./spans { Span }
 // The last is for a string inside another, as in "{\"key\": \"value\"}".
 const delimiters: List<Text> = ["\"", "'", "`", "\\\""]
 
+// Backticks are left out of these, since they may hold a command.
+pub const literal_delimiters: List<Text> = ["\"", "'", "\\\""]
+
 pub spec fn follows_quote(line: [u8], at: Int) -> Bool {
   line.get(at - 1) is some('"' | '\'' | '`')
 }
@@ -84,7 +87,7 @@ pub fn joined(line: [u8], strings: [Span]) -> List<Span> {
 // may have quotes of its own.
 pub fn unwrapped(line: [u8], span: Span) -> Span {
   text = span.trimmed(line)
-  for quote in ["\"", "'", "\\\""] {
+  for quote in literal_delimiters {
     inside = text.of(line).strip_prefix(quote)?.strip_suffix(quote) else continue
     if inside.starts_with("$\{") or not inside.contains(quote) {
       return Span { start: text.start + quote.size, end: text.end - quote.size }
