@@ -603,6 +603,33 @@ test "an element's text is found if it has attributes, or is in CDATA" with scen
   })
 }
 
+test "a string's prefix doesn't hide it, and isn't part of it" with scenarios {
+  files: List<(Str, Str)> = [
+    ("a.cpp", "auto password = L\"marmot77\";\n"),
+    ("b.cpp", "auto password = u8\"marmot77\";\n"),
+    ("c.rs", "let password = r#\"marmot77\"#;\n"),
+    ("d.sql", "CREATE LOGIN bob WITH PASSWORD = N'marmot77';\n"),
+    ("e.sh", "PASSWORD=$'marmot77'\n"),
+  ]
+  expected = """
+    Finding 1: score 70, in 5 places
+      +55 its name says that it's a secret
+      +15 it mixes letters and digits
+      a.cpp:1:19: auto password = L"********";
+      b.cpp:1:20: auto password = u8"********";
+      c.rs:1:19: let password = r#"********"#;
+      d.sql:1:36: CREATE LOGIN bob WITH PASSWORD = N'********';
+      e.sh:1:12: PASSWORD=********
+
+    Checked 5 files, and found 1 suspected value.
+
+    """
+  with_files(files, () => {
+    expect run_command("a.cpp b.cpp c.rs d.sql e.sh")
+      == CommandResult { exit_code: 1, stdout: expected }
+  })
+}
+
 // The rest of this file compares the program with a model, on generated projects.
 
 // Some of these contain or overlap each other, and some have quotes or bytes beyond ASCII.
