@@ -60,6 +60,8 @@
   word is still scored by its variable's name, so `${PW:-abc1 $(date)}` gives `abc1`.
 - Elements are read in every kind of file. Case and namespaces don't matter, so `x:Key` is a `key`
   attribute. Blanks or quotes around the text aren't part of it, but entities such as `&amp;` are.
+- If a setting goes on after a string with a prefix, as in `PASSWORD=$'abcd'x9`, declaring the
+  string doesn't clear it.
 - A URL's password ends at the last `@` before its path or its parameters. Those begin at `?name=`
   or `;name=` after a host or a port, so `//bob:1234?a=b@host` has no password. If the user's name
   is like a credential's, the excerpt may hide the host and the path too. A password with a `/` in

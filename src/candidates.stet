@@ -8,6 +8,7 @@ import ./endings { Layout }
 import ./exemptions
 import ./labels
 import ./names
+import ./prefixes
 import ./quotes
 import ./randomness
 import ./reasons { Reason }
@@ -78,9 +79,13 @@ fn before_exemption(text: [u8]) -> [u8] {
 fn candidates_in(line: Line) -> List<Candidate> {
   strings = quotes.strings_in(line.text)
   shaped = shapes.find(line.text)
-  layout = Layout(line.text, strings, shaped, line.syntax)
+
+  // A guess may run on past the end of `N'…'`, so that an excerpt hides what follows it too.
+  sure_strings = strings.filter(string => not line.text[..string.start].ends_with("N'"))
+  layout = Layout(line.text, sure_strings, shaped, line.syntax)
   var found = line.unquoted_values(layout)
-  for span in quotes.joined(line.text, strings) {
+  whole_strings = quotes.joined(line.text, strings)
+  for span in whole_strings {
     found.push(Candidate { value: span, extent: span, name: line.name_at(span.start) else [] })
   }
 
@@ -90,8 +95,10 @@ fn candidates_in(line: Line) -> List<Candidate> {
     found.push(Candidate { value: shape.span, extent: shape.span, name, shape: shape.reason })
   }
 
-  // Any of these values may have a default, so that comes last.
-  found = delimited.applied(line.text, found, elements.find(line.text))
+  known = elements.find(line.text) + prefixes.find(line, whole_strings, layout)
+  found = delimited.applied(line.text, found, known)
+
+  // Any of those values may have a default, so that comes last.
   with_defaults = found.filter_map(setting => defaults.of(line.text, setting, layout))
   found = delimited.applied(line.text, found, with_defaults)
   for edit candidate in found { candidate.value = line.without_scheme(candidate.value) }
@@ -145,7 +152,7 @@ fn without_comment(text: [u8]) -> [u8] {
   text
 }
 
-fn Line.name_at(self, at: Size) -> List<u8>? { copy try bindings.name_before(@lead(at)) }
+pub fn Line.name_at(self, at: Size) -> List<u8>? { copy try bindings.name_before(@lead(at)) }
 
 // Returns whether a value without quotes could begin here, after an operator or a space.
 fn Line.may_start_value(self, at: Size) -> Bool {

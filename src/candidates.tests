@@ -36,8 +36,9 @@ test "quotes inside a value don't end it" {
 }
 
 test "a sign doesn't end a value if it's escaped or quoted, or would leave under four bytes" {
-  value = each(`hunter\;2`, `$'hunter;2'`, "hun;ter2;x", "hun|ter2", "abc && run")
+  value = each(`hunter\;2`, `1'hunter;2'`, "hun;ter2;x", "hun|ter2", "abc && run")
   expect named(:shell, "PASSWORD={value}") == [value]
+  expect named(:shell, "PASSWORD=$'hunter;2'") == ["hunter;2"]
   expect named(:shell, `run "--password=hunter|2"`) == ["hunter|2"]
   expect named(:shell, "password: hunter;2") == ["hunter;2"]
   expect named(:settings, "PASSWORD=abc; run") == ["abc;"]

@@ -19,14 +19,15 @@ pub fn strings_in(line: [u8]) -> List<Span> {
   var found = List<Span>()
   for delimiter in delimiters {
     var open: Size? = none
-    for at in positions_of(delimiter, line) {
+    positions = positions_of(delimiter, line)
+    for index, at in positions {
       invariant if open is some(start) { follows_quote(line, start) }
 
       after = at + delimiter.size
       if open is some(start) {
         if not is_misread(line, start, at, after) { found.push(Span { start, end: at }) }
         open = if is_misread(line, start, at, after) { after } else { none }
-      } else if not is_apostrophe(line, at) {
+      } else if not is_apostrophe(line, at, positions.get(index + 1)) {
         open = after
       }
     }
@@ -46,12 +47,18 @@ fn positions_of(delimiter: [u8], line: [u8]) -> List<Int> {
   })
 }
 
-// A quote after a word is an apostrophe, unless that's a prefix as in b'…' or rb'…'.
-fn is_apostrophe(line: [u8], at: Size) -> Bool {
+// A quote after a word is an apostrophe, unless that's a prefix as in b'…' or rb'…'. SQL's N'…'
+// is told from French by the next quote, which has to end a word.
+fn is_apostrophe(line: [u8], at: Size, next_quote: Int?) -> Bool {
   var start = at
   while start > 0 and line[start - 1].is_letter() { start -= 1 }
-  line[at] == '\''
-    and not line[start..at].lower_ascii().all(letter => letter is 'b' | 'r' | 'u' | 'f')
+  if line[at] != '\'' { return false }
+  if line[start..at] == "N".bytes and next_quote is some(next) {
+    return line.get(next + 1) is some(byte)
+      and (byte.is_letter() or byte.is_digit() or byte >= 0x80)
+  }
+
+  not line[start..at].lower_ascii().all(letter => letter is 'b' | 'r' | 'u' | 'f')
 }
 
 // A quote that stands between an operator and a word, as in `key = "abc`, opens a string. If it
@@ -83,14 +90,16 @@ pub fn joined(line: [u8], strings: [Span]) -> List<Span> {
   whole
 }
 
-// Returns the span without the blanks at its ends, or the quotes if it's one string. A reference
-// may have quotes of its own.
+// Returns the span without the blanks at its ends, or the quotes if it's one string, which may be
+// a shell's `$'…'`. A reference may have quotes of its own.
 pub fn unwrapped(line: [u8], span: Span) -> Span {
   text = span.trimmed(line)
+  string = text.of(line).strip_prefix("$") else text.of(line)
   for quote in literal_delimiters {
-    inside = text.of(line).strip_prefix(quote)?.strip_suffix(quote) else continue
+    inside = string.strip_prefix(quote)?.strip_suffix(quote) else continue
     if inside.starts_with("$\{") or not inside.contains(quote) {
-      return Span { start: text.start + quote.size, end: text.end - quote.size }
+      end = text.end - quote.size
+      return Span { start: end - inside.size, end }
     }
   }
 
@@ -105,3 +114,5 @@ expect texts(`"{\"k\": \"v\"}"`) == [`{\"k\": \"v\"}`, "k", "v"]
 expect texts(`"it's 'here'"`) == ["it's 'here'", "here"]
 expect texts(`don't use b'x' or "y`) == ["x"]
 expect texts(`split(/"/); key = "abc"`) == ["abc"]
+expect texts(`f(N'a1', N'b')`) == ["a1", "b"]
+expect texts(`N'oubliez pas l'eau`) == []

@@ -1,0 +1,69 @@
+// Finds the strings whose quotes have a prefix, as in `N'abc'` and `r#"abc"#`.
+import ./candidates { Line }
+import ./delimited { Delimited }
+import ./endings { Layout }
+import ./names
+import ./spans { Span }
+
+// Each is a prefix and the quote that it goes with.
+const openers = names.vocabulary(`N' $' L" u8" b' b" r' r" u' u" f' f" br' br" rb' rb"`)
+const raw_prefixes = names.vocabulary("r br")
+
+const prefix_bytes = ascii_set_where(c => c.is_letter() or c.is_digit() or c == '$')
+const before_prefix = ascii_set(" \t=:(,[\{>-")
+const after_string = ascii_set(" \t,;)]}&|<>")
+
+// `strings` are those that were found by pairing the line's quotes.
+pub fn find(line: Line, strings: [Span], layout: Layout) -> List<Delimited> {
+  var found = List<Delimited>()
+  for (whole, value) in paired(line.text, strings) + raw(line.text) {
+    // In `KEY=$'abc'def`, the password goes on, so the guess at all of it has to stand.
+    goes_on = line.text.get(whole.end) is some(next)
+      and not after_string.has(next)
+      and layout.before_closing_quote(Span { ..whole, end: whole.end + 1 }) != whole
+    start = if goes_on { value.start } else { whole.start }
+    found.push(Delimited { start, value, names: [line.name_at(whole.start) else []] })
+  }
+
+  found
+}
+
+// Returns where the word before a quote begins, if it stands by itself.
+fn prefix_start(line: [u8], end: Size) -> Size? {
+  front = line[..end].trim_end_chars(prefix_bytes)
+  if front.size == end { return none }
+  if front.last() is some(byte) and not before_prefix.has(byte) { none } else { front.size }
+}
+
+// Returns each string with its prefix and its quotes, and without them.
+fn paired(line: [u8], strings: [Span]) -> List<(Span, Span)> {
+  strings.filter_map(value => {
+    // The quote may be a triple one, or be doubled because it's inside another string.
+    quote = line[value.start - 1]
+    last_bytes = line[..value.start].last_items(3)
+    quote_count = last_bytes.size - 1 - (last_bytes.find_last_where(byte => byte != quote) else -1)
+    first_quote = value.start - quote_count
+    start = try prefix_start(line, first_quote)
+    if not openers.has(line[start..first_quote + 1]) { return none }
+    (Span { start, end: min(value.end + quote_count, line.size) }, value)
+  })
+}
+
+// Rust's raw string only ends at a quote with as many `#` after it as came before the first.
+fn raw(line: [u8]) -> List<(Span, Span)> {
+  var found = List<(Span, Span)>(), end = 0
+  for at in line.find_all_bytes("#\"") {
+    if at < end { continue }
+    quote = at + 1
+    first_mark = line[..quote].trim_end_chars("#").size
+    start = prefix_start(line, first_mark) else continue
+    if not raw_prefixes.has(line[start..first_mark]) { continue }
+    closer = concat(["\"", line[first_mark..quote]])
+    size = line[quote + 1..].find_bytes(closer) else break
+    value = Span { start: quote + 1, end: quote + 1 + size }
+    end = value.end + closer.size
+    found.push((Span { start, end }, value))
+  }
+
+  found
+}
