@@ -630,6 +630,65 @@ test "a string's prefix doesn't hide it, and isn't part of it" with scenarios {
   })
 }
 
+test "YAML's braces and anchors aren't part of a password" with scenarios {
+  settings = """
+    users:
+      - \{password: marmot77, user: bob}
+      - \{ user: ann, password: swordfish }
+    db:
+      password: &pw otter991
+
+    """
+  files: List<(Str, Str)> = [("app.yml", settings), ("notes.md", "Use swordfish or otter991.\n")]
+  expected = """
+    Finding 1: score 70, in 1 place
+      +55 its name says that it's a secret
+      +15 it mixes letters and digits
+      app.yml:2:16: - \{password: ********
+
+    Finding 2: score 70, in 2 places
+      +55 its name says that it's a secret
+      +15 it mixes letters and digits
+      app.yml:5:17: password: ********
+      It also appears at:
+      notes.md:1:18: Use ******** or ********.
+
+    Finding 3: score 55, in 2 places
+      +55 its name says that it's a secret
+      app.yml:3:28: - \{ user: ann, password: ******** }
+      It also appears at:
+      notes.md:1:5: Use ******** or ********.
+
+    Checked 2 files, and found 3 suspected values.
+
+    """
+  with_files(files, () => {
+    expect run_command("app.yml notes.md") == CommandResult { exit_code: 1, stdout: expected }
+  })
+}
+
+test "a placeholder is cleared, whatever syntax is around it" with scenarios {
+  settings = """
+    users:
+      - \{password: marmot77, user: bob}
+    db:
+      password: &pw marmot77
+    cache:
+      password: &other "marmot77"
+
+    """
+  files: List<(Str, Str)> = [
+    ("app.xml", "<password encrypted=\"false\"><![CDATA[marmot77]]></password>\n"),
+    ("app.yml", settings),
+    ("deploy.sh", "PASSWORD=$'marmot77'\nPASSWORD=\"$\{1:-marmot77}\"\n"),
+    ("login.sql", "CREATE LOGIN bob WITH PASSWORD = N'marmot77';\n"),
+  ]
+  with_files(files, () => {
+    expect run_command("app.xml app.yml deploy.sh login.sql --placeholder marmot77")
+      == CommandResult { stdout: "Checked 4 files, and found 0 suspected values.\n" }
+  })
+}
+
 // The rest of this file compares the program with a model, on generated projects.
 
 // Some of these contain or overlap each other, and some have quotes or bytes beyond ASCII.
