@@ -62,6 +62,9 @@
   attribute. Blanks or quotes around the text aren't part of it, but entities such as `&amp;` are.
 - If a setting goes on after a string with a prefix, as in `PASSWORD=$'abcd'x9`, declaring the
   string doesn't clear it.
+- In YAML, `password: &abcd` is a password unless the next line is indented under it. An anchor
+  that's named like a credential counts as a name too. A line that's commented out is read like any
+  other. In braces, a `,` or `}` doesn't end a value inside `${…}`, `$(…)` or `{{…}}`.
 - A URL's password ends at the last `@` before its path or its parameters. Those begin at `?name=`
   or `;name=` after a host or a port, so `//bob:1234?a=b@host` has no password. If the user's name
   is like a credential's, the excerpt may hide the host and the path too. A password with a `/` in

@@ -14,14 +14,16 @@ import ./randomness
 import ./reasons { Reason }
 import ./shapes
 import ./spans { Span }
+import ./yaml
 
 // In code, `key = abc` names a variable. In a file of settings, it gives a value, as it does in a
-// shell script, where a command may follow.
-pub type Syntax = code | settings | shell
+// shell script, where a command may follow, and in YAML, which has anchors and mappings in braces.
+pub type Syntax = code | settings | shell | yaml
 
 pub data Line {
   text: [u8],
   previous: [u8] = [],
+  next: [u8] = [],
   syntax: Syntax,
   whole_of: Str? = none,  // This is the file's name, if the file has no other line.
 }
@@ -31,6 +33,7 @@ pub data Candidate {
   extent: Span,  // The value may really reach this far, so a report hides all of it.
   name: List<u8> = [],
   shape: Reason? = none,
+  context_start: Size = 0,       // Words before this don't count as near the value.
   is_only_hidden: Bool = false,  // If so, it may be worth hiding, but it isn't the value.
 }
 
@@ -52,6 +55,7 @@ const word_enders = ascii_set(" \t\"'`\\,;&<)}]")
 pub fn syntax_of(file_name: Str, text: [u8] = []) -> Syntax {
   extension = (file_name.cut_last('.').1 else "").lower_ascii()
   if shells.has(extension.bytes) or begins_with_shell(text) { return :shell }
+  if extension == "yml" or extension == "yaml" { return :yaml }
   if code_extensions.has(extension.bytes) { :code } else { :settings }
 }
 
@@ -64,7 +68,9 @@ fn begins_with_shell(text: [u8]) -> Bool {
 // An exemption mustn't change what's found before it or below it, or it would let off the repeats
 // of that value on other lines too.
 pub fn find(line: Line) -> List<Candidate> {
-  whole = Line { ..line, previous: before_exemption(line.previous) }
+  above = before_exemption(line.previous)
+  unanchored: List<u8>? = if line.syntax is :yaml { yaml.without_anchor(above) } else { none }
+  whole = Line { ..line, previous: unanchored else above }
   comment = exemptions.comment_start(line.text) else return candidates_in(whole)
   candidates_in(Line { ..whole, text: line.text[..comment].trim_end() })
     + candidates_in(whole).filter(candidate => candidate.value.start > comment)
@@ -95,7 +101,9 @@ fn candidates_in(line: Line) -> List<Candidate> {
     found.push(Candidate { value: shape.span, extent: shape.span, name, shape: shape.reason })
   }
 
-  known = elements.find(line.text) + prefixes.find(line, whole_strings, layout)
+  known = elements.find(line.text)
+    + prefixes.find(line, whole_strings, layout)
+    + yaml.values_in(line, layout)
   found = delimited.applied(line.text, found, known)
 
   // Any of those values may have a default, so that comes last.
@@ -308,7 +316,7 @@ fn Line.is_embedded_setting(self, at: Size, layout: Layout) -> Bool {
 }
 
 // Returns the rest of the line, without a comment or a closing comma.
-fn Line.rest_of_setting(self, start: Size, layout: Layout) -> Span {
+pub fn Line.rest_of_setting(self, start: Size, layout: Layout) -> Span {
   if @text[start] == '#' and blanks.has(@text[start - 1]) { return Span { start, end: start } }
   earliest_end = layout.reference_end(start) else start
   rest = without_comment(@text[earliest_end..]).trim_end_chars(ascii_set(" \t,;\\"))

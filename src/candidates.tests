@@ -153,7 +153,8 @@ test "a string is a candidate even without a name" {
 
 test "a file's extension says whether it's code" {
   expect syntax_of(each("a.py", "src/A.JS")) == :code
-  expect syntax_of(each(".env", "a.yml", "Dockerfile", "a.py/config")) == :settings
+  expect syntax_of(each(".env", "a.ini", "Dockerfile", "a.py/config", "a.yml.txt")) == :settings
+  expect syntax_of(each("a.yml", "b/A.YAML")) == :yaml
 }
 
 test "a shell script is known by its name or its first line" {

@@ -75,7 +75,8 @@ fn assess(source: Source, declared: [List<u8>]) -> Map<Int, Assessment> {
       stands_for(kept_on(assessments, done), scored_on(source, done), lines[done], declared)
     }
 
-    line = Line { text, previous: lines.get(index - 1) else [], syntax, whole_of }
+    previous = lines.get(index - 1) else []
+    line = Line { text, previous, next: lines.get(index + 1) else [], syntax, whole_of }
     var assessment = scoring.assess(line, pem_parts.get(index) else [])
     if assessment.doubtful.is_empty() { continue }
     assessment.suspects = worth_reporting(assessment.suspects, text, declared)

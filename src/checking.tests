@@ -318,6 +318,7 @@ test "any jumble is checked, and each place is where its value is" (
     :code => "a.py"
     :settings => "a"
     :shell => "a.sh"
+    :yaml => "a.yml"
   }
 
   sources = [Source { name, text: text.bytes }]

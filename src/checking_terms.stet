@@ -8,6 +8,7 @@ fn scored_on(source: Source, index: Int) -> List<Suspect> {
   line = Line {
     text: lines[index],
     previous: lines.get(index - 1) else [],
+    next: lines.get(index + 1) else [],
     syntax: candidates.syntax_of(source.name, source.text),
     whole_of: if source.text.trim().has('\n') { none } else { source.name },
   }

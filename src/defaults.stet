@@ -59,7 +59,12 @@ pub fn of(line: [u8], setting: Candidate, layout: Layout) -> Delimited? {
     return Delimited { start, value: nothing, names: [] }
   }
 
-  Delimited { start, value: expansion.default, names: given_to }
+  Delimited {
+    start,
+    value: expansion.default,
+    names: given_to,
+    context_start: setting.context_start,
+  }
 }
 
 // The colon in a script's `: "${A:=abc}"` doesn't belong to the last word on the line above.

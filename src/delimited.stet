@@ -6,8 +6,9 @@ import ./spans { Span }
 pub data Delimited {
   start: Size,  // The syntax that leads up to the value begins here.
   value: Span,
-  names: List<List<u8>>,  // It's scored by whichever gives most.
-} where start <= value.start
+  names: List<List<u8>>,    // It's scored by whichever gives most.
+  context_start: Size = 0,  // This is as in a Candidate.
+} where context_start <= start <= value.start
 
 // If a value begins with these, a guess takes them for part of the operator.
 const operator_bytes = ascii_set("=:> \t")
@@ -24,10 +25,15 @@ pub fn applied(line: [u8], take found: List<Candidate>, known: [Delimited]) -> L
   }))
 
   values = known.map(each => each.value).sorted_by(value => value.start)
+  starts = Set.of(known.filter(each => not each.names.is_empty()).map(each => each.value.start))
   var added = List<Candidate>(), tokens = Map<Size, Candidate>()
   for edit guess in found {
+    if guess.is_only_hidden { continue }
     if guess.shape is not none {
+      // A token keeps its own end and its shape, and takes the value's names.
+      if not starts.has(guess.value.start) or tokens.has(guess.value.start) { continue }
       tokens[guess.value.start] = guess
+      guess.is_only_hidden = true
     } else if spans.is_inside(openings, guess.value.start) {
       guess.is_only_hidden = true
     } else if cut_short(line, guess.value, values) is some(value) {
@@ -37,9 +43,12 @@ pub fn applied(line: [u8], take found: List<Candidate>, known: [Delimited]) -> L
   }
 
   for each in known {
+    Delimited { value, context_start, .. } = each
     for name in each.names {
-      added.push(Candidate { value: each.value, extent: each.value, name })
-      if tokens.get(each.value.start) is some(token) { added.push(Candidate { ..token, name }) }
+      added.push(Candidate { value, extent: value, name, context_start })
+      if tokens.get(value.start) is some(token) {
+        added.push(Candidate { ..token, name, context_start })
+      }
     }
   }
 

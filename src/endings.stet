@@ -25,8 +25,12 @@ pub type Layout {
 pub fn Layout.new(text: [u8], strings: [Span], shaped: [Shape], syntax: Syntax) -> Layout {
   from text
 
-  // Only references and signs need these, and matching them on every line would be slow.
-  may_need_brackets = text.has('$') or syntax is :shell or (syntax is :settings and text.has(';'))
+  // Only references, signs and YAML's templates need these, and matching them on every line would
+  // be slow.
+  may_need_brackets = text.has('$')
+    or syntax is :shell
+    or (syntax is not :code and text.has(';'))
+    or (syntax is :yaml and text.contains("\{\{"))
   Layout {
     text,
     syntax,
@@ -56,6 +60,11 @@ pub fn Layout.reference_end(self, at: Size) -> Size? {
   closer = try @closers.get(at + 1)
   is_past_closing_quote = spans.is_inside(@quoted, at) and not spans.is_inside(@quoted, closer)
   if is_past_closing_quote { none } else { closer + 1 }
+}
+
+// The same, but for `{{` too.
+pub fn Layout.template_end(self, at: Size) -> Size? {
+  if @text[at..].starts_with("\{\{") { (try @closers.get(at)) + 1 } else { @reference_end(at) }
 }
 
 // Returns the text up to one of the enders. A word that begins with a reference doesn't end inside

@@ -31,7 +31,7 @@ fn name_reason(line: [u8], candidate: Candidate) -> Reason? {
     :hint => :hinting_name
     :checksum | :public => none
     :plain => {
-      nearby = line[..candidate.value.start].last_items(nearby_reach)
+      nearby = line[candidate.context_start..candidate.value.start].last_items(nearby_reach)
       is_pattern = candidate.value.of(line).find_in(pattern_bytes) is not none
       if not is_pattern and names.mentions_credential(nearby) { :nearby_name } else { none }
     }
