@@ -689,6 +689,28 @@ test "a placeholder is cleared, whatever syntax is around it" with scenarios {
   })
 }
 
+test "a password that's alone in its file may have a sign in it" with scenarios {
+  files: List<(Str, Str)> = [
+    ("db_password.txt", "Tr0ub4dor&3\n"),
+    ("notes.md", "Log in with Tr0ub4dor&3 today.\n"),
+  ]
+  expected = """
+    Finding 1: score 85, in 2 places
+      +55 its name says that it's a secret
+      +30 it mixes both cases, digits and symbols
+      db_password.txt:1:1: ********
+      It also appears at:
+      notes.md:1:13: Log in with ******** today.
+
+    Checked 2 files, and found 1 suspected value.
+
+    """
+  with_files(files, () => {
+    expect run_command("db_password.txt notes.md")
+      == CommandResult { exit_code: 1, stdout: expected }
+  })
+}
+
 // The rest of this file compares the program with a model, on generated projects.
 
 // Some of these contain or overlap each other, and some have quotes or bytes beyond ASCII.
