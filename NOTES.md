@@ -65,6 +65,8 @@
 - In YAML, `password: &abcd` is a password unless the next line is indented under it. An anchor
   that's named like a credential counts as a name too. A line that's commented out is read like any
   other. In braces, a `,` or `}` doesn't end a value inside `${…}`, `$(…)` or `{{…}}`.
+- A word with signs that's alone in a file is read like any other line if it scores under 50 as a
+  whole, as `{"password":"abcd"}` does, or if the file is source code. Its quotes are part of it.
 - A URL's password ends at the last `@` before its path or its parameters. Those begin at `?name=`
   or `;name=` after a host or a port, so `//bob:1234?a=b@host` has no password. If the user's name
   is like a credential's, the excerpt may hide the host and the path too. A password with a `/` in

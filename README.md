@@ -80,7 +80,7 @@ all.
 It only knows the syntax that's described here, so it also misses some passwords that have a name:
 - in quotes that never close, or that end in a backslash
 - wrapped in `[…]` or `{…}`, or with a word such as `a` or `the` between spaces
-- alone in a file such as db_password.txt, if it has a sign such as `&` or `:`
+- alone in a file such as db_password.txt, if it has a space, or a `=` that isn't base64's padding
 
 It holds all the text in memory. On four cores, 150 MB of source in 10,000 files takes about four
 seconds.
@@ -107,6 +107,8 @@ without quotes ends like this:
 - **In a file whose name ends in `.yml` or `.yaml`,** an anchor such as `&pw` isn't part of the value
   that follows it. In a mapping in braces on one line, a value ends at `,` or `}`, and is scored as
   it would be on a line of its own. Outside braces, `password: [REDACTED], x9` is one value.
+- **A word that's alone in a file** such as db_password.txt is the value, whatever signs it has
+  besides `=`. It's scored by the file's name.
 - **The password in a URL** ends at its `@`, whatever the user is called. So in
   `https://x-access-token:[REDACTED]@github.com/a/b`, it's `[REDACTED]`.
 - **In a shell script,** a value after `=` that's outside all quotes also ends at the first `;`,
