@@ -711,6 +711,35 @@ test "a password that's alone in its file may have a sign in it" with scenarios 
   })
 }
 
+test "another tool's comment isn't a reason" with scenarios {
+  code = """
+    password = "marmot77"  # stray:allow # noqa
+    password = "otter991"  # stray:allow #1234 demo
+    password = "badger55"  # stray:allow demo only  # noqa: S105
+
+    """
+  files: List<(Str, Str)> = [("app.py", code)]
+  expected = """
+    Finding 1: score 70, in 1 place
+      +55 its name says that it's a secret
+      +15 it mixes letters and digits
+      app.py:1:13: password = "********"  # stray:allow # noqa
+
+    Exemptions that don't count, because no reason follows stray:allow
+      app.py:1
+
+    Exempted
+      app.py:2:13: exempt: #1234 demo
+      app.py:3:13: exempt: demo only
+
+    Checked 1 file, and found 1 suspected value and 1 exemption without a reason.
+
+    """
+  with_files(files, () => {
+    expect run_command("app.py") == CommandResult { exit_code: 1, stdout: expected }
+  })
+}
+
 // The rest of this file compares the program with a model, on generated projects.
 
 // Some of these contain or overlap each other, and some have quotes or bytes beyond ASCII.
