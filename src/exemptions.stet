@@ -193,4 +193,7 @@ pub proof fn plain_exemption_counts(line: [u8], start: Size) {
   }
 
   claim if line[start..] == "stray:allow".bytes { mark_on(line) is :no_reason }
+  claim if appears_at(line, "stray:allow # ", start) or appears_at(line, "stray:allow // ", start) {
+    mark_on(line) is :no_reason
+  }
 }

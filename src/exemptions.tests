@@ -85,3 +85,21 @@ test "in every kind of comment that closes, the reason is what's inside it" {
     and reason.starts_with("why")
     and not reason.contains("code")
 }
+
+table Piece | text: Str {
+  space     | " "
+  tab       | "\t"
+  hash      | "#"
+  slash     | "/"
+  slashes   | "//"
+  word      | "why"
+}
+
+test "the reason is all that comes before a # or a // between blanks" (pieces: List<Piece>) {
+  rest = " " + pieces.map(piece => piece.text).join("")
+  words = rest.replace("\t", " ").split(' ').list()
+  count = words[..words.size - 1].find_where(word => word == "#" or word == "//") else words.size
+  own = rest[..words[..count].join(" ").size].trim()
+  expected: Mark = if own.contains("why") { :exempt(own.bytes) } else { :no_reason }
+  expect mark_on("a = 1 {each("#", "//", "--")} stray:allow{rest}") == expected
+}
