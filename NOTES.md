@@ -1,14 +1,15 @@
 # Notes
 
 ## Open questions about the spec
-- **Whether another tool's comment is a reason.** `# stray:allow # noqa` is exempt, since any word
-  counts. The other choice is to end a reason at the next `#`.
+- **Whether a comment without a blank on each side ends a reason.** It doesn't, so that `#1234 demo`
+  is one. That leaves `# stray:allow #noqa` exempt (rule 3). The other choice is to end a reason at
+  any `#` that no digit follows.
 
 ## Rules that must always hold
 1. No suspected value appears in full in anything that the checker prints: not in a line shown for
    another finding, a file's name, an exemption's reason or an error.
 2. A placeholder that I declared is never flagged.
-3. An exemption covers only the line that it's on, and only if it gives a reason.
+3. An exemption covers only the line that it's on, and only if it gives a reason of its own.
 4. A value is reported once, with every place where it appears, so I can replace it everywhere.
 5. I'm never told that all is well when a file couldn't be read.
 6. Checking changes none of my files, and sends nothing anywhere.

@@ -39,7 +39,8 @@ there's something to mend, and 2 if the check is incomplete or the command line 
     `**Password:** open sesame`.
 
 - **Exempt a line,** by a comment on it that gives a reason. The same value on another line is still
-  flagged. The report lists each exempt place with its reason.
+  flagged. The report lists each exempt place with its reason. That ends at a `#` or `//` with a
+  blank on each side, so `# stray:allow # noqa` has none.
 
       password = "[REDACTED]"  # stray:allow only opens the demo's database
 
@@ -164,6 +165,7 @@ The proofs are about runs that finish, and about each value as the checker read 
   letter or a digit after it, in any script, before the comment closes. If it has none, the line is
   listed as lacking a reason. A marker has to begin a comment, outside any string. The
   usual `# stray:allow why` is proved to count, if no quote or other `stray:allow` comes before it.
+  With only `# ` or `// ` and another comment in place of `why`, it's proved to lack a reason.
   Telling where other comments and strings begin, and where a comment closes, is only tested,
   and so is which characters beyond ASCII are letters.
 - **What can't be read is recorded.** Each path that you name is looked up, every failure to look

@@ -9,7 +9,12 @@ pub type Mark = unmarked | no_reason | exempt(reason: List<u8>)
 
 const comment_openers: List<Text> = ["#", "//", "/*", "--", ";", "%", "(*", "REM"]
 const opener_bytes = ascii_set("#/*-;%(<!\{")
-const comment_closers: List<Text> = ["*/", "-->", "--}", "#}", "#>", "%}", "%>", "*)", "?>"]
+
+// A `#` or `//` between blanks begins another comment, such as a linter's, and so closes this one.
+const comment_closers: List<Text> = [
+  "*/", "-->", "--}", "#}", "#>", "%}", "%>", "*)", "?>",
+  " # ", " #\t", "\t# ", "\t#\t", " // ", " //\t", "\t// ", "\t//\t",
+]
 
 // A reason can be in any language, and in any encoding. Most older ones have letters from 0xc0 up.
 fn is_foreign_letter_at(text: [u8], at: Size) -> Bool {
