@@ -1,6 +1,7 @@
 // Most values without quotes are found by a guess. Here, those whose syntax says just where they
 // begin and end take the place of the guesses at them.
 import ./candidates { Candidate }
+import ./names
 import ./spans { Span }
 
 pub data Delimited {
@@ -37,7 +38,8 @@ pub fn applied(line: [u8], take found: List<Candidate>, known: [Delimited]) -> L
     } else if spans.is_inside(openings, guess.value.start) {
       guess.is_only_hidden = true
     } else if cut_short(line, guess.value, values) is some(value) {
-      added.push(Candidate { ..guess, value })
+      // With a plain name, it's only what follows some `=` or `:` in the value.
+      if names.meaning(guess.name) is not :plain { added.push(Candidate { ..guess, value }) }
       guess.is_only_hidden = true
     }
   }

@@ -1,11 +1,10 @@
 // Finds the text of each element that opens and closes on one line.
-import ./bindings
 import ./delimited { Delimited }
 import ./quotes
 import ./spans { Span }
 
 const blanks = ascii_set(" \t")
-const name_bytes = ascii_set_where(c => bindings.name_bytes.has(c) or c == ':')
+const name_enders = ascii_set(" \t=/>\"'")
 const bare_value_enders = ascii_set(" \t>")
 const cdata_opener = "<![CDATA["
 const cdata_closer = "]]>"
@@ -44,11 +43,11 @@ pub fn find(line: [u8]) -> List<Delimited> {
 fn opening_tag(text: [u8]) -> Tag? {
   from text
 
-  name = text[..text.skip(0, name_bytes)]
+  name = text.cut_in(name_enders).0
   if name.is_empty() { return none }
   var labels = Map<List<u8>, List<u8>>(), rest = text[name.size..].trim_start()
   while not rest.starts_with(">") {
-    attribute = rest[..rest.skip(0, name_bytes)]
+    attribute = rest.cut_in(name_enders).0
     if attribute.is_empty() { return none }
     rest = rest[attribute.size..].trim_start()
     given = rest.strip_prefix("=") else continue

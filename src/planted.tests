@@ -373,6 +373,7 @@ const element_frames: List<Frame> = frames_of([
   ("app.xml", `<wsse:Password Type="#PasswordText">VALUE</wsse:Password>`),
   ("app.xml", `<db><user a="b">bob</user><entry key="db.password">VALUE</entry></db>`),
   ("app.xml", `<string id="a" name = 'api_key'>VALUE</string> <!-- the demo -->`),
+  ("app.xml", `<clé [a]="b" name="password">VALUE</clé>`),
   ("form.html", "<textarea name=password>VALUE</textarea>"),
   ("App.java", `send("<entry key=\"password\">VALUE</entry>");`),
 ])
@@ -388,6 +389,11 @@ test "an element's text is one whole value, with or without CDATA" (picks: Picks
       expect_exactly(Frame { ..frame, line }, password)
     }
   }
+}
+
+test "what looks like a setting in an element's password isn't a second value" {
+  password = each("Ej4:0e|I5%x", "h=p-d>fbD}/Q?;WvPcvFdkrC", "D8.943<2k>Ac6TbSfDo]Naoi")
+  expect_exactly(frames_of([("a.xml", "<password><![CDATA[VALUE]]></password>")])[0], password)
 }
 
 test "an element's text scores what it would under the best of its names" {
@@ -437,6 +443,8 @@ const prefixed_forms: List<Text> = [
 // In these, `BOB` is where another string goes.
 const string_frames: List<Frame> = frames_of([
   ("app.cpp", "auto password = VALUE;"),
+  ("app.cpp", `auto word = getenv("PASSWORD")||VALUE;`),
+  ("app.rs", "let password = &VALUE;"),
   ("app.rs", "connect(user: BOB, password: VALUE).await"),
   ("db.sql", "CREATE LOGIN bob WITH NAME = BOB, PASSWORD = VALUE;"),
   ("db.sql", "  PASSWORD = VALUE, CHECK_POLICY = OFF"),
@@ -564,6 +572,10 @@ test "outside YAML's braces and anchors, their signs are part of a password" {
   )
   expect_exactly(frames_of([("a.yml", "- \{password: &a 'VALUE', a: b}")])[0], "marmot77, x9}")
   expect_exactly(frames_of([("a.yml", "- 'password: VALUE'")])[0], "&pw marmot77")
+}
+
+test "after an anchor, a password may begin like a collection" {
+  expect_exactly(anchor_frames[0], each("[29RSFKoC", "\{JNB?n7t5"))
 }
 
 test "an empty value, a collection or its anchor isn't a password" {

@@ -10,7 +10,7 @@ const openers = names.vocabulary(`N' $' L" u8" b' b" r' r" u' u" f' f" br' br" r
 const raw_prefixes = names.vocabulary("r br")
 
 const prefix_bytes = ascii_set_where(c => c.is_letter() or c.is_digit() or c == '$')
-const before_prefix = ascii_set(" \t=:(,[\{>-")
+const not_before_prefix = ascii_set("\"'`\\_.")
 const after_string = ascii_set(" \t,;)]}&|<>")
 
 // `strings` are those that were found by pairing the line's quotes.
@@ -31,8 +31,8 @@ pub fn find(line: Line, strings: [Span], layout: Layout) -> List<Delimited> {
 // Returns where the word before a quote begins, if it stands by itself.
 fn prefix_start(line: [u8], end: Size) -> Size? {
   front = line[..end].trim_end_chars(prefix_bytes)
-  if front.size == end { return none }
-  if front.last() is some(byte) and not before_prefix.has(byte) { none } else { front.size }
+  is_joined = front.last() is some(byte) and not_before_prefix.has(byte)
+  if front.size == end or is_joined { none } else { front.size }
 }
 
 // Returns each string with its prefix and its quotes, and without them.

@@ -97,21 +97,18 @@ fn collection_opener(line: [u8], start: Size) -> Size? {
   if line.get(at) is some('{' | '[') and not line[at..].starts_with("\{\{") { at } else { none }
 }
 
-// Returns the value after an anchor that isn't in braces. It's empty if it's a collection, or is on
-// the lines below.
+// Returns the value after an anchor that isn't in braces. It's empty if it's on the lines below.
 fn anchored_value(line: Line, anchor: Size, layout: Layout) -> Span? {
   start = after_anchor(line.text, anchor)
   if start == anchor { return none }
-  nothing = Span { start, end: start }
   if line.text.get(start) is none | some('#') {
     // If no value follows, what looks like an anchor may be a password.
     indentation = line.next.skip(0, blanks)
     is_below = indentation > line.text.skip(0, item_marks)
       and line.next.get(indentation) is not none | some('#')
-    return if is_below { nothing } else { none }
+    return if is_below { Span { start, end: start } } else { none }
   }
 
-  if collection_opener(line.text, start) is not none { return nothing }
   if closing_quote(line.text, start) is some(end) { return Span { start: start + 1, end } }
   layout.before_closing_quote(line.rest_of_setting(start, layout))
 }
