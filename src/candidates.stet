@@ -107,7 +107,7 @@ fn candidates_in(line: Line) -> List<Candidate> {
   found = delimited.applied(line.text, found, known)
 
   // Any of those values may have a default, so that comes last.
-  with_defaults = found.filter_map(setting => defaults.of(line.text, setting, layout))
+  with_defaults = defaults.find(line.text, found, layout)
   found = delimited.applied(line.text, found, with_defaults)
   for edit candidate in found { candidate.value = line.without_scheme(candidate.value) }
 

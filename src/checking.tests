@@ -296,7 +296,19 @@ const fragments: List<Text> = [
   "é",
   "$\{",
   "$(",
+  "\{",
   "}",
+  "[",
+  "]",
+  "- ",
+  "&a ",
+  "N'",
+  "r#\"",
+  "\"#",
+  "<a>",
+  "</a>",
+  "<![CDATA[",
+  "]]>",
   "://",
   "@",
   "Bearer ",

@@ -30,19 +30,39 @@ pub fn begins_at(line: [u8], at: Size, layout: Layout) -> Bool {
   expansion_at(line, at, layout) is not none
 }
 
-// Returns the innermost default, if the candidate is a setting's value and has nothing else in it.
-pub fn of(line: [u8], setting: Candidate, layout: Layout) -> Delimited? {
-  if setting.name.is_empty() or setting.is_only_hidden { return none }
-  start = setting.value.start
-  var expansion = try expansion_at(line, start, layout)
+// Returns the default of each candidate that's a setting's value, and has nothing else in it.
+pub fn find(line: [u8], candidates: [Candidate], layout: Layout) -> List<Delimited> {
+  var found = List<Delimited>(), last_string = Span { start: 0, end: 0 }
+  for setting in candidates {
+    start = setting.value.start
+    if setting.name.is_empty() or setting.is_only_hidden { continue }
+    expansion = expansion_at(line, start, layout) else continue
+    if is_after_empty_command(line, start) { continue }
 
-  // In `"${A:-"abc"}"`, the string seems to end at the default's quote.
-  end = expansion.whole.end
-  is_whole =
-    end == setting.value.end or (end > setting.value.end and line.get(end) == line.get(start - 1))
-  if not is_whole or is_after_empty_command(line, start) { return none }
+    // In `"${A:-"abc"}"`, the string seems to end at the default's quote. Such strings may nest,
+    // and reading each one would be slow.
+    whole = expansion.whole
+    if whole != setting.value {
+      is_string = whole.end > setting.value.end and line.get(whole.end) == line.get(start - 1)
+      if not is_string or last_string.covers(whole) { continue }
+      last_string = whole
+    }
 
-  var given_to = [copy setting.name, copy expansion.variable.of(line)].list()
+    found.push(innermost_default(line, setting, expansion, layout))
+  }
+
+  found
+}
+
+fn innermost_default(
+  line: [u8],
+  setting: Candidate,
+  outer: Expansion,
+  layout: Layout,
+) -> Delimited {
+  start = outer.whole.start
+  var expansion = outer
+  var given_to: List<List<u8>> = [setting.name, expansion.variable.of(line)]
   while expansion_at(line, expansion.default.start, layout) is some(inner)
       and inner.whole == expansion.default {
     expansion = inner
@@ -69,7 +89,8 @@ pub fn of(line: [u8], setting: Candidate, layout: Layout) -> Delimited? {
 
 // The colon in a script's `: "${A:=abc}"` doesn't belong to the last word on the line above.
 fn is_after_empty_command(line: [u8], at: Size) -> Bool {
-  line[..at].trim_end_chars(ascii_set(" \t\"")).trim_start() == ":".bytes
+  front = line[..at].trim_end_chars(ascii_set(" \t\"")).strip_suffix(":") else return false
+  front.trim_end().is_empty()
 }
 
 // A default such as `abc1 $(date)` isn't a password as a whole, but one of its words may be. So

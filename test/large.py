@@ -65,3 +65,21 @@ for number, piece in enumerate(pieces):
 write("declared/labels.md", f"**Password:** `{key}` (demo only)\n" * 20_000)
 report = check("declared", 0, "--placeholder", key)
 assert report == "Checked 8 files, and found 0 suspected values.\n"
+
+# Defaults, elements, prefixed strings and YAML's collections may repeat, nest or never close.
+pieces = ["a=${b:-c} ", "pw=${a:-", "<a>", '<a key="b">c</a>', "<a><![CDATA[", "N'", "L\"a\" ", 'r#"', "#\""]
+for number, piece in enumerate(pieces):
+    write(f"syntax/{number}.txt", "run " + piece * (1_000_000 // len(piece)) + "]]></a>")
+for number, piece in enumerate(["{a: ", "[", "{a: &b c}, ", "{a: '", "{a: {{", "&a "]):
+    write(f"syntax/{number}.yml", "- [" + piece * (1_000_000 // len(piece)))
+write("syntax/default.sh", "PASSWORD=" + "${a:-" * 150_000 + "marmot77" + "}" * 150_000)
+write("syntax/quoted.sh", 'PASSWORD="' + '${a:-"' * 100_000 + "marmot77" + '"}' * 100_000 + '"')
+write("syntax/indented.sh", " " * 500_000 + "run " + "a=${b:-c} " * 50_000)
+write("syntax/mapping.yml", "{a: " * 200_000 + "{password: marmot77}" + "}" * 200_000)
+write("syntax/element.xml", "<password" + ' name="a"' * 100_000 + ">marmot77</password>")
+write("syntax/db_password.txt", "marmot77&" * 100_000)
+report = check("syntax", 1)
+assert report.count("Finding ") == 2 and "marmot77" not in report
+raised = "".join(finding.split("It also appears at:")[0] for finding in report.split("\n\n"))
+names = re.findall(r"syntax/(\S+?):", raised)
+assert sorted(names) == ["db_password.txt", "default.sh", "element.xml", "mapping.yml", "quoted.sh"]
