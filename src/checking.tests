@@ -49,6 +49,19 @@ test "but not an ordinary value before a command" {
     == ["f1:2:27 MODE=debug;run --password=********"]
 }
 
+test "an excerpt hides the syntax that may be part of a value, and what's after it" {
+  (name, line, excerpt) = each(
+    ("a.yml", "- \{password: marmot77,x9, user: bob}", "- \{password: ********"),
+    ("a.yml", "password: &pw marmot77", "password: ********"),
+    ("a.sh", "PASSWORD=$'marmot77' x9", "PASSWORD=********"),
+    ("a.sh", `HOST=${PASSWORD:-sesame} a`, `HOST=${PASSWORD:-******** a`),
+    ("a.sql", "f(N'Password=marmot77',N'swordfish') a", "f(N'Password=******** a"),
+    ("a.xml", "<arg>--password=marmot77</arg>x9", "<arg>--password=********"),
+  )
+  sources = [Source { name, text: copy line.bytes }]
+  expect check(sources).places.map(place => place.excerpt.utf8_lossy()) == [excerpt]
+}
+
 test "an excerpt hides what follows a URL's password if the user is named like a credential" {
   expect places(["run https://token:hunter2@host/a now"])
     == ["f1:1:19 run https://token:******** now"]

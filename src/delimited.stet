@@ -46,7 +46,9 @@ pub fn applied(line: [u8], take found: List<Candidate>, known: [Delimited]) -> L
 
   for each in known {
     Delimited { value, context_start, .. } = each
-    for name in each.names {
+
+    // If a name and a word nearby give as much, the report gives the first.
+    for name in each.names.sorted_by(name => names.meaning(name) is :plain) {
       added.push(Candidate { value, extent: value, name, context_start })
       if tokens.get(value.start) is some(token) {
         added.push(Candidate { ..token, name, context_start })

@@ -84,6 +84,11 @@ test "a default is suspected even if it has no digit" {
   expect values_in(text) == ["swordfish"]
 }
 
+test "of a value's names, one that hints at a credential is given before a word nearby" {
+  text = each(`HOST=${KEY:-k9xq2mzv7lp4w8rt}`, `<key name="a">k9xq2mzv7lp4w8rt</key>`)
+  expect reasons_in(text) == [:hinting_name, :random]
+}
+
 test "a known prefix counts whatever the name, unless it's a placeholder" {
   expect reasons_in(`checksum = "ghp_q7Zk2LmX9vRt4Bw8NcY3pHs6Jd"`)
     == [:known_prefix("a GitHub token"), :long_and_random]
