@@ -4,6 +4,10 @@
 - **Whether a comment without a blank on each side ends a reason.** It doesn't, so that `#1234 demo`
   is one. That leaves `# stray:allow #noqa` exempt (rule 3). The other choice is to end a reason at
   any `#` that no digit follows.
+- **Whether a name that says a value is harmless should outweigh a plain one.** The name that gives
+  more decides, so a long random value is flagged in `<string name="client_id">` or
+  `CHECKSUM=${1:-…}`, although it passes as `client_id = …`. The other choice is to pass over a
+  plain name where there's another.
 
 ## Rules that must always hold
 1. No suspected value appears in full in anything that the checker prints: not in a line shown for

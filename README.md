@@ -82,14 +82,18 @@ It only knows the syntax that's described here, so it also misses some passwords
 - in quotes that never close, or that end in a backslash
 - wrapped in `[…]` or `{…}`, or with a word such as `a` or `the` between spaces
 - alone in a file such as db_password.txt, if it has a space, or a `=` that isn't base64's padding
+- in an element that spans lines, or that's named only by the one around it
+
+For the same reason, it may take syntax for a password or a part of one. That happens with YAML's
+tags and aliases, as in `password: *shared`, and in a mapping whose braces span lines.
 
 It holds all the text in memory. On four cores, 150 MB of source in 10,000 files takes about four
 seconds.
 
 ## Where a value ends
 A value in quotes of its own ends at its closing quote, which isn't a doubled one as in `'it''s'`.
-A prefix makes no difference in `N'…'`, `L"…"`, `u8"…"`, `r#"…"#`, `$'…'` or Python's `b'…'`. A value
-without quotes ends like this:
+A prefix makes no difference in `N'…'`, `L"…"`, `u8"…"`, `r#"…"#`, `$'…'` or Python's `b'…'`. A
+value without quotes ends like this:
 
 - **A setting that begins its line** runs to the end of the line, without a comment. Straight after
   `=`, it ends at a space if it has four bytes by then, as in `PASSWORD=[REDACTED] ./run`.
@@ -165,7 +169,7 @@ The proofs are about runs that finish, and about each value as the checker read 
   letter or a digit after it, in any script, before the comment closes. If it has none, the line is
   listed as lacking a reason. A marker has to begin a comment, outside any string. The
   usual `# stray:allow why` is proved to count, if no quote or other `stray:allow` comes before it.
-  With only `# ` or `// ` and another comment in place of `why`, it's proved to lack a reason.
+  There, `# stray:allow # noqa` and the same with `//` are proved to lack a reason.
   Telling where other comments and strings begin, and where a comment closes, is only tested,
   and so is which characters beyond ASCII are letters.
 - **What can't be read is recorded.** Each path that you name is looked up, every failure to look
@@ -185,6 +189,7 @@ patterns of `--exclude`, and what an excerpt hides beyond the suspected values t
 
 Generated passwords are planted in many kinds of line, and have to come back exactly. Exempting such
 a line has to leave the repeats flagged. Generated keys are planted too. Declaring one has to clear
-its line, and leave a password that contains it or is beside it flagged. Whole reports, masking and
-the walk through a folder are each compared with a model, on generated input. One test fails each
-call of the disk in turn, and the built program is run on a project of 40 MB.
+its line, and leave a password that contains it or is beside it flagged. A default, an element's
+text, a string with a prefix and a value in YAML each have to score what a plain setting does. Whole
+reports, masking and the walk through a folder are each compared with a model, on generated input.
+One test fails each call of the disk in turn, and the built program is run on a project of 40 MB.
