@@ -11,8 +11,8 @@ pub data Delimited {
   context_start: Size = 0,  // This is as in a Candidate.
 } where context_start <= start <= value.start
 
-// If a value begins with these, a guess takes them for part of the operator.
-const operator_bytes = ascii_set("=:> \t")
+// If a value begins with these, a guess may take them for part of the operator.
+const operator_bytes = ascii_set_where(c => not (c.is_letter() or c.is_digit() or "\"'`".has(c)))
 
 // Returns the candidates, with the delimited values in place of the guesses at them. Those guesses
 // are still hidden, in case the syntax isn't what it seems.
