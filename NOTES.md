@@ -1,21 +1,19 @@
 # Notes
 
 ## Open questions about the spec
-- **Whether a comment without a blank on each side ends a reason.** It doesn't, so that `#1234 demo`
-  is one. That leaves `# stray:allow #noqa` exempt (rule 3). The other choice is to end a reason at
-  any `#` that no digit follows.
-- **Whether a name that says a value is harmless should outweigh a plain one.** The name that gives
-  more decides, so a long random value is flagged in `<string name="client_id">` or
-  `CHECKSUM=${1:-…}`, although it passes as `client_id = …`. The other choice is to pass over a
-  plain name where there's another.
+- **Whether a short or everyday password on a removed line is flagged where it's repeated.** It's
+  only hidden there, as README.md says of such a password in a file. The other choice is to flag
+  every `postgres` that was ever added, once some commit has deleted `password: postgres`.
 
 ## Rules that must always hold
 1. No suspected value appears in full in anything that the checker prints: not in a line shown for
-   another finding, a file's name, an exemption's reason or an error.
+   another finding, a file's name, an exemption's reason or an error. That includes a value that's
+   only on a removed line.
 2. A placeholder that I declared is never flagged.
-3. An exemption covers only the line that it's on, and only if it gives a reason of its own.
+3. An exemption covers only the line that it's on, and only if it gives a reason of its own. An
+   entry of `--exemptions` covers only its own line of its own commit.
 4. A value is reported once, with every place where it appears, so I can replace it everywhere.
-5. I'm never told that all is well when a file couldn't be read.
+5. I'm never told that all is well when a file or a patch couldn't be read.
 6. Checking changes none of my files, and sends nothing anywhere.
 7. Where README.md says that a value ends, the suspected value is the password itself. A declared
    placeholder isn't flagged there, but a longer value that begins with it is.
@@ -27,12 +25,15 @@
     or contains it. There are two exceptions. The words after a label's placeholder are a remark, so
     declaring `open` clears `**Password:** open sesame`. And private keys that share the line which
     they're known by are one value, so declaring one clears the others.
+11. A new file whose text is in a patch has the same findings, lines and columns as on disk.
+12. A removed or unchanged line is never a place, so a change that only deletes a password passes.
+    The value is still suspected, and is flagged where an added line, a message or a file repeats it.
 
 ## Other rules
 - "Any output" is meant literally. If a password is `admin`, that word is hidden in file names and
   in the report's own wording too, although a reader may guess it from the gap.
 - A placeholder is declared only by an option, and never by a comment in a checked file.
-- A format without comments, such as JSON, can't have exemptions.
+- A format without comments, such as JSON, can only have exemptions by `--exemptions`.
 - A marker with no reason is a mistake even on a line with no finding, and the exit code is 1.
 - The marker has to begin a comment, outside any string. Its reason ends where the comment does.
   The `//` of a URL doesn't begin one, and a longer word such as `stray:allow-file` isn't a marker.
@@ -82,8 +83,27 @@
 - A value in a file's name is hidden, but isn't listed as a place.
 - Columns count bytes of UTF-8. LF, CR LF and CR each end a line.
 - UTF-16 is read if it has a byte-order mark. A file with a NUL in its first 8,000 bytes is binary.
-- Skipping a link doesn't change the exit code. Having no file to check gives 2.
+- Skipping a link doesn't change the exit code. Having no file to check gives 2, unless there's a
+  `--patch`.
 - `--exclude` patterns start from each folder that's named, and never leave out a file that's named.
 - A name that can't be looked up counts as unreadable, unless it's excluded both as a file and as a
   folder. So `--exclude cache` passes over it, but `--exclude cache/` doesn't.
-- Folders named .git, .hg and .svn are left out.
+- Folders named .git, .hg and .svn are left out, but not from a patch, since it's published.
+- Each hunk is read as the file was before it, in each parent, and as it is after. So an unchanged
+  line's value is suspected if it scores either way, under the file's old name or its new one.
+- A changed file counts as a word that's alone if its only hunk begins at line 1. Its `#!` counts
+  only if the diff shows line 1.
+- A lone CR ends a line in a patch too, so later lines have higher numbers than git gives them. Only
+  the CRs that the file's diff shows are counted.
+- A renamed file is excluded by its new name, and a deleted one by its old name. A message is never
+  excluded. An excluded file's lines aren't scored, but its diff still has to be whole.
+- A link's target and a submodule's `Subproject commit` line are checked as text in a patch.
+- A commit's author, its notes, and the text after a hunk's `@@` aren't checked. With `--all`, the
+  notes are checked as files of their own commits.
+- A patch whose last line has no line break counts as cut. That line is still checked.
+- A merge's hunk may count removed lines that git doesn't show. That's accepted, unless the patch
+  ends with that hunk, where it looks the same as a cut.
+- An entry's commit is exactly 12 hex digits in small letters. Its file's name ends at the first
+  `:`, number and `:` that a blank follows, and its reason is all the rest of the line. If two
+  entries name one line, the first gives the reason.
+- `--exemptions` without `--patch` exempts nothing, but a wrong line in it still gives 2.

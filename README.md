@@ -40,7 +40,8 @@ there's something to mend, and 2 if the check is incomplete or the command line 
 
 - **Exempt a line,** by a comment on it that gives a reason. The same value on another line is still
   flagged. The report lists each exempt place with its reason. That ends at a `#` or `//` with a
-  blank on each side, so `# stray:allow # noqa` has none.
+  blank on each side, so `# stray:allow # noqa` has none. But `#1234 demo` is a reason, and so
+  `# stray:allow #noqa` is exempt.
 
       password = "swordfish42"  # stray:allow only opens the demo's database
 
@@ -73,6 +74,10 @@ binary, such as one in UTF-16 with no byte-order mark.
 
 A password under six bytes, or an everyday one such as `postgres`, is listed only where it scores.
 Its repeats are hidden, but not listed.
+
+Where a value has two names, the one that gives more decides, even if the other says that it's
+harmless. So a long random value is flagged in `<string name="client_id">` or `CHECKSUM=${1:-…}`,
+although it passes as `client_id = …`.
 
 A private key is reported, declared and exempted by its first line of base64, or for OpenSSH its
 second. Keys that share that line, as DH keys may, are one finding, and declaring one clears them
