@@ -3,7 +3,7 @@
 part checking_terms
 
 import cores
-import ./candidates { Line }
+import ./candidates { Line, Syntax }
 import ./context
 import ./exemptions
 import ./hiding
@@ -16,7 +16,33 @@ import ./scoring { Assessment, Suspect }
 import ./spans { Span }
 import ./value_set { ValueSet }
 
-pub data Source { name: Text, text: List<u8> }
+// `name` is what the report calls it.
+pub data Source { name: Text, text: List<u8>, portion: Portion? = none }
+
+// What's known of a text that comes from a patch, and so may be only a part of its file.
+pub data Portion {
+  path: Text,
+  syntax: Syntax,
+  is_whole: Bool = true,
+  lines_above: Int = 0,
+  is_old: List<Bool> = [],  // This is true for each line that's removed or unchanged.
+}
+
+fn Source.syntax(self) -> Syntax { @portion?.syntax else candidates.syntax_of(@name, @text) }
+
+// Returns the file's name, if it has only one line.
+fn Source.whole_of(self) -> Str? {
+  if @text.trim().has('\n') { return none }
+  portion = @portion else return @name
+  if portion.is_whole { portion.path } else { none }
+}
+
+fn Source.line_number(self, index: Int) -> Int { (@portion?.lines_above else 0) + index + 1 }
+
+// An old line is scored, but it's never a place, and its marker isn't listed.
+fn Source.is_old(self, index: Int) -> Bool {
+  @portion is some(portion) and portion.is_old.get(index) is some(true)
+}
 
 pub data Place {
   value: [u8],
@@ -34,6 +60,9 @@ pub data Outcome {
   suspects: ValueSet,
   places: List<Place>,
   missing_reasons: List<Location>,  // These lines have an exemption's marker, but give no reason.
+
+  // These are from where each value scored most on a removed or unchanged line.
+  old_reasons: Map<List<u8>, List<Reason>>,
 }
 
 pub fn Outcome.is_clean(self) -> Bool {
@@ -64,9 +93,9 @@ fn assess(source: Source, declared: [List<u8>]) -> Map<Int, Assessment> {
     stands_for(kept_on(result, index), scored_on(source, index), line, declared)
   }
 
-  syntax = candidates.syntax_of(source.name, source.text)
+  syntax = source.syntax()
   lines = source.text.lines()
-  whole_of: Str? = if source.text.trim().has('\n') { none } else { source.name }
+  whole_of = source.whole_of()
   pem_parts = pem.find(lines)
   var assessments = Map<Int, Assessment>()
   for index, text in lines {
@@ -160,8 +189,8 @@ fn places_in(
   claim lists_all_repeats(result, source, suspects, declared)
   claim every index, line in source.text.lines() {
     every kept in kept_on(assessments, index) {
-      if holds_suspect(kept.span, line, suspects, declared) {
-        is_listed(result, source.name, index + 1, line, kept.span)
+      if not source.is_old(index) and holds_suspect(kept.span, line, suspects, declared) {
+        is_listed(result, source.name, source.line_number(index), line, kept.span)
       }
     }
   }
@@ -171,19 +200,29 @@ fn places_in(
   lines = source.text.lines()
   for index, line in lines {
     invariant every done in 0..index {
-      has_all_repeats(places, source.name, done + 1, lines[done], suspects, declared)
+      source.is_old(done)
+        or has_all_repeats(
+          places,
+          source.name,
+          source.line_number(done),
+          lines[done],
+          suspects,
+          declared,
+        )
     }
 
     invariant every done in 0..index {
       every kept in kept_on(assessments, done) {
-        if holds_suspect(kept.span, lines[done], suspects, declared) {
-          is_listed(places, source.name, done + 1, lines[done], kept.span)
+        if not source.is_old(done) and holds_suspect(kept.span, lines[done], suspects, declared) {
+          is_listed(places, source.name, source.line_number(done), lines[done], kept.span)
         }
       }
     }
 
+    if source.is_old(index) { continue }
     assessment = assessments.get(index) else nothing
-    places.append(places_on_line(source.name, index + 1, line, assessment, suspects, declared))
+    line_number = source.line_number(index)
+    places.append(places_on_line(source.name, line_number, line, assessment, suspects, declared))
   }
 
   places
@@ -195,8 +234,8 @@ fn missing_reasons_in(source: Source) -> List<Location> {
 
   var found = List<Location>()
   for index, line in source.text.lines() {
-    if exemptions.mark_on(line) is :no_reason {
-      found.push(Location { file: source.name, line_number: index + 1 })
+    if not source.is_old(index) and exemptions.mark_on(line) is :no_reason {
+      found.push(Location { file: source.name, line_number: source.line_number(index) })
     }
   }
 
@@ -250,6 +289,26 @@ fn add_from_line(edit suspects: ValueSet, kept: [Suspect], line: [u8]) {
   for suspect in kept { suspects.add(suspect.span.of(line)) }
 }
 
+fn old_reasons_in(
+  sources: [Source],
+  assessments: [Map<Int, Assessment>],
+) -> Map<List<u8>, List<Reason>> {
+  var best = Map<List<u8>, List<Reason>>()
+  for at, source in sources {
+    if source.portion is none { continue }
+    lines = source.text.lines()
+    for index, assessment in assessments[at] {
+      if not source.is_old(index) { continue }
+      for suspect in assessment.suspects {
+        edit kept = best.get_or_insert(suspect.span.of(lines[index]), [])
+        if reasons.score(suspect.reasons) > reasons.score(kept) { kept = suspect.reasons }
+      }
+    }
+  }
+
+  best
+}
+
 // `declared` has the user's placeholders.
 pub fn check(sources: [Source], declared: [List<u8>] = []) -> Outcome {
   from sources
@@ -264,6 +323,7 @@ pub fn check(sources: [Source], declared: [List<u8>] = []) -> Outcome {
   }
 
   claim every source in sources { lists_all_scored(result.places, source, declared) }
+  claim every source in sources { suspects_all_scored(result.suspects, source, declared) }
   claim every value in result.suspects.values {
     any source in sources { has_scored(value, source, declared) }
   }
@@ -290,5 +350,6 @@ pub fn check(sources: [Source], declared: [List<u8>] = []) -> Outcome {
     suspects,
     places,
     missing_reasons: sources.flat_map(source => missing_reasons_in(source)),
+    old_reasons: old_reasons_in(sources, assessments),
   }
 }

@@ -283,6 +283,42 @@ test "nor does a dash, a space that can't be seen, or the code after the comment
   expect flagged_lines(text) == [1]
 }
 
+// Returns lines 11 and on of a file. Those that begin with `+` are added, and lose that mark.
+fn portion_of(path: Str, lines: [Str]) -> Source {
+  portion = Portion {
+    path,
+    syntax: :settings,
+    is_whole: false,
+    lines_above: 10,
+    is_old: lines.map(line => not line.starts_with("+")),
+  }
+
+  text = lines.map(line => line.trim_prefix("+")).join("\n")
+  Source { name: "c:{path}", text: text.bytes, portion }
+}
+
+test "an added line is read among the old ones, and has its number in the file" {
+  sources = [portion_of("a", ["password:", "+  hunter2"])]
+  expect check(sources).places.map(described) == ["c:a:12:3 ********"]
+}
+
+test "an old line is no place, but its value is suspected" {
+  sources = [portion_of("a", ["password: hunter2 # stray:allow", "+use hunter2 # stray:allow"])]
+  outcome = check(sources)
+  expect outcome.places.map(described) == ["c:a:12:5 use ******** # stray:allow"]
+  expect outcome.missing_reasons == [Location { file: "c:a", line_number: 12 }]
+}
+
+test "a value keeps the reasons from the old line where it scored most" {
+  lines = each(["token: hunter2", "secret: hunter2"], ["secret: hunter2", "token: hunter2"])
+  sources = [portion_of("a", lines)]
+  expect check(sources).old_reasons.get("hunter2") == [Reason.secret_name, :mixed]
+}
+
+test "a word isn't alone in its file if there's more that isn't seen" {
+  expect check([portion_of("db_password.txt", ["+hunter2"])]).places.is_empty()
+}
+
 // These are what the checker looks for, so jumbles of them reach its corners.
 const fragments: List<Text> = [
   "password",

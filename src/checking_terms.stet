@@ -5,12 +5,13 @@ part of checking
 // stay apart.
 fn scored_on(source: Source, index: Int) -> List<Suspect> {
   lines = source.text.lines()
+  has_other_lines = source.text.trim().has('\n') or source.portion?.is_whole is some(false)
   line = Line {
     text: lines[index],
     previous: lines.get(index - 1) else [],
     next: lines.get(index + 1) else [],
-    syntax: candidates.syntax_of(source.name, source.text),
-    whole_of: if source.text.trim().has('\n') { none } else { source.name },
+    syntax: source.portion?.syntax else candidates.syntax_of(source.name, source.text),
+    whole_of: if has_other_lines { none } else { source.portion?.path else source.name },
   }
 
   scoring.assess(line, pem.find(lines).get(index) else []).suspects
@@ -23,13 +24,26 @@ spec fn is_declared(suspect: Suspect, line: [u8], declared: [List<u8>]) -> Bool 
 }
 
 // True if each value that scored 50 and isn't declared has a place, or if another that scored 50 is
-// inside it and has one.
+// inside it and has one. Removed and unchanged lines are left out.
 spec fn lists_all_scored(places: [Place], source: Source, declared: [List<u8>]) -> Bool {
   every index, line in source.text.lines() {
     every suspect in scored_on(source, index) {
+      source.is_old(index)
+        or is_declared(suspect, line, declared)
+        or any inner in scored_on(source, index) {
+          suspect.span.covers(inner.span)
+            and is_listed(places, source.name, source.line_number(index), line, inner.span)
+        }
+    }
+  }
+}
+
+// True if each such value, or one inside it, is suspected, even on a removed or unchanged line.
+spec fn suspects_all_scored(suspects: ValueSet, source: Source, declared: [List<u8>]) -> Bool {
+  every index, line in source.text.lines() {
+    every suspect in scored_on(source, index) {
       is_declared(suspect, line, declared) or any inner in scored_on(source, index) {
-        suspect.span.covers(inner.span)
-          and is_listed(places, source.name, index + 1, line, inner.span)
+        suspect.span.covers(inner.span) and holds_suspect(inner.span, line, suspects, declared)
       }
     }
   }
@@ -64,7 +78,8 @@ spec fn lists_all_repeats(
   declared: [List<u8>],
 ) -> Bool {
   every index, line in source.text.lines() {
-    has_all_repeats(places, source.name, index + 1, line, suspects, declared)
+    source.is_old(index)
+      or has_all_repeats(places, source.name, source.line_number(index), line, suspects, declared)
   }
 }
 
@@ -95,9 +110,11 @@ spec fn has_all_repeats(
 }
 
 spec fn follows_its_line(place: Place, source: Source, declared: [List<u8>]) -> Bool {
+  index = place.line_number - source.line_number(0)
   place.file == source.name
-    and 1 <= place.line_number <= source.text.lines().size
-    and fits_line(place, source.text.lines()[place.line_number - 1], declared)
+    and 0 <= index < source.text.lines().size
+    and not source.is_old(index)
+    and fits_line(place, source.text.lines()[index], declared)
 }
 
 // True if a place's value is at its column, outside any placeholder, and is exempt if the line is.
@@ -113,17 +130,19 @@ spec fn fits_line(place: Place, line: [u8], declared: [List<u8>]) -> Bool {
 
 spec fn lists_missing_reasons(locations: [Location], source: Source) -> Bool {
   every index, line in source.text.lines() {
-    if exemptions.mark_on(line) is :no_reason {
+    if not source.is_old(index) and exemptions.mark_on(line) is :no_reason {
       any location in locations {
-        location.file == source.name and location.line_number == index + 1
+        location.file == source.name and location.line_number == source.line_number(index)
       }
     }
   }
 }
 
 spec fn lacks_reason(location: Location, source: Source) -> Bool {
+  index = location.line_number - source.line_number(0)
   location.file == source.name
-    and source.text.lines().get(location.line_number - 1) is some(line)
+    and source.text.lines().get(index) is some(line)
+    and not source.is_old(index)
     and exemptions.mark_on(line) is :no_reason
 }
 
