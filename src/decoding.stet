@@ -19,11 +19,16 @@ fn without_encoding(bytes: [u8]) -> List<u8> {
 
 pub fn is_binary(head: [u8]) -> Bool { without_encoding(head).has(0) }
 
-// A lone CR ends a line too, or one exemption could cover what an editor shows as many lines.
 pub fn decode(bytes: [u8]) -> List<u8> {
   claim not result.has('\r')
 
-  text = without_encoding(bytes)
+  with_line_feeds(without_encoding(bytes))
+}
+
+// A lone CR ends a line too, or one exemption could cover what an editor shows as many lines.
+pub fn with_line_feeds(take text: List<u8>) -> List<u8> {
+  claim not result.has('\r')
+
   if text.has('\r') { text.replace("\r\n", "\n").replace("\r", "\n") } else { text }
 }
 
