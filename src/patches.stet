@@ -1,0 +1,145 @@
+// Reads what `git diff --cached` prints, up to the first line that git wouldn't print there.
+import glob
+import ./checking { Source }
+import ./git_names
+import ./hunks
+import ./versions { Version }
+
+pub type Fault = no_diff | cut(line_number: Int) | stray_line(line_number: Int)
+
+pub data Patch {
+  sources: List<Source> = [],
+  binary_names: List<Text> = [],
+  change_count: Int = 0,
+  fault: Fault? = none,
+}
+
+// These may come between a diff's first line and its hunks.
+const detail_starts: List<Text> = [
+  "index ",
+  "old mode ",
+  "new mode ",
+  "new file mode ",
+  "deleted file mode ",
+  "similarity index ",
+  "dissimilarity index ",
+  "rename from ",
+  "rename to ",
+  "copy from ",
+  "copy to ",
+]
+
+// A method that returns false has stopped at a line that doesn't belong, or at an early end.
+type Parser {
+  lines: List<[u8]>,
+  excluded: read glob.Gitignore,
+  at: Size = 0,
+  commit: Text = "(patch)",
+  has_diff: Bool = false,
+  patch: Patch = Patch {},
+}
+
+// Returns the rest of the next line, if it begins like this.
+fn Parser.peek(self, start: Str) -> [u8]? { (try @lines.get(@at)).strip_prefix(start) }
+
+fn Parser.skip(edit self, start: Str) -> Bool {
+  if @peek(start) is none { return false }
+  @at += 1
+  true
+}
+
+// Reads a line such as `+++ b/a.py`. The path is empty if the file isn't there on that side.
+fn Parser.read_path(edit self, start: Str, prefix: Str) -> Text? {
+  name = try @peek(start)
+  path = if name == "/dev/null".bytes { "" } else { try git_names.path_in(name, prefix) }
+  @at += 1
+  path
+}
+
+// A hunk that's incomplete is still kept.
+fn Parser.read_hunks(edit self, edit before: Version, edit after: Version) -> Bool {
+  while @lines.get(@at) is some(header) and hunks.begin(header) is some(begun) {
+    var hunk = begun
+    @at += 1
+    while @lines.get(@at) is some(line) and hunk.add(line) { @at += 1 }
+    before.sides.push(hunk.before)
+    after.sides.push(hunk.after)
+    if not hunk.is_complete() { return false }
+  }
+
+  not after.sides.is_empty()
+}
+
+fn Parser.add_binary(edit self, path: Str) {
+  if not @excluded.ignores(path, false) { @patch.binary_names.push("{@commit}:{path}") }
+}
+
+fn Parser.add_change(edit self, before: Version, after: Version) {
+  path = if after.path.is_empty() { before.path } else { after.path }
+  if after.sides.is_empty() or @excluded.ignores(path, false) { return }
+  @patch.change_count += 1
+  @patch.sources.append(before.sources(@commit))
+  if after.is_binary() { @add_binary(path) } else { @patch.sources.append(after.sources(@commit)) }
+}
+
+fn Parser.read_text_change(edit self) -> Bool {
+  var before = Version { path: @read_path("--- ", "a/") else return false }
+  var after = Version { path: @read_path("+++ ", "b/") else return false }
+  is_complete = @read_hunks(edit before, edit after)
+  @add_change(before, after)
+  is_complete
+}
+
+// Reads one file's diff. `path` is none if its first line has two different names.
+fn Parser.read_diff(edit self, take path: Text?) -> Bool {
+  @has_diff = true
+  @at += 1
+  first = @at
+  var is_deleted = false
+  while detail_starts.any(start => @peek(start) is not none) {
+    if @peek("deleted file mode ") is not none { is_deleted = true }
+    if (@peek("rename to ") else @peek("copy to ")) is some(name) { path = git_names.path_in(name) }
+    @at += 1
+  }
+
+  if @peek("--- ") is not none { return @read_text_change() }
+  known = path else return false
+  if @peek("Binary files ") is some(names) and names.ends_with("differ") {
+    if not is_deleted { @add_binary(known) }
+    @at += 1
+  }
+
+  @at > first
+}
+
+fn Parser.read_diffs(edit self) -> Bool {
+  loop {
+    // A file's conflict has to be resolved before any of it can be committed.
+    if @skip("* Unmerged path ") { continue }
+    names = @peek("diff --git ") else return true
+    if not @read_diff(git_names.path_in_pair(names)) { return false }
+  }
+}
+
+// All that comes before a fault is kept. `excluded` says which files' diffs to leave out.
+pub fn parse(text: [u8], excluded: glob.Gitignore) -> Patch {
+  // A CR is part of a file's line, so this can't use `lines`.
+  var lines = text.split('\n').list()
+  is_ended = text.is_empty() or text.ends_with("\n")
+  if is_ended { _ = lines.pop() }
+
+  var parser = Parser { lines, excluded }
+  is_complete = parser.read_diffs()
+  line_count = parser.lines.size
+  fault: Fault? = if parser.at < line_count {
+    :stray_line(parser.at + 1)
+  } else if not is_complete or not is_ended {
+    :cut(line_count)
+  } else if not parser.has_diff {
+    :no_diff
+  } else {
+    none
+  }
+
+  Patch { ..take parser.patch, fault }
+}

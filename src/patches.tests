@@ -1,0 +1,99 @@
+fn parsed(lines: [Str], patterns: Str = "") -> Patch {
+  parse(lines.map(line => "{line}\n").join(""), glob.parse_gitignore(patterns))
+}
+
+fn Patch.places(self) -> List<Text> {
+  checking.check(@sources).places.map(place => "{place.file}:{place.line_number}:{place.column}")
+}
+
+fn change(old_path: Str, path: Str, hunk: [Str]) -> List<Text> {
+  head: List<Text> = [
+    "diff --git a/{old_path} b/{path}",
+    "index 3aea0c5..7d4290a 100644",
+    "--- a/{old_path}",
+    "+++ b/{path}",
+  ]
+  head + hunk.map(line => "{line}")
+}
+
+const leak: List<Text> = ["@@ -1,2 +1,2 @@", "-a: 1", "+password: hunter2", " b: 2"]
+
+test "each diff with a hunk is a change" {
+  patch = parsed(change("a", "a", leak) + ["* Unmerged path b"] + change("c", "d/e", leak))
+  expect patch.places() == ["(patch):a:1:11", "(patch):d/e:1:11"]
+  expect patch.change_count == 2 and patch.fault is none
+}
+
+test "a diff may have no hunk" {
+  patch = parsed(
+    each<List<Text>>(
+      ["diff --git a/a b/a", "old mode 100644", "new mode 100755"],
+      ["diff --git a/a b/b c", "similarity index 100%", "rename from a", "rename to b c"],
+      ["diff --git a/a b/a", "new file mode 100644", "index 0000000..e69de29"],
+      ["diff --git a/a b/a", "deleted file mode 100644", "Binary files a/a and /dev/null differ"],
+    )
+  )
+  expect patch == Patch {}
+}
+
+test "a binary file is listed by its new name, unless it's excluded" {
+  lines: List<Text> = [
+    "diff --git a/a b/b and c",
+    "rename from a",
+    "rename to b and c",
+    "Binary files a/a and b/b and c differ",
+  ]
+  expect parsed(lines, "a") == Patch { binary_names: ["(patch):b and c"] }
+  expect parsed(lines, "b*") == Patch {}
+}
+
+test "so is one that git was told to show as text" {
+  patch = parsed(change("a", "a", ["@@ -0,0 +1 @@", "+\0 password: hunter2"]))
+  expect patch == Patch { binary_names: ["(patch):a"], change_count: 1 }
+}
+
+test "a file's old lines are read under its old name" {
+  hunk: List<Text> = ["@@ -1 +1,2 @@", " hunter2", "+use hunter2"]
+  expect parsed(change("db_password", "notes", hunk)).places() == ["(patch):notes:2:5"]
+  expect parsed(change("notes", "db_password", hunk)).places() == []
+}
+
+test "a pattern matches from the project's top, and matches folders" {
+  lines = change("old", "a/b/c.yml", leak)
+  expect parsed(lines, each("a/", "b", "/a/b", "*.yml", "a/**")) == Patch {}
+  expect parsed(lines, each("/b", "c.yml/", "old", "b/c.yml")).change_count == 1
+}
+
+test "a deleted file is excluded by its old name" {
+  lines: List<Text> = ["diff --git a/a b/a", "--- a/a", "+++ /dev/null", "@@ -1 +0,0 @@", "-a"]
+  expect parsed(lines, "a") == Patch {}
+  expect parsed(lines).change_count == 1
+}
+
+test "a patch needs a diff" {
+  expect parsed(each<List<Text>>([], ["* Unmerged path a"])).fault == :no_diff
+}
+
+test "a cut is noticed at any byte of a hunk, even in a file that's excluded" {
+  text = change("a", "a", leak).join("\n") + "\n"
+  size = each((text.find_bytes("--- ") else panic("it has one")) + 1..text.size)
+  expect parse(text.bytes[..size], glob.parse_gitignore(each("", "a"))).fault is not none
+}
+
+test "what comes before a cut is kept" {
+  patch = parsed(change("a", "a", leak[..3]))
+  expect patch.fault == :cut(7) and patch.places() == ["(patch):a:1:11"]
+}
+
+test "a stray line is noticed wherever it is, and nothing after it is read" {
+  var lines = change("a", "a", leak) + change("b", "b", leak)
+  at = each(0..=lines.size)
+  lines.insert(at, each("fatal: bad object", "@@ @@", `\ oops`))
+  patch = parsed(lines)
+  expect patch.fault == :stray_line(at + 1)
+  expect patch.places().size == [7, 15].count(end => at >= end)
+}
+
+test "so is a line more than a hunk counts" {
+  expect parsed(change("a", "a", leak + [each("+c", "-c", " c")])).fault == :stray_line(9)
+}
