@@ -14,10 +14,11 @@ import ./value_set { ValueSet }
 // To exempt a line, end it with a comment that says stray:allow and then why.
 // Exits with 0 if there are none, 1 if there's something to mend, and 2 if the check is incomplete.
 data Options {
-  paths: List<cli.File>,           // the files and folders to check, or else the current folder
+  paths: List<cli.File>,  // the files and folders to check, or else the current folder
   placeholder: List<cli.AnyText>,  // never flag this value
-  placeholders: List<cli.File>,    // never flag the values in this file, one on each line
-  exclude: List<Text>,             // leave out what matches this pattern, as in a .gitignore file
+  placeholders: List<cli.File>,  // never flag the values in this file, one on each line
+  exclude: List<Text>,  // leave out what matches this pattern, as in a .gitignore file
+  patch: cli.FileOrDash?,  // check this patch in place of the current folder, or - for stdin
 }
 
 Options is cli.Cli {
@@ -25,6 +26,7 @@ Options is cli.Cli {
   placeholder as "--placeholder VALUE"
   placeholders as "--placeholders FILE"
   exclude as "--exclude PATTERN"
+  patch as "--patch FILE"
 }
 
 // Nothing but `publish` prints once the files have been read, so its claims cover all of that.
@@ -85,11 +87,23 @@ fn read_files(options: Options) -> Files {
   claim reading.accounts_for_calls(result)
   claim every file in result.unreadable { reading.could_not_read(file.path) }
   claim every file in options.paths { io.stat(file.path()) called }
-  claim if options.paths.is_empty() { io.stat(current_folder()) called }
+  claim if options.paths.is_empty() and options.patch is none { io.stat(current_folder()) called }
+  claim (result.patch is none) == (options.patch is none)
+  claim if options.patch is some(file) { reading.read_patch(file.path(), options.exclude) called }
+  claim every reading.read_patch(_, _) returned patch {
+    result.patch is some(record)
+      and record.fault == patch.fault
+      and every source in patch.sources { result.sources.has(source) }
+  }
 
   var reader = reading.Reader.new(options.exclude)
-  if options.paths.is_empty() { reader.add(".", ".") }
+  if options.paths.is_empty() and options.patch is none { reader.add(".", ".") }
   for file in options.paths { reader.add(file.path(), file.text()) }
+  if options.patch is some(file) {
+    name = if file.file() is none { "standard input" } else { file.text() }
+    reader.add_patch(reading.read_patch(file.path(), options.exclude), name)
+  }
+
   reader.finish()
 }
 
@@ -118,18 +132,21 @@ fn publish(suspects: ValueSet, output: Str, errors: Str) -> Bool {
   true
 }
 
-// Having checked nothing counts as incomplete, since it's usually a wrong path or pattern.
+spec fn is_incomplete(files: Files) -> Bool {
+  not files.unreadable.is_empty()
+    or if files.patch is some(patch) { patch.fault is not none } else { files.sources.is_empty() }
+}
+
 fn exit_code(files: Files, outcome: Outcome) -> u8 {
   claim (result == 0)
-    == (files.unreadable.is_empty()
-      and not files.sources.is_empty()
+    == (not is_incomplete(files)
       and outcome.missing_reasons.is_empty()
       and every place in outcome.places { place.exemption is not none })
 
-  claim (result == 2) == (not files.unreadable.is_empty() or files.sources.is_empty())
+  claim (result == 2) == is_incomplete(files)
   claim result <= 2
 
-  if not files.unreadable.is_empty() or files.sources.is_empty() { return exit_incomplete }
+  if files.unread_count() > 0 or files.has_nothing_to_check() { return exit_incomplete }
   if outcome.is_clean() { exit_clean } else { exit_findings }
 }
 
@@ -179,7 +196,12 @@ fn main() -> u8 {
       and reading.read_text never failed
   }
 
-  options = cli.read<Options>("stray") catch e { return cli.report(e) }
+  // Nor does it if the patch couldn't be.
+  claim if result == 0 {
+    every reading.read_patch(_, _) returned patch { patch.fault is none }
+  }
+
+  options = cli.read<Options>("stray", reject_repeats: true) catch e { return cli.report(e) }
   declared = declared_placeholders(options) catch e { return refuse_placeholders(e.reason) }
   files = read_files(options)
   outcome = checking.check(files.sources, declared)

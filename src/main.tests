@@ -740,6 +740,124 @@ test "another tool's comment isn't a reason" with scenarios {
   })
 }
 
+test "a change that only deletes a password passes" with scenarios {
+  patch = """
+    diff --git a/a.py b/a.py
+    index 8f014fe..f9a5fca 100644
+    --- a/a.py
+    +++ b/a.py
+    @@ -1,3 +1,3 @@
+     api_key = "otter991"
+     x = 1  # stray:allow
+    -password = "marmot77"
+    +password = ask()
+    diff --git a/logo.png b/logo.png
+    deleted file mode 100644
+    index 541b5f1..0000000
+    Binary files a/logo.png and /dev/null differ
+
+    """
+  expected = """
+    Checked 0 files and 1 change, and found 0 suspected values.
+
+    """
+  with_files([], () => {
+    expect run_command("--patch -", input: patch) == CommandResult { stdout: expected }
+  })
+}
+
+test "a line that git wouldn't print is named by its number, and what's above it is checked"
+    with scenarios {
+  patch = """
+    diff --git a/a.py b/a.py
+    new file mode 100644
+    index 0000000..5e5364e
+    --- /dev/null
+    +++ b/a.py
+    @@ -0,0 +1,4 @@
+    +x = 1
+    +password = "marmot77"
+    oops marmot77
+
+    """
+  expected = """
+    Finding 1: score 70, in 1 place
+      +55 its name says that it's a secret
+      +15 it mixes letters and digits
+      (patch):a.py:2:13: password = "********"
+
+    Checked 0 files and 1 change, and found 1 suspected value.
+    The check is incomplete: 1 path couldn't be read.
+
+    """
+  with_files([], () => {
+    expect run_command("--patch -", input: patch) == CommandResult {
+      exit_code: 2,
+      stdout: expected,
+      stderr: "stray: can't read standard input: git wouldn't print line 9 there\n",
+    }
+  })
+}
+
+fn new_file(path: Str, line: Str) -> Text {
+  "diff --git a/{path} b/{path}\n--- /dev/null\n+++ b/{path}\n@@ -0,0 +1 @@\n+{line}\n"
+}
+
+test "a patch that's missing, empty or cut makes the check incomplete" with scenarios {
+  (option, changes, why) = each(
+    ("no-hunter2", "0 changes", "no-********: no such file or folder"),
+    ("-", "0 changes", "standard input: it has no file's diff"),
+    ("cut", "1 change", "cut: it's cut short at line 5"),
+  )
+  cut = new_file("b", "user: robert").replace("+1 @@", "+1,2 @@")
+  with_files([("a", "password: hunter2"), ("cut", cut[..])], () => {
+    result = run_command("a --patch {option}")
+    expect result.exit_code == 2 and result.stderr == "stray: can't read {why}\n"
+    expect result.stdout.ends_with(
+      "Checked 1 file and {changes}, and found 1 suspected value.\n"
+        + "The check is incomplete: 1 path couldn't be read.\n"
+    )
+  })
+}
+
+test "whichever call of the disk fails, a patch is either whole or doesn't pass" with scenarios {
+  with_files([("p", new_file("a", "user: robert")[..])], () => {
+    whole = run_command("--patch p")
+    expect whole.exit_code == 0
+
+    var incomplete_runs = 0
+    for call in 0..10 {
+      scenarios.main_host().edit_disk(disk => disk.failing_calls = [call])
+      result = run_command("--patch p")
+      if result == whole { continue }
+      incomplete_runs += 1
+      expect result.exit_code == 2 and result.stderr.starts_with("stray: can't read p: ")
+    }
+
+    expect incomplete_runs >= 2
+  })
+}
+
+test "a patch with no text to check passes, and leaves the current folder out" with scenarios {
+  with_files([("a", "password: hunter2")], () => {
+    expect run_command("--patch - --exclude b", input: new_file("b", "password: hunter2"))
+      == CommandResult { stdout: "Checked 0 files and 0 changes, and found 0 suspected values.\n" }
+  })
+}
+
+test "a folder of history is checked if it's in a patch" with scenarios {
+  with_files([], () => {
+    expect run_command("--patch -", input: new_file(".svn/a", "password: hunter2")).exit_code == 1
+  })
+}
+
+test "there's only one patch" with scenarios {
+  with_files([("p", new_file("a", "")[..])], () => {
+    result = run_command("--patch p --patch p")
+    expect result.exit_code == 2 and result.stdout == "" and result.stderr.contains("twice")
+  })
+}
+
 // The rest of this file compares the program with a model, on generated projects.
 
 // Some of these contain or overlap each other, and some have quotes or bytes beyond ASCII.

@@ -1,11 +1,16 @@
 // Reads what `git diff --cached` prints, up to the first line that git wouldn't print there.
 import glob
+import system
 import ./checking { Source }
 import ./git_names
 import ./hunks
 import ./versions { Version }
 
-pub type Fault = no_diff | cut(line_number: Int) | stray_line(line_number: Int)
+pub type Fault =
+  | unreadable(system.FsError)
+  | no_diff
+  | cut(line_number: Int)
+  | stray_line(line_number: Int)
 
 pub data Patch {
   sources: List<Source> = [],

@@ -5,6 +5,7 @@ import io
 import system
 import ./checking { Source }
 import ./decoding
+import ./patches { Fault, Patch }
 
 pub table SkipReason | wording: Str {
   binary             | "a binary file"
@@ -15,11 +16,22 @@ pub table SkipReason | wording: Str {
 pub data Skipped { name: Text, reason: SkipReason }
 pub data Unreadable { path: ProofOnly<Path>, name: Text, reason: system.FsError }
 
+pub data PatchRecord { name: Text, change_count: Int, fault: Fault? }
+
 pub data Files {
   sources: List<Source> = [],
   skipped: List<Skipped> = [],
   unreadable: List<Unreadable> = [],
+  patch: PatchRecord? = none,
 }
+
+// A patch with a fault counts as a path that couldn't be read.
+pub fn Files.unread_count(self) -> Int {
+  @unreadable.size + if @patch is some(patch) and patch.fault is not none { 1 } else { 0 }
+}
+
+// That's usually a wrong path or pattern. But a patch may well change no text.
+pub fn Files.has_nothing_to_check(self) -> Bool { @sources.is_empty() and @patch is none }
 
 spec fn is_recorded(files: Files, path: Path) -> Bool {
   any file in files.unreadable { file.path == path }
@@ -166,4 +178,34 @@ fn read_text(path: Path) -> List<u8>? {
   file = io.open(path)
   head = file.read_exact(0, min(file.size(), decoding.head_size)) else fail file.error(:changed)
   if decoding.is_binary(head) { none } else { decoding.decode(file.read_all()) }
+}
+
+// Reads standard input if there's no path. Unlike on a disk, a folder such as .svn isn't left out,
+// since all that's in a patch gets published.
+pub fn read_patch(path: Path?, patterns: List<Text>) -> Patch {
+  claim if result.fault is none {
+    read_into returned _ and any patches.parse(_, _) returned parsed { parsed.fault is none }
+  }
+
+  excluded = glob.parse_gitignore(patterns.join("\n"))
+  var text = List<u8>()
+  read_into(edit text, path) catch e {
+    return Patch { ..patches.parse(text, excluded), fault: :unreadable(e.reason) }
+  }
+
+  patches.parse(text, excluded)
+}
+
+// If this fails, `text` has all that came before.
+fn read_into(edit text: List<u8>, path: Path?) {
+  var input = io.reader_or_stdin(path)
+  while input.next() is some(chunk) { text.extend(chunk) }
+}
+
+// `name` is what an error calls the patch.
+pub fn Reader.add_patch(edit self, take patch: Patch, name: Str) {
+  Patch { sources, binary_names, change_count, fault } = take patch
+  @files.sources.append(sources)
+  @files.skipped.append(binary_names.map(each => Skipped { name: each, reason: :binary }))
+  @files.patch = PatchRecord { name, change_count, fault }
 }

@@ -4,6 +4,7 @@ import system
 import ./checking { Location, Outcome, Place }
 import ./exemptions
 import ./hiding
+import ./patches { Fault }
 import ./reading { Files, Skipped, Unreadable }
 import ./reasons { Reason }
 import ./value_set { ValueSet }
@@ -202,11 +203,14 @@ fn summary(files: Files, outcome: Outcome, finding_count: Int) -> List<Text> {
     )
   }
 
-  var lines: List<Text> = [
-    "Checked {files.sources.size.with_noun("file", "files")}, and found {found}.\n",
-  ]
-  if not files.unreadable.is_empty() {
-    count = files.unreadable.size.with_noun("path", "paths")
+  var checked = files.sources.count(source => source.portion is none).with_noun("file", "files")
+  if files.patch is some(patch) {
+    checked.add(" and {patch.change_count.with_noun("change", "changes")}")
+  }
+
+  var lines: List<Text> = ["Checked {checked}, and found {found}.\n"]
+  if files.unread_count() > 0 {
+    count = files.unread_count().with_noun("path", "paths")
     lines.push("The check is incomplete: {count} couldn't be read.\n")
   }
 
@@ -252,13 +256,35 @@ fn unreadable_line(suspects: ValueSet, file: Unreadable) -> Text {
   "stray: can't read {file_label(suspects, file.name)}: {file.reason}\n"
 }
 
+// This never quotes a line, since it wasn't checked and may have any value in it.
+fn fault_line(suspects: ValueSet, name: Str, fault: Fault) -> Text {
+  claim result.starts_with("stray: can't read {file_label(suspects, name)}: ")
+
+  why: Text = match fault {
+    :unreadable(reason) => "{reason}"
+    :no_diff => "it has no file's diff"
+    :cut(line_number) => "it's cut short at line {line_number}"
+    :stray_line(line_number) => "git wouldn't print line {line_number} there"
+  }
+
+  "stray: can't read {file_label(suspects, name)}: {why}\n"
+}
+
 // Returns the lines that go to standard error.
 pub fn errors(files: Files, outcome: Outcome) -> List<Text> {
   claim every file in files.unreadable { result.has(unreadable_line(outcome.suspects, file)) }
+  claim if files.patch is some(patch) and patch.fault is some(fault) {
+    result.has(fault_line(outcome.suspects, patch.name, fault))
+  }
 
-  if files.sources.is_empty() and files.unreadable.is_empty() {
+  if files.has_nothing_to_check() and files.unreadable.is_empty() {
     return ["stray: there are no text files to check\n"]
   }
 
-  files.unreadable.map(file => unreadable_line(outcome.suspects, file))
+  var lines = files.unreadable.map(file => unreadable_line(outcome.suspects, file))
+  if files.patch is some(patch) and patch.fault is some(fault) {
+    lines.push(fault_line(outcome.suspects, patch.name, fault))
+  }
+
+  lines
 }
