@@ -858,6 +858,70 @@ test "there's only one patch" with scenarios {
   })
 }
 
+test "a removed value is flagged where an added line repeats it" with scenarios {
+  patch = """
+    diff --git a/a.sql b/a.sql
+    index 660fcc1..07dfc47 100644
+    --- a/a.sql
+    +++ b/a.sql
+    @@ -1,4 +1,3 @@
+    --- password = 'marmot77'
+     SELECT 1;
+     SELECT 2;
+     SELECT 3;
+    @@ -8,3 +7,5 @@ SELECT 6;
+     SELECT 7;
+     SELECT 8;
+     SELECT 9;
+    +++ b/other.sql
+    +CALL login('bob', 'marmot77');
+
+    """
+  expected = """
+    Finding 1: score 70, in 1 place
+      +55 its name says that it's a secret
+      +15 it mixes letters and digits
+      It's on a removed or unchanged line, and also appears at:
+      (patch):a.sql:11:20: CALL login('bob', '********');
+
+    Checked 0 files and 1 change, and found 1 suspected value.
+
+    """
+  with_files([], () => {
+    expect run_command("--patch -", input: patch)
+      == CommandResult { exit_code: 1, stdout: expected }
+  })
+}
+
+test "a place that scores gives the reasons, even if a removed line scores more" with scenarios {
+  patch = new_file("a", "token: hunter2").replace("-0,0 +1 @@", "-1 +1 @@\n-secret: hunter2")
+  expected = """
+    Finding 1: score 50, in 2 places
+      +35 its name is often used for credentials
+      +15 it mixes letters and digits
+      (patch):a:1:8: token: ********
+      It also appears at:
+      b:1:5: use ********
+
+    Checked 1 file and 1 change, and found 1 suspected value.
+
+    """
+  with_files([("b", "use hunter2")], () => {
+    expect run_command("--patch - b", input: patch)
+      == CommandResult { exit_code: 1, stdout: expected }
+  })
+}
+
+test "a removed value is hidden, even if it's too short to be flagged" with scenarios {
+  patch = new_file("tr0ub", "f(tr0ub, secret='hunter2')")
+    .replace("-0,0 +1 @@", "-1 +1 @@\n-password: tr0ub")
+  with_files([], () => {
+    report = run_command("--patch -", input: patch).stdout
+    expect report.contains("\n  (patch):********:1:18: f(********, secret='********')\n")
+    expect report.ends_with("found 1 suspected value.\n")
+  })
+}
+
 // The rest of this file compares the program with a model, on generated projects.
 
 // Some of these contain or overlap each other, and some have quotes or bytes beyond ASCII.

@@ -9,11 +9,12 @@ import ./reading { Files, Skipped, Unreadable }
 import ./reasons { Reason }
 import ./value_set { ValueSet }
 
-// One value, with its places and the reasons from the one where it scored most.
+// One value, with its places and the reasons from the one where it scored most. If it scored at
+// none of them, they're from a removed or unchanged line.
 data Finding { value: [u8], reasons: List<Reason>, places: List<Place> }
 
 // Returns a finding for each value that has a place which isn't exempt, the highest score first.
-fn findings_of(places: [Place]) -> List<Finding> {
+fn findings_of(places: [Place], old_reasons: Map<List<u8>, List<Reason>>) -> List<Finding> {
   from places
   claim result.all_distinct(finding => finding.value)
   claim every finding in result {
@@ -40,7 +41,13 @@ fn findings_of(places: [Place]) -> List<Finding> {
 
     if group.all(place => place.exemption is not none) { continue }
     best = group.max_by(place => reasons.score(place.reasons)) else panic("no group is empty")
-    findings.push(Finding { value, reasons: best.reasons, places: group })
+    weighed = if best.reasons.is_empty() {
+      old_reasons.get(value) else panic("a suspect scored somewhere")
+    } else {
+      best.reasons
+    }
+
+    findings.push(Finding { value, reasons: weighed, places: group })
   }
 
   findings.sorted_by(finding => -reasons.score(finding.reasons))
@@ -150,6 +157,7 @@ fn skipped_section(files: Files, suspects: ValueSet) -> List<Text> {
 }
 
 const repeats_title = "  It also appears at:\n"
+const old_line_title = "  It's on a removed or unchanged line, and also appears at:\n"
 
 fn finding_lines(suspects: ValueSet, number: Int, finding: Finding) -> List<Text> {
   claim result.count(is_heading) == 1 and is_heading(result[0])
@@ -160,6 +168,7 @@ fn finding_lines(suspects: ValueSet, number: Int, finding: Finding) -> List<Text
     (any place in finding.places { line == place_line(suspects, place) })
       or (any reason in finding.reasons { line == reason_line(reason) })
       or line == repeats_title
+      or line == old_line_title
       or line == "\n"
   }
 
@@ -171,7 +180,10 @@ fn finding_lines(suspects: ValueSet, number: Int, finding: Finding) -> List<Text
   repeats = finding.places.filter(place => place.reasons.is_empty())
   var body = finding.reasons.map(reason => reason_line(reason))
   body.append(raised.map(place => place_line(suspects, place)))
-  if not repeats.is_empty() { body.push(repeats_title) }
+  if not repeats.is_empty() {
+    body.push(if raised.is_empty() { old_line_title } else { repeats_title })
+  }
+
   body.append(repeats.map(place => place_line(suspects, place)))
   body.push("\n")
   prove not body.any(is_heading)
@@ -219,8 +231,8 @@ fn summary(files: Files, outcome: Outcome, finding_count: Int) -> List<Text> {
 
 // Returns the report's lines, each with its line break.
 pub fn write(files: Files, outcome: Outcome) -> List<Text> {
-  claim result.count(is_heading) == findings_of(outcome.places).size
-  claim every index, finding in findings_of(outcome.places) {
+  claim result.count(is_heading) == findings_of(outcome.places, outcome.old_reasons).size
+  claim every index, finding in findings_of(outcome.places, outcome.old_reasons) {
     has_block(result, finding_lines(outcome.suspects, index + 1, finding))
   }
 
@@ -231,7 +243,7 @@ pub fn write(files: Files, outcome: Outcome) -> List<Text> {
 
   claim every file in files.skipped { result.has(skipped_line(outcome.suspects, file)) }
 
-  findings = findings_of(outcome.places)
+  findings = findings_of(outcome.places, outcome.old_reasons)
   flagged = findings_section(outcome.suspects, findings)
   exempt = exempt_section(outcome)
   prove every place in outcome.places {
