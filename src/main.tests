@@ -922,6 +922,130 @@ test "a removed value is hidden, even if it's too short to be flagged" with scen
   })
 }
 
+test "a deleted password is found in the commit that added it, with its repeats" with scenarios {
+  patch = """
+    commit ab6a6ebb44ad915225eddcc7b3e2f979cd71d1f7
+    Author: Dev <dev@example.com>
+    Date:   Sun May 3 10:00:00 2026 +0000
+
+        Read it from the environment
+       \u{20}
+        Stop using marmot77 now.
+
+    diff --git a/app/db.py b/app/db.py
+    index ed9f09c..3fb986b 100644
+    --- a/app/db.py
+    +++ b/app/db.py
+    @@ -1,2 +1,2 @@
+     import os
+    -password = "marmot77"
+    +password = os.environ["DB_PASSWORD"]
+
+    commit e368a8a738ce812cbaf8487f2ee8fe8f9830bb15
+    Author: Dev <dev@example.com>
+    Date:   Sat May 2 10:00:00 2026 +0000
+
+        Connect
+
+    diff --git a/app/db.py b/app/db.py
+    new file mode 100644
+    index 0000000..ed9f09c
+    --- /dev/null
+    +++ b/app/db.py
+    @@ -0,0 +1,2 @@
+    +import os
+    +password = "marmot77"
+
+    """
+  expected = """
+    Finding 1: score 70, in 3 places
+      +55 its name says that it's a secret
+      +15 it mixes letters and digits
+      e368a8a738ce:app/db.py:2:13: password = "********"
+      It also appears at:
+      notes.md:1:13: Log in with ********.
+      ab6a6ebb44ad:(message):3:12: Stop using ******** now.
+
+    Checked 2 files and 2 changes, and found 1 suspected value.
+
+    """
+  with_files(
+    [
+      ("app/db.py", "import os\npassword = os.environ[\"DB_PASSWORD\"]\n"),
+      ("notes.md", "Log in with marmot77.\n"),
+    ],
+    () => {
+      expect run_command("--patch - .", input: patch)
+        == CommandResult { exit_code: 1, stdout: expected }
+    },
+  )
+}
+
+test "a new file in a log is read as it is on disk, under its unquoted name" with scenarios {
+  patch = """
+    commit aa2a5c1f5c3bccd778445480bc04f8f07f9e2117
+    Author: Dev <dev@example.com>
+    Date:   Sat May 2 10:00:00 2026 +0000
+
+        First
+
+    diff --git "a/caf\\303\\251.yml" "b/caf\\303\\251.yml"
+    new file mode 100644
+    index 0000000..c2d3f57
+    --- /dev/null
+    +++ "b/caf\\303\\251.yml"
+    @@ -0,0 +1,2 @@
+    +db:
+    +  x: \{password: badger55, user: bob}
+    diff --git a/db_password.txt b/db_password.txt
+    new file mode 100644
+    index 0000000..fab8d06
+    --- /dev/null
+    +++ b/db_password.txt
+    @@ -0,0 +1 @@
+    +Tr0ub4dor&3
+    \\ No newline at end of file
+    diff --git a/logo.png b/logo.png
+    new file mode 100644
+    index 0000000..541b5f1
+    Binary files /dev/null and b/logo.png differ
+    diff --git a/my run b/my run
+    new file mode 100644
+    index 0000000..17c27f7
+    --- /dev/null
+    +++ b/my run\t
+    @@ -0,0 +1,2 @@
+    +#!/bin/sh
+    +PGPASSWORD=heron123;psql
+
+    """
+  expected = """
+    Finding 1: score 85, in 1 place
+      +55 its name says that it's a secret
+      +30 it mixes both cases, digits and symbols
+      aa2a5c1f5c3b:db_password.txt:1:1: ********
+
+    Finding 2: score 70, in 1 place
+      +55 its name says that it's a secret
+      +15 it mixes letters and digits
+      aa2a5c1f5c3b:café.yml:2:17: x: \{password: ******** user: bob}
+
+    Finding 3: score 70, in 1 place
+      +55 its name says that it's a secret
+      +15 it mixes letters and digits
+      aa2a5c1f5c3b:my run:2:12: PGPASSWORD=********
+
+    Not checked
+      aa2a5c1f5c3b:logo.png: a binary file
+
+    Checked 0 files and 3 changes, and found 3 suspected values.
+
+    """
+  with_files([("log.txt", patch[..]), (".env", "PASSWORD=otter991\n")], () => {
+    expect run_command("--patch log.txt") == CommandResult { exit_code: 1, stdout: expected }
+  })
+}
+
 // The rest of this file compares the program with a model, on generated projects.
 
 // Some of these contain or overlap each other, and some have quotes or bytes beyond ASCII.

@@ -1,9 +1,9 @@
-// Reads what `git diff --cached` prints, up to the first line that git wouldn't print there.
+// Reads what `git log -p` or `git diff` prints, up to the first line that git wouldn't print there.
 import glob
 import system
 import ./checking { Source }
 import ./git_names
-import ./hunks
+import ./hunks { Run, Side }
 import ./versions { Version }
 
 pub type Fault =
@@ -18,6 +18,11 @@ pub data Patch {
   change_count: Int = 0,
   fault: Fault? = none,
 }
+
+// A place names its commit by this many of its first digits.
+pub const short_hash_size = 12
+
+pub fn is_hex(digits: [u8]) -> Bool { digits.all(byte => byte is '0'..='9' | 'a'..='f') }
 
 // These may come between a diff's first line and its hunks.
 const detail_starts: List<Text> = [
@@ -51,6 +56,10 @@ fn Parser.skip(edit self, start: Str) -> Bool {
   if @peek(start) is none { return false }
   @at += 1
   true
+}
+
+fn Parser.skip_empty_line(edit self) {
+  if @lines.get(@at) is some([]) { @at += 1 }
 }
 
 // Reads a line such as `+++ b/a.py`. The path is empty if the file isn't there on that side.
@@ -126,6 +135,58 @@ fn Parser.read_diffs(edit self) -> Bool {
   }
 }
 
+// Returns a message or a note without git's indent, and passes the empty line after it.
+fn Parser.read_indented(edit self) -> List<u8> {
+  var text = List<u8>()
+  while @peek("    ") is some(line) {
+    text.extend(line)
+    text.push('\n')
+    @at += 1
+  }
+
+  if not text.is_empty() { @skip_empty_line() }
+  text
+}
+
+// Reads a line such as `commit 3f2a…`, which may go on with `(HEAD -> main)`.
+fn Parser.read_hash(edit self) -> Text? {
+  (hash, refs) = (try @peek("commit ")).cut(' ')
+  if hash.size is not 40 | 64 or not is_hex(hash) { return none }
+  if refs is not none | some(['(', .., ')']) { return none }
+  short = hash[..short_hash_size].utf8_lossy()
+  @at += 1
+  short
+}
+
+fn Parser.read_commit(edit self) -> Bool {
+  @commit = @read_hash() else return false
+  _ = @skip("Merge: ")
+  if not @skip("Author: ") or not @skip("Date: ") { return false }
+  @skip_empty_line()
+
+  side = Side { start: 1, lines_left: 0, runs: [Run { text: @read_indented(), is_added: true }] }
+  @patch.sources.append(Version { path: "(message)", sides: [side] }.sources(@commit))
+
+  // Notes aren't part of the commit. They're in files of their own commits.
+  while @peek("Notes") is some([':'] | [' ', '(', .., ')', ':']) {
+    @at += 1
+    _ = @read_indented()
+  }
+
+  if not @read_diffs() { return false }
+  @skip_empty_line()
+  true
+}
+
+fn Parser.read_all(edit self) -> Bool {
+  if not @read_diffs() { return false }
+  while @at < @lines.size {
+    if not @read_commit() { return false }
+  }
+
+  true
+}
+
 // All that comes before a fault is kept. `excluded` says which files' diffs to leave out.
 pub fn parse(text: [u8], excluded: glob.Gitignore) -> Patch {
   // A CR is part of a file's line, so this can't use `lines`.
@@ -134,7 +195,7 @@ pub fn parse(text: [u8], excluded: glob.Gitignore) -> Patch {
   if is_ended { _ = lines.pop() }
 
   var parser = Parser { lines, excluded }
-  is_complete = parser.read_diffs()
+  is_complete = parser.read_all()
   line_count = parser.lines.size
   fault: Fault? = if parser.at < line_count {
     :stray_line(parser.at + 1)

@@ -97,3 +97,64 @@ test "a stray line is noticed wherever it is, and nothing after it is read" {
 test "so is a line more than a hunk counts" {
   expect parsed(change("a", "a", leak + [each("+c", "-c", " c")])).fault == :stray_line(9)
 }
+
+fn commit(digit: Str, message: [Str]) -> List<Text> {
+  head: List<Text> = [
+    "commit {digit.repeat(40)}",
+    "Author: Dev <dev@example.com>",
+    "Date:   Sat May 2",
+  ]
+  if message.is_empty() { head } else { head + [""] + message.map(line => "    {line}") }
+}
+
+test "a commit's message and its diffs are named by it, in the log's order" {
+  patch = parsed(
+    commit("1", ["Fix", "", "diff --git hunter2"])
+      + [""]
+      + change("a", "a", leak)
+      + [""]
+      + commit("2", [])
+      + [""]
+      + commit("3", [])
+      + [""]
+      + change("a", "a", leak)
+  )
+  expect patch.places()
+    == ["111111111111:(message):3:12", "111111111111:a:1:11", "333333333333:a:1:11"]
+  expect patch.change_count == 2 and patch.fault is none
+}
+
+test "a hash may be longer, or be followed by its refs" {
+  var lines = commit("1", []) + [""] + change("a", "a", leak)
+  lines[0].add(each("2".repeat(24), " (HEAD -> main, tag: v1)"))
+  expect parsed(lines).places() == ["111111111111:a:1:11"]
+}
+
+test "but nothing else" {
+  var lines = commit("1", []) + [""] + change("a", "a", leak)
+  lines[0] = each("commit 1111111", "commit {"g".repeat(40)}", lines[0] + "\r", lines[0] + " oops")
+  expect parsed(lines).fault == :stray_line(1)
+}
+
+test "notes aren't part of a message" {
+  notes: List<Text> = ["", each("Notes:", "Notes (ci):"), "    use hunter2", ""]
+  patch = parsed(commit("1", each([], ["Fix"])) + notes + change("a", "a", leak))
+  expect patch.places() == ["111111111111:a:1:11"] and patch.fault is none
+}
+
+test "a log with no diffs has a fault, but its messages are checked, whatever is excluded" {
+  patch = parsed(commit("1", ["password: hunter2"]), "*")
+  expect patch.places() == ["111111111111:(message):1:11"] and patch.fault == :no_diff
+}
+
+test "a stray line is noticed anywhere in a log" {
+  var lines = commit("1", ["Fix"]) + [""] + change("a", "a", leak) + [""] + commit("2", ["First"])
+  at = each(0..=lines.size)
+  lines.insert(at, each("fatal: bad object", "commit it", "Notes on it"))
+  expect parsed(lines).fault == :stray_line(at + 1)
+}
+
+test "a hunk that's cut doesn't run on into the next commit" {
+  lines = commit("1", []) + [""] + change("a", "a", leak[..3]) + [""] + commit("2", [])
+  expect parsed(lines).fault == :stray_line(12)
+}
