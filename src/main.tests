@@ -1046,6 +1046,87 @@ test "a new file in a log is read as it is on disk, under its unquoted name" wit
   })
 }
 
+test "a merge is only a place for what's new to every parent" with scenarios {
+  patch = """
+    commit 95376ce13e7b28c3268b1e0ee9709204e3df23e7
+    Merge: 2e89815 387ccfd
+    Author: Dev <dev@example.com>
+    Date:   Tue May 5 10:00:00 2026 +0000
+
+        Merge
+
+    diff --cc a.py
+    index 7d4290a,6bfe87c..b2bf063
+    --- a/a.py
+    +++ b/a.py
+    @@@ -1,1 -1,1 +1,2 @@@
+    - x = 1
+    + password = "otter991"
+    ++secret = "badger55"
+
+    commit 2e8981506292489acb8f843a7b14315e048ae453
+    Author: Dev <dev@example.com>
+    Date:   Mon May 4 10:00:00 2026 +0000
+
+        Main
+
+    diff --git a/a.py b/a.py
+    index 3aea0c5..7d4290a 100644
+    --- a/a.py
+    +++ b/a.py
+    @@ -1 +1 @@
+    -x = 0
+    +x = 1
+
+    commit 387ccfd465cde139053d774006dfaba2882724fb
+    Author: Dev <dev@example.com>
+    Date:   Sun May 3 10:00:00 2026 +0000
+
+        Side
+
+    diff --git a/a.py b/a.py
+    index 3aea0c5..6bfe87c 100644
+    --- a/a.py
+    +++ b/a.py
+    @@ -1 +1 @@
+    -x = 0
+    +password = "otter991"
+
+    commit cf642a4442c7efaa007aab673a06d96a9081fdfc
+    Author: Dev <dev@example.com>
+    Date:   Sat May 2 10:00:00 2026 +0000
+
+        First
+
+    diff --git a/a.py b/a.py
+    new file mode 100644
+    index 0000000..3aea0c5
+    --- /dev/null
+    +++ b/a.py
+    @@ -0,0 +1 @@
+    +x = 0
+
+    """
+  expected = """
+    Finding 1: score 70, in 1 place
+      +55 its name says that it's a secret
+      +15 it mixes letters and digits
+      95376ce13e7b:a.py:2:11: secret = "********"
+
+    Finding 2: score 70, in 1 place
+      +55 its name says that it's a secret
+      +15 it mixes letters and digits
+      387ccfd465cd:a.py:1:13: password = "********"
+
+    Checked 0 files and 4 changes, and found 2 suspected values.
+
+    """
+  with_files([], () => {
+    expect run_command("--patch -", input: patch)
+      == CommandResult { exit_code: 1, stdout: expected }
+  })
+}
+
 // The rest of this file compares the program with a model, on generated projects.
 
 // Some of these contain or overlap each other, and some have quotes or bytes beyond ASCII.

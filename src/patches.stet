@@ -3,7 +3,7 @@ import glob
 import system
 import ./checking { Source }
 import ./git_names
-import ./hunks { Run, Side }
+import ./hunks { Hunk, Run, Side }
 import ./versions { Version }
 
 pub type Fault =
@@ -27,6 +27,7 @@ pub fn is_hex(digits: [u8]) -> Bool { digits.all(byte => byte is '0'..='9' | 'a'
 // These may come between a diff's first line and its hunks.
 const detail_starts: List<Text> = [
   "index ",
+  "mode ",
   "old mode ",
   "new mode ",
   "new file mode ",
@@ -71,41 +72,49 @@ fn Parser.read_path(edit self, start: Str, prefix: Str) -> Text? {
 }
 
 // A hunk that's incomplete is still kept.
-fn Parser.read_hunks(edit self, edit before: Version, edit after: Version) -> Bool {
+fn Parser.read_hunks(edit self, edit found: List<Hunk>, is_merge: Bool) -> Bool {
   while @lines.get(@at) is some(header) and hunks.begin(header) is some(begun) {
     var hunk = begun
+    if (hunk.parents.size > 1) != is_merge { return false }
+    if found.first() is some(first) and first.parents.size != hunk.parents.size { return false }
     @at += 1
     while @lines.get(@at) is some(line) and hunk.add(line) { @at += 1 }
-    before.sides.push(hunk.before)
-    after.sides.push(hunk.after)
-    if not hunk.is_complete() { return false }
+    is_complete = hunk.is_complete(ends_patch: @at == @lines.size)
+    found.push(hunk)
+    if not is_complete { return false }
   }
 
-  not after.sides.is_empty()
+  // A merge names a file's two sides even if only its mode has changed.
+  is_merge or not found.is_empty()
 }
 
 fn Parser.add_binary(edit self, path: Str) {
   if not @excluded.ignores(path, false) { @patch.binary_names.push("{@commit}:{path}") }
 }
 
-fn Parser.add_change(edit self, before: Version, after: Version) {
-  path = if after.path.is_empty() { before.path } else { after.path }
-  if after.sides.is_empty() or @excluded.ignores(path, false) { return }
+fn Parser.add_change(edit self, old_path: Str, path: Str, found: [Hunk]) {
+  if found.is_empty() or @excluded.ignores(path, false) { return }
   @patch.change_count += 1
-  @patch.sources.append(before.sources(@commit))
+  for parent in 0..found[0].parents.size {
+    before = Version { path: old_path, sides: found.map(hunk => hunk.parents[parent]) }
+    @patch.sources.append(before.sources(@commit))
+  }
+
+  after = Version { path, sides: found.map(hunk => hunk.after) }
   if after.is_binary() { @add_binary(path) } else { @patch.sources.append(after.sources(@commit)) }
 }
 
-fn Parser.read_text_change(edit self) -> Bool {
-  var before = Version { path: @read_path("--- ", "a/") else return false }
-  var after = Version { path: @read_path("+++ ", "b/") else return false }
-  is_complete = @read_hunks(edit before, edit after)
-  @add_change(before, after)
+fn Parser.read_text_change(edit self, is_merge: Bool) -> Bool {
+  old_path = @read_path("--- ", "a/") else return false
+  new_path = @read_path("+++ ", "b/") else return false
+  var found = List<Hunk>()
+  is_complete = @read_hunks(edit found, is_merge)
+  @add_change(old_path, if new_path.is_empty() { old_path } else { new_path }, found)
   is_complete
 }
 
 // Reads one file's diff. `path` is none if its first line has two different names.
-fn Parser.read_diff(edit self, take path: Text?) -> Bool {
+fn Parser.read_diff(edit self, take path: Text?, is_merge: Bool) -> Bool {
   @has_diff = true
   @at += 1
   first = @at
@@ -116,7 +125,7 @@ fn Parser.read_diff(edit self, take path: Text?) -> Bool {
     @at += 1
   }
 
-  if @peek("--- ") is not none { return @read_text_change() }
+  if @peek("--- ") is not none { return @read_text_change(is_merge) }
   known = path else return false
   if @peek("Binary files ") is some(names) and names.ends_with("differ") {
     if not is_deleted { @add_binary(known) }
@@ -130,8 +139,12 @@ fn Parser.read_diffs(edit self) -> Bool {
   loop {
     // A file's conflict has to be resolved before any of it can be committed.
     if @skip("* Unmerged path ") { continue }
-    names = @peek("diff --git ") else return true
-    if not @read_diff(git_names.path_in_pair(names)) { return false }
+    if @peek("diff --git ") is some(names) {
+      if not @read_diff(git_names.path_in_pair(names), is_merge: false) { return false }
+    } else {
+      name = @peek("diff --cc ") else return true
+      if not @read_diff(git_names.path_in(name), is_merge: true) { return false }
+    }
   }
 }
 

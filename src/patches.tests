@@ -158,3 +158,53 @@ test "a hunk that's cut doesn't run on into the next commit" {
   lines = commit("1", []) + [""] + change("a", "a", leak[..3]) + [""] + commit("2", [])
   expect parsed(lines).fault == :stray_line(12)
 }
+
+// Git printed this, for a merge in which one parent had a line above the 6.
+const merge = """
+  diff --cc bin
+  index fbdb77c,28eacf2..17706ff
+  Binary files differ
+  diff --cc f
+  index 7ecfac0,ca4e7f2..f768f24
+  --- a/f
+  +++ b/f
+  @@@ -5,8 -5,7 +5,7 @@@
+    6
+    7
+    8
+  - main
+   -side
+  ++use hunter2
+    10
+    11
+    12
+  diff --cc mode
+  index 28ce6a8,28ce6a8..28ce6a8
+  mode 100644,100644..100755
+  --- a/mode
+  +++ b/mode
+  diff --cc password
+  index b680253,975fbec..0000000
+  deleted file mode 100644,100644
+  --- a/password
+  +++ /dev/null
+  @@@ -1,1 -1,1 +1,0 @@@
+  - z
+   -hunter2
+  """
+
+test "a merge's old lines are read as each parent had them" {
+  patch = parsed(merge.lines())
+  expect patch.places() == ["(patch):f:8:5"] and patch.binary_names == ["(patch):bin"]
+  expect patch.change_count == 2 and patch.fault is none
+}
+
+test "a merge is cut if only its removed lines are missing" {
+  expect parsed(merge.lines()[..29]).fault == :cut(29)
+}
+
+test "a hunk has as many parents as its diff" {
+  expect parsed(change("a", "a", ["@@@ -1,0 -1,0 +1,1 @@@", "++a"])).fault == :stray_line(5)
+  other = each("@@ -1,0 +1,1 @@", "@@@@ -1,0 -1,0 -1,0 +1,1 @@@@")
+  expect parsed(merge.lines() + [other]).fault == :stray_line(31)
+}
