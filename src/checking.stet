@@ -56,6 +56,9 @@ pub data Place {
 
 pub data Location { file: Text, line_number: Int }
 
+// These are the reasons that a file of exemptions gives for lines of old commits.
+pub type Entries = Map<Location, List<u8>>
+
 pub data Outcome {
   suspects: ValueSet,
   places: List<Place>,

@@ -139,6 +139,15 @@ fn first_word(text: [u8], end: Size) -> Size? {
   none
 }
 
+// Returns whether the text has a letter or a digit, in any script.
+pub fn is_reason(text: [u8]) -> Bool {
+  claim result == any at, byte in text {
+    byte is 'a'..='z' | 'A'..='Z' | '0'..='9' or (byte >= 0x80 and is_foreign_letter_at(text, at))
+  }
+
+  first_word(text, text.size) is not none
+}
+
 fn reason_in(rest: [u8]) -> [u8]? {
   claim (result is not none) == gives_reason(rest)
   claim if result is some(reason) {
