@@ -44,6 +44,12 @@ fn Source.is_old(self, index: Int) -> Bool {
   @portion is some(portion) and portion.is_old.get(index) is some(true)
 }
 
+// A file on disk has no entries, even if it's named like a commit's.
+fn Source.entry_for(self, index: Int, entries: Entries) -> List<u8>? {
+  if @portion is none or entries.is_empty() { return none }
+  copy try entries.get(Location { file: @name, line_number: @line_number(index) })
+}
+
 pub data Place {
   value: [u8],
   file: Text,
@@ -51,7 +57,7 @@ pub data Place {
   column: Int,  // This counts bytes, from 1.
   excerpt: List<u8>,
   reasons: List<Reason>,  // There are none where the value is only repeated.
-  exemption: List<u8>?,   // This is the reason that its line gives.
+  exemption: List<u8>?,   // This is the reason that its line's entry or comment gives.
 }
 
 pub data Location { file: Text, line_number: Int }
@@ -122,6 +128,7 @@ fn places_on_line(
   file: Str,
   line_number: Int,
   line: [u8],
+  take entry: List<u8>?,
   assessment: Assessment,
   suspects: ValueSet,
   declared: [List<u8>],
@@ -130,7 +137,9 @@ fn places_on_line(
   claim every place in result { not declared.has(place.value) }
   claim every place in result { suspects.values.has(place.value) }
   claim every place in result {
-    place.file == file and place.line_number == line_number and fits_line(place, line, declared)
+    place.file == file
+      and place.line_number == line_number
+      and fits_line(place, line, entry is not none, declared)
   }
 
   claim has_all_repeats(result, file, line_number, line, suspects, declared)
@@ -149,8 +158,8 @@ fn places_on_line(
 
   hidden = spans.merged(found + assessment.doubtful)
   reasons_at = Map.of(assessment.suspects, suspect => (suspect.span, suspect.reasons))
-  exemption =
-    exemptions.reason_on(line).map(reason => context.shortened(hiding.without(suspects, reason)))
+  given = entry else exemptions.reason_on(line)
+  exemption = given.map(reason => context.shortened(hiding.without(suspects, reason)))
   var places = List<Place>()
   for at, span in found {
     invariant every done in found[..at] {
@@ -184,11 +193,12 @@ fn places_in(
   assessments: Map<Int, Assessment>,
   suspects: ValueSet,
   declared: [List<u8>],
+  entries: Entries,
 ) -> List<Place> {
   from source
   claim every place in result { not declared.has(place.value) }
   claim every place in result { suspects.values.has(place.value) }
-  claim every place in result { follows_its_line(place, source, declared) }
+  claim every place in result { follows_its_line(place, source, declared, entries) }
   claim lists_all_repeats(result, source, suspects, declared)
   claim every index, line in source.text.lines() {
     every kept in kept_on(assessments, index) {
@@ -225,19 +235,23 @@ fn places_in(
     if source.is_old(index) { continue }
     assessment = assessments.get(index) else nothing
     line_number = source.line_number(index)
-    places.append(places_on_line(source.name, line_number, line, assessment, suspects, declared))
+    entry = source.entry_for(index, entries)
+    places.append(
+      places_on_line(source.name, line_number, line, entry, assessment, suspects, declared)
+    )
   }
 
   places
 }
 
-fn missing_reasons_in(source: Source) -> List<Location> {
-  claim lists_missing_reasons(result, source)
-  claim every location in result { lacks_reason(location, source) }
+fn missing_reasons_in(source: Source, entries: Entries) -> List<Location> {
+  claim lists_missing_reasons(result, source, entries)
+  claim every location in result { lacks_reason(location, source, entries) }
 
   var found = List<Location>()
   for index, line in source.text.lines() {
-    if not source.is_old(index) and exemptions.mark_on(line) is :no_reason {
+    if source.is_old(index) { continue }
+    if exemptions.mark_on(line) is :no_reason and source.entry_for(index, entries) is none {
       found.push(Location { file: source.name, line_number: source.line_number(index) })
     }
   }
@@ -313,12 +327,12 @@ fn old_reasons_in(
 }
 
 // `declared` has the user's placeholders.
-pub fn check(sources: [Source], declared: [List<u8>] = []) -> Outcome {
+pub fn check(sources: [Source], declared: [List<u8>] = [], entries: Entries = Map()) -> Outcome {
   from sources
   claim every place in result.places { not declared.has(place.value) }
   claim every place in result.places { result.suspects.values.has(place.value) }
   claim every place in result.places {
-    any source in sources { follows_its_line(place, source, declared) }
+    any source in sources { follows_its_line(place, source, declared, entries) }
   }
 
   claim every source in sources {
@@ -331,9 +345,12 @@ pub fn check(sources: [Source], declared: [List<u8>] = []) -> Outcome {
     any source in sources { has_scored(value, source, declared) }
   }
 
-  claim every source in sources { lists_missing_reasons(result.missing_reasons, source) }
+  claim every source in sources {
+    lists_missing_reasons(result.missing_reasons, source, entries)
+  }
+
   claim every location in result.missing_reasons {
-    any source in sources { lacks_reason(location, source) }
+    any source in sources { lacks_reason(location, source, entries) }
   }
 
   assessments = cores.map(sources, source => assess(source, declared))
@@ -342,7 +359,7 @@ pub fn check(sources: [Source], declared: [List<u8>] = []) -> Outcome {
   for at, source in sources {
     invariant every done in sources[..at] { lists_all_scored(places, done, declared) }
 
-    found = places_in(source, assessments[at], suspects, declared)
+    found = places_in(source, assessments[at], suspects, declared, entries)
 
     // The proof needs a long search without this step.
     prove lists_all_scored(found, source, declared)
@@ -352,7 +369,7 @@ pub fn check(sources: [Source], declared: [List<u8>] = []) -> Outcome {
   Outcome {
     suspects,
     places,
-    missing_reasons: sources.flat_map(source => missing_reasons_in(source)),
+    missing_reasons: sources.flat_map(source => missing_reasons_in(source, entries)),
     old_reasons: old_reasons_in(sources, assessments),
   }
 }

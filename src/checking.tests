@@ -319,6 +319,21 @@ test "a word isn't alone in its file if there's more that isn't seen" {
   expect check([portion_of("db_password.txt", ["+hunter2"])]).places.is_empty()
 }
 
+test "an entry exempts its own line, in place of any comment there" {
+  comment = each("", " # stray:allow", " # stray:allow a demo")
+  sources = [portion_of("a", ["+use hunter2", "+password: hunter2{comment}", "+use hunter2"])]
+  entries = Map.of_pairs([(Location { file: "c:a", line_number: 12 }, copy "rotated".bytes)])
+  outcome = check(sources, [], entries)
+  expect outcome.places.map(place => (place.exemption else []).utf8_lossy()) == ["", "rotated", ""]
+  expect outcome.missing_reasons.is_empty()
+}
+
+test "but not a file on disk that's named like the commit's" {
+  sources = [Source { name: "c:a", text: "password: hunter2".bytes }]
+  entries = Map.of_pairs([(Location { file: "c:a", line_number: 1 }, copy "rotated".bytes)])
+  expect not check(sources, [], entries).is_clean()
+}
+
 // These are what the checker looks for, so jumbles of them reach its corners.
 const fragments: List<Text> = [
   "password",

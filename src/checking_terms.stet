@@ -109,28 +109,47 @@ spec fn has_all_repeats(
   }
 }
 
-spec fn follows_its_line(place: Place, source: Source, declared: [List<u8>]) -> Bool {
+// True if the source is from a patch, and an entry names its commit, its file and this line.
+spec fn has_entry(source: Source, line_number: Int, entries: Entries) -> Bool {
+  source.portion is not none and any location, _ in entries {
+    location.file == source.name and location.line_number == line_number
+  }
+}
+
+spec fn follows_its_line(
+  place: Place,
+  source: Source,
+  declared: [List<u8>],
+  entries: Entries,
+) -> Bool {
   index = place.line_number - source.line_number(0)
   place.file == source.name
     and 0 <= index < source.text.lines().size
     and not source.is_old(index)
-    and fits_line(place, source.text.lines()[index], declared)
+    and fits_line(
+      place,
+      source.text.lines()[index],
+      has_entry(source, place.line_number, entries),
+      declared,
+    )
 }
 
 // True if a place's value is at its column, outside any placeholder, and is exempt if the line is.
-spec fn fits_line(place: Place, line: [u8], declared: [List<u8>]) -> Bool {
+spec fn fits_line(place: Place, line: [u8], is_entered: Bool, declared: [List<u8>]) -> Bool {
   start = place.column - 1
   end = start + place.value.size
   0 <= start
     and end <= line.size
     and line[start..end] == place.value
     and not placeholders.is_covered(declared, line, Span { start, end })
-    and (place.exemption is not none) == exemptions.is_exempt(line)
+    and (place.exemption is not none) == (is_entered or exemptions.is_exempt(line))
 }
 
-spec fn lists_missing_reasons(locations: [Location], source: Source) -> Bool {
+spec fn lists_missing_reasons(locations: [Location], source: Source, entries: Entries) -> Bool {
   every index, line in source.text.lines() {
-    if not source.is_old(index) and exemptions.mark_on(line) is :no_reason {
+    if not source.is_old(index)
+        and exemptions.mark_on(line) is :no_reason
+        and not has_entry(source, source.line_number(index), entries) {
       any location in locations {
         location.file == source.name and location.line_number == source.line_number(index)
       }
@@ -138,12 +157,13 @@ spec fn lists_missing_reasons(locations: [Location], source: Source) -> Bool {
   }
 }
 
-spec fn lacks_reason(location: Location, source: Source) -> Bool {
+spec fn lacks_reason(location: Location, source: Source, entries: Entries) -> Bool {
   index = location.line_number - source.line_number(0)
   location.file == source.name
     and source.text.lines().get(index) is some(line)
     and not source.is_old(index)
     and exemptions.mark_on(line) is :no_reason
+    and not has_entry(source, location.line_number, entries)
 }
 
 // The rest are only for the helpers' claims.

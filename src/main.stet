@@ -2,8 +2,9 @@ import cli
 import file_details
 import io
 import system
-import ./checking { Outcome }
+import ./checking { Entries, Outcome }
 import ./decoding
+import ./entries
 import ./hiding
 import ./placeholders
 import ./reading { Files }
@@ -14,11 +15,12 @@ import ./value_set { ValueSet }
 // To exempt a line, end it with a comment that says stray:allow and then why.
 // Exits with 0 if there are none, 1 if there's something to mend, and 2 if the check is incomplete.
 data Options {
-  paths: List<cli.File>,  // the files and folders to check, or else the current folder
+  paths: List<cli.File>,           // files and folders to check, or else the current folder
   placeholder: List<cli.AnyText>,  // never flag this value
-  placeholders: List<cli.File>,  // never flag the values in this file, one on each line
-  exclude: List<Text>,  // leave out what matches this pattern, as in a .gitignore file
-  patch: cli.FileOrDash?,  // check this patch in place of the current folder, or - for stdin
+  placeholders: List<cli.File>,    // never flag the values in this file, one on each line
+  exclude: List<Text>,             // leave out what matches this pattern, as in a .gitignore file
+  patch: cli.FileOrDash?,          // check git's patch instead of the current folder (- for stdin)
+  exemptions: cli.File?,           // exempt what this file lists, as COMMIT:FILE:LINE: REASON
 }
 
 Options is cli.Cli {
@@ -27,13 +29,15 @@ Options is cli.Cli {
   placeholders as "--placeholders FILE"
   exclude as "--exclude PATTERN"
   patch as "--patch FILE"
+  exemptions as "--exemptions FILE"
 }
 
 // Nothing but `publish` prints once the files have been read, so its claims cover all of that.
 claim never uses Stdout except [publish, cli.read, cli.report]
-claim never uses Log except [publish, cli.report, refuse_placeholders]
+claim never uses Log except [publish, cli.report, refuse_placeholders, refuse_exemptions]
 claim before cli.report(_) { read_files never called }
 claim before refuse_placeholders(_) { read_files never called }
+claim before refuse_exemptions(_) { read_files never called }
 claim before cli.read(_) { read_files never called }
 
 // Checking changes no file, and sends nothing anywhere.
@@ -78,6 +82,40 @@ fn declared_placeholders(options: Options) -> List<List<u8>> {
 // This leaves out the file's name, since it isn't known yet what has to be hidden.
 fn refuse_placeholders(reason: system.FsError) -> u8 {
   io.report(exit_incomplete, "stray: can't read the file of placeholders: {reason}")
+}
+
+type ExemptionsError = unreadable(system.FsError) | wrong_line(Int)
+
+fn read_entries(options: Options) -> Entries {
+  claim fails == (io.read failed _ or entries.parse failed _)
+  claim before io.read(path) { options.exemptions is some(file) and path == file.path() }
+  claim before entries.parse(text) {
+    any io.read(_) returned bytes { text == decoding.decode(bytes) }
+  }
+
+  claim if succeeds {
+    if options.exemptions is none {
+      result.is_empty()
+    } else {
+      any entries.parse(_) returned parsed { identical(result, parsed) }
+    }
+  }
+
+  file = options.exemptions else return Map()
+  bytes = io.read(file.path()) catch e { fail ExemptionsError.unreadable(e.reason) }
+  entries.parse(decoding.decode(bytes)) catch e { fail ExemptionsError.wrong_line(e.line_number) }
+}
+
+// This leaves out the file's name and the line, since it isn't known yet what has to be hidden.
+fn refuse_exemptions(error: ExemptionsError) -> u8 {
+  match error {
+    :unreadable(reason) =>
+      io.report(exit_incomplete, "stray: can't read the file of exemptions: {reason}")
+    :wrong_line(number) => io.report(
+      exit_incomplete,
+      "stray: line {number} of the exemptions isn't like COMMIT:FILE:LINE: REASON",
+    )
+  }
 }
 
 // This is for the claim below, since a claim can't write out a Path.
@@ -159,15 +197,20 @@ fn main() -> u8 {
     any cli.read<Options>(_) returned given { identical(used, given) }
   }
 
+  claim before read_entries(used) {
+    any cli.read<Options>(_) returned given { identical(used, given) }
+  }
+
   // What's printed is the report on the files that were read, with the check's suspects hidden.
-  claim before checking.check(sources, placeholders) {
+  claim before checking.check(sources, placeholders, exempted) {
     (any read_files(_) returned read { sources == read.sources })
-      and any declared_placeholders(_) returned given { placeholders == given }
+      and (any declared_placeholders(_) returned given { placeholders == given })
+      and any read_entries(_) returned given { identical(exempted, given) }
   }
 
   claim before publish(hidden, output, errors) {
     any read_files(_) returned read {
-      any checking.check(_, _) returned checked {
+      any checking.check(_, _, _) returned checked {
         hidden.values == checked.suspects.values
           and output == report.write(read, checked).join("")
           and errors == report.errors(read, checked).join("")
@@ -177,14 +220,18 @@ fn main() -> u8 {
 
   claim read_files.calls.size <= 1 and checking.check.calls.size <= 1 and publish.calls.size <= 1
 
-  // It only gives up early on a wrong command line, or a file of placeholders that it can't read.
-  claim cli.read failed _ or declared_placeholders failed _ or publish called
+  // It only gives up early on a wrong command line, or a file of placeholders or exemptions that
+  // it can't read.
+  claim cli.read failed _
+    or declared_placeholders failed _
+    or read_entries failed _
+    or publish called
 
   // Once the command line is accepted, the exit code is 2 unless the report was printed.
   claim cli.read failed _ or publish returned true or result == 2
   claim if publish returned true {
     every read_files(_) returned read {
-      every checking.check(_, _) returned checked { result == exit_code(read, checked) }
+      every checking.check(_, _, _) returned checked { result == exit_code(read, checked) }
     }
   }
 
@@ -203,8 +250,9 @@ fn main() -> u8 {
 
   options = cli.read<Options>("stray", reject_repeats: true) catch e { return cli.report(e) }
   declared = declared_placeholders(options) catch e { return refuse_placeholders(e.reason) }
+  exempted = read_entries(options) catch e { return refuse_exemptions(e) }
   files = read_files(options)
-  outcome = checking.check(files.sources, declared)
+  outcome = checking.check(files.sources, declared, exempted)
   is_printed = publish(
     outcome.suspects,
     report.write(files, outcome).join(""),

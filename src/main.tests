@@ -851,9 +851,9 @@ test "a folder of history is checked if it's in a patch" with scenarios {
   })
 }
 
-test "there's only one patch" with scenarios {
-  with_files([("p", new_file("a", "")[..])], () => {
-    result = run_command("--patch p --patch p")
+test "there's only one patch, and one file of exemptions" with scenarios {
+  with_files([("p", new_file("a", "")[..]), ("e", "")], () => {
+    result = run_command("--patch p --exemptions e {each("--patch p", "--exemptions e")}")
     expect result.exit_code == 2 and result.stdout == "" and result.stderr.contains("twice")
   })
 }
@@ -1124,6 +1124,112 @@ test "a merge is only a place for what's new to every parent" with scenarios {
   with_files([], () => {
     expect run_command("--patch -", input: patch)
       == CommandResult { exit_code: 1, stdout: expected }
+  })
+}
+
+test "an entry exempts its line in one commit, beside the old ways to clear a value"
+    with scenarios {
+  patch = """
+    commit eb8f4f3f5851bf08d1e4bdd8d14c9c6bc7402627
+    Author: Dev <dev@example.com>
+    Date:   Sun May 3 10:00:00 2026 +0000
+
+        Second
+
+    diff --git a/a.py b/a.py
+    index fae0ab4..d9223ff 100644
+    --- a/a.py
+    +++ b/a.py
+    @@ -1,3 +1,3 @@
+    -password = "marmot77"  # stray:allow
+    +password = "marmot77"
+     secret = "heron123"
+     api_key = "badger55"  # stray:allow a demo
+
+    commit c275b8bdb684ba7ff7be4e449909f6ce709212c9
+    Author: Dev <dev@example.com>
+    Date:   Sat May 2 10:00:00 2026 +0000
+
+        First
+
+    diff --git a/a.py b/a.py
+    new file mode 100644
+    index 0000000..fae0ab4
+    --- /dev/null
+    +++ b/a.py
+    @@ -0,0 +1,3 @@
+    +password = "marmot77"  # stray:allow
+    +secret = "heron123"
+    +api_key = "badger55"  # stray:allow a demo
+    diff --git a/vendor/x/b.py b/vendor/x/b.py
+    new file mode 100644
+    index 0000000..6bfe87c
+    --- /dev/null
+    +++ b/vendor/x/b.py
+    @@ -0,0 +1 @@
+    +password = "otter991"
+
+    """
+  expected = """
+    Finding 1: score 70, in 2 places
+      +55 its name says that it's a secret
+      +15 it mixes letters and digits
+      eb8f4f3f5851:a.py:1:13: password = "********"
+      c275b8bdb684:a.py:1:13: exempt: ******** was changed in May
+
+    Exempted
+      c275b8bdb684:a.py:3:12: exempt: a demo
+
+    Checked 0 files and 2 changes, and found 1 suspected value.
+
+    """
+  with_files(
+    [
+      (
+        "old.txt",
+        "# Old commits\n\nc275b8bdb684:a.py:1: marmot77 was changed in May\n0123456789ab:gone.py:4: not in this range\n",
+      ),
+    ],
+    () => {
+      expect run_command(
+        "--patch - --exemptions old.txt --placeholder heron123 --exclude vendor/",
+        input: patch,
+      ) == CommandResult { exit_code: 1, stdout: expected }
+    },
+  )
+}
+
+test "an entry without a reason is named by its number, and there's no report" with scenarios {
+  patch = """
+    commit 84d76817fd43d5c446bc1e425a3d656f698c623e
+    Author: Dev <dev@example.com>
+    Date:   Sat May 2 10:00:00 2026 +0000
+
+        First
+
+    diff --git a/a.py b/a.py
+    new file mode 100644
+    index 0000000..5aa50fc
+    --- /dev/null
+    +++ b/a.py
+    @@ -0,0 +1 @@
+    +password = "marmot77"
+
+    """
+  with_files([("old.txt", "# Old commits\n84d76817fd43:a.py:1: --\n")], () => {
+    expect run_command("--patch - --exemptions old.txt", input: patch) == CommandResult {
+      exit_code: 2,
+      stderr: "stray: line 2 of the exemptions isn't like COMMIT:FILE:LINE: REASON\n",
+    }
+  })
+}
+
+test "nor is there if the exemptions can't be read" with scenarios {
+  with_files([("a", "password: hunter2")], () => {
+    expect run_command("a --exemptions hunter2") == CommandResult {
+      exit_code: 2,
+      stderr: "stray: can't read the file of exemptions: no such file or folder\n",
+    }
   })
 }
 
