@@ -1286,7 +1286,7 @@ fn expected_places(lines: [ModelLine], value: Value, declared: Value?) -> List<(
 fn reported_places(report: Str) -> List<List<(Text, Bool)>> {
   findings = report.split_text("\n\n").filter(part => part.starts_with("Finding "))
   findings.map(finding => {
-    lines = finding.lines().filter(line => line.starts_with("  f"))
+    lines = finding.lines().filter(line => line.starts_with("  f") or line.contains(":f"))
     lines.map(line => ("{line.trim().cut_text(": ").0}", line.contains(": exempt: "))).sorted()
   })
 }
@@ -1302,6 +1302,79 @@ test "the report matches a model" (lines: List<ModelLine>, declared: Value?) wit
 
   with_files([("f0", texts[0]), ("f1", texts[1]), ("list", declared?.text else "")], () => {
     result = run_command("f0 f1 --placeholders list")
+    expect reported_places(result.stdout).sorted() == findings.sorted()
+    expect result.exit_code == if is_clean { 0 } else { 1 }
+    expect result.stderr == "" and not values.any(value => result.stdout.contains(value.text))
+  })
+}
+
+table Mark  | text: Str {
+  added     | "+"
+  removed   | "-"
+  unchanged | " "
+}
+
+// Each line is in one of two files, in one of two commits. `has_entry` says that an entry names the
+// number that it has, or would have if it weren't removed.
+data PatchLine {
+  line: ModelLine,
+  mark: Mark,
+  is_in_first_commit: Bool,
+  is_in_first_file: Bool,
+  has_entry: Bool,
+}
+
+// Returns the log, its entries, and each added line with its place and whether an entry names it.
+fn history_of(lines: [PatchLine]) -> (Text, Text, List<(ModelLine, Text, Bool)>) {
+  var log = "", named = List<Text>(), added = List<(ModelLine, Text)>()
+  for digit in ["1", "2"] {
+    log.add("commit {digit.repeat(40)}\nAuthor: Dev\nDate:   today\n\n    Change it\n\n")
+    for file in ["f0", "f1"] {
+      hunk = lines.filter(line => {
+        line.is_in_first_commit == (digit == "1") and line.is_in_first_file == (file == "f0")
+      })
+
+      before = hunk.count(line => line.mark is not :added)
+      after = hunk.count(line => line.mark is not :removed)
+      log.add("diff --git a/{file} b/{file}\n--- a/{file}\n+++ b/{file}\n")
+      log.add("@@ -4,{before + 1} +7,{after + 1} @@\n \n")
+      var number = 8
+      for line in hunk {
+        log.add("{line.mark.text}{line.line.text()}\n")
+        place = "{digit.repeat(12)}:{file}:{number}"
+        if line.has_entry { named.push(place) }
+        if line.mark is :added { added.push((line.line, place)) }
+        if line.mark is not :removed { number += 1 }
+      }
+    }
+
+    log.add("\n")
+  }
+
+  listed = named.map(place => "{place}: rotated\n").join("")
+  (log, listed, added.map(((line, place)) => (line, place, named.has(place))))
+}
+
+test "the report on a log matches a model" (lines: List<PatchLine>, declared: Value?)
+    with scenarios {
+  (log, listed, added) = history_of(lines)
+  values = suspected(lines.map(line => line.line), declared)
+  findings = values
+    .map(
+      value => added
+        .filter_map(((line, place, is_named)) => {
+          offset = try line.value.text.bytes.find_bytes(value.text)
+          if declared == line.value { return none }
+          ("{place}:{line.form.before.size + offset + 1}", is_named or line.comment is :with_reason)
+        })
+        .sorted()
+    )
+    .filter(places => places.any(((_, is_exempt)) => not is_exempt))
+  is_clean = findings.is_empty()
+    and not added.any(((line, _, is_named)) => line.comment is :without_reason and not is_named)
+
+  with_files([("old", listed), ("list", declared?.text else "")], () => {
+    result = run_command("--patch - --exemptions old --placeholders list", input: log)
     expect reported_places(result.stdout).sorted() == findings.sorted()
     expect result.exit_code == if is_clean { 0 } else { 1 }
     expect result.stderr == "" and not values.any(value => result.stdout.contains(value.text))

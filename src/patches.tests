@@ -1,3 +1,6 @@
+import ./checking { Location, Place }
+import ./decoding
+
 fn parsed(lines: [Str], patterns: Str = "") -> Patch {
   parse(lines.map(line => "{line}\n").join(""), glob.parse_gitignore(patterns))
 }
@@ -207,4 +210,102 @@ test "a hunk has as many parents as its diff" {
   expect parsed(change("a", "a", ["@@@ -1,0 -1,0 +1,1 @@@", "++a"])).fault == :stray_line(5)
   other = each("@@ -1,0 +1,1 @@", "@@@@ -1,0 -1,0 -1,0 +1,1 @@@@")
   expect parsed(merge.lines() + [other]).fault == :stray_line(31)
+}
+
+// A jumble of these has every kind of line break and encoding, and looks like a patch in places.
+const file_pieces: List<List<u8>> = [[0xff, 0xfe], [0xfe, 0xff], [0xe9], [0]]
+  + [
+    "\n",
+    "\n",
+    "\n",
+    "\r",
+    "\r\n",
+    "\u{feff}",
+    " ",
+    "\t",
+    "  ",
+    "#!/bin/sh",
+    "password",
+    "password: ",
+    "PASSWORD=",
+    "hunter2",
+    "Tr0ub4dor&3",
+    "\"",
+    ";psql",
+    "\{",
+    ", a: b}",
+    " # stray:allow",
+    " why",
+    "-----BEGIN PRIVATE KEY-----",
+    "MIIBq7Zk2LmX9vRt4Bw8NcY3pHs6JdE5gUa1FoK0iVx7+/Zk",
+    "++ b/a",
+    "@@ -1 +1 @@",
+    "diff --git a/a b/a",
+    `\ No newline at end of file`,
+  ].map(piece => copy piece.bytes)
+
+fn as_new_file(path: Str, bytes: [u8]) -> List<u8> {
+  head = "diff --git a/{path} b/{path}\nnew file mode 100644\n"
+  if bytes.is_empty() { return copy head.bytes }
+  lines = (bytes.strip_suffix("\n") else bytes).split('\n').list()
+  var text = concat([head, "--- /dev/null\n+++ b/{path}\n@@ -0,0 +1,{lines.size} @@\n"])
+  for line in lines { text.extend(concat(["+", line, "\n"])) }
+  if not bytes.ends_with("\n") { text.extend("\\ No newline at end of file\n") }
+  text
+}
+
+fn expect_same_as_on_disk(path: Str, bytes: [u8]) {
+  patch = parse(as_new_file(path, bytes), glob.parse_gitignore(""))
+  expect patch.fault is none
+  if decoding.is_binary(bytes.first_items(decoding.head_size)) {
+    expect patch.sources.is_empty() and patch.binary_names == ["(patch):{path}"]
+    return
+  }
+
+  file = "(patch):{path}"
+  sources = [Source { name: path, text: decoding.decode(bytes) }]
+  on_disk = checking.check(sources)
+  in_patch = checking.check(patch.sources)
+  expect in_patch.places == on_disk.places.map(place => Place { ..place, file })
+  expect in_patch.missing_reasons == on_disk.missing_reasons.map(at => Location { ..at, file })
+}
+
+const paths: List<Text> = ["a.py", "a.yml", "run", "db_password.txt", "a.sh/secret"]
+
+test "a new file has the same places as on disk" (picks: List<u8>) {
+  bytes = picks.flat_map(pick => file_pieces[Int(pick) % file_pieces.size])
+  for path in paths { expect_same_as_on_disk(path, bytes) }
+}
+
+test "so does one in UTF-16, if git was told to show it" {
+  text = each("hunter2", "a\r\npassword: hunter2\r\n")
+  bytes = [0xff, 0xfe] + text.bytes.flat_map(byte => [byte, 0])
+  expect_same_as_on_disk("db_password.txt", bytes)
+  expect parse(as_new_file("secret", bytes), glob.parse_gitignore("")).places().size == 1
+}
+
+type Damage = drop(u8) | repeat(u8) | swap(u8, u8) | shorten(u8, u8)
+
+test "a damaged log is read without a crash, and a fault names one of its lines" (
+  damages: List<Damage>,
+) {
+  var lines = commit("1", ["Fix"])
+    + [""]
+    + merge.lines().map(line => "{line}")
+    + [""]
+    + commit("2", [])
+    + [""]
+    + change("a", "b", leak)
+  for damage in damages.first_items(5) {
+    match damage {
+      :drop(at) => _ = lines.remove(Int(at) % lines.size)
+      :repeat(at) => lines.insert(Int(at) % lines.size, lines[Int(at) % lines.size])
+      :swap(one, other) => lines.swap(Int(one) % lines.size, Int(other) % lines.size)
+      :shorten(at, size) => lines[Int(at) % lines.size].truncate(Int(size))
+    }
+  }
+
+  patch = parsed(lines)
+  _ = patch.places()
+  if patch.fault is some(:cut(number) | :stray_line(number)) { expect 1 <= number <= lines.size }
 }
