@@ -19,7 +19,7 @@ data Options {
   placeholder: List<cli.AnyText>,  // never flag this value
   placeholders: List<cli.File>,    // never flag the values in this file, one on each line
   exclude: List<Text>,             // leave out what matches this pattern, as in a .gitignore file
-  patch: cli.FileOrDash?,          // check git's patch instead of the current folder (- for stdin)
+  patch: cli.FileOrDash?,          // check a patch from git, in place of the current folder
   exemptions: cli.File?,           // exempt what this file lists, as COMMIT:FILE:LINE: REASON
 }
 
