@@ -26,6 +26,10 @@ pub data Portion {
   is_whole: Bool = true,
   lines_above: Int = 0,
   is_old: List<Bool> = [],  // This is true for each line that's removed or unchanged.
+
+  // This many lines at each end aren't scored, since they score the same in another source.
+  shared_above: Size = 0,
+  shared_below: Size = 0,
 }
 
 fn Source.syntax(self) -> Syntax { @portion?.syntax else candidates.syntax_of(@name, @text) }
@@ -42,6 +46,35 @@ fn Source.line_number(self, index: Int) -> Int { (@portion?.lines_above else 0) 
 // An old line is scored, but it's never a place, and its marker isn't listed.
 fn Source.is_old(self, index: Int) -> Bool {
   @portion is some(portion) and portion.is_old.get(index) is some(true)
+}
+
+fn Source.is_shared(self, index: Int, line_count: Int) -> Bool {
+  @portion is some(portion)
+    and (index < portion.shared_above or index >= line_count - portion.shared_below)
+}
+
+// A hunk's unchanged lines are in two sources, and scoring them twice would double the time. So
+// this leaves to `other` the lines at each end for which all that `assess` looks at is the same.
+pub fn Source.share_ends_with(edit self, other: Source) {
+  if @syntax() != other.syntax() or @whole_of() is not none or other.whole_of() is not none {
+    return
+  }
+
+  if pem.may_be_in(@text) or pem.may_be_in(other.text) { return }
+  lines = @text.lines()
+  others = other.text.lines()
+  var above = 0, below = 0
+  while lines.get(above) is some(line) and others.get(above) == line { above += 1 }
+  while lines.get(lines.size - 1 - below) is some(line)
+      and others.get(others.size - 1 - below) == line {
+    below += 1
+  }
+
+  // The line next to a change has a different neighbor.
+  if edit @portion is some(portion) {
+    portion.shared_above = max(above - 1, 0)
+    portion.shared_below = max(below - 1, 0)
+  }
 }
 
 // A file on disk has no entries, even if it's named like a commit's.
@@ -113,6 +146,7 @@ fn assess(source: Source, declared: [List<u8>]) -> Map<Int, Assessment> {
       stands_for(kept_on(assessments, done), scored_on(source, done), lines[done], declared)
     }
 
+    if source.is_shared(index, lines.size) { continue }
     previous = lines.get(index - 1) else []
     line = Line { text, previous, next: lines.get(index + 1) else [], syntax, whole_of }
     var assessment = scoring.assess(line, pem_parts.get(index) else [])

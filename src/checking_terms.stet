@@ -5,6 +5,7 @@ part of checking
 // stay apart.
 fn scored_on(source: Source, index: Int) -> List<Suspect> {
   lines = source.text.lines()
+  if source.is_shared(index, lines.size) { return [] }
   has_other_lines = source.text.trim().has('\n') or source.portion?.is_whole is some(false)
   line = Line {
     text: lines[index],

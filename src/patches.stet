@@ -95,13 +95,20 @@ fn Parser.add_binary(edit self, path: Str) {
 fn Parser.add_change(edit self, old_path: Str, path: Str, found: [Hunk]) {
   if found.is_empty() or @excluded.ignores(path, false) { return }
   @patch.change_count += 1
+  after = Version { path, sides: found.map(hunk => hunk.after) }
+  var new_sources = List<Source>()
+  if after.is_binary() { @add_binary(path) } else { new_sources = after.sources(@commit) }
   for parent in 0..found[0].parents.size {
     before = Version { path: old_path, sides: found.map(hunk => hunk.parents[parent]) }
-    @patch.sources.append(before.sources(@commit))
+    var old_sources = before.sources(@commit)
+    for at, edit source in old_sources {
+      if new_sources.get(at) is some(other) { source.share_ends_with(other) }
+    }
+
+    @patch.sources.append(old_sources)
   }
 
-  after = Version { path, sides: found.map(hunk => hunk.after) }
-  if after.is_binary() { @add_binary(path) } else { @patch.sources.append(after.sources(@commit)) }
+  @patch.sources.append(new_sources)
 }
 
 fn Parser.read_text_change(edit self, is_merge: Bool) -> Bool {

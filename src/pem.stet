@@ -94,6 +94,8 @@ fn next_block(line: [u8], from: Size) -> (Block, Size)? {
   (Block { is_private }, label_end + "-----".size)
 }
 
+pub fn may_be_in(text: [u8]) -> Bool { text.contains("-----BEGIN ") }
+
 // Returns the parts on each line that has any, by the line's index.
 pub fn find(lines: [[u8]]) -> Map<Int, List<Part>> {
   var found = Map<Int, List<Part>>(), open: Block? = none

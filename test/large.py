@@ -1,5 +1,5 @@
 #!/usr/bin/env python3
-"""Runs the built program, $PROGRAM, on a large project and on very long lines."""
+"""Runs the built program, $PROGRAM, on a large project, very long lines and a long history."""
 import os
 import random
 import re
@@ -83,3 +83,29 @@ assert report.count("Finding ") == 2 and "marmot77" not in report
 raised = "".join(finding.split("It also appears at:")[0] for finding in report.split("\n\n"))
 names = re.findall(r"syntax/(\S+?):", raised)
 assert sorted(names) == ["db_password.txt", "default.sh", "element.xml", "mapping.yml", "quoted.sh"]
+
+
+def check_patch(text, exit_code, *options):
+    write("patches/log", text)
+    return check("--patch", exit_code, "patches/log", *options)
+
+
+# 100 MB of history. Each of 20,000 commits adds a token and removes the last one, in many hunks.
+context = ' total = add(total, "an ordinary line of code", 12)\n' * 3
+body = f"{context}-a = 1\n+a = 2\n{context}"
+hunks = "".join(f"@@ -{at},7 +{at},7 @@\n{body}" for at in range(10, 150, 10))
+log = "\n".join(
+    f"commit {number:012x}{'0' * 28}\nAuthor: Dev\nDate:   today\n\n    Rotate it\n\n"
+    "diff --git a/a.py b/a.py\n--- a/a.py\n+++ b/a.py\n"
+    f'@@ -1 +1 @@\n-token = "{tokens[number - 1]}"\n+token = "{token}"\n{hunks}'
+    for number, token in enumerate(tokens)
+)
+write("patches/old", "".join(f"{number:012x}:a.py:1: rotated\n" for number in range(5, 20_000)))
+report = check_patch(log, 1, "--exemptions", "patches/old")
+assert report.endswith("Checked 0 files and 20,000 changes, and found 5 suspected values.\n")
+assert report.count(": exempt: rotated\n") == 19_995 and "ghp_" not in report
+
+# One hunk may go back and forth between added and unchanged lines without end.
+hunk = "@@ -1,500000 +1,1000000 @@\n" + " a\n+b\n" * 500_000
+report = check_patch("diff --git a/a b/a\n--- a/a\n+++ b/a\n" + hunk, 0)
+assert report == "Checked 0 files and 1 change, and found 0 suspected values.\n"
