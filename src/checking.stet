@@ -389,9 +389,15 @@ pub fn check(sources: [Source], declared: [List<u8>] = [], entries: Entries = Ma
 
   assessments = cores.map(sources, source => assess(source, declared))
   suspects = suspects_in(sources, assessments)
+  prove every source in sources { suspects_all_scored(suspects, source, declared) }
+  prove every value in suspects.values {
+    any source in sources { has_scored(value, source, declared) }
+  }
+
   var places = List<Place>()
   for at, source in sources {
     invariant every done in sources[..at] { lists_all_scored(places, done, declared) }
+    invariant every done in sources[..at] { lists_all_repeats(places, done, suspects, declared) }
 
     found = places_in(source, assessments[at], suspects, declared, entries)
 
