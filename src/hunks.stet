@@ -82,6 +82,13 @@ pub fn Hunk.add(edit self, line: [u8]) -> Bool {
 
 fn Hunk.drop_line_break(edit self) -> Bool {
   if @last_marks.is_empty() { return false }
+
+  // Only a file's last line can lack one.
+  if not is_removed(@last_marks) and @after.lines_left > 0 { return false }
+  for at, parent in @parents {
+    if is_in_parent(@last_marks, at) and parent.lines_left > 0 { return false }
+  }
+
   for at, edit parent in @parents {
     if is_in_parent(@last_marks, at) { parent.drop_line_break() }
   }

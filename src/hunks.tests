@@ -33,6 +33,11 @@ test "only a line can lack its line break" {
   expect not hunk.add(no_line_break)
 }
 
+test "and only the last one on its side" {
+  var hunk = hunk_of("@@ -1,2 +1,2 @@", [each("-a", "+a", " a")])
+  expect not hunk.add(no_line_break)
+}
+
 test "a header has to be as git prints it" {
   header = each(
     "@@ -1 +1",
