@@ -97,10 +97,12 @@
   the CRs that the file's diff shows are counted.
 - A renamed file is excluded by its new name, and a deleted one by its old name. A message is never
   excluded. An excluded file's lines aren't scored, but its diff still has to be whole.
+- A file that's really named `(message)` is called `./(message)`, so that an entry can't cover both.
 - A link's target and a submodule's `Subproject commit` line are checked as text in a patch.
 - A commit's author, its notes, and the text after a hunk's `@@` aren't checked. With `--all`, the
   notes are checked as files of their own commits.
-- A patch whose last line has no line break counts as cut. That line is still checked.
+- A patch also counts as cut if it ends in a commit's header, or just before a file's first hunk, or
+  if its last line has no line break. That line is still checked.
 - A merge's hunk may count removed lines that git doesn't show. That's accepted, unless the patch
   ends with that hunk, where it looks the same as a cut.
 - An entry's commit is exactly 12 hex digits in small letters. Its file's name ends at the first

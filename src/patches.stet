@@ -24,6 +24,8 @@ pub const short_hash_size = 12
 
 pub fn is_hex(digits: [u8]) -> Bool { digits.all(byte => byte is '0'..='9' | 'a'..='f') }
 
+const message_path = "(message)"
+
 // These may come between a diff's first line and its hunks.
 const detail_starts: List<Text> = [
   "index ",
@@ -95,7 +97,10 @@ fn Parser.add_binary(edit self, path: Str) {
 fn Parser.add_change(edit self, old_path: Str, path: Str, found: [Hunk]) {
   if found.is_empty() or @excluded.ignores(path, false) { return }
   @patch.change_count += 1
-  after = Version { path, sides: found.map(hunk => hunk.after) }
+
+  // A file mustn't be named like the message, or one entry would exempt a line of each.
+  shown = if path == message_path { "./{path}" } else { "{path}" }
+  after = Version { path: shown, sides: found.map(hunk => hunk.after) }
   var new_sources = List<Source>()
   if after.is_binary() { @add_binary(path) } else { new_sources = after.sources(@commit) }
   for parent in 0..found[0].parents.size {
@@ -185,7 +190,7 @@ fn Parser.read_commit(edit self) -> Bool {
   @skip_empty_line()
 
   side = Side { start: 1, lines_left: 0, runs: [Run { text: @read_indented(), is_added: true }] }
-  @patch.sources.append(Version { path: "(message)", sides: [side] }.sources(@commit))
+  @patch.sources.append(Version { path: message_path, sides: [side] }.sources(@commit))
 
   // Notes aren't part of the commit. They're in files of their own commits.
   while @peek("Notes") is some([':'] | [' ', '(', .., ')', ':']) {

@@ -127,6 +127,11 @@ test "a commit's message and its diffs are named by it, in the log's order" {
   expect patch.change_count == 2 and patch.fault is none
 }
 
+test "a file isn't taken for the message" {
+  patch = parsed(commit("1", ["use hunter2"]) + [""] + change("(message)", "(message)", leak))
+  expect patch.places() == ["111111111111:(message):1:5", "111111111111:./(message):1:11"]
+}
+
 test "a hash may be longer, or be followed by its refs" {
   var lines = commit("1", []) + [""] + change("a", "a", leak)
   lines[0].add(each("2".repeat(24), " (HEAD -> main, tag: v1)"))
