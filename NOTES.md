@@ -27,7 +27,7 @@
     they're known by are one value, so declaring one clears the others.
 11. A new file whose text is in a patch has the same findings, lines and columns as on disk.
 12. A removed or unchanged line is never a place, so a change that only deletes a password passes.
-    The value is still suspected, and is flagged where an added line, a message or a file repeats it.
+    The value is still suspected, and is flagged where an added line, a message or a file has it.
 
 ## Other rules
 - "Any output" is meant literally. If a password is `admin`, that word is hidden in file names and

@@ -22,6 +22,31 @@ Build it with `stet build`, which writes tmp/main, and put that on your PATH as 
 Name any files and folders, or none for the current folder. The exit code is 0 if all is well, 1 if
 there's something to mend, and 2 if the check is incomplete or the command line is wrong.
 
+## Checking git's history
+Pushing publishes a password that you've since deleted. To check for that, give `--patch` what git
+prints, in a file or as `-` for standard input. The checker never runs git itself.
+
+    git log -p --all --cc | stray --patch -
+    git diff --cached | stray --patch -
+
+Paths that you name are checked too, and come first in the report. The current folder is only
+checked if you name it.
+
+- **An added line** is checked as a line of its file, and its place reads
+  `3f2a1bc9d0e1:conf/db.py:12:13:`, or begins with `(patch)` if there's no commit. In a merge, a
+  line is only added if it's new to every parent. A commit's message is checked as a file named
+  `(message)`. A binary file that's added or changed is listed as not checked.
+- **Removed and unchanged lines** are scored, but are never places, so a change that only deletes a
+  password passes. That value is still hidden, and flagged wherever an added line, a message or a
+  named file repeats it.
+- **The rest of a changed file isn't seen.** A line is only read among the others in its hunk. So a
+  private key's header or a script's `#!` that the diff doesn't show has no effect, and a file
+  that's only renamed isn't checked under its new name.
+- **The check is incomplete** if the patch can't be read, has no file's diff, is cut inside a hunk,
+  or has a line that git wouldn't print there by default. Colors and other prefixes than `a/` and
+  `b/` count as that. What came before is still checked. A cut outside a hunk may not show, so in a
+  script, use `set -o pipefail`.
+
 ## When it's a false alarm
 - **Declare a placeholder.** That value is then never flagged, anywhere. For a list, pass
   `--placeholders FILE`, with one on each line.
@@ -45,8 +70,16 @@ there's something to mend, and 2 if the check is incomplete or the command line 
 
       password = "swordfish42"  # stray:allow only opens the demo's database
 
+- **Exempt a line of an old commit,** which can't be edited, by an entry in the file that you pass
+  to `--exemptions`. It takes the place of any comment there, and its reason needs a letter or a
+  digit. Blank lines, lines that begin with `#` and entries for lines that aren't in the patch are
+  passed over. Any other line gives exit code 2, and no report.
+
+      3f2a1bc9d0e1:conf/db.py:12: rotated in May
+
 - **Leave files out,** by patterns like those in a .gitignore file. Your own .gitignore isn't used,
-  since an archive or an image may include what git ignores.
+  since an archive or an image may include what git ignores. In a patch, they match from the
+  project's top.
 
       stray demo --exclude '*.py' --exclude node_modules/
 
@@ -68,9 +101,9 @@ suspected at 50 points.
 
 The scoring is a good guess, so a clean report isn't a guarantee. It misses a plain password with
 nothing to mark it, a value under four bytes, and a copy that's encoded or split up. It doesn't look
-in git's history, in binary files or through links inside a folder. The last two are listed in the
-report as not checked, and don't change the exit code. That includes a text file that's taken for
-binary, such as one in UTF-16 with no byte-order mark.
+in binary files or through links inside a folder. Those are listed in the report as not checked, and
+don't change the exit code. That includes a text file that's taken for binary, such as one in UTF-16
+with no byte-order mark, or in a patch, any that git calls binary.
 
 A password under six bytes, or an everyday one such as `postgres`, is listed only where it scores.
 Its repeats are hidden, but not listed.
@@ -93,7 +126,7 @@ For the same reason, it may take syntax for a password or a part of one. That ha
 tags and aliases, as in `password: *shared`, and in a mapping whose braces span lines.
 
 It holds all the text in memory. On four cores, 150 MB of source in 10,000 files takes about four
-seconds.
+seconds. A patch of 100 MB takes two or three.
 
 ## Where a value ends
 A value in quotes of its own ends at its closing quote, which isn't a doubled one as in `'it''s'`.
@@ -143,11 +176,15 @@ command, and the password's later words may show where it's repeated.
 
 ## What's proved
 The proofs are about runs that finish, and about each value as the checker read it from its line.
+Reading a patch is only tested. That's which commit, file and number a line has, whether it's added,
+and whether the patch is cut or has a wrong line.
 
 - **Nothing that scores is dropped.** Each value that scores 50 is suspected and has a place, unless
   it's a declared placeholder, a part of one, or one with a lead-in. If another such value is inside
-  it, that one may be listed in its stead. A value under four bytes, or of asterisks alone, isn't
-  scored. Pulling values out of a line, and the points that each earns, are only tested.
+  it, that one may be listed in its stead. On a removed or unchanged line, it's suspected in the
+  same way, but has no place. A value under four bytes, or of asterisks alone, isn't scored. Pulling
+  values out of a line, and the points that each earns, are only tested. So is it that nothing is
+  lost by scoring most unchanged lines once, and not both before and after the change.
 - **A lead-in lets off only two kinds of value.** One ends with `=` and a placeholder, has only
   names and `=` before that, and earned no points for a name like `password` or `token`, as a URL's
   password, for following `Bearer` or `Basic`, or as a private key. The other comes after an
@@ -162,29 +199,35 @@ The proofs are about runs that finish, and about each value as the checker read 
   `--placeholder` counts, and so does each value read from a `--placeholders` file. Splitting that
   file into values is only tested.
 - **Every repeat is found.** Once a value is suspected, each place where it appears in the text that
-  was read is collected, unless it's inside a declared placeholder, under six bytes, or an everyday
-  word like `postgres`. Each place really has its value at that line and column.
+  was read is collected, unless it's inside a declared placeholder, under six bytes, an everyday
+  word like `postgres`, or on a removed or unchanged line. Each place really has its value at that
+  line and column, and none is on such a line.
 - **The report has a line for every place,** which begins with its file, line and column. It has one
   finding for each value with a place that isn't exempt, and no others. Under a finding's heading
   are all of that value's places, and no other value's. It also has a line that names each missing
-  reason and each file recorded as skipped, and the errors have one for each unreadable path. That's
-  what is printed, after masking. The lines' order, the rest of their wording, and how a name is
-  shown if it isn't plain ASCII or has a value in it, are only tested.
-- **A place is exempt exactly when its own line is.** That's when the line's first marker has a
-  letter or a digit after it, in any script, before the comment closes. If it has none, the line is
-  listed as lacking a reason. A marker has to begin a comment, outside any string. The
-  usual `# stray:allow why` is proved to count, if no quote or other `stray:allow` comes before it.
-  There, `# stray:allow # noqa` and the same with `//` are proved to lack a reason.
-  Telling where other comments and strings begin, and where a comment closes, is only tested,
-  and so is which characters beyond ASCII are letters.
+  reason and each file recorded as skipped, and the errors have one for each unreadable path or
+  patch. That's what is printed, after masking. The lines' order, the rest of their wording, and how
+  a name is shown if it isn't plain ASCII or has a value in it, are only tested.
+- **A place is exempt exactly when its own line is.** That's when the line is in a patch and an
+  entry names its commit, file and number, or when its first marker has a letter or a digit after
+  it, in any script, before the comment closes. If the marker has none, and there's no entry, the
+  line is listed as lacking a reason, unless it's removed or unchanged. Each entry comes from a line
+  of the `--exemptions` file, and has a letter or a digit in its reason. Splitting that line into
+  its parts, and that no entry is lost, are only tested. A marker has to begin a comment, outside
+  any string. The usual `# stray:allow why` is proved to count, if no quote or other `stray:allow`
+  comes before it. There, `# stray:allow # noqa` and the same with `//` are proved to lack a reason.
+  Telling where other comments and strings begin, and where a comment closes, is only tested, and so
+  is which characters beyond ASCII are letters.
 - **What can't be read is recorded.** Each path that you name is looked up, every failure to look
   up, list or read a path is recorded, and each text that's read is checked. No other path is called
   unreadable, except one that's missing or is neither a file nor a folder. It's only tested that
   every file you name, or that's in a folder and isn't excluded, is then read or recorded as
   skipped, and that it's given the right name.
-- **The exit code** is 2 if a path couldn't be read, there was no text file or the report was lost.
-  Otherwise it's 0 if every place is exempt and no exemption lacks a reason, and 1 if not. The code
-  for a wrong command line comes from Stet's library.
+- **The exit code** is 2 if a path couldn't be read, the patch couldn't be read or was found to be
+  wrong, there was neither a text file nor a patch, or the report was lost. It's also 2 if the
+  placeholders or the exemptions couldn't be read. Otherwise it's 0 if every place is exempt and no
+  exemption lacks a reason, and 1 if not. The code for a wrong command line comes from Stet's
+  library.
 
 The compiler also checks that no code can change a file, use the network or run a program.
 
@@ -198,3 +241,7 @@ its line, and leave a password that contains it or is beside it flagged. A defau
 text, a string with a prefix and a value in YAML each have to score what a plain setting does. Whole
 reports, masking and the walk through a folder are each compared with a model, on generated input.
 One test fails each call of the disk in turn, and the built program is run on a project of 40 MB.
+
+A generated file has to have the same places in a patch as on disk, and the report on a generated
+log with entries is compared with a model. The built program is run on what git prints for a random
+history with merges, and on a log of 100 MB.
