@@ -41,14 +41,22 @@ fn Source.whole_of(self) -> Str? {
   if portion.is_whole { portion.path } else { none }
 }
 
-fn Source.line_number(self, index: Int) -> Int { (@portion?.lines_above else 0) + index + 1 }
+fn Source.line_number(self, index: Int) -> Int {
+  claim if @portion is none { result == index + 1 }
+
+  (@portion?.lines_above else 0) + index + 1
+}
 
 // An old line is scored, but it's never a place, and its marker isn't listed.
 fn Source.is_old(self, index: Int) -> Bool {
+  claim if @portion is none { not result }
+
   @portion is some(portion) and portion.is_old.get(index) is some(true)
 }
 
 fn Source.is_shared(self, index: Int, line_count: Int) -> Bool {
+  claim if @portion is none { not result }
+
   @portion is some(portion)
     and (index < portion.shared_above or index >= line_count - portion.shared_below)
 }

@@ -198,6 +198,8 @@ pub fn read_patch(path: Path?, patterns: List<Text>) -> Patch {
 
 // If this fails, `text` has all that came before.
 fn read_into(edit text: List<u8>, path: Path?) {
+  claim fails == (io.reader_or_stdin failed _ or io.Reader.next failed _)
+
   var input = io.reader_or_stdin(path)
   while input.next() is some(chunk) { text.extend(chunk) }
 }
