@@ -126,7 +126,7 @@ For the same reason, it may take syntax for a password or a part of one. That ha
 tags and aliases, as in `password: *shared`, and in a mapping whose braces span lines.
 
 It holds all the text in memory. On four cores, 150 MB of source in 10,000 files takes about four
-seconds. A patch of 100 MB takes two or three.
+seconds. A patch of 100 MB takes two to four.
 
 ## Where a value ends
 A value in quotes of its own ends at its closing quote, which isn't a doubled one as in `'it''s'`.
