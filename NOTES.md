@@ -1,14 +1,16 @@
 # Notes
 
 ## Open questions about the spec
-- **Whether a short or everyday password on a removed line is flagged where it's repeated.** It's
-  only hidden there, as README.md says of such a password in a file. The other choice is to flag
-  every `postgres` that was ever added, once some commit has deleted `password: postgres`.
+- **How much a hint may show of a short password.** Four characters from each end would be all of a
+  value of eight or fewer, so rule 1 wins, and it shows one from each end, as in `h…2`. From nine up
+  it shows the four and four that were asked for, so `swor…sh42` leaves little to guess, and hints
+  of related passwords may fill each other's gaps. The other choice is to show at most half of any
+  value, which changes the hints of those under 16 characters.
 
 ## Rules that must always hold
 1. No suspected value appears in full in anything that the checker prints: not in a line shown for
    another finding, a file's name, an exemption's reason or an error. That includes a value that's
-   only on a removed line.
+   only on a removed line. Nor does a hint spell one out, its own or another, with a `…` inside it.
 2. A placeholder that I declared is never flagged.
 3. An exemption covers only the line that it's on, and only if it gives a reason of its own. An
    entry of `--exemptions` covers only its own line of its own commit.
@@ -28,6 +30,8 @@
 11. A new file whose text is in a patch has the same findings, lines and columns as on disk.
 12. A removed or unchanged line is never a place, so a change that only deletes a password passes.
     The value is still suspected, and is flagged where an added line, a message or a file has it.
+13. `--hints` only adds a line under a finding's heading, and none for a private key. The rest of the
+    report and the exit code are the same as without it.
 
 ## Other rules
 - "Any output" is meant literally. If a password is `admin`, that word is hidden in file names and
@@ -109,3 +113,10 @@
   `:`, number and `:` that a blank follows, and its reason is all the rest of the line. If two
   entries name one line, the first gives the reason.
 - `--exemptions` without `--patch` exempts nothing, but a wrong line in it still gives 2.
+- A short or everyday password on a removed line is hidden where it's repeated, but isn't flagged
+  there.
+- A hint counts code points, so an accent that's written separately is a character of its own. Bytes
+  that aren't UTF-8 count as one character for each `�` that an excerpt would show.
+- A value has no hint if it's the line that a private key is known by, anywhere in what was read,
+  even if its finding gives other reasons. Any other value has one, even an age key or a later line
+  of a key that scores by its name.
