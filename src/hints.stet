@@ -1,0 +1,44 @@
+// Chooses the characters at each end of a value that `--hints` shows.
+import ./value_set { ValueSet }
+
+// These are raw bytes, so they still have to be masked and made safe for a terminal.
+pub data Hint { head: List<u8> = [], tail: List<u8> = [] }
+
+// Consoles list four characters from each end. Where those would give a value away, a hint drops to
+// one, since three would leave next to nothing of a short password to guess.
+const counts_to_try: List<Size> = [4, 1]
+
+// Returns the size of the character that begins a text. If that isn't UTF-8, it's as many bytes as
+// an excerpt shows by one U+FFFD.
+fn first_char_size(text: [u8]) -> Size {
+  if text.decode_char(0) is some((_, size)) { return size }
+  var size = 1
+  while size < text.size and text[..size + 1].utf8_lossy().char_count() == 1 { size += 1 }
+  size
+}
+
+fn char_starts(value: [u8]) -> List<Size> {
+  var starts = List<Size>(), at = 0
+  while at < value.size {
+    starts.push(at)
+    at += first_char_size(value[at..])
+  }
+
+  starts
+}
+
+// Masking finds a value that's inside one end, but not one that the `…` between them would split.
+fn Hint.spells_any(self, suspects: ValueSet) -> Bool {
+  suspects.find_all(@head + @tail).any(span => span.start < @head.size < span.end)
+}
+
+pub fn hint_of(value: [u8], suspects: ValueSet) -> Hint {
+  starts = char_starts(value)
+  for count in counts_to_try {
+    if starts.size <= 2 * count { continue }
+    hint = Hint { head: value[..starts[count]], tail: value[starts[starts.size - count]..] }
+    if not hint.spells_any(suspects) { return hint }
+  }
+
+  Hint {}
+}
