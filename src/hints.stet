@@ -1,8 +1,12 @@
 // Chooses the characters at each end of a value that `--hints` shows.
+import ./checking { Source }
+import ./pem
 import ./value_set { ValueSet }
 
 // These are raw bytes, so they still have to be masked and made safe for a terminal.
 pub data Hint { head: List<u8> = [], tail: List<u8> = [] }
+
+pub type Hints = Map<List<u8>, Hint>
 
 // Consoles list four characters from each end. Where those would give a value away, a hint drops to
 // one, since three would leave next to nothing of a short password to guess.
@@ -32,7 +36,7 @@ fn Hint.spells_any(self, suspects: ValueSet) -> Bool {
   suspects.find_all(@head + @tail).any(span => span.start < @head.size < span.end)
 }
 
-pub fn hint_of(value: [u8], suspects: ValueSet) -> Hint {
+fn hint_of(value: [u8], suspects: ValueSet) -> Hint {
   starts = char_starts(value)
   for count in counts_to_try {
     if starts.size <= 2 * count { continue }
@@ -41,4 +45,30 @@ pub fn hint_of(value: [u8], suspects: ValueSet) -> Hint {
   }
 
   Hint {}
+}
+
+// Returns the lines that private keys are known by. A finding's reasons can't tell that, since they
+// may come from a copy of the line that scores more by its name.
+fn private_keys_in(source: Source) -> List<List<u8>> {
+  if not pem.may_be_in(source.text) { return [] }
+  lines = source.text.lines()
+  var keys = List<List<u8>>()
+  for index, parts in pem.find(lines) {
+    for part in parts {
+      if part.role is :key { keys.push(part.span.of(lines[index])) }
+    }
+  }
+
+  keys
+}
+
+// Returns a hint for each suspect that isn't a private key.
+pub fn for_suspects(suspects: ValueSet, sources: [Source]) -> Hints {
+  keys = Set.of(sources.flat_map(source => private_keys_in(source)))
+  var hints = Hints()
+  for value in suspects.values {
+    if not keys.has(value) { hints[value] = hint_of(value, suspects) }
+  }
+
+  hints
 }

@@ -6,6 +6,7 @@ import ./checking { Entries, Outcome }
 import ./decoding
 import ./entries
 import ./hiding
+import ./hints { Hints }
 import ./placeholders
 import ./reading { Files }
 import ./report
@@ -21,6 +22,7 @@ data Options {
   exclude: List<Text>,             // leave out what matches this pattern, as in a .gitignore file
   patch: cli.FileOrDash?,          // check a patch from git, in place of the current folder
   exemptions: cli.File?,           // exempt what this file lists, as COMMIT:FILE:LINE: REASON
+  hints: Bool,                     // show up to four characters from each end of a finding's value
 }
 
 Options is cli.Cli {
@@ -145,6 +147,10 @@ fn read_files(options: Options) -> Files {
   reader.finish()
 }
 
+fn wanted_hints(options: Options, files: Files, outcome: Outcome) -> Hints {
+  if options.hints { hints.for_suspects(outcome.suspects, files.sources) } else { Map() }
+}
+
 // Prints the report and the errors, and returns false if the report was lost.
 fn publish(suspects: ValueSet, output: Str, errors: Str) -> Bool {
   claim never uses Stdout except [io.write_stdout]
@@ -212,7 +218,9 @@ fn main() -> u8 {
     any read_files(_) returned read {
       any checking.check(_, _, _) returned checked {
         hidden.values == checked.suspects.values
-          and output == report.write(read, checked).join("")
+          and (any cli.read<Options>(_) returned given {
+            output == report.write(read, checked, wanted_hints(given, read, checked)).join("")
+          })
           and errors == report.errors(read, checked).join("")
       }
     }
@@ -255,7 +263,7 @@ fn main() -> u8 {
   outcome = checking.check(files.sources, declared, exempted)
   is_printed = publish(
     outcome.suspects,
-    report.write(files, outcome).join(""),
+    report.write(files, outcome, wanted_hints(options, files, outcome)).join(""),
     report.errors(files, outcome).join(""),
   )
   if not is_printed { return exit_incomplete }

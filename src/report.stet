@@ -4,6 +4,7 @@ import system
 import ./checking { Location, Outcome, Place }
 import ./exemptions
 import ./hiding
+import ./hints { Hint, Hints }
 import ./patches { Fault }
 import ./reading { Files, Skipped, Unreadable }
 import ./reasons { Reason }
@@ -114,6 +115,12 @@ fn reason_line(reason: Reason) -> Text {
   "  {if points > 0 { "+" } else { "" }}{points} {wording}\n"
 }
 
+fn hint_line(suspects: ValueSet, hint: Hint) -> Text {
+  claim not is_heading(result)
+
+  "  It looks like {printable(suspects, concat([hint.head, "…", hint.tail]))}\n"
+}
+
 fn section(title: Text, lines: List<Text>) -> List<Text> {
   claim every line in lines { result.has(line) }
   claim if not is_heading(title) and not lines.any(is_heading) { not result.any(is_heading) }
@@ -159,7 +166,7 @@ fn skipped_section(files: Files, suspects: ValueSet) -> List<Text> {
 const repeats_title = "  It also appears at:\n"
 const old_line_title = "  It's on a removed or unchanged line, and also appears at:\n"
 
-fn finding_lines(suspects: ValueSet, number: Int, finding: Finding) -> List<Text> {
+fn finding_lines(suspects: ValueSet, number: Int, finding: Finding, hinted: Hints) -> List<Text> {
   claim result.count(is_heading) == 1 and is_heading(result[0])
   claim every place in finding.places { result.has(place_line(suspects, place)) }
 
@@ -167,6 +174,7 @@ fn finding_lines(suspects: ValueSet, number: Int, finding: Finding) -> List<Text
   claim every line in result[1..] {
     (any place in finding.places { line == place_line(suspects, place) })
       or (any reason in finding.reasons { line == reason_line(reason) })
+      or (hinted.get(finding.value) is some(hint) and line == hint_line(suspects, hint))
       or line == repeats_title
       or line == old_line_title
       or line == "\n"
@@ -178,7 +186,9 @@ fn finding_lines(suspects: ValueSet, number: Int, finding: Finding) -> List<Text
   // A false alarm may have many repeats, so the places that raised it come first.
   raised = finding.places.filter(place => not place.reasons.is_empty())
   repeats = finding.places.filter(place => place.reasons.is_empty())
-  var body = finding.reasons.map(reason => reason_line(reason))
+  var body = List<Text>()
+  if hinted.get(finding.value) is some(hint) { body.push(hint_line(suspects, hint)) }
+  body.append(finding.reasons.map(reason => reason_line(reason)))
   body.append(raised.map(place => place_line(suspects, place)))
   if not repeats.is_empty() {
     body.push(if raised.is_empty() { old_line_title } else { repeats_title })
@@ -190,18 +200,21 @@ fn finding_lines(suspects: ValueSet, number: Int, finding: Finding) -> List<Text
   [heading] + body
 }
 
-fn findings_section(suspects: ValueSet, findings: [Finding]) -> List<Text> {
+fn findings_section(suspects: ValueSet, findings: [Finding], hinted: Hints) -> List<Text> {
   claim result.count(is_heading) == findings.size
   claim every finding in findings {
     every place in finding.places { result.has(place_line(suspects, place)) }
   }
 
   claim every index, finding in findings {
-    has_block(result, finding_lines(suspects, index + 1, finding))
+    has_block(result, finding_lines(suspects, index + 1, finding, hinted))
   }
 
   var lines = List<Text>()
-  for index, finding in findings { lines.append(finding_lines(suspects, index + 1, finding)) }
+  for index, finding in findings {
+    lines.append(finding_lines(suspects, index + 1, finding, hinted))
+  }
+
   lines
 }
 
@@ -230,10 +243,10 @@ fn summary(files: Files, outcome: Outcome, finding_count: Int) -> List<Text> {
 }
 
 // Returns the report's lines, each with its line break.
-pub fn write(files: Files, outcome: Outcome) -> List<Text> {
+pub fn write(files: Files, outcome: Outcome, hinted: Hints) -> List<Text> {
   claim result.count(is_heading) == findings_of(outcome.places, outcome.old_reasons).size
   claim every index, finding in findings_of(outcome.places, outcome.old_reasons) {
-    has_block(result, finding_lines(outcome.suspects, index + 1, finding))
+    has_block(result, finding_lines(outcome.suspects, index + 1, finding, hinted))
   }
 
   claim every place in outcome.places { result.has(place_line(outcome.suspects, place)) }
@@ -244,7 +257,7 @@ pub fn write(files: Files, outcome: Outcome) -> List<Text> {
   claim every file in files.skipped { result.has(skipped_line(outcome.suspects, file)) }
 
   findings = findings_of(outcome.places, outcome.old_reasons)
-  flagged = findings_section(outcome.suspects, findings)
+  flagged = findings_section(outcome.suspects, findings, hinted)
   exempt = exempt_section(outcome)
   prove every place in outcome.places {
     flagged.has(place_line(outcome.suspects, place))
