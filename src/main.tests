@@ -1453,12 +1453,12 @@ test "a hint doesn't give away a short password, or another finding's" with scen
 // The rest of this file compares the program with a model, on generated projects.
 
 // Some of these contain or overlap each other, and some have quotes or bytes beyond ASCII.
-table Value   | text: Str {
-  short       | "hunter2"
-  long        | "hunter2000"
-  overlapping | "2000miles"
-  token       | "ghp_q7Zk2LmX9vRt4Bw8NcY3pHs6Jd"
-  foreign     | "mot-de-päss'é"
+table Value   | text: Str                        | hint: Str {
+  short       | "hunter2"                        | "h…2"
+  long        | "hunter2000"                     | "hunt…2000"
+  overlapping | "2000miles"                      | "2000…iles"
+  token       | "ghp_q7Zk2LmX9vRt4Bw8NcY3pHs6Jd" | "ghp_…s6Jd"
+  foreign     | "mot-de-päss'é"                  | "mot-…ss'é"
 }
 
 // A line is `before`, a value and `after`. `assigns` says whether that makes the value suspected.
@@ -1508,13 +1508,28 @@ fn reported_places(report: Str) -> List<List<(Text, Bool)>> {
   })
 }
 
+// Returns what a run should print with `--hints`, given each value's places and the run without it.
+fn with_hints(
+  plain: CommandResult,
+  values: [Value],
+  places: [List<(Text, Bool)>],
+) -> CommandResult {
+  parts = plain.stdout.split_text("\n\n").map(part => {
+    if not part.starts_with("Finding ") { return "{part}" }
+    at = places.find(reported_places(part)[0]) else panic("a finding has a value's places")
+    (heading, some(rest)) = part.cut('\n') else panic("a finding has a reason")
+    "{heading}\n  It looks like {values[at].hint}\n{rest}"
+  })
+
+  CommandResult { ..plain, stdout: parts.join("\n\n") }
+}
+
 test "the report matches a model" (lines: List<ModelLine>, declared: Value?) with scenarios {
   var texts: List<Text> = ["", ""]
   for index, line in lines { texts[index % 2].add("{line.text()}\n") }
   values = suspected(lines, declared)
-  findings = values
-    .map(value => expected_places(lines, value, declared))
-    .filter(places => places.any(((_, is_exempt)) => not is_exempt))
+  listings = values.map(value => expected_places(lines, value, declared))
+  findings = listings.filter(places => places.any(((_, is_exempt)) => not is_exempt))
   is_clean = findings.is_empty() and not lines.any(line => line.comment is :without_reason)
 
   with_files([("f0", texts[0]), ("f1", texts[1]), ("list", declared?.text else "")], () => {
@@ -1522,6 +1537,7 @@ test "the report matches a model" (lines: List<ModelLine>, declared: Value?) wit
     expect reported_places(result.stdout).sorted() == findings.sorted()
     expect result.exit_code == if is_clean { 0 } else { 1 }
     expect result.stderr == "" and not values.any(value => result.stdout.contains(value.text))
+    expect run_command("f0 f1 --placeholders list --hints") == with_hints(result, values, listings)
   })
 }
 
@@ -1576,17 +1592,16 @@ test "the report on a log matches a model" (lines: List<PatchLine>, declared: Va
     with scenarios {
   (log, listed, added) = history_of(lines)
   values = suspected(lines.map(line => line.line), declared)
-  findings = values
-    .map(
-      value => added
-        .filter_map(((line, place, is_named)) => {
-          offset = try line.value.text.bytes.find_bytes(value.text)
-          if declared == line.value { return none }
-          ("{place}:{line.form.before.size + offset + 1}", is_named or line.comment is :with_reason)
-        })
-        .sorted()
-    )
-    .filter(places => places.any(((_, is_exempt)) => not is_exempt))
+  listings = values.map(
+    value => added
+      .filter_map(((line, place, is_named)) => {
+        offset = try line.value.text.bytes.find_bytes(value.text)
+        if declared == line.value { return none }
+        ("{place}:{line.form.before.size + offset + 1}", is_named or line.comment is :with_reason)
+      })
+      .sorted()
+  )
+  findings = listings.filter(places => places.any(((_, is_exempt)) => not is_exempt))
   is_clean = findings.is_empty()
     and not added.any(((line, _, is_named)) => line.comment is :without_reason and not is_named)
 
@@ -1595,5 +1610,7 @@ test "the report on a log matches a model" (lines: List<PatchLine>, declared: Va
     expect reported_places(result.stdout).sorted() == findings.sorted()
     expect result.exit_code == if is_clean { 0 } else { 1 }
     expect result.stderr == "" and not values.any(value => result.stdout.contains(value.text))
+    expect run_command("--patch - --exemptions old --placeholders list --hints", input: log)
+      == with_hints(result, values, listings)
   })
 }

@@ -26,6 +26,16 @@ def check(folder, exit_code, *options):
     return result.stdout
 
 
+def hints_added(hinted, report):
+    hint_line = re.compile(r"(?m)^(Finding .*\n)  It looks like (.*)\n")
+    assert hint_line.sub(r"\1", hinted) == report
+    return sorted(hint for _, hint in hint_line.findall(hinted))
+
+
+def hints_of(values):
+    return sorted(f"{value[:4]}…{value[-4:]}" for value in values)
+
+
 # 2,000 files and 40 MB. Each has ten tokens, and a minified file repeats them all on one line.
 tokens = [new_token() for _ in range(20_000)]
 filler = 'total = add(total, "an ordinary line of code", 12)\n' * 400
@@ -38,6 +48,7 @@ report = check("project", 1)
 assert report.endswith("Checked 2,001 files, and found 20,000 suspected values.\n")
 assert report.count(", in 2 places\n") == len(tokens)
 assert not re.search(r"ghp_|[A-Za-z0-9]{12}", report), "part of a token was shown"
+assert hints_added(check("project", 1, "--hints"), report) == hints_of(tokens)
 
 # A megabyte of each of these would take minutes if the line were searched again at every one.
 for number, piece in enumerate(["a=", '"', "\\", "a: ", "://a:b", "sk-", '"# stray:allow" ']):
@@ -83,6 +94,7 @@ assert report.count("Finding ") == 2 and "marmot77" not in report
 raised = "".join(finding.split("It also appears at:")[0] for finding in report.split("\n\n"))
 names = re.findall(r"syntax/(\S+?):", raised)
 assert sorted(names) == ["db_password.txt", "default.sh", "element.xml", "mapping.yml", "quoted.sh"]
+assert hints_added(check("syntax", 1, "--hints"), report) == ["marm…t77&", "m…7"]
 
 
 def check_patch(text, exit_code, *options):
@@ -104,6 +116,8 @@ write("patches/old", "".join(f"{number:012x}:a.py:1: rotated\n" for number in ra
 report = check_patch(log, 1, "--exemptions", "patches/old")
 assert report.endswith("Checked 0 files and 20,000 changes, and found 5 suspected values.\n")
 assert report.count(": exempt: rotated\n") == 19_995 and "ghp_" not in report
+hinted = check_patch(log, 1, "--exemptions", "patches/old", "--hints")
+assert hints_added(hinted, report) == hints_of(tokens[:5])
 
 # One hunk may go back and forth between added and unchanged lines without end.
 hunk = "@@ -1,500000 +1,1000000 @@\n" + " a\n+b\n" * 500_000
