@@ -22,6 +22,11 @@ fn first_char_size(text: [u8]) -> Size {
 }
 
 fn char_starts(value: [u8]) -> List<Size> {
+  claim every start in result { start < value.size }
+  claim every j in 0..result.size {
+    every i in 0..j { result[i] < result[j] }
+  }
+
   var starts = List<Size>(), at = 0
   while at < value.size {
     starts.push(at)
@@ -36,7 +41,21 @@ fn Hint.spells_any(self, suspects: ValueSet) -> Bool {
   suspects.find_all(@head + @tail).any(span => span.start < @head.size < span.end)
 }
 
+// True if the hint is the value's two ends with something left out, and no suspect runs from one
+// end into the other.
+pub spec fn is_safe(hint: Hint, value: [u8], suspects: ValueSet) -> Bool {
+  joined = hint.head + hint.tail
+  value.starts_with(hint.head)
+    and value.ends_with(hint.tail)
+    and (joined.is_empty() or joined.size < value.size)
+    and every start in 0..hint.head.size {
+      every end in hint.head.size + 1..=joined.size { not suspects.values.has(joined[start..end]) }
+    }
+}
+
 fn hint_of(value: [u8], suspects: ValueSet) -> Hint {
+  claim is_safe(result, value, suspects)
+
   starts = char_starts(value)
   for count in counts_to_try {
     if starts.size <= 2 * count { continue }
@@ -64,6 +83,11 @@ fn private_keys_in(source: Source) -> List<List<u8>> {
 
 // Returns a hint for each suspect that isn't a private key.
 pub fn for_suspects(suspects: ValueSet, sources: [Source]) -> Hints {
+  claim every value, hint in result { is_safe(hint, value, suspects) }
+  claim every value in suspects.values {
+    result.has(value) == not any source in sources { private_keys_in(source).has(value) }
+  }
+
   keys = Set.of(sources.flat_map(source => private_keys_in(source)))
   var hints = Hints()
   for value in suspects.values {

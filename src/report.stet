@@ -166,7 +166,7 @@ fn skipped_section(files: Files, suspects: ValueSet) -> List<Text> {
 const repeats_title = "  It also appears at:\n"
 const old_line_title = "  It's on a removed or unchanged line, and also appears at:\n"
 
-fn finding_lines(suspects: ValueSet, number: Int, finding: Finding, hinted: Hints) -> List<Text> {
+fn finding_lines(suspects: ValueSet, number: Int, finding: Finding) -> List<Text> {
   claim result.count(is_heading) == 1 and is_heading(result[0])
   claim every place in finding.places { result.has(place_line(suspects, place)) }
 
@@ -174,7 +174,6 @@ fn finding_lines(suspects: ValueSet, number: Int, finding: Finding, hinted: Hint
   claim every line in result[1..] {
     (any place in finding.places { line == place_line(suspects, place) })
       or (any reason in finding.reasons { line == reason_line(reason) })
-      or (hinted.get(finding.value) is some(hint) and line == hint_line(suspects, hint))
       or line == repeats_title
       or line == old_line_title
       or line == "\n"
@@ -186,9 +185,7 @@ fn finding_lines(suspects: ValueSet, number: Int, finding: Finding, hinted: Hint
   // A false alarm may have many repeats, so the places that raised it come first.
   raised = finding.places.filter(place => not place.reasons.is_empty())
   repeats = finding.places.filter(place => place.reasons.is_empty())
-  var body = List<Text>()
-  if hinted.get(finding.value) is some(hint) { body.push(hint_line(suspects, hint)) }
-  body.append(finding.reasons.map(reason => reason_line(reason)))
+  var body = finding.reasons.map(reason => reason_line(reason))
   body.append(raised.map(place => place_line(suspects, place)))
   if not repeats.is_empty() {
     body.push(if raised.is_empty() { old_line_title } else { repeats_title })
@@ -200,6 +197,24 @@ fn finding_lines(suspects: ValueSet, number: Int, finding: Finding, hinted: Hint
   [heading] + body
 }
 
+fn hinted_lines(suspects: ValueSet, number: Int, finding: Finding, hinted: Hints) -> List<Text> {
+  claim result.count(is_heading) == 1
+  claim every place in finding.places { result.has(place_line(suspects, place)) }
+
+  // A hint only adds its own line, straight under the heading.
+  claim if finding_lines(suspects, number, finding) returns plain {
+    if hinted.get(finding.value) is some(hint) {
+      result == plain[..1] + [hint_line(suspects, hint)] + plain[1..]
+    } else {
+      result == plain
+    }
+  }
+
+  var lines = finding_lines(suspects, number, finding)
+  if hinted.get(finding.value) is some(hint) { lines.insert(1, hint_line(suspects, hint)) }
+  lines
+}
+
 fn findings_section(suspects: ValueSet, findings: [Finding], hinted: Hints) -> List<Text> {
   claim result.count(is_heading) == findings.size
   claim every finding in findings {
@@ -207,12 +222,12 @@ fn findings_section(suspects: ValueSet, findings: [Finding], hinted: Hints) -> L
   }
 
   claim every index, finding in findings {
-    has_block(result, finding_lines(suspects, index + 1, finding, hinted))
+    has_block(result, hinted_lines(suspects, index + 1, finding, hinted))
   }
 
   var lines = List<Text>()
   for index, finding in findings {
-    lines.append(finding_lines(suspects, index + 1, finding, hinted))
+    lines.append(hinted_lines(suspects, index + 1, finding, hinted))
   }
 
   lines
@@ -246,7 +261,7 @@ fn summary(files: Files, outcome: Outcome, finding_count: Int) -> List<Text> {
 pub fn write(files: Files, outcome: Outcome, hinted: Hints) -> List<Text> {
   claim result.count(is_heading) == findings_of(outcome.places, outcome.old_reasons).size
   claim every index, finding in findings_of(outcome.places, outcome.old_reasons) {
-    has_block(result, finding_lines(outcome.suspects, index + 1, finding, hinted))
+    has_block(result, hinted_lines(outcome.suspects, index + 1, finding, hinted))
   }
 
   claim every place in outcome.places { result.has(place_line(outcome.suspects, place)) }
