@@ -149,6 +149,10 @@ fn read_files(options: Options) -> Files {
 
 fn wanted_hints(options: Options, files: Files, outcome: Outcome) -> Hints {
   claim if not options.hints { result.is_empty() }
+  claim if options.hints {
+    identical(result, hints.for_suspects(outcome.suspects, files.sources))
+  }
+
   claim every value, hint in result { hints.is_safe(hint, value, outcome.suspects) }
 
   if options.hints { hints.for_suspects(outcome.suspects, files.sources) } else { Map() }
