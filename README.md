@@ -22,6 +22,31 @@ Build it with `stet build`, which writes tmp/main, and put that on your PATH as 
 Name any files and folders, or none for the current folder. The exit code is 0 if all is well, 1 if
 there's something to mend, and 2 if the check is incomplete or the command line is wrong.
 
+## Telling which credential to revoke
+A provider's console lists tokens by their first and last few characters. `--hints` shows those on
+one more line of each finding, and changes nothing else, so excerpts keep their masks.
+
+    $ stray demo --hints
+    Finding 1: score 70, in 2 places
+      It looks like swor…sh42
+      +55 its name says that it's a secret
+      +15 it mixes letters and digits
+      demo/settings.py:1:13: password = "********"
+      It also appears at:
+      demo/notes.md:1:13: Log in with ********.
+
+    Checked 2 files, and found 1 suspected value.
+
+A hint has four characters from each end, which is most of a password like that one. So take care
+who sees such a report. A tab is shown as a space, and a control character or a byte that isn't
+UTF-8 as `�`. A private key has no hint, and nor do the places under `Exempted`.
+
+No hint shows a whole value:
+- A value of eight characters or fewer shows one from each end, as in `h…2`. So does one whose ends
+  would spell another suspected value, as `Pass…1234` would if `Pass1234` is a password too.
+- If even those two would be a whole value, the hint is only `…`.
+- Another suspected value that's inside a hint is masked, as in `********…rmot`.
+
 ## Checking git's history
 Pushing publishes a password that you've since deleted. To check for that, give `--patch` what git
 prints, in a file or as `-` for standard input. The checker never runs git itself.
@@ -195,6 +220,11 @@ and whether the patch is cut or has a wrong line.
 - **No suspected value appears in full** in the report or in the errors about files, even if it's
   exempt. Every run masks its output and searches it again until none is left, and nothing else is
   printed once the files are being read. That the rest of the text survives a mask is only tested.
+- **A hint never spells out a value.** It's made of its value's start and end, with at least a byte
+  left out, and no suspected value runs from the one into the other. It only adds its own line,
+  straight under its finding's heading, and there's none without `--hints`. With it, every finding
+  has one, unless its value was found to be a private key. Finding those keys is only tested, and so
+  are how many characters a hint has and how they're shown.
 - **A declared placeholder is never flagged,** and nor is a part of one where it stands. Each
   `--placeholder` counts, and so does each value read from a `--placeholders` file. Splitting that
   file into values is only tested.
@@ -239,8 +269,9 @@ Generated passwords are planted in many kinds of line, and have to come back exa
 a line has to leave the repeats flagged. Generated keys are planted too. Declaring one has to clear
 its line, and leave a password that contains it or is beside it flagged. A default, an element's
 text, a string with a prefix and a value in YAML each have to score what a plain setting does. Whole
-reports, masking and the walk through a folder are each compared with a model, on generated input.
-One test fails each call of the disk in turn, and the built program is run on a project of 40 MB.
+reports, with hints and without, masking, the characters of a hint and the walk through a folder are
+each compared with a model, on generated input. One test fails each call of the disk in turn, and
+the built program is run on a project of 40 MB.
 
 A generated file has to have the same places in a patch as on disk, and the report on a generated
 log with entries is compared with a model. The built program is run on what git prints for a random
