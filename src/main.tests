@@ -1429,6 +1429,27 @@ test "a private key has no hint, even where a copy of its line gives the reasons
   })
 }
 
+test "two values at one place each have their own hint" with scenarios {
+  patch = """
+    diff --git a/a b/a
+    --- a/a
+    +++ b/a
+    @@ -1 +1 @@
+    -secret = "hunter2"
+    +password = "hunter2000"
+
+    """
+  with_files([], () => {
+    findings = run_command("--hints --patch -", input: patch).stdout
+      .split_text("\n\n")
+      .map(part => {
+        (hints_in(part).join(","), part.contains("It's on a removed or unchanged line"))
+      })
+
+    expect findings.first_items(2).sorted() == [("hunt…2000", false), ("h…2", true)]
+  })
+}
+
 test "a hint shows odd characters as an excerpt does" with scenarios {
   with_files([], () => {
     write_file("a", concat(["password = \"a\t\u{1b}b-Granite-77-\u{202e}c", [0xe4], "d\"\n"]))
@@ -1508,20 +1529,29 @@ fn reported_places(report: Str) -> List<List<(Text, Bool)>> {
   })
 }
 
-// Returns what a run should print with `--hints`, given each value's places and the run without it.
-fn with_hints(
+// Checks that `--hints` only adds a line under each heading, with the hint of the value whose
+// places follow. Two values may have the same places, as when one begins the other.
+fn expect_hints(
+  hinted: CommandResult,
   plain: CommandResult,
   values: [Value],
-  places: [List<(Text, Bool)>],
-) -> CommandResult {
-  parts = plain.stdout.split_text("\n\n").map(part => {
-    if not part.starts_with("Finding ") { return "{part}" }
-    at = places.find(reported_places(part)[0]) else panic("a finding has a value's places")
-    (heading, some(rest)) = part.cut('\n') else panic("a finding has a reason")
-    "{heading}\n  It looks like {values[at].hint}\n{rest}"
-  })
+  listings: [List<(Text, Bool)>],
+) {
+  var expected = List<(List<(Text, Bool)>, Text)>(), reported = List<(List<(Text, Bool)>, Text)>()
+  for at, places in listings {
+    if places.all(((_, is_exempt)) => is_exempt) { continue }
+    expected.push((places, "  It looks like {values[at].hint}"))
+  }
 
-  CommandResult { ..plain, stdout: parts.join("\n\n") }
+  var parts = List<Text>()
+  for part in hinted.stdout.split_text("\n\n") {
+    var lines = part.split('\n').list()
+    if part.starts_with("Finding ") { reported.push((reported_places(part)[0], lines.remove(1))) }
+    parts.push(lines.join("\n"))
+  }
+
+  expect reported.sorted() == expected.sorted()
+  expect CommandResult { ..hinted, stdout: parts.join("\n\n") } == plain
 }
 
 test "the report matches a model" (lines: List<ModelLine>, declared: Value?) with scenarios {
@@ -1537,7 +1567,7 @@ test "the report matches a model" (lines: List<ModelLine>, declared: Value?) wit
     expect reported_places(result.stdout).sorted() == findings.sorted()
     expect result.exit_code == if is_clean { 0 } else { 1 }
     expect result.stderr == "" and not values.any(value => result.stdout.contains(value.text))
-    expect run_command("f0 f1 --placeholders list --hints") == with_hints(result, values, listings)
+    expect_hints(run_command("f0 f1 --placeholders list --hints"), result, values, listings)
   })
 }
 
@@ -1610,7 +1640,7 @@ test "the report on a log matches a model" (lines: List<PatchLine>, declared: Va
     expect reported_places(result.stdout).sorted() == findings.sorted()
     expect result.exit_code == if is_clean { 0 } else { 1 }
     expect result.stderr == "" and not values.any(value => result.stdout.contains(value.text))
-    expect run_command("--patch - --exemptions old --placeholders list --hints", input: log)
-      == with_hints(result, values, listings)
+    hinted = run_command("--patch - --exemptions old --placeholders list --hints", input: log)
+    expect_hints(hinted, result, values, listings)
   })
 }
