@@ -200,16 +200,21 @@ After `=`, a password with spaces is only sure to be taken whole in quotes of it
 command, and the password's later words may show where it's repeated.
 
 ## What's proved
-The proofs are about runs that finish, and about each value as the checker read it from its line.
-Reading a patch is only tested. That's which commit, file and number a line has, whether it's added,
-and whether the patch is cut or has a wrong line.
+The proofs are about runs that finish. Two gaps apply to all of them:
+- **Picking values out of a line is only tested,** and so are the points that each earns. A "value"
+  below is what the checker picked out, as it's written there, with any escapes. If that's only a
+  part of your credential, nothing is proved about the rest, which may show in the report.
+- **Reading a patch is only tested.** That's which commit, file and number a line has, whether it's
+  added, and whether the patch is cut or has a wrong line.
+
+These are the rules:
 
 - **Nothing that scores is dropped.** Each value that scores 50 is suspected and has a place, unless
   it's a declared placeholder, a part of one, or one with a lead-in. If another such value is inside
-  it, that one may be listed in its stead. On a removed or unchanged line, it's suspected in the
-  same way, but has no place. A value under four bytes, or of asterisks alone, isn't scored. Pulling
-  values out of a line, and the points that each earns, are only tested. So is it that nothing is
-  lost by scoring most unchanged lines once, and not both before and after the change.
+  it, the inner one may be suspected in its stead, and the rules below then cover only that one. On
+  a removed or unchanged line, a value is suspected in the same way, but has no place. A value under
+  four bytes, or of asterisks alone, isn't scored. Most unchanged lines are scored once, and not
+  both before and after the change. That this loses nothing is only tested.
 - **A lead-in lets off only two kinds of value.** One ends with `=` and a placeholder, has only
   names and `=` before that, and earned no points for a name like `password` or `token`, as a URL's
   password, for following `Bearer` or `Basic`, or as a private key. The other comes after an
@@ -219,12 +224,15 @@ and whether the patch is cut or has a wrong line.
 - **Nothing else is suspected.** Each suspected value scored 50 somewhere, outside any placeholder.
 - **No suspected value appears in full** in the report or in the errors about files, even if it's
   exempt. Every run masks its output and searches it again until none is left, and nothing else is
-  printed once the files are being read. That the rest of the text survives a mask is only tested.
-- **A hint never spells out a value.** It's made of its value's start and end, with at least a byte
-  left out, and no suspected value runs from the one into the other. It only adds its own line,
-  straight under its finding's heading, and there's none without `--hints`. With it, every finding
-  has one, unless its value was found to be a private key. Finding those keys is only tested, and so
-  are how many characters a hint has and how they're shown.
+  printed once the files are being read. The proof only rules out a whole, exact copy. It's only
+  tested that a mask covers all of a value, even one that has a tab or is at the cut end of an
+  excerpt, and that the rest of the text survives.
+- **A hint never spells out a value.** It's made of its value's start and end, which don't spell
+  another suspected value across the `…`. It leaves out at least a byte, but that may be easy to
+  guess. How many characters it shows, and how, is only tested.
+- **A hint adds just one line to its finding,** straight under the heading, and only with `--hints`.
+  Every finding then has one, unless its value was found to be a private key. Finding those keys is
+  only tested, and so is it that the rest of the report stays the same.
 - **A declared placeholder is never flagged,** and nor is a part of one where it stands. Each
   `--placeholder` counts, and so does each value read from a `--placeholders` file. Splitting that
   file into values is only tested.
@@ -238,16 +246,17 @@ and whether the patch is cut or has a wrong line.
   reason and each file recorded as skipped, and the errors have one for each unreadable path or
   patch. That's what is printed, after masking. The lines' order, the rest of their wording, and how
   a name is shown if it isn't plain ASCII or has a value in it, are only tested.
-- **A place is exempt exactly when its own line is.** That's when the line is in a patch and an
-  entry names its commit, file and number, or when its first marker has a letter or a digit after
-  it, in any script, before the comment closes. If the marker has none, and there's no entry, the
-  line is listed as lacking a reason, unless it's removed or unchanged. Each entry comes from a line
-  of the `--exemptions` file, and has a letter or a digit in its reason. Splitting that line into
-  its parts, and that no entry is lost, are only tested. A marker has to begin a comment, outside
-  any string. The usual `# stray:allow why` is proved to count, if no quote or other `stray:allow`
-  comes before it. There, `# stray:allow # noqa` and the same with `//` are proved to lack a reason.
-  Telling where other comments and strings begin, and where a comment closes, is only tested, and so
-  is which characters beyond ASCII are letters.
+- **A place is exempt exactly when its own line is,** by a comment or by an entry.
+  - A comment counts if the line's first marker has a letter or a digit after it, before the comment
+    closes. A marker has to begin a comment, outside any string. If it gives no reason and there's
+    no entry, the line is listed as lacking one, unless it's removed or unchanged.
+  - Telling where strings and comments begin and end is only tested, and so is which characters
+    beyond ASCII are letters. One form is proved without that, where no quote or other `stray:allow`
+    comes before it: `# stray:allow why` counts, and `# stray:allow # noqa` and
+    `# stray:allow // noqa` lack a reason. That leaves out a comment after a password in quotes.
+  - An entry counts if the line is in a patch, and the entry names its commit, file and number. Each
+    entry comes from a line of the `--exemptions` file, and has a letter or a digit in its reason.
+    Splitting that line into its parts, and that no entry is lost, are only tested.
 - **What can't be read is recorded.** Each path that you name is looked up, every failure to look
   up, list or read a path is recorded, and each text that's read is checked. No other path is called
   unreadable, except one that's missing or is neither a file nor a folder. It's only tested that
