@@ -78,3 +78,123 @@ under a second. All the credentials below are made up.
 - **A file in UTF-16 is checked on disk, but not in a patch,** where it's listed as binary. So a
   history with a password in such a script can pass. On disk, a line of ASCII that's been appended
   to one is missed, and the file counts as checked.
+
+## 2027-01-07, at 3bc2dad
+The code is the same as in the review above, so this one looked elsewhere: at one document inside
+another (notebooks, settings and keys in strings, patch files), at what an excerpt shows beside a
+finding, and at credentials that come in pairs. All the credentials below are made up.
+
+These held:
+- folders that overlap, links, pipes, odd file names, a path that's too long and a full disk
+- PGP keys, replaced keys, empty commit messages, SHA-256 repositories and ten options of `git log`
+- 100,000 findings, 60,000 files, a log of 200,000 commits and 34 MB of JSON Web Tokens, each in
+  under five seconds. 20,000 placeholders on 100,000 lines took 18 seconds.
+
+### Bugs, worst first
+1. **A private key in JSON that writes `/` as `\/`, as PHP does, is missed or printed.** In a.json:
+
+       {"private_key": "[REDACTED]\n"}
+
+   It should be flagged, as it is with a plain `/`, since it has a key's header and a secret's name.
+   There was no finding, and the exit code was 0. That happened to 52 of 200 Ed25519 keys from
+   openssl.
+
+   A longer key is found, but under a name such as `pem` or `key`, its excerpt shows the secret:
+
+       {"pem": "[REDACTED]\n"}
+
+   SPEC.md keeps values out of the report, so all of the body should be masked. The mask covered
+   only the start that all P-256 keys share, and the whole secret number followed it:
+
+       a.json:1:39: {"pem": "-----BEGIN PRIVATE KEY-----\n********\/Kx7Lm2Vp9Tz4Wn6\n[REDACTED][REDACTED]…
+
+   Of 500 such keys from openssl, 163 showed at least 10 of that number's 43 characters, and the
+   worst showed 41.
+
+2. **The report prints a token that stands beside a finding.** In a.sh, in GitHub's form:
+
+       git clone https://[REDACTED]:x-oauth-basic@github.com/a/b
+
+   The token is the user's name, and `x-oauth-basic` is a fixed word. The report flagged and masked
+   that word, and printed the token. `--placeholder x-oauth-basic` then gives exit code 0. The same
+   happens with the file of keys that AWS's console hands out:
+
+       Access key ID,Secret access key
+       [REDACTED],[REDACTED]
+
+   The only finding was the ID, and its excerpt had the whole secret key:
+
+       a.csv:2:1: ********,[REDACTED]
+
+   So did the one for `curl --user ID:SECRET`. In quotes, that secret is flagged and masked. These
+   secrets aren't "suspected", so rule 1 holds to the letter. But SPEC.md's report is meant to keep
+   the values out, and here it copies the secret half into a CI log. Each should at least be masked.
+
+3. **In a Jupyter notebook, a setting's value takes in the `\n` that ends its line.** In a.ipynb:
+
+       {"cells": [{"cell_type": "code", "source": [
+         "%%writefile .env\n",
+         "DB_PASSWORD=[REDACTED]\n",
+         "DB_USER=bob"
+       ]}]}
+
+   Beside it, a.sh has `./load -pMarmot77x9 --token=Otter88y7`. The password is `[REDACTED]`, as it
+   is when the same string is in a .py file, so it should have two places and be masked in both. It
+   had one place, with the hint `Marm…x9\n`, and the token's finding printed it in full:
+
+       a.sh:1:29: ./load -pMarmot77x9 --token=********
+
+   `--placeholder [REDACTED]` doesn't clear the notebook's line, against rule 2. And
+   `"DB_PASSWORD=$PW\n",` and `"DB_PASSWORD=<password>\n",` are flagged, although SPEC.md discounts
+   references and placeholders.
+
+4. **A name straight after `\n` in a string isn't recognized.** In a.py, and likewise in JSON:
+
+       f.write("[default]\napi_key=[REDACTED]\n")
+       f.write("[default]\ntoken=[REDACTED]\n")
+
+   By README.md's table, these score 70 and 65, and they do with a space after the `\n`. As written,
+   each gave no finding and exit code 0. `\npassword=` and `\nAPI_KEY=` are found.
+
+5. **A lone quote earlier in the line hides a password that begins with a sign.** In a.py:
+
+       load(quotechar='"', password="![REDACTED]")
+
+   It's a quoted string with a secret's name, so it should be flagged, as it is without the `!` or
+   without `quotechar`. There was no finding, and the exit code was 0. With `token="Otter88y7"` after
+   it, that finding's excerpt printed the password. The same happens with `"Émile77x9"`, and after
+   JavaScript's `/"/g`.
+
+6. **An exemption is silently ignored in some languages' comments.** In a.vb, a.f90 and a.java:
+
+       password = "[REDACTED]" ' stray:allow only a demo
+       password = "[REDACTED]" ! stray:allow only a demo
+       String password = "[REDACTED]"; /** stray:allow only a demo */
+
+   README.md says that a comment which gives a reason exempts its line, and doesn't limit the kinds
+   of comment. Each was flagged, with no word about its marker. So was one after `rem` in small
+   letters.
+
+### Gaps for the owner to decide
+- **A file that's moved out of an excluded folder is never checked in a history.** Commit a password
+  in fixtures/a.py, then `git mv` it to a.py. README.md's `git log` command with
+  `--exclude fixtures/` gives exit code 0, and doesn't mention the file.
+- **A text file that .gitattributes marks `-diff` passes in a history too.** It's listed as binary,
+  with exit code 0. Adding `--text` to README.md's command finds its password.
+- **A setting that begins its line takes in the settings after it,** as README.md says. So with
+  `client_secret=[REDACTED]&client_id=abc`, the secret's repeats aren't found. If a later setting
+  has a reference, as in `Password=[REDACTED];Server=${HOST}`, the line passes with exit code 0.
+- **A password in several quoted pieces is printed from its second piece on.** A shell's
+  `PASSWORD='Marmot77'\''x9Qz'` shows as `'********'\''x9Qz'`, and `'Ma'\''rmot77x9Qz'` passes.
+- **More forms that pass with exit code 0:**
+  - PuTTY's .ppk keys, `---- BEGIN SSH2 ENCRYPTED PRIVATE KEY ----`, OpenVPN's static keys, and an
+    RSA key as a JWK
+  - `https://TOKEN@github.com/a/b` with a token in hex, `postgres://bob:Marm'ot77x9@db/app`, and
+    Go's `bob:[REDACTED]@tcp(db:3306)/app`
+  - a `ghp_` token straight after `%3D` in a URL, or after a terminal's color code in a log
+  - `os.getenv("DB_PASSWORD", "[REDACTED]")` with each argument on a line of its own
+  - `password: swordfish` after Markdown's `* ` or `> `, or indented after `+` in a .patch file
+    that's checked as a file. It's found after `- `.
+- **Some everyday files give false alarms.** In package-lock.json, `"registry-auth-token": "^5.0.1"`
+  is flagged, with every other `^5.0.1` as a repeat. So are Terraform's
+  `password = local.db_password`, and a notebook's `password = getpass()`.
