@@ -1471,6 +1471,40 @@ test "a hint doesn't give away a short password, or another finding's" with scen
   })
 }
 
+test "a private key is found and hidden if JSON escapes its signs" with scenarios {
+  short = """
+    \{"private_key": "[REDACTED]\\n"}
+
+    """
+  long = """
+    \{"pem": "[REDACTED]\\n"}
+
+    """
+  with_plus = """
+    \{"private_key": "[REDACTED]\\n"}
+
+    """
+  expected = """
+    Finding 1: score 100, in 1 place
+      +100 it's a line of a private key
+      a.json:1:47: \{"private_key": "********"}
+
+    Finding 2: score 100, in 1 place
+      +100 it's a line of a private key
+      b.json:1:39: \{"pem": "-----BEGIN PRIVATE KEY-----\\n********\\n********…
+
+    Finding 3: score 100, in 1 place
+      +100 it's a line of a private key
+      c.json:1:47: \{"private_key": "********"}
+
+    Checked 3 files, and found 3 suspected values.
+
+    """
+  with_files([("a.json", short), ("b.json", long), ("c.json", with_plus)], () => {
+    expect run_command("") == CommandResult { exit_code: 1, stdout: expected }
+  })
+}
+
 // The rest of this file compares the program with a model, on generated projects.
 
 // Some of these contain or overlap each other, and some have quotes or bytes beyond ASCII.
