@@ -32,6 +32,7 @@
     The value is still suspected, and is flagged where an added line, a message or a file has it.
 13. `--hints` only adds a line under a finding's heading, and none for a private key. The rest of the
     report and the exit code are the same as without it.
+14. No excerpt shows any part of the body of a private key that was found.
 
 ## Other rules
 - "Any output" is meant literally. If a password is `admin`, that word is hidden in file names and
@@ -84,6 +85,8 @@
 - Where suspected values overlap, each is reported, unless another inside it scores as much. The
   inner one then stands for it.
 - An excerpt also hides values that had 30 points in their favor, even if they aren't suspected.
+- In a key or a certificate, an escaped sign counts as one character, with any number of backslashes
+  and in either case. A copy of a key's line that's escaped differently is a different value.
 - A value in a file's name is hidden, but isn't listed as a place.
 - Columns count bytes of UTF-8. LF, CR LF and CR each end a line.
 - UTF-16 is read if it has a byte-order mark. A file with a NUL in its first 8,000 bytes is binary.

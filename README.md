@@ -139,7 +139,9 @@ although it passes as `client_id = …`.
 
 A private key is reported, declared and exempted by its first line of base64, or for OpenSSH its
 second. Keys that share that line, as DH keys may, are one finding, and declaring one clears them
-all.
+all. In a key's body, JSON's `\/`, `\u002B` and `\u003D` count as `/`, `+` and `=`, and the value is
+the line as it's written. A key with other escapes, such as `\u002F` or `&#43;`, is only found if 40
+characters in a row have none.
 
 It only knows the syntax that's described here, so it also misses some passwords that have a name:
 - in quotes that never close, or that end in a backslash

@@ -6,9 +6,16 @@ import ./spans { Span }
 // recognized however they're indented or quoted.
 pub type Role = key | rest_of_key | public
 
-pub data Part { span: Span, role: Role }
+// `extent` also has any scraps of the body beside the part, so a report hides all of it.
+pub data Part { span: Span, extent: Span, role: Role }
 
 const base64 = ascii_set_where(c => c.is_letter() or c.is_digit() or c is '+' | '/' | '=')
+
+// JSON may write `/`, `+` and `=` as these after a backslash, or after several if it's in a string.
+const escaped_signs: List<Text> = ["/", "u002B", "u003D"]
+
+// Other escapes, such as `\x2B`, `&#43;` and `%3D`, aren't read, so they cut a line into scraps.
+const scrap_bytes = ascii_set_where(c => base64.has(c) or "\\&#;%".has(c))
 
 // Every line of a body but the last is longer than this, and words in code seldom are.
 const min_run_size = 40
@@ -31,19 +38,44 @@ type Block {
   header_lines: Int = 0,
 }
 
-// Returns the first run of base64 in the span that's long enough to be a line of a body.
-fn first_run(line: [u8], within: Span) -> Span? {
-  var start = within.start
+// If the text begins with a character of base64, returns how many bytes it's written in.
+fn char_size(text: [u8]) -> Size? {
+  if base64.has(try text.first()) { return 1 }
+  escaped = text.trim_start_chars("\\")
+  sign = try escaped_signs.first_where(each => escaped.starts_with_no_case_ascii(each))
+  text.size - escaped.size + sign.size
+}
+
+// Returns the runs of base64 in the span that have at least this many characters.
+fn runs_in(line: [u8], within: Span, min_count: Size) -> List<Span> {
+  var runs = List<Span>(), start = within.start
   while start < within.end {
+    var end = start, count = 0
+    while char_size(line[end..within.end]) is some(size) {
+      end += size
+      count += 1
+    }
+
+    if count >= min_count { runs.push(Span { start, end }) }
+
     // The n of `\n` or `\\n` isn't base64.
-    if line[start] == '\\' { start = min(line.skip(start, "\\") + 1, within.end) }
-    end = line[..within.end].skip(start, base64)
-    if end - start >= min_run_size { return Span { start, end } }
-    start = if line.get(end) is some('\\') { end } else { end + 1 }
+    start = line.skip(end, "\\") + 1
   }
 
-  none
+  runs
 }
+
+// Returns the run with the scraps that are joined to it, as far as the ends of `room`.
+fn with_scraps(line: [u8], run: Span, room: Span) -> Span {
+  start = room.start + line[room.start..run.start].trim_end_chars(scrap_bytes).size
+  end = line[..room.end].skip(run.end, scrap_bytes)
+  Span {
+    start: if has_base64(line, Span { start, end: run.start }) { start } else { run.start },
+    end: if has_base64(line, Span { start: run.end, end }) { end } else { run.end },
+  }
+}
+
+fn has_base64(line: [u8], span: Span) -> Bool { not runs_in(line, span, 1).is_empty() }
 
 // Returns the stretch without the fields that begin it, since a fingerprint or a link in one may
 // look like base64. Before a footer, a field that no `\n` ends is left in, as the body may follow
@@ -66,17 +98,20 @@ fn without_fields(line: [u8], within: Span, has_footer: Bool) -> Span {
 // last, what follows its runs counts too, since a body's last line may be short.
 fn Block.parts_in(edit self, line: [u8], within: Span, is_last: Bool) -> List<Part> {
   var parts = List<Part>(), rest = within
-  while first_run(line, rest) is some(run) {
+  runs = runs_in(line, within, min_run_size)
+  for at, run in runs {
     is_key =
       @is_private and not @has_key and (@has_body or not run.of(line).starts_with(openssh_start))
-    parts.push(Part { span: run, role: if is_key { :key } else { @other_role() } })
+    room = Span { start: rest.start, end: runs.get(at + 1)?.start else within.end }
+    extent = with_scraps(line, run, room)
+    parts.push(Part { span: run, extent, role: if is_key { :key } else { @other_role() } })
     @has_key = @has_key or is_key
     @has_body = true
     rest = Span { start: run.end, end: within.end }
   }
 
   if @has_body and is_last and not rest.of(line).trim().is_empty() {
-    parts.push(Part { span: rest, role: @other_role() })
+    parts.push(Part { span: rest, extent: rest, role: @other_role() })
   }
 
   parts

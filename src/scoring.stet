@@ -135,7 +135,7 @@ pub fn assess(line: Line, parts: [pem.Part] = []) -> Assessment {
 
   var suspects = List<Suspect>(), doubtful = List<Span>()
   for part in parts {
-    if part.role is not :public { doubtful.push(part.span) }
+    if part.role is not :public { doubtful.push(part.extent) }
     if part.role is :key {
       suspects.push(Suspect { span: part.span, reasons: [:private_key] })
     }
