@@ -30,3 +30,16 @@ test "the token in an Authorization header" {
   expect values_in(each("Bearer authentication", "Basic ISO9660x images", "Bearer $TOKEN"))
     .is_empty()
 }
+
+test "other tokens end at those signs, and so does this one unless they're inside a word" {
+  expect values_in("Basic Ym9iOnNlc2FtZTEy{each("!", "%", "|", ":")}x9") == ["Ym9iOnNlc2FtZTEy"]
+  expect values_in("Bearer abc123def{each("!!x9", "|-x9", ":", "&x9", "%é")}") == ["abc123def"]
+  expect values_in("Bearer abc123def-!x9") == ["abc123def-"]
+  token = "{each("sk_live_", "ghp_")}q7Zk2LmX9vRt4Bw8NcY3pHs6Jd"
+  expect values_in("{token}{each("+", "/", "=", "!")}x9") == [token]
+}
+
+test "a webhook's prefix doesn't cover up a token after it" {
+  token = "ghp_q7Zk2LmX9vRt4Bw8NcY3pHs6Jd"
+  expect values_in("whsec_{each("", "Kx7Lm2Vp9Tz4Wn6Yc8Hd")}/{token}").has(token)
+}
