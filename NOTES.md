@@ -33,6 +33,7 @@
 13. `--hints` only adds a line under a finding's heading, and none for a private key. The rest of the
     report and the exit code are the same as without it.
 14. No excerpt shows any part of the body of a private key that was found.
+15. Declaring the start of a token never clears the whole token, where README.md says that it ends.
 
 ## Other rules
 - "Any output" is meant literally. If a password is `admin`, that word is hidden in file names and
@@ -82,6 +83,7 @@
   or `;name=` after a host or a port, so `//bob:1234?a=b@host` has no password. If the user's name
   is like a credential's, the excerpt may hide the host and the path too. A password with a `/` in
   it is only found after such a name, and gets no points for being in a URL.
+- A `whsec_` token ends after its first `=` signs, even if a letter follows them.
 - Where suspected values overlap, each is reported, unless another inside it scores as much. The
   inner one then stands for it.
 - An excerpt also hides values that had 30 points in their favor, even if they aren't suspected.

@@ -196,6 +196,7 @@ fn Line.unquoted_values(self, layout: Layout) -> List<Candidate> {
   var word_end = 0, value_end = 0, credential_end = 0, reference_end = 0, default_end = 0
   for at in 0..@text.size {
     if not @may_start_value(at) or at < credential_end { continue }
+    if layout.follows_colon_in_token(at) { continue }
 
     // What's inside a reference is read as it would be in quotes.
     is_in_string = at < reference_end or spans.is_inside(layout.quoted, at)

@@ -829,7 +829,7 @@ const token_frames: List<Frame> = frames_of([
   ("notes.md", "Send VALUE today."),
   ("notes.md", "Send VALUE: it's new."),
   ("notes.md", "Send VALUE!"),
-  ("notes.md", "|VALUE| the demo |"),
+  ("notes.md", "| the demo |VALUE| today |"),
   ("app.py", `send("X-Try: VALUE%!")`),
 ])
 
@@ -862,6 +862,11 @@ test "a token after Bearer is one whole value, whatever signs are inside it" (ke
       expect_whole(lead, start + key.with_signs("!%|:"))
     }
   }
+}
+
+test "even where a part of it looks like a name" {
+  token = each("Kx7Lm2Vp9Tz4Wn6Yc8Hdk7DJ|E8!oTEgoZ0As|J|Q!vZdHoPgi6Pw44Gy:8X", "token:Kx7Lm2Vp9Tz4")
+  expect_whole("Bearer ", token)
 }
 
 test "so is a webhook's secret, with its padding" (key: Key) {

@@ -7,10 +7,17 @@ import ./spans { Span }
 pub data Shape { span: Span, reason: Reason }
 
 // `min_size` is the least that follows the prefix, and `marks` are the symbols that may be in it.
-data Prefix { text: Text, kind: Text, min_size: Size, marks: Text }
+// Base64 has `+` and `/` too, and may end with `=`.
+data Prefix { text: Text, kind: Text, min_size: Size, marks: Text, is_base64: Bool }
 
-fn prefixes(kind: Str, texts: Str, min_size: Size, marks: Str = "") -> List<Prefix> {
-  texts.words().map(text => Prefix { text, kind, min_size, marks })
+fn prefixes(
+  kind: Str,
+  texts: Str,
+  min_size: Size,
+  marks: Str = "",
+  is_base64: Bool = false,
+) -> List<Prefix> {
+  texts.words().map(text => Prefix { text, kind, min_size, marks, is_base64 })
 }
 
 const known_prefixes: List<Prefix> = [
@@ -19,7 +26,8 @@ const known_prefixes: List<Prefix> = [
   prefixes("a GitLab token", "glpat- gldt- glrt-", 20, "-_."),
   prefixes("a Slack token", "xoxb- xoxp- xoxa- xoxr- xoxs- xapp-", 20, "-"),
   prefixes("a Slack webhook", "hooks.slack.com/services/", 30, "/"),
-  prefixes("a Stripe key", "sk_live_ sk_test_ rk_live_ rk_test_ whsec_", 16),
+  prefixes("a Stripe key", "sk_live_ sk_test_ rk_live_ rk_test_", 16),
+  prefixes("a Stripe key", "whsec_", 16, is_base64: true),
   prefixes("a Google credential", "AIza GOCSPX- ya29.", 24, "-_."),
   prefixes("an OpenAI or Anthropic key", "sk-", 20, "-_"),
   prefixes("a Hugging Face token", "hf_", 30),
@@ -37,6 +45,8 @@ const first_bytes = ascii_set_where(c => known_prefixes.any(prefix => prefix.tex
 const alphanumeric = ascii_set_where(c => c.is_letter() or c.is_digit())
 const not_alphanumeric = ascii_set_where(c => not alphanumeric.has(c))
 const token_bytes = ascii_set_where(c => alphanumeric.has(c) or "-_.~+/=".has(c))
+const inner_signs = ascii_set("!%|:")
+const base64 = ascii_set_where(c => alphanumeric.has(c) or "+/".has(c))
 const authority_enders = ascii_set(" \t\"'`/<>")
 pub const host_bytes = ascii_set_where(c => alphanumeric.has(c) or "-_.".has(c))
 
@@ -52,10 +62,13 @@ fn prefixed_tokens(line: [u8]) -> List<Shape> {
 
     rest = line[start + prefix.text.size..]
     size = rest.find_where(each => not alphanumeric.has(each) and not prefix.marks.has(each))
-    body = rest[..size else rest.size].trim_end_chars(".")
-    next = start + prefix.text.size + body.size
+    next = start + prefix.text.size + rest[..size else rest.size].trim_end_chars(".").size
+
+    // Another token may begin after a `/` or a `+`, so the search still goes on from `next`.
+    end = if prefix.is_base64 { line.skip(line.skip(next, base64), "=") } else { next }
+    body = line[start + prefix.text.size..end]
     if body.size >= prefix.min_size and is_generated(body) {
-      found.push(Shape { span: Span { start, end: next }, reason: :known_prefix(prefix.kind) })
+      found.push(Shape { span: Span { start, end }, reason: :known_prefix(prefix.kind) })
     }
   }
 
@@ -119,7 +132,8 @@ fn authorizations(line: [u8]) -> List<Shape> {
   for scheme in ["Bearer ", "Basic "] {
     for at in line.find_all_bytes(scheme) {
       start = at + scheme.size
-      token = line[start..line.skip(start, token_bytes)].trim_end_chars(".")
+      end = if scheme == "Basic " { line.skip(start, token_bytes) } else { bearer_end(line, start) }
+      token = line[start..end].trim_end_chars(".")
       is_login = codec.from_base64(token) is some(login) and login.is_ascii() and login.has(':')
       is_token = randomness.has_letter_and_digit(token) or randomness.is_random(token)
       if token.size >= 8 and if scheme == "Basic " { is_login } else { is_token } {
@@ -129,4 +143,17 @@ fn authorizations(line: [u8]) -> List<Shape> {
   }
 
   found
+}
+
+// Such a token may have a sign between two letters or digits, as in `12|abc`.
+fn bearer_end(line: [u8], start: Size) -> Size {
+  var end = line.skip(start, token_bytes)
+  while line[end - 1..] is [before, sign, after, ..]
+      and inner_signs.has(sign)
+      and alphanumeric.has(before)
+      and alphanumeric.has(after) {
+    end = line.skip(end + 1, token_bytes)
+  }
+
+  end
 }
