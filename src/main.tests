@@ -1584,6 +1584,43 @@ test "declaring its start doesn't clear it, and a webhook's secret is all of its
   })
 }
 
+test "an excerpt hides the other half of a pair" with scenarios {
+  keys = """
+    Access key ID,Secret access key
+    [REDACTED],[REDACTED]
+
+    """
+  clone = """
+    git clone https://[REDACTED]:x-oauth-basic@github.com/a/b
+
+    """
+  load = """
+    ./load --token=Otter88y7 [REDACTED]ab3 7d40f8c2a61b5e939f3c1a7b
+
+    """
+  expected = """
+    Finding 1: score 110, in 1 place
+      +80 it starts like an AWS access key
+      +30 it looks random
+      a.csv:2:1: ********,********
+
+    Finding 2: score 60, in 1 place
+      +60 it's the password in a URL
+      a.sh:1:60: git clone https://********:********@github.com/a/b
+
+    Finding 3: score 50, in 1 place
+      +35 its name is often used for credentials
+      +15 it mixes letters and digits
+      b.sh:1:16: ./load --token=******** [REDACTED]ab3 ********
+
+    Checked 3 files, and found 3 suspected values.
+
+    """
+  with_files([("a.csv", keys), ("a.sh", clone), ("b.sh", load)], () => {
+    expect run_command("") == CommandResult { exit_code: 1, stdout: expected }
+  })
+}
+
 // The rest of this file compares the program with a model, on generated projects.
 
 // Some of these contain or overlap each other, and some have quotes or bytes beyond ASCII.
