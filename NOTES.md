@@ -32,7 +32,8 @@
     The value is still suspected, and is flagged where an added line, a message or a file has it.
 13. `--hints` only adds a line under a finding's heading, and none for a private key. The rest of the
     report and the exit code are the same as without it.
-14. No excerpt shows any part of the body of a private key that was found.
+14. No excerpt shows any part of the body of a private key that was found, or of a run of 24 or more
+    ASCII letters, digits, `+` and `/` that has both a letter and a digit in the whole line.
 15. Declaring the start of a token never clears the whole token, where README.md says that it ends.
 
 ## Other rules
@@ -87,6 +88,9 @@
 - Where suspected values overlap, each is reported, unless another inside it scores as much. The
   inner one then stands for it.
 - An excerpt also hides values that had 30 points in their favor, even if they aren't suspected.
+- The escapes that aren't part of a long run are JSON's, including `\/` and `\u00e9`, and those like
+  `\x1b`. After any other backslash, and after `\\`, a run begins at once. Runs aren't hidden in a
+  file's name or an exemption's reason.
 - In a key or a certificate, an escaped sign counts as one character, with any number of backslashes
   and in either case. A copy of a key's line that's escaped differently is a different value.
 - A value in a file's name is hidden, but isn't listed as a place.

@@ -22,6 +22,10 @@ Build it with `stet build`, which writes tmp/main, and put that on your PATH as 
 Name any files and folders, or none for the current folder. The exit code is 0 if all is well, 1 if
 there's something to mend, and 2 if the check is incomplete or the command line is wrong.
 
+An excerpt also masks each run of 24 or more ASCII letters, digits, `+` and `/` that has both a letter
+and a digit, such as the secret key after an AWS key's ID. A URL's `//` and an escape such as `\n`
+aren't part of a run. That makes no finding, and **a shorter secret beside a finding may still show.**
+
 ## Telling which credential to revoke
 A provider's console lists tokens by their first and last few characters. `--hints` shows those on
 one more line of each finding, and changes nothing else, so excerpts keep their masks.

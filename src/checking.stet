@@ -198,7 +198,7 @@ fn places_on_line(
 
   if found.is_empty() { return [] }
 
-  hidden = spans.merged(found + assessment.doubtful)
+  hidden = spans.merged(found + assessment.doubtful + context.long_runs(line))
   reasons_at = Map.of(assessment.suspects, suspect => (suspect.span, suspect.reasons))
   given = entry else exemptions.reason_on(line)
   exemption = given.map(reason => context.shortened(hiding.without(suspects, reason)))
