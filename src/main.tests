@@ -1621,6 +1621,44 @@ test "an excerpt hides the other half of a pair" with scenarios {
   })
 }
 
+test "a value in a notebook ends with its line" with scenarios {
+  notebook = """
+    \{"cells": [\{"cell_type": "code", "source": [
+      "%%writefile .env\\n",
+      "DB_PASSWORD=Marmot77x9\\n",
+      "CACHE_PASSWORD=$PW\\n",
+      "MAIL_PASSWORD=<password>\\n",
+      "DEMO_PASSWORD=Tulip42x7\\n",
+      "DB_USER=bob"
+    ]}]}
+
+    """
+  script = """
+    ./load -pMarmot77x9 --token=Otter88y7
+
+    """
+  expected = """
+    Finding 1: score 70, in 2 places
+      +55 its name says that it's a secret
+      +15 it mixes letters and digits
+      a.ipynb:3:16: "DB_PASSWORD=********",
+      It also appears at:
+      a.sh:1:10: ./load -p******** --token=********
+
+    Finding 2: score 50, in 1 place
+      +35 its name is often used for credentials
+      +15 it mixes letters and digits
+      a.sh:1:29: ./load -p******** --token=********
+
+    Checked 2 files, and found 2 suspected values.
+
+    """
+  with_files([("a.ipynb", notebook), ("a.sh", script)], () => {
+    expect run_command("--placeholder Tulip42x7")
+      == CommandResult { exit_code: 1, stdout: expected }
+  })
+}
+
 // The rest of this file compares the program with a model, on generated projects.
 
 // Some of these contain or overlap each other, and some have quotes or bytes beyond ASCII.
