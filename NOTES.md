@@ -69,6 +69,9 @@
   Spaces may come between the `=` and a value that such a sign ends.
 - A reference's brackets are matched by counting, even those in quotes. If the reference begins in
   quotes, the matching bracket has to be in quotes too.
+- In JSON, a `\n` or `\r` in a string ends a value as the end of a line would. So a `,`, `;` or `\`
+  before it is left out, and a bracket or a URL's `@` after it closes nothing. An element's value is
+  its first line that isn't blank. An excerpt still hides a setting's later lines.
 - A default that has a reference in it, or is a sentence with a digit, isn't taken whole. Its first
   word is still scored by its variable's name, so `${PW:-abc1 $(date)}` gives `abc1`.
 - Elements are read in every kind of file. Case and namespaces don't matter, so `x:Key` is a `key`

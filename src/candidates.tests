@@ -155,6 +155,7 @@ test "a file's extension says whether it's code" {
   expect syntax_of(each("a.py", "src/A.JS")) == :code
   expect syntax_of(each(".env", "a.ini", "Dockerfile", "a.py/config", "a.yml.txt")) == :settings
   expect syntax_of(each("a.yml", "b/A.YAML")) == :yaml
+  expect syntax_of(each("a.json", "b/A.IPYNB")) == :json
 }
 
 test "a shell script is known by its name or its first line" {

@@ -347,6 +347,7 @@ const fragments: List<Text> = [
   "\"",
   "'",
   "\\",
+  `\n`,
   "(",
   ")",
   ",",
@@ -395,6 +396,7 @@ test "any jumble is checked, and each place is where its value is" (
     :settings => "a"
     :shell => "a.sh"
     :yaml => "a.yml"
+    :json => "a.json"
   }
 
   sources = [Source { name, text: text.bytes }]

@@ -1,6 +1,7 @@
 // Finds what ends a value that has no quotes of its own, from the punctuation around it.
 import ./candidates { Syntax }
 import ./discounts
+import ./escapes
 import ./quotes
 import ./shapes { Shape }
 import ./spans { Span }
@@ -18,12 +19,19 @@ pub type Layout {
   syntax: Syntax,
   strings: List<Span>,  // These are in order of their ends, and may nest.
   pub readonly quoted: List<Span>,  // These are the strings, merged.
+  pub readonly breaks: List<Size>,  // In JSON, the lines of a string end at these.
   closers: Map<Size, Size>,  // This leads from each opening bracket to the one that matches it.
   url_passwords: List<Span>,  // These are in order.
   authorizations: List<Span>,  // These are the tokens after `Bearer` or `Basic`, merged.
 }
 
-pub fn Layout.new(text: [u8], strings: [Span], shaped: [Shape], syntax: Syntax) -> Layout {
+pub fn Layout.new(
+  text: [u8],
+  strings: [Span],
+  breaks: [Size],
+  shaped: [Shape],
+  syntax: Syntax,
+) -> Layout {
   from text
 
   // Only references, signs and YAML's templates need these, and matching them on every line would
@@ -37,6 +45,7 @@ pub fn Layout.new(text: [u8], strings: [Span], shaped: [Shape], syntax: Syntax) 
     syntax,
     strings: strings.sorted_by(string => string.end),
     quoted: spans.merged(strings),
+    breaks,
     closers: if may_need_brackets { match_brackets(text) } else { Map() },
     url_passwords: shaped.filter(shape => shape.reason is :url_password).map(shape => shape.span),
     authorizations: spans.merged(
@@ -63,7 +72,8 @@ pub fn Layout.reference_end(self, at: Size) -> Size? {
   if @text[at..] is not ['$', '(' | '{', ..] { return none }
   closer = try @closers.get(at + 1)
   is_past_closing_quote = spans.is_inside(@quoted, at) and not spans.is_inside(@quoted, closer)
-  if is_past_closing_quote { none } else { closer + 1 }
+  is_on_later_line = escapes.next_break(@breaks, at) is some(end) and end < closer
+  if is_past_closing_quote or is_on_later_line { none } else { closer + 1 }
 }
 
 // The same, but for `{{` too.

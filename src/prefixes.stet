@@ -2,6 +2,7 @@
 import ./candidates { Line }
 import ./delimited { Delimited }
 import ./endings { Layout }
+import ./escapes
 import ./names
 import ./spans { Span }
 
@@ -20,6 +21,7 @@ pub fn find(line: Line, strings: [Span], layout: Layout) -> List<Delimited> {
     // In `KEY=$'abc'def`, the password goes on, so the guess at all of it has to stand.
     goes_on = line.text.get(whole.end) is some(next)
       and not after_string.has(next)
+      and escapes.next_break(layout.breaks, whole.end) != whole.end
       and layout.before_closing_quote(Span { ..whole, end: whole.end + 1 }) != whole
     start = if goes_on { value.start } else { whole.start }
     found.push(Delimited { start, value, names: [line.name_at(whole.start) else []] })

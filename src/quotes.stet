@@ -7,9 +7,7 @@ const delimiters: List<Text> = ["\"", "'", "`", "\\\""]
 // Backticks are left out of these, since they may hold a command.
 pub const literal_delimiters: List<Text> = ["\"", "'", "\\\""]
 
-pub spec fn follows_quote(line: [u8], at: Int) -> Bool {
-  line.get(at - 1) is some('"' | '\'' | '`')
-}
+pub fn follows_quote(line: [u8], at: Int) -> Bool { line.get(at - 1) is some('"' | '\'' | '`') }
 
 // Returns the span between each pair of quotes. Each kind of quote is paired by itself, so strings
 // inside strings are found too, and an odd quote of one kind doesn't upset the others.

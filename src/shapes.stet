@@ -1,5 +1,6 @@
 // Finds credentials that give themselves away by their form, wherever they are in a line.
 import codec
+import ./escapes
 import ./randomness
 import ./reasons { Reason }
 import ./spans { Span }
@@ -50,8 +51,9 @@ const base64 = ascii_set_where(c => alphanumeric.has(c) or "+/".has(c))
 const authority_enders = ascii_set(" \t\"'`/<>")
 pub const host_bytes = ascii_set_where(c => alphanumeric.has(c) or "-_.".has(c))
 
-pub fn find(line: [u8]) -> List<Shape> {
-  prefixed_tokens(line) + url_passwords(line) + authorizations(line)
+// No URL goes on past one of the `breaks`.
+pub fn find(line: [u8], breaks: [Size] = []) -> List<Shape> {
+  prefixed_tokens(line) + url_passwords(line, breaks) + authorizations(line)
 }
 
 fn prefixed_tokens(line: [u8]) -> List<Shape> {
@@ -88,10 +90,11 @@ fn is_generated(body: [u8]) -> Bool {
 }
 
 // Finds the password in `scheme://user:password@host`.
-fn url_passwords(line: [u8]) -> List<Shape> {
+fn url_passwords(line: [u8], breaks: [Size]) -> List<Shape> {
   line.find_all_bytes("://").filter_map(at => {
     start = at + 3
-    authority = without_parameters(line[start..].cut_in(authority_enders).0)
+    rest = line[start..escapes.next_break(breaks, start) else line.size]
+    authority = without_parameters(rest.cut_in(authority_enders).0)
     end = try authority.find_last('@')
     colon = try authority[..end].find(':')
     Shape { span: Span { start: start + colon + 1, end: start + end }, reason: :url_password }
