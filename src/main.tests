@@ -1659,6 +1659,31 @@ test "a value in a notebook ends with its line" with scenarios {
   })
 }
 
+test "a name may come straight after an escaped line break" with scenarios {
+  code = """
+    f.write("[default]\\napi_key=Marmot77x9\\n")
+    f.write("[default]\\ntoken=9f3c1a7be04d82f65c19ab3e7d40f8c2a61b5e93\\n")
+
+    """
+  expected = """
+    Finding 1: score 70, in 1 place
+      +55 its name says that it's a secret
+      +15 it mixes letters and digits
+      a.py:1:29: f.write("[default]\\napi_key=********")
+
+    Finding 2: score 65, in 1 place
+      +35 its name is often used for credentials
+      +30 it looks random
+      a.py:2:27: f.write("[default]\\ntoken=********")
+
+    Checked 1 file, and found 2 suspected values.
+
+    """
+  with_files([("a.py", code)], () => {
+    expect run_command("") == CommandResult { exit_code: 1, stdout: expected }
+  })
+}
+
 // The rest of this file compares the program with a model, on generated projects.
 
 // Some of these contain or overlap each other, and some have quotes or bytes beyond ASCII.
