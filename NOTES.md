@@ -72,6 +72,10 @@
 - In JSON, a `\n` or `\r` in a string ends a value as the end of a line would. So a `,`, `;` or `\`
   before it is left out, and a bracket or a URL's `@` after it closes nothing. An element's value is
   its first line that isn't blank. An excerpt still hides a setting's later lines.
+- A value whose name is straight after `\n`, `\r` or `\t` scores at least what it would with a space
+  before the name. That includes `\\n`, as in a notebook's code. In any file, such a value ends at its
+  string's next `\n` or `\r`, unless it has quotes of its own. Where a value has no name, the word
+  just before it is read in that way too. Any other word that's near it keeps the escape's letter.
 - A default that has a reference in it, or is a sentence with a digit, isn't taken whole. Its first
   word is still scored by its variable's name, so `${PW:-abc1 $(date)}` gives `abc1`.
 - Elements are read in every kind of file. Case and namespaces don't matter, so `x:Key` is a `key`
@@ -91,6 +95,8 @@
 - Where suspected values overlap, each is reported, unless another inside it scores as much. The
   inner one then stands for it.
 - An excerpt also hides values that had 30 points in their favor, even if they aren't suspected.
+  That leaves out a string with a plain name or none, if it has a setting such as `\ntoken=…` whose
+  name counts for more without the escape's letter. The values in it are still hidden.
 - The escapes that aren't part of a long run are JSON's, including `\/` and `\u00e9`, and those like
   `\x1b`. After any other backslash, and after `\\`, a run begins at once. Runs aren't hidden in a
   file's name or an exemption's reason.

@@ -1,12 +1,13 @@
 // Works out what a name, such as `dbPassword` or `SHA256_SUM`, says about its value.
 
-pub table Meaning | is_credential: Bool {
-  secret          | true   // The value is a credential, whatever it looks like: `password`.
-  credential      | true   // It often is, but the word has other uses: `token`.
-  hint            | false  // It may be: `key`.
-  checksum        | false
-  public          | false  // It may be random, but it's meant to be seen: `client_id`.
-  plain           | false
+// A name with a higher `rank` does more to get its value suspected.
+pub table Meaning | is_credential: Bool | rank: Int {
+  secret          | true                | 5  // The value is a credential, whatever it looks like: `password`.
+  credential      | true                | 4  // It often is, but the word has other uses: `token`.
+  hint            | false               | 3  // It may be: `key`.
+  checksum        | false               | 0
+  public          | false               | 1  // It may be random, but it's meant to be seen: `client_id`.
+  plain           | false               | 2
 }
 
 // Makes a set of the words in a text, for looking up the results of `words`.

@@ -987,24 +987,32 @@ const drawn_names: List<Text> = [
   "rev", "host",
 ]
 
-test "a name after an escape scores at least what it would after a space" (
-  binding: Binding,
-  sequel: Sequel,
-  name_pick: u8,
-) {
-  name = drawn_names[Int(name_pick) % drawn_names.size]
+fn expect_as_after_space(name: Str, binding: Binding, sequel: Sequel) {
   for frame in text_frames {
     for escape in [`\n`, `\r`, `\t`, `\\n`] {
       for value in scored_values {
         setting = binding.text.replace("NAME", name).replace("VALUE", value) + sequel.text
-        [plain, spaced] = ["", " "].map(gap => frame.line.replace("TEXT", escape + gap + setting))
-          else panic("there are two")
+        plain = frame.line.replace("TEXT", escape + setting)
+        spaced = frame.line.replace("TEXT", "{escape} {setting}")
         least = score_in(Source { name: frame.file, text: spaced.bytes }) else continue
         score = score_in(Source { name: frame.file, text: copy plain.bytes }) else 0
         expect (frame.file, plain, score >= least) == (frame.file, plain, true)
       }
     }
   }
+}
+
+test "a name after an escape scores at least what it would after a space" (
+  binding: Binding,
+  sequel: Sequel,
+  name_pick: u8,
+) {
+  expect_as_after_space(drawn_names[Int(name_pick) % drawn_names.size], binding, sequel)
+}
+
+test "even if it's only a word nearby, or would count for less without the escape's letter" {
+  expect_as_after_space("auth_url", :call, :nothing)
+  expect_as_after_space("id", :default, :next_line)
 }
 
 test "after a line break in a string, a setting's value ends at the next one" (sequel: Sequel) {
