@@ -1684,6 +1684,40 @@ test "a name may come straight after an escaped line break" with scenarios {
   })
 }
 
+test "a hint only has four characters from each end of a value of 16 or more" with scenarios {
+  code = """
+    password = "Summer24!"
+    password = "Größe-marmot-77"
+    password = "Granite-otter-88"
+
+    """
+  expected = """
+    Finding 1: score 85, in 1 place
+      It looks like S…!
+      +55 its name says that it's a secret
+      +30 it mixes both cases, digits and symbols
+      a.py:1:13: password = "********"
+
+    Finding 2: score 70, in 1 place
+      It looks like G…7
+      +55 its name says that it's a secret
+      +15 it mixes letters and digits
+      a.py:2:13: password = "********"
+
+    Finding 3: score 70, in 1 place
+      It looks like Gran…r-88
+      +55 its name says that it's a secret
+      +15 it mixes letters and digits
+      a.py:3:13: password = "********"
+
+    Checked 1 file, and found 3 suspected values.
+
+    """
+  with_files([("a.py", code)], () => {
+    expect run_command("--hints") == CommandResult { exit_code: 1, stdout: expected }
+  })
+}
+
 // The rest of this file compares the program with a model, on generated projects.
 
 // Some of these contain or overlap each other, and some have quotes or bytes beyond ASCII.
