@@ -1,11 +1,10 @@
 # Notes
 
 ## Open questions about the spec
-- **How much a hint may show of a short password.** Four characters from each end would be all of a
-  value of eight or fewer, so rule 1 wins, and it shows one from each end, as in `h…2`. From nine up
-  it shows the four and four that were asked for, so `swor…sh42` leaves little to guess, and hints
-  of related passwords may fill each other's gaps. The other choice is to show at most half of any
-  value, which changes the hints of those under 16 characters.
+- **Should other escapes count in a key's body?** Only `\/`, `\u002B` and `\u003D` were asked for, and
+  findings were to stay the same on other input. So a short key that writes `/` as `\u002F`, or `+` as
+  `&#43;`, can still pass. If another finding is on its line, pieces of it under 24 characters can
+  show, although no excerpt was to show any of a key's body. Reading those escapes would mend both.
 
 ## Rules that must always hold
 1. No suspected value appears in full in anything that the checker prints: not in a line shown for
@@ -35,6 +34,7 @@
 14. No excerpt shows any part of the body of a private key that was found, or of a run of 24 or more
     ASCII letters, digits, `+` and `/` that has both a letter and a digit in the whole line.
 15. Declaring the start of a token never clears the whole token, where README.md says that it ends.
+16. A hint shows at most one character from each end of a value that has under 16.
 
 ## Other rules
 - "Any output" is meant literally. If a password is `admin`, that word is hidden in file names and

@@ -32,7 +32,7 @@ one more line of each finding, and changes nothing else, so excerpts keep their 
 
     $ stray demo --hints
     Finding 1: score 70, in 2 places
-      It looks like swor…sh42
+      It looks like s…2
       +55 its name says that it's a secret
       +15 it mixes letters and digits
       demo/settings.py:1:13: password = "********"
@@ -41,13 +41,14 @@ one more line of each finding, and changes nothing else, so excerpts keep their 
 
     Checked 2 files, and found 1 suspected value.
 
-A hint has four characters from each end, which is most of a password like that one. So take care
-who sees such a report. A tab is shown as a space, and a control character or a byte that isn't
-UTF-8 as `�`. A private key has no hint, and nor do the places under `Exempted`.
+A value of 16 characters or more shows four from each end, as in `ghp_…9xQ2`, and a shorter one shows
+one. That may still help someone to guess a password, so take care who sees such a report. A tab is
+shown as a space, and a control character or a byte that isn't UTF-8 as `�`. A private key has no
+hint, and nor do the places under `Exempted`.
 
 No hint shows a whole value:
-- A value of eight characters or fewer shows one from each end, as in `h…2`. So does one whose ends
-  would spell another suspected value, as `Pass…1234` would if `Pass1234` is a password too.
+- A long value only shows one from each end too if its ends would spell another suspected value, as
+  `Pass…1234` would if `Pass1234` is a password.
 - If even those two would be a whole value, the hint is only `…`.
 - Another suspected value that's inside a hint is masked, as in `********…rmot`.
 
@@ -242,8 +243,10 @@ These are the rules:
   tested that a mask covers all of a value, even one that has a tab or is at the cut end of an
   excerpt, and that the rest of the text survives.
 - **A hint never spells out a value.** It's made of its value's start and end, which don't spell
-  another suspected value across the `…`. It leaves out at least a byte, but that may be easy to
-  guess. How many characters it shows, and how, is only tested.
+  another suspected value across the `…`. It has at most four characters from each end, and at most
+  one if the value has under 16. It leaves out at least one, but that may be easy to guess. Telling
+  where a character begins is only tested. So is it that a hint has no fewer than it may, and how
+  they're shown.
 - **A hint adds just one line to its finding,** straight under the heading, and only with `--hints`.
   Every finding then has one, unless its value was found to be a private key. Finding those keys is
   only tested, and so is it that the rest of the report stays the same.

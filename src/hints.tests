@@ -6,12 +6,14 @@ fn shown(value: [u8], others: [Str] = []) -> Text {
 }
 
 test "a hint has four characters from each end, whatever their size" {
-  expect shown("swordfish") == "swor…fish"
+  expect shown("swordfish-or-cod") == "swor…-cod"
   expect shown("Größe-Granite-77-pässwört") == "Größ…wört"
-  expect shown("🔑密äa-aä密🔑") == "🔑密äa…aä密🔑"
+  expect shown("🔑密äa-Granite-aä密🔑") == "🔑密äa…aä密🔑"
 }
 
-test "it has fewer if those would be the whole value" {
+test "it has fewer if the value has under 16" {
+  expect shown("swordfish-or-ox") == "s…x"
+  expect shown("Größe-marmot-77") == "G…7"
   expect shown("hunter22") == "h…2"
   expect shown("abcd") == "a…d"
   expect shown("äöüßäöüß") == "ä…ß"
@@ -20,13 +22,13 @@ test "it has fewer if those would be the whole value" {
 }
 
 test "or if they'd spell another value" {
-  expect shown("Password1234", [each("Pass1234", "ss12", "s1234", "Pass1")]) == "P…4"
-  expect shown("密-Granite-码", ["-Gra", "aite", "密-Grte-码", "密码"]) == "…"
-  expect shown("Password1234", [each("Password", "word1234", "Pass12345")]) == "Pass…1234"
+  expect shown("Password-for-1234", [each("Pass1234", "ss12", "s1234", "Pass1")]) == "P…4"
+  expect shown("密-Granite-Granite-码", ["-Gra", "aite", "密-Grte-码", "密码"]) == "…"
+  expect shown("Password-word1234", [each("Password", "word1234", "Pass12345")]) == "Pass…1234"
 }
 
 test "a character that's cut short counts once, as it's shown once" {
-  value = concat([[0xe2, 0x82], "abc-def", [0xf0, 0x9f, 0x94]])
+  value = concat([[0xe2, 0x82], "abc-Granite-def", [0xf0, 0x9f, 0x94]])
   expect shown(value) == "\u{fffd}abc…def\u{fffd}"
 }
 
@@ -48,7 +50,7 @@ test "a hint matches a model that decodes the value first" (pieces: List<Piece>)
   chars = value.utf8_lossy().char_list().map(char => "{char}")
   count = match chars.size {
     0..=2 => 0
-    3..=8 => 1
+    3..=15 => 1
     else => 4
   }
 

@@ -1446,7 +1446,7 @@ test "two values at one place each have their own hint" with scenarios {
         (hints_in(part).join(","), part.contains("It's on a removed or unchanged line"))
       })
 
-    expect findings.first_items(2).sorted() == [("hunt…2000", false), ("h…2", true)]
+    expect findings.first_items(2).sorted() == [("h…0", false), ("h…2", true)]
   })
 }
 
@@ -1460,10 +1460,10 @@ test "a hint shows odd characters as an excerpt does" with scenarios {
 test "a hint doesn't give away a short password, or another finding's" with scenarios {
   (passwords, expected) = each(
     ("hunter22", "h…2"),
-    ("Pass1234,Password1234", "P…4,P…4"),
+    ("Pass1234,Password-for-1234", "P…4,P…4"),
     ("k7q2,k7q2-Granite-marmot", "********…rmot,k…2"),
     ("k\tq2,Granite-marmot-k\tq2", "Gran…********,k…2"),
-    ("k\tq2…w9z4", "********"),
+    ("k\tq2…w9z4,k\tq2-Granite-w9z4", "********,k…4"),
   )
   text = passwords.split(',').map(password => "password = \"{password}\"\n").join("")
   with_files([("a", text)], () => {
@@ -1723,10 +1723,10 @@ test "a hint only has four characters from each end of a value of 16 or more" wi
 // Some of these contain or overlap each other, and some have quotes or bytes beyond ASCII.
 table Value   | text: Str                        | hint: Str {
   short       | "hunter2"                        | "h…2"
-  long        | "hunter2000"                     | "hunt…2000"
-  overlapping | "2000miles"                      | "2000…iles"
+  long        | "hunter2000"                     | "h…0"
+  overlapping | "2000miles"                      | "2…s"
   token       | "ghp_q7Zk2LmX9vRt4Bw8NcY3pHs6Jd" | "ghp_…s6Jd"
-  foreign     | "mot-de-päss'é"                  | "mot-…ss'é"
+  foreign     | "mot-de-päss'é"                  | "m…é"
 }
 
 // A line is `before`, a value and `after`. `assigns` says whether that makes the value suspected.
