@@ -1718,6 +1718,27 @@ test "a hint only has four characters from each end of a value of 16 or more" wi
   })
 }
 
+test "a short variable may be followed by a command" with scenarios {
+  script = """
+    PASSWORD=$1; shift
+    export PASSWORD=$PW; psql
+    PASSWORD=ab;cd77x9
+
+    """
+  expected = """
+    Finding 1: score 70, in 1 place
+      +55 its name says that it's a secret
+      +15 it mixes letters and digits
+      a.sh:3:10: PASSWORD=********
+
+    Checked 1 file, and found 1 suspected value.
+
+    """
+  with_files([("a.sh", script)], () => {
+    expect run_command("") == CommandResult { exit_code: 1, stdout: expected }
+  })
+}
+
 // The rest of this file compares the program with a model, on generated projects.
 
 // Some of these contain or overlap each other, and some have quotes or bytes beyond ASCII.
