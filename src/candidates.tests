@@ -36,7 +36,16 @@ test "quotes inside a value don't end it" {
 }
 
 test "a sign doesn't end a value if it's escaped or quoted, or would leave under four bytes" {
-  value = each(`hunter\;2`, `1'hunter;2'`, "hun;ter2;x", "hun|ter2", "abc && run")
+  value = each(
+    `hunter\;2`,
+    `1'hunter;2'`,
+    "$;x9",
+    "$!;x9",
+    "a$b;x9",
+    "hun;ter2;x",
+    "hun|ter2",
+    "abc && run",
+  )
   expect named(:shell, "PASSWORD={value}") == [value]
   expect named(:shell, "PASSWORD=$'hunter;2'") == ["hunter;2"]
   expect named(:shell, `run "--password=hunter|2"`) == ["hunter|2"]

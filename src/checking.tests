@@ -44,6 +44,11 @@ test "an excerpt hides a value that's only doubtful with the command after it" {
   expect places([text])[0].cut(' ').1 == "{lead}mode=******** ; use ********"
 }
 
+test "and what follows a variable, however short that is" {
+  text = "#!/bin/sh\nPASSWORD={each("$PW", "$PWD1")}{each(";", "")} use hunter2\npassword: hunter2"
+  expect places([text])[0].cut(' ').1 == "PASSWORD=********"
+}
+
 test "but not an ordinary value before a command" {
   expect places(["#!/bin/sh\nMODE=debug;run --password=hunter2"])
     == ["f1:2:27 MODE=debug;run --password=********"]

@@ -104,6 +104,20 @@ test "a variable or an obvious placeholder isn't flagged" {
   for frame in frames { expect flagged(frame.holding(value)) == [] }
 }
 
+test "however short a variable is, its line is read as it is with a longer one" {
+  (short, long) = each(("$P", "$PWD1"), ("$PW", "$PWD1"), ("$_a", "$_abc"), ("$1", "$1234"))
+  others = frames_of([
+    ("deploy.sh", "PASSWORD=VALUE ./run"),
+    ("deploy.sh", "PASSWORD=VALUE\t./run"),
+    ("deploy.sh", "PASSWORD = VALUE ; shift"),
+    (".env", "PASSWORD=VALUE;x9"),
+  ])
+  for frame in frames + others {
+    expect (frame.line, flagged(frame.holding(short)))
+      == (frame.line, flagged(frame.holding(long)).map(value => value.replace(long, short)))
+  }
+}
+
 // Returns the source with the text added to the end of its last line that has `part` in it.
 fn extended(source: Source, part: Str, added: Str) -> Source {
   (front, some(back)) = source.text.cut_last_bytes(part) else panic("the part is there")
