@@ -3,6 +3,7 @@
 import ./bindings
 import ./defaults
 import ./delimited
+import ./discounts
 import ./elements
 import ./endings { Layout }
 import ./escapes
@@ -387,7 +388,8 @@ pub fn Line.rest_of_setting(self, start: Size, layout: Layout) -> Span {
 // In a shell's `KEY=abc ./run`, the value ends at the space. It's only a guess that this is one.
 fn Line.setting_value(self, rest: Span, layout: Layout) -> Span {
   word = layout.word_from(rest.start, blanks)
-  is_one_word = @text[rest.start - 1] == '=' and 4 <= word.size() < rest.size()
+  may_be_whole = word.size() >= 4 or discounts.is_shell_variable(word.of(@text))
+  is_one_word = @text[rest.start - 1] == '=' and may_be_whole and word.size() < rest.size()
   if is_one_word { word } else { rest }
 }
 

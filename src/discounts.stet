@@ -32,6 +32,11 @@ fn is_variable(text: [u8]) -> Bool {
     and (text.has('_') or not randomness.is_random(text))
 }
 
+// Returns whether the value is only a `$` and a name or a number.
+pub fn is_shell_variable(value: [u8]) -> Bool {
+  value.strip_prefix("$") is some(name) and not name.is_empty() and is_variable(name)
+}
+
 fn between(text: [u8], opener: [u8], closer: [u8]) -> [u8]? {
   from text
 

@@ -178,7 +178,7 @@ pub fn Layout.before_command(self, value: Span) -> Span {
   while at < value.end {
     if @is_command_sign(at) {
       kept = @text[value.start..at].trim_end()
-      if not value_set.can_hold(kept) { break }
+      if not value_set.can_hold(kept) and not discounts.is_shell_variable(kept) { break }
       return Span { start: value.start, end: value.start + kept.size }
     }
 
