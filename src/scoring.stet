@@ -46,6 +46,7 @@ fn name_reason(line: [u8], candidate: Candidate) -> Reason? {
 // An escape's letter may have run into the value's name, or into the word that's in a name's place.
 fn mentions_credential(nearby: [u8], name: [u8]) -> Bool {
   if names.mentions_credential(nearby) { return true }
+  if not nearby.has('\\') { return false }
   word = if name.is_empty() { bindings.last_word(nearby) } else { name }
   bindings.follows_escape(nearby, word) and names.mentions_credential(word)
 }

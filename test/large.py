@@ -56,10 +56,10 @@ for number, piece in enumerate(["a=", '"', "\\", "a: ", "://a:b", "sk-", '"# str
 assert check("lines", 0) == "Checked 7 files, and found 0 suspected values.\n"
 
 # In a script, each sign ends one value and lets another begin, all in the same word.
-for number, piece in enumerate(["a=abcd|", "a=ab|pw=null|", "pw=null>", "{{"]):
+for number, piece in enumerate(["a=abcd|", "a=ab|pw=null|", "pw=null>", "{{", "a=$a|pw=$1|"]):
     write(f"scripts/{number}.sh", "run -" + piece * (1_000_000 // len(piece)))
     write(f"scripts/{number}.bash", "mode=" + piece * (1_000_000 // len(piece)))
-assert check("scripts", 0) == "Checked 8 files, and found 0 suspected values.\n"
+assert check("scripts", 0) == "Checked 10 files, and found 0 suspected values.\n"
 
 # References may nest or follow each other without end, and may never close.
 write("references/nested.sh", "run " + "pw=$( " * 150_000 + ")" * 150_000)
@@ -95,6 +95,21 @@ raised = "".join(finding.split("It also appears at:")[0] for finding in report.s
 names = re.findall(r"syntax/(\S+?):", raised)
 assert sorted(names) == ["db_password.txt", "default.sh", "element.xml", "mapping.yml", "quoted.sh"]
 assert hints_added(check("syntax", 1, "--hints"), report) == ["marm…t77&", "m…7"]
+
+# Escapes, and the signs in a token, may repeat without end too.
+pieces = ["\\n", "\\\\", "\\npw=ab", "\\ntoken=$(", "\\n://a:b", "<a>\\n</a>", "'\\nkey='"]
+for number, piece in enumerate(pieces):
+    text = '"\\npw=$A\\n' + piece * (1_000_000 // len(piece)) + '"'
+    write(f"escapes/{number}.json", text)
+    write(f"escapes/{number}.sh", text)
+assert check("escapes", 0) == "Checked 14 files, and found 0 suspected values.\n"
+
+body = "Kx7Lm2Vp9Tz4Wn6Yc8Hd\\/3Bf5Gu1Jr0NsQa5Rt8UbZq\\u002Fx7\\n"
+write("signs/key.json", '"-----BEGIN PRIVATE KEY-----\\n' + body * 20_000 + '"')
+write("signs/bearer.txt", "use Bearer " + "Kx7:Lm2!" * 125_000 + "Vp9")
+write("signs/webhook.txt", "use whsec_" + "Kx7Lm2Vp9Tz4Wn6Yc8Hd/" * 50_000 + "=")
+report = check("signs", 1)
+assert report.count("Finding ") == 3 and not re.search("Kx7|Lm2|x7", report)
 
 
 def check_patch(text, exit_code, *options):
