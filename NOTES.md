@@ -1,10 +1,11 @@
 # Notes
 
 ## Open questions about the spec
-- **Should other escapes count in a key's body?** Only `\/`, `\u002B` and `\u003D` were asked for, and
-  findings were to stay the same on other input. So a short key that writes `/` as `\u002F`, or `+` as
-  `&#43;`, can still pass. If another finding is on its line, pieces of it under 24 characters can
-  show, although no excerpt was to show any of a key's body. Reading those escapes would mend both.
+- **Should other escapes count in a key's body?** Only `\/`, `\u002B` and `\u003D` were asked for,
+  and findings were to stay the same on other input. So a short key that writes `/` as `\u002F`, or
+  `+` as `&#43;`, can still pass. If another finding is on its line, pieces of it under 24
+  characters can show, although no excerpt was to show any of a key's body. Reading those escapes
+  would mend both.
 
 ## Rules that must always hold
 1. No suspected value appears in full in anything that the checker prints: not in a line shown for
@@ -29,8 +30,8 @@
 11. A new file whose text is in a patch has the same findings, lines and columns as on disk.
 12. A removed or unchanged line is never a place, so a change that only deletes a password passes.
     The value is still suspected, and is flagged where an added line, a message or a file has it.
-13. `--hints` only adds a line under a finding's heading, and none for a private key. The rest of the
-    report and the exit code are the same as without it.
+13. `--hints` only adds a line under a finding's heading, and none for a private key. The rest of
+    the report and the exit code are the same as without it.
 14. No excerpt shows any part of the body of a private key that was found, or of a run of 24 or more
     ASCII letters, digits, `+` and `/` that has both a letter and a digit in the whole line.
 15. Declaring the start of a token never clears the whole token, where README.md says that it ends.
@@ -71,11 +72,13 @@
   quotes, the matching bracket has to be in quotes too.
 - In JSON, a `\n` or `\r` in a string ends a value as the end of a line would. So a `,`, `;` or `\`
   before it is left out, and a bracket or a URL's `@` after it closes nothing. An element's value is
-  its first line that isn't blank. An excerpt still hides a setting's later lines.
+  its first line that isn't blank, but a value below its name, as in `"password: |\n  abcd"`, is
+  missed. An excerpt still hides a setting's later lines.
 - A value whose name is straight after `\n`, `\r` or `\t` scores at least what it would with a space
-  before the name. That includes `\\n`, as in a notebook's code. In any file, such a value ends at its
-  string's next `\n` or `\r`, unless it has quotes of its own. Where a value has no name, the word
-  just before it is read in that way too. Any other word that's near it keeps the escape's letter.
+  before the name. That includes `\\n`, as in a notebook's code. In any file, such a value ends at
+  its string's next `\n` or `\r`, unless it has quotes of its own. Where a value has no name, the
+  word just before it is read in that way too. Any other word that's near it keeps the escape's
+  letter.
 - A default that has a reference in it, or is a sentence with a digit, isn't taken whole. Its first
   word is still scored by its variable's name, so `${PW:-abc1 $(date)}` gives `abc1`.
 - Elements are read in every kind of file. Case and namespaces don't matter, so `x:Key` is a `key`
@@ -91,6 +94,7 @@
   or `;name=` after a host or a port, so `//bob:1234?a=b@host` has no password. If the user's name
   is like a credential's, the excerpt may hide the host and the path too. A password with a `/` in
   it is only found after such a name, and gets no points for being in a URL.
+- A `:` inside a token after `Bearer` gives no name a value, so `Bearer token:abc123` is one value.
 - A `whsec_` token ends after its first `=` signs, even if a letter follows them.
 - Where suspected values overlap, each is reported, unless another inside it scores as much. The
   inner one then stands for it.

@@ -22,9 +22,10 @@ Build it with `stet build`, which writes tmp/main, and put that on your PATH as 
 Name any files and folders, or none for the current folder. The exit code is 0 if all is well, 1 if
 there's something to mend, and 2 if the check is incomplete or the command line is wrong.
 
-An excerpt also masks each run of 24 or more ASCII letters, digits, `+` and `/` that has both a letter
-and a digit, such as the secret key after an AWS key's ID. A URL's `//` and an escape such as `\n`
-aren't part of a run. That makes no finding, and **a shorter secret beside a finding may still show.**
+An excerpt also masks each run of 24 or more ASCII letters, digits, `+` and `/` that has both a
+letter and a digit, such as the secret key after an AWS key's ID. A URL's `//` and an escape such as
+`\n` aren't part of a run. That makes no finding, and **a shorter secret beside a finding may still
+show.**
 
 ## Telling which credential to revoke
 A provider's console lists tokens by their first and last few characters. `--hints` shows those on
@@ -41,10 +42,10 @@ one more line of each finding, and changes nothing else, so excerpts keep their 
 
     Checked 2 files, and found 1 suspected value.
 
-A value of 16 characters or more shows four from each end, as in `ghp_…9xQ2`, and a shorter one shows
-one. That may still help someone to guess a password, so take care who sees such a report. A tab is
-shown as a space, and a control character or a byte that isn't UTF-8 as `�`. A private key has no
-hint, and nor do the places under `Exempted`.
+A value of 16 characters or more shows four from each end, as in `ghp_…9xQ2`, and a shorter one
+shows one. That may still help someone to guess a password, so take care who sees such a report. A
+tab is shown as a space, and a control character or a byte that isn't UTF-8 as `�`. A private key
+has no hint, and nor do the places under `Exempted`.
 
 No hint shows a whole value:
 - A long value only shows one from each end too if its ends would spell another suspected value, as
@@ -142,8 +143,8 @@ Where a value has two names, the one that gives more decides, even if the other 
 harmless. So a long random value is flagged in `<string name="client_id">` or `CHECKSUM=${1:-…}`,
 although it passes as `client_id = …`.
 
-A name straight after `\n`, `\r` or `\t`, as in `"[default]\napi_key=…"`, is read with that letter or
-without it, whichever gives more.
+A name straight after `\n`, `\r` or `\t`, as in `"[default]\napi_key=…"`, is read with that letter
+or without it, whichever gives more.
 
 A private key is reported, declared and exempted by its first line of base64, or for OpenSSH its
 second. Keys that share that line, as DH keys may, are one finding, and declaring one clears them
@@ -183,9 +184,10 @@ value without quotes ends like this:
   setting's name or a variable's, whichever gives more.
 - **An element's text** is a value if the element opens and closes on one line, without any CDATA
   wrapper. It's scored by the element's name or its `name` or `key` attribute, whichever gives more.
-- **In a file whose name ends in `.yml` or `.yaml`,** an anchor such as `&pw` isn't part of the value
-  that follows it. In a mapping in braces on one line, a value ends at `,` or `}`, and is scored as
-  it would be on a line of its own. Outside braces, `password: [REDACTED], x9` is one value.
+- **In a file whose name ends in `.yml` or `.yaml`,** an anchor such as `&pw` isn't part of the
+  value that follows it. In a mapping in braces on one line, a value ends at `,` or `}`, and is
+  scored as it would be on a line of its own. Outside braces, `password: [REDACTED], x9` is one
+  value.
 - **In a file whose name ends in `.json` or `.ipynb`,** a `\n` or `\r` in a string ends a value, as
   in `"PASSWORD=[REDACTED]\n"`. `\\n` is a backslash and a letter, and ends no setting.
 - **A word that's alone in a file** such as db_password.txt is the value, whatever signs it has
@@ -201,9 +203,9 @@ value without quotes ends like this:
 - **In other files,** such a value also ends at a `;` that has a space or a tab after it. So
   `PASSWORD=sword;fish42` in a .env file is one value.
 
-Those last two rules don't apply if they'd leave fewer than four bytes, unless those are a `$` with a
-name or a digit, as in `PASSWORD=$1; shift`. Where one of them ends a value, the excerpt hides what
-follows too, since it may belong to the password.
+Those last two rules don't apply if they'd leave fewer than four bytes, unless those are a `$` with
+a name or a digit, as in `PASSWORD=$1; shift`. Where one of them ends a value, the excerpt hides
+what follows too, since it may belong to the password.
 
 Elsewhere, as in a sentence, where a value ends is a guess. There, and in the middle of a command,
 it's taken to end at a space, a quote, a backslash or punctuation such as `,`, `;` or `&` at the
@@ -291,7 +293,8 @@ The compiler also checks that no code can change a file, use the network or run 
 
 ## What's only tested
 Besides what's named above: where a value ends, encodings, telling a binary file from text, the
-patterns of `--exclude`, and what an excerpt hides beyond the suspected values themselves.
+patterns of `--exclude`, and what an excerpt hides beyond the suspected values themselves. That
+includes long runs and the rest of a private key's body.
 
 Generated passwords are planted in many kinds of line, and have to come back exactly. Exempting such
 a line has to leave the repeats flagged. Generated keys are planted too. Declaring one has to clear
@@ -300,6 +303,12 @@ text, a string with a prefix and a value in YAML each have to score what a plain
 reports, with hints and without, masking, the characters of a hint and the walk through a folder are
 each compared with a model, on generated input. One test fails each call of the disk in turn, and
 the built program is run on a project of 40 MB.
+
+Generated private keys are written in each of JSON's ways, and no excerpt may have a character of
+their bodies. Generated tokens with signs in them have to be masked whole, and stay flagged
+whichever start of them is declared. The long runs that an excerpt hides are compared with those
+that a generated line was built from. A name after an escape has to score as much as it does after a
+space.
 
 A generated file has to have the same places in a patch as on disk, and the report on a generated
 log with entries is compared with a model. The built program is run on what git prints for a random

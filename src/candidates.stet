@@ -302,8 +302,7 @@ fn Line.setting_candidates(self, at: Size, name: List<u8>, layout: Layout) -> Li
     return [Candidate { value: layout.before_remark(labeled), extent, name }]
   }
 
-  // What follows a value may be the rest of a password, even if the value is too short to be
-  // scored.
+  // What follows a value may be the rest of a password, even if the value is too short to score.
   own = Candidate { value: layout.before_command(whole), extent, name }
   is_scored = value_set.can_hold(whole.of(@text))
   longer = if is_scored { whole } else { layout.before_closing_quote(rest) }

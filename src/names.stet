@@ -1,12 +1,14 @@
 // Works out what a name, such as `dbPassword` or `SHA256_SUM`, says about its value.
 
-// A name with a higher `rank` does more to get its value suspected.
+// A `secret` is a credential, whatever it looks like: `password`. A `credential` often is, but the
+// word has other uses: `token`. A `hint` may be: `key`. What's `public` may be random, but it's
+// meant to be seen: `client_id`. A name with a higher `rank` does more to get its value suspected.
 pub table Meaning | is_credential: Bool | rank: Int {
-  secret          | true                | 5  // The value is a credential, whatever it looks like: `password`.
-  credential      | true                | 4  // It often is, but the word has other uses: `token`.
-  hint            | false               | 3  // It may be: `key`.
+  secret          | true                | 5
+  credential      | true                | 4
+  hint            | false               | 3
   checksum        | false               | 0
-  public          | false               | 1  // It may be random, but it's meant to be seen: `client_id`.
+  public          | false               | 1
   plain           | false               | 2
 }
 

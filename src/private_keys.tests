@@ -5,8 +5,7 @@ import ./checking { Source }
 // Nothing else in these files has a capital Q or Z, or a digit, so an excerpt mustn't either.
 const body_symbols = "QZ0123456789"
 
-// A short key has just one line. About a quarter of the characters are signs, even at a line's
-// ends.
+// A short key has just one line. About a quarter of the characters are signs.
 data Body { extra_size: u8, seed: u64 }
 
 fn Body.text(self) -> Text {
