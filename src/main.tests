@@ -1739,6 +1739,215 @@ test "a short variable may be followed by a command" with scenarios {
   })
 }
 
+test "a folder's report leaves out history and what's excluded, and hides a value in a file's name"
+    with scenarios {
+  files = [
+    (".git/config", "password = Heron55z3\n"),
+    ("app.py", "password = \"Marmot77x9\"\n"),
+    ("docs/Marmot77x9.txt", "Log in with Marmot77x9 today.\n"),
+    ("logo.png", "\0PNG password=Otter88y7\n"),
+    ("run.log", "password=Tulip42x7\n"),
+    ("vendor/lib.py", "password = \"Badger66w2\"\n"),
+  ]
+  expected = """
+    Finding 1: score 70, in 2 places
+      +55 its name says that it's a secret
+      +15 it mixes letters and digits
+      app.py:1:13: password = "********"
+      It also appears at:
+      docs/********.txt:1:13: Log in with ******** today.
+
+    Not checked
+      logo.png: a binary file
+
+    Checked 2 files, and found 1 suspected value.
+
+    """
+  with_files(files, () => {
+    expect run_command("--exclude vendor/ --exclude *.log")
+      == CommandResult { exit_code: 1, stdout: expected }
+  })
+}
+
+test "a missing path makes the check incomplete, and the others are still checked" with scenarios {
+  expected = """
+    Checked 1 file, and found 0 suspected values.
+    The check is incomplete: 1 path couldn't be read.
+
+    """
+  with_files([("app.py", "user = \"robert\"\n")], () => {
+    expect run_command("app.py gone.py") == CommandResult {
+      exit_code: 2,
+      stdout: expected,
+      stderr: "stray: can't read gone.py: no such file or folder\n",
+    }
+  })
+}
+
+test "an everyday password is hidden beside another finding, but isn't listed there"
+    with scenarios {
+  files = [
+    ("a.env", "DB_PASSWORD=postgres\n"),
+    ("b.sh", "psql -U postgres --password=Marmot77x9\n"),
+  ]
+  expected = """
+    Finding 1: score 70, in 1 place
+      +55 its name says that it's a secret
+      +15 it mixes letters and digits
+      b.sh:1:29: psql -U ******** --password=********
+
+    Finding 2: score 55, in 1 place
+      +55 its name says that it's a secret
+      a.env:1:13: DB_PASSWORD=********
+
+    Checked 2 files, and found 2 suspected values.
+
+    """
+  with_files(files, () => {
+    expect run_command("") == CommandResult { exit_code: 1, stdout: expected }
+  })
+}
+
+test "a public name, a checksum, a path and a sentence pass, but a random key doesn't"
+    with scenarios {
+  code = """
+    client_id = "Vx7pHs6JdE5gUa1FoK0iNc3YwB8tR4vm"
+    sha256 = "Qa5Rt8UbZq3Kx7Lm2Vp9Tz4Wn6Yc8Hd3"
+    password = "/run/secrets/db"
+    password = "Enter the password"
+    key = "k9xq2mzv7lp4w8rt"
+
+    """
+  expected = """
+    Finding 1: score 50, in 1 place
+      +20 its name hints at a credential
+      +30 it looks random
+      a.py:5:8: key = "********"
+
+    Checked 1 file, and found 1 suspected value.
+
+    """
+  with_files([("a.py", code)], () => {
+    expect run_command("") == CommandResult { exit_code: 1, stdout: expected }
+  })
+}
+
+test "a value may follow ENV, be below its name or be in a long string, but isn't a variable"
+    with scenarios {
+  files = [
+    ("Dockerfile", "ENV DB_PASSWORD Marmot77x9\n"),
+    ("app.yml", "password:\n  Otter88y7\n"),
+    ("app.py", "env = '''\nAPI_KEY=Tulip42x7\n'''\npassword = other_value2\n"),
+  ]
+  expected = """
+    Finding 1: score 70, in 1 place
+      +55 its name says that it's a secret
+      +15 it mixes letters and digits
+      Dockerfile:1:17: ENV DB_PASSWORD ********
+
+    Finding 2: score 70, in 1 place
+      +55 its name says that it's a secret
+      +15 it mixes letters and digits
+      app.yml:2:3: ********
+
+    Finding 3: score 70, in 1 place
+      +55 its name says that it's a secret
+      +15 it mixes letters and digits
+      app.py:2:9: API_KEY=********
+
+    Checked 3 files, and found 3 suspected values.
+
+    """
+  with_files(files, () => {
+    expect run_command("Dockerfile app.yml app.py")
+      == CommandResult { exit_code: 1, stdout: expected }
+  })
+}
+
+test "a URL's port isn't a password, but one in its query or with a slash is" with scenarios {
+  script = """
+    curl http://auth:8080/login
+    curl https://db/a?password=Marmot77x9
+    git clone https://api_key:Otter88/y7@host/a
+
+    """
+  expected = """
+    Finding 1: score 70, in 1 place
+      +55 its name says that it's a secret
+      +15 it mixes letters and digits
+      a.sh:2:28: curl https://db/a?password=********
+
+    Finding 2: score 70, in 1 place
+      +55 its name says that it's a secret
+      +15 it mixes letters and digits
+      a.sh:3:27: git clone https://api_key:********
+
+    Checked 1 file, and found 2 suspected values.
+
+    """
+  with_files([("a.sh", script)], () => {
+    expect run_command("") == CommandResult { exit_code: 1, stdout: expected }
+  })
+}
+
+test "an escape's letter may be a name's own, and a doubled escape or a CR LF ends a value"
+    with scenarios {
+  files = [
+    ("a.py", "open(\"C:\\token=Marmot77x9\")\n"),
+    ("b.ipynb", "\"f.write(\\\"[default]\\\\napi_key=Otter88y7\\\")\"\n"),
+    ("c.json", "\"PASSWORD=Tulip42x7\\r\\nUSER=bob\"\n"),
+    ("notes.md", "Use Tulip42x7 today.\n"),
+  ]
+  expected = """
+    Finding 1: score 70, in 1 place
+      +55 its name says that it's a secret
+      +15 it mixes letters and digits
+      b.ipynb:1:32: "f.write(\\"[default]\\\\napi_key=********\\")"
+
+    Finding 2: score 70, in 2 places
+      +55 its name says that it's a secret
+      +15 it mixes letters and digits
+      c.json:1:11: "PASSWORD=********"
+      It also appears at:
+      notes.md:1:5: Use ******** today.
+
+    Finding 3: score 50, in 1 place
+      +35 its name is often used for credentials
+      +15 it mixes letters and digits
+      a.py:1:16: open("C:\\token=********")
+
+    Checked 4 files, and found 3 suspected values.
+
+    """
+  with_files(files, () => {
+    expect run_command("a.py b.ipynb c.json notes.md")
+      == CommandResult { exit_code: 1, stdout: expected }
+  })
+}
+
+test "a hint has one character from each end if four would spell another password" with scenarios {
+  expected = """
+    Finding 1: score 70, in 1 place
+      It looks like P…4
+      +55 its name says that it's a secret
+      +15 it mixes letters and digits
+      a.py:1:13: password = "********"
+
+    Finding 2: score 70, in 1 place
+      It looks like P…4
+      +55 its name says that it's a secret
+      +15 it mixes letters and digits
+      a.py:2:13: password = "********"
+
+    Checked 1 file, and found 2 suspected values.
+
+    """
+  files = [("a.py", "password = \"Pass-granite-marmot-1234\"\npassword = \"Pass1234\"\n")]
+  with_files(files, () => {
+    expect run_command("--hints") == CommandResult { exit_code: 1, stdout: expected }
+  })
+}
+
 // The rest of this file compares the program with a model, on generated projects.
 
 // Some of these contain or overlap each other, and some have quotes or bytes beyond ASCII.
