@@ -1,13 +1,12 @@
 // Finds the name that a value is given to, by reading backward from the value. One set of rules
 // serves all languages, so it's a good guess and not a parse.
+import ./byte_sets { base64_digits, blanks, quote_marks }
 import ./names
 import ./randomness
 
 pub const name_bytes = ascii_set_where(c => c.is_letter() or c.is_digit() or c is '_' | '-' | '.')
 const punctuation_to_skip = ascii_set(" \t\n\"'`\\])&*@")
-const base64 = ascii_set_where(c => c.is_letter() or c.is_digit() or c is '+' | '/')
 const name_closers = ascii_set("\"'`\\])*")
-const quote_marks = ascii_set("\"'`")
 
 const string_prefixes = names.vocabulary("b r u f br rb")
 
@@ -87,7 +86,7 @@ fn Tail.ends_padded_key(self) -> Bool {
   }
 
   text = concat([@front, @word])
-  before = text.trim_end_chars(base64)
+  before = text.trim_end_chars(base64_digits)
   key = text[before.size..]
 
   // A name may come after a colon too, as in `note: db2Password= abc`, but seldom ends the line.
@@ -126,7 +125,7 @@ fn Tail.binds(self) -> Bool {
 
 // This rules out sentences, such as `wrong password "…"`.
 fn Tail.is_named_by_space(self) -> Bool {
-  is_first_on_line = @front.trim_end_chars(ascii_set(" \t")).last() is none | some('\n')
+  is_first_on_line = @front.trim_end_chars(blanks).last() is none | some('\n')
   is_in_capitals = not @word.any(byte => byte is 'a'..='z')
   @gap.first() is some(' ' | '\t')
     and not @gap.has('\n')

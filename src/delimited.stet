@@ -1,7 +1,9 @@
 // Most values without quotes are found by a guess. Here, those whose syntax says just where they
 // begin and end take the place of the guesses at them.
+import ./byte_sets { quote_marks }
 import ./candidates { Candidate }
 import ./names
+import ./quotes
 import ./spans { Span }
 
 pub data Delimited {
@@ -12,7 +14,8 @@ pub data Delimited {
 } where context_start <= start <= value.start
 
 // If a value begins with these, a guess may take them for part of the operator.
-const operator_bytes = ascii_set_where(c => not (c.is_letter() or c.is_digit() or "\"'`".has(c)))
+const operator_bytes =
+  ascii_set_where(c => not (c.is_letter() or c.is_digit() or quote_marks.has(c)))
 
 // Returns the candidates, with the delimited values in place of the guesses at them. Those guesses
 // are still hidden, in case the syntax isn't what it seems.
@@ -63,7 +66,7 @@ pub fn applied(line: [u8], take found: List<Candidate>, known: [Delimited]) -> L
 // it has quotes of its own.
 fn cut_short(line: [u8], guess: Span, sorted: [Span]) -> Span? {
   around = try sorted.get(sorted.partition_point(value => value.start <= guess.start) - 1)
-  is_quoted = line.get(guess.start - 1) is some('"' | '\'' | '`')
+  is_quoted = quotes.follows_quote(line, guess.start)
   if is_quoted or not (guess.start < around.end < guess.end) { return none }
   Span { start: guess.start, end: around.end }
 }

@@ -1,9 +1,9 @@
 // Finds the text of each element that opens and closes on one line.
+import ./byte_sets { blanks }
 import ./delimited { Delimited }
 import ./quotes
 import ./spans { Span }
 
-const blanks = ascii_set(" \t")
 const name_enders = ascii_set(" \t=/>\"'")
 const bare_value_enders = ascii_set(" \t>")
 const cdata_opener = "<![CDATA["

@@ -1,4 +1,5 @@
 // Finds what ends a value that has no quotes of its own, from the punctuation around it.
+import ./byte_sets { blanks }
 import ./candidates { Syntax }
 import ./discounts
 import ./escapes
@@ -7,7 +8,6 @@ import ./shapes { Shape }
 import ./spans { Span }
 import ./value_set
 
-const blanks = ascii_set(" \t")
 const shell_signs = ascii_set(";&|)>")
 const setting_starts = ascii_set(";?&\{")
 const not_in_user = ascii_set(" \t\"'`/<>:")

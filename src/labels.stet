@@ -1,8 +1,8 @@
 // Recognizes a label in Markdown, such as `**Password:**`, whose closing marks come after its
 // colon.
+import ./byte_sets { blanks }
 import ./spans { Span }
 
-const blanks = ascii_set(" \t")
 const marks = ascii_set("*_")
 
 // Returns whether a label and a blank come just before the position. The asterisks in

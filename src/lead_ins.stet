@@ -1,14 +1,13 @@
 // Recognizes a value that's only a declared placeholder with the text that leads up to it, as in
 // `API_KEY=…` and `**Password:** …`. Any other value that contains one may be a different password.
 import ./bindings
+import ./byte_sets { quote_marks }
 import ./candidates { Line }
 import ./labels
 import ./placeholders
 import ./reasons { Reason }
 import ./scoring { Suspect }
 import ./spans { Span }
-
-const quote_marks = ascii_set("\"'`")
 
 // These may end a placeholder's word. Without quotes, a `.` or a `!` may be part of a password.
 const after_bare_word = ascii_set(",;")

@@ -1,4 +1,5 @@
 // Finds the base64 that follows `-----BEGIN …-----`, which may take many lines or be part of one.
+import ./byte_sets { base64_digits }
 import ./exemptions
 import ./spans { Span }
 
@@ -9,13 +10,13 @@ pub type Role = key | rest_of_key | public
 // `extent` also has any scraps of the body beside the part, so a report hides all of it.
 pub data Part { span: Span, extent: Span, role: Role }
 
-const base64 = ascii_set_where(c => c.is_letter() or c.is_digit() or c is '+' | '/' | '=')
+const body_bytes = ascii_set_where(c => base64_digits.has(c) or c == '=')
 
 // JSON may write `/`, `+` and `=` as these after a backslash, or after several if it's in a string.
 const escaped_signs: List<Text> = ["/", "u002B", "u003D"]
 
 // Other escapes, such as `\x2B`, `&#43;` and `%3D`, aren't read, so they cut a line into scraps.
-const scrap_bytes = ascii_set_where(c => base64.has(c) or "\\&#;%".has(c))
+const scrap_bytes = ascii_set_where(c => body_bytes.has(c) or "\\&#;%".has(c))
 
 // Every line of a body but the last is longer than this, and words in code seldom are.
 const min_run_size = 40
@@ -40,7 +41,7 @@ type Block {
 
 // If the text begins with a character of base64, returns how many bytes it's written in.
 fn char_size(text: [u8]) -> Size? {
-  if base64.has(try text.first()) { return 1 }
+  if body_bytes.has(try text.first()) { return 1 }
   escaped = text.trim_start_chars("\\")
   sign = try escaped_signs.first_where(each => escaped.starts_with_no_case_ascii(each))
   text.size - escaped.size + sign.size

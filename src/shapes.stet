@@ -1,5 +1,6 @@
 // Finds credentials that give themselves away by their form, wherever they are in a line.
 import codec
+import ./byte_sets { base64_digits }
 import ./escapes
 import ./randomness
 import ./reasons { Reason }
@@ -47,7 +48,6 @@ const alphanumeric = ascii_set_where(c => c.is_letter() or c.is_digit())
 const not_alphanumeric = ascii_set_where(c => not alphanumeric.has(c))
 const token_bytes = ascii_set_where(c => alphanumeric.has(c) or "-_.~+/=".has(c))
 const inner_signs = ascii_set("!%|:")
-const base64 = ascii_set_where(c => alphanumeric.has(c) or "+/".has(c))
 const authority_enders = ascii_set(" \t\"'`/<>")
 pub const host_bytes = ascii_set_where(c => alphanumeric.has(c) or "-_.".has(c))
 
@@ -67,7 +67,7 @@ fn prefixed_tokens(line: [u8]) -> List<Shape> {
     next = start + prefix.text.size + rest[..size else rest.size].trim_end_chars(".").size
 
     // Another token may begin after a `/` or a `+`, so the search still goes on from `next`.
-    end = if prefix.is_base64 { line.skip(line.skip(next, base64), "=") } else { next }
+    end = if prefix.is_base64 { line.skip(line.skip(next, base64_digits), "=") } else { next }
     body = line[start + prefix.text.size..end]
     if body.size >= prefix.min_size and is_generated(body) {
       found.push(Shape { span: Span { start, end }, reason: :known_prefix(prefix.kind) })

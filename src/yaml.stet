@@ -1,10 +1,10 @@
 // Finds the values on a line of YAML that follow an anchor, or are in a mapping in braces.
+import ./byte_sets { blanks }
 import ./candidates { Line }
 import ./delimited { Delimited }
 import ./endings { Layout }
 import ./spans { Span }
 
-const blanks = ascii_set(" \t")
 const item_marks = ascii_set(" \t-#")  // A line that's commented out is read like any other.
 const collection_marks = ascii_set(",[]\{}")
 const anchor_enders = ascii_set(" \t,[]\{}")
