@@ -3,7 +3,7 @@
 part checking_terms
 
 import cores
-import ./candidates { Line, Syntax }
+import ./candidates { Line }
 import ./context
 import ./exemptions
 import ./hiding
@@ -14,6 +14,7 @@ import ./placeholders
 import ./reasons { Reason }
 import ./scoring { Assessment, Suspect }
 import ./spans { Span }
+import ./syntaxes { Syntax }
 import ./value_set { ValueSet }
 
 // `name` is what the report calls it.
@@ -32,7 +33,7 @@ pub data Portion {
   shared_below: Size = 0,
 }
 
-fn Source.syntax(self) -> Syntax { @portion?.syntax else candidates.syntax_of(@name, @text) }
+fn Source.syntax(self) -> Syntax { @portion?.syntax else syntaxes.syntax_of(@name, @text) }
 
 // Returns the file's name, if it has only one line.
 fn Source.whole_of(self) -> Str? {

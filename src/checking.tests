@@ -393,7 +393,7 @@ const fragments: List<Text> = [
 
 test "any jumble is checked, and each place is where its value is" (
   picks: List<u8>,
-  syntax: candidates.Syntax,
+  syntax: Syntax,
 ) {
   text = picks.map(pick => fragments[Int(pick) % fragments.size]).join("")
   name = match syntax {
@@ -429,7 +429,7 @@ fn version_of(picks: [u8], path: Str) -> Source {
   text = picks.map(pick => neighbors[Int(pick) % neighbors.size] + "\n").join("")
   portion = Portion {
     path,
-    syntax: candidates.syntax_of(path),
+    syntax: syntaxes.syntax_of(path),
     is_old: List.filled(picks.size, true),
   }
 

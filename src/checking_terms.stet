@@ -11,7 +11,7 @@ fn scored_on(source: Source, index: Int) -> List<Suspect> {
     text: lines[index],
     previous: lines.get(index - 1) else [],
     next: lines.get(index + 1) else [],
-    syntax: source.portion?.syntax else candidates.syntax_of(source.name, source.text),
+    syntax: source.portion?.syntax else syntaxes.syntax_of(source.name, source.text),
     whole_of: if has_other_lines { none } else { source.portion?.path else source.name },
   }
 

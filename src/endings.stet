@@ -1,11 +1,11 @@
 // Finds what ends a value that has no quotes of its own, from the punctuation around it.
 import ./byte_sets { blanks }
-import ./candidates { Syntax }
 import ./discounts
 import ./escapes
 import ./quotes
 import ./shapes { Shape }
 import ./spans { Span }
+import ./syntaxes { Syntax }
 import ./value_set
 
 const shell_signs = ascii_set(";&|)>")

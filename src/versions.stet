@@ -1,8 +1,8 @@
 // Turns what a patch shows of one version of a file into sources, decoded as they'd be from a disk.
-import ./candidates
 import ./checking { Portion, Source }
 import ./decoding
 import ./hunks { Side }
+import ./syntaxes
 
 // `sides` has one for each hunk.
 pub data Version { path: Text, sides: List<Side> = [] }
@@ -34,12 +34,12 @@ fn decoded(side: Side) -> (List<u8>, List<Bool>) {
 
 // Each hunk is a source of its own, since its first line doesn't follow the last one's.
 pub fn Version.sources(self, commit: Str) -> List<Source> {
-  var sources = List<Source>(), syntax = candidates.syntax_of(@path)
+  var sources = List<Source>(), syntax = syntaxes.syntax_of(@path)
   var lone_crs = 0  // These end a line here, but not for git.
   for side in @sides {
     if side.runs.is_empty() { continue }
     (text, is_old) = decoded(side)
-    if side.start == 1 { syntax = candidates.syntax_of(@path, text) }
+    if side.start == 1 { syntax = syntaxes.syntax_of(@path, text) }
     lines_above = side.start - 1 + lone_crs
     lone_crs += is_old.size - side.runs.sum(run => run.text.count(byte => byte == '\n'))
     is_whole = side.start == 1 and @sides.size == 1
