@@ -1,6 +1,7 @@
 // Finds the name that a value is given to, by reading backward from the value. One set of rules
 // serves all languages, so it's a good guess and not a parse.
 import ./byte_sets { base64_digits, blanks, quote_marks }
+import ./escapes
 import ./names
 import ./randomness
 
@@ -34,35 +35,32 @@ fn tail_of(text: [u8]) -> Tail {
   Tail { front: text[..start], word: text[start..end], gap: text[end..] }
 }
 
-// A letter after a backslash may be an escape's, as in `\napi_key`, or the word's, as in
-// `C:\token`. This leaves it out, unless the name counts for more with it.
+// A word's first letter may be an escape's, as in `\napi_key`, or its own, as in `C:\token`. This
+// leaves it out, unless the name counts for more with it.
+fn better_reading(word: [u8]) -> [u8] {
+  rest = word[1..]
+  is_weaker = rest.is_empty() or names.meaning(rest).rank < names.meaning(word).rank
+  if is_weaker or go_betweens.has(rest.lower_ascii()) { word } else { rest }
+}
+
 fn Tail.without_escape(self) -> Tail {
-  if not @front.ends_with("\\") or @word is not ['n' | 'r' | 't', _, ..] { return self }
-  word = @word[1..]
-  is_weaker = names.meaning(word).rank < names.meaning(@word).rank
-  if is_weaker or go_betweens.has(word.lower_ascii()) { self } else { Tail { ..self, word } }
+  if escapes.may_run_into(@front, @word) {
+    Tail { ..self, word: better_reading(@word) }
+  } else {
+    self
+  }
 }
 
 pub fn last_word(text: [u8]) -> [u8] { tail_of(text).without_escape().word }
 
-// Returns whether the text has this name straight after `\n`, `\r` or `\t`. The name may have kept
-// that letter.
-pub fn follows_escape(text: [u8], name: [u8]) -> Bool {
-  text.find_all_bytes("\\").any(at => {
-    text.get(at + 1) is some('n' | 'r' | 't')
-      and (text[at + 1..].starts_with(name) or text[at + 2..].starts_with(name))
-  })
-}
-
 // Returns whether the text has a setting such as `\ntoken=`, whose name only suggests a credential,
 // or suggests one more, without the escape's letter.
 pub fn has_escaped_setting(text: [u8]) -> Bool {
-  text.find_all_bytes("\\").any(at => {
-    end = text.skip(at + 1, name_bytes)
-    written = Tail { front: text[..at + 1], word: text[at + 1..end], gap: [] }
-    text.get(end) is some('=' | ':')
-      and names.meaning(written.without_escape().word).rank
-        > max(names.meaning(written.word).rank, names.Meaning.plain.rank)
+  escapes.any_from_letter(text, rest => {
+    word = rest[..rest.skip(0, name_bytes)]
+    rest.get(word.size) is some('=' | ':')
+      and names.meaning(better_reading(word)).rank
+        > max(names.meaning(word).rank, names.Meaning.plain.rank)
   })
 }
 

@@ -206,7 +206,7 @@ fn Line.unquoted_values(self, layout: Layout) -> List<Candidate> {
     if @syntax is not :code and (@follows_sole_name(at) or @is_continuation(at, layout)) {
       setting = @setting_candidates(at, name, layout)
       is_word_too =
-        bindings.follows_escape(@text[..at], name) and @may_gain_as_word(setting[0], layout)
+        escapes.has_name_after(@text[..at], name) and @may_gain_as_word(setting[0], layout)
       found.append(setting)
       if not is_word_too { continue }
     }
@@ -267,7 +267,7 @@ fn Line.setting_candidates(self, at: Size, name: List<u8>, layout: Layout) -> Li
   rest = @rest_of_setting(at, layout)
 
   // An escape before the name shows that this string has lines, whatever kind of file it's in.
-  has_lines = bindings.follows_escape(@text[..at], name)
+  has_lines = escapes.has_name_after(@text[..at], name)
   breaks = if has_lines { escapes.line_breaks(@text, layout.quoted) } else { layout.breaks }
   first_line = escapes.first_line(@text, rest, breaks).of(@text).trim_end_chars(line_enders)
   own_line = layout.before_closing_quote(Span { start: at, end: at + first_line.size })

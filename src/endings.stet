@@ -190,7 +190,7 @@ pub fn Layout.before_command(self, value: Span) -> Span {
 
 fn Layout.is_command_sign(self, at: Size) -> Bool {
   is_sign = if @syntax is :shell {
-    shell_signs.has(@text[at]) and @text[at - 1] != '\\'
+    shell_signs.has(@text[at]) and not escapes.follows_backslash(@text, at)
   } else {
     @text[at..] is [';', ' ' | '\t', ..]
   }

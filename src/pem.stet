@@ -1,5 +1,6 @@
 // Finds the base64 that follows `-----BEGIN …-----`, which may take many lines or be part of one.
 import ./byte_sets { base64_digits }
+import ./escapes
 import ./exemptions
 import ./spans { Span }
 
@@ -12,10 +13,7 @@ pub data Part { span: Span, extent: Span, role: Role }
 
 const body_bytes = ascii_set_where(c => base64_digits.has(c) or c == '=')
 
-// JSON may write `/`, `+` and `=` as these after a backslash, or after several if it's in a string.
-const escaped_signs: List<Text> = ["/", "u002B", "u003D"]
-
-// Other escapes, such as `\x2B`, `&#43;` and `%3D`, aren't read, so they cut a line into scraps.
+// Escapes that aren't read, such as `\x2B`, `&#43;` and `%3D`, cut a line into scraps.
 const scrap_bytes = ascii_set_where(c => body_bytes.has(c) or "\\&#;%".has(c))
 
 // Every line of a body but the last is longer than this, and words in code seldom are.
@@ -41,10 +39,7 @@ type Block {
 
 // If the text begins with a character of base64, returns how many bytes it's written in.
 fn char_size(text: [u8]) -> Size? {
-  if body_bytes.has(try text.first()) { return 1 }
-  escaped = text.trim_start_chars("\\")
-  sign = try escaped_signs.first_where(each => escaped.starts_with_no_case_ascii(each))
-  text.size - escaped.size + sign.size
+  if body_bytes.has(try text.first()) { 1 } else { escapes.base64_sign_size(text) }
 }
 
 // Returns the runs of base64 in the span that have at least this many characters.
@@ -58,9 +53,7 @@ fn runs_in(line: [u8], within: Span, min_count: Size) -> List<Span> {
     }
 
     if count >= min_count { runs.push(Span { start, end }) }
-
-    // The n of `\n` or `\\n` isn't base64.
-    start = line.skip(end, "\\") + 1
+    start = escapes.after_gap_in_key(line, end)
   }
 
   runs
@@ -84,10 +77,10 @@ fn has_base64(line: [u8], span: Span) -> Bool { not runs_in(line, span, 1).is_em
 fn without_fields(line: [u8], within: Span, has_footer: Bool) -> Span {
   var start = within.start
   for at in within.start..within.end {
-    if at < start or not line[at].is_letter() or line[..at].ends_with("\\") { continue }
+    if at < start or not line[at].is_letter() or escapes.follows_backslash(line, at) { continue }
     rest = line[at..within.end]
     if not field_names.any(name => rest.starts_with(name)) { break }
-    size = rest.find_bytes(`\n`)
+    size = escapes.first_break_in_key(rest)
     if size is none and has_footer { break }
     start = at + (size else rest.size)
   }

@@ -2,6 +2,7 @@
 import ./bindings
 import ./candidates { Candidate, Line }
 import ./discounts
+import ./escapes
 import ./names
 import ./pem
 import ./randomness
@@ -34,7 +35,7 @@ fn name_reason(line: [u8], candidate: Candidate) -> Reason? {
     :plain => {
       nearby = line[candidate.context_start..candidate.value.start].last_items(nearby_reach)
       is_pattern = candidate.value.of(line).find_in(pattern_bytes) is not none
-      if not is_pattern and mentions_credential(nearby, candidate.name) {
+      if not is_pattern and is_near_credential(nearby, candidate.name) {
         :nearby_name
       } else {
         none
@@ -44,11 +45,11 @@ fn name_reason(line: [u8], candidate: Candidate) -> Reason? {
 }
 
 // An escape's letter may have run into the value's name, or into the word that's in a name's place.
-fn mentions_credential(nearby: [u8], name: [u8]) -> Bool {
+fn is_near_credential(nearby: [u8], name: [u8]) -> Bool {
   if names.mentions_credential(nearby) { return true }
   if not nearby.has('\\') { return false }
   word = if name.is_empty() { bindings.last_word(nearby) } else { name }
-  bindings.follows_escape(nearby, word) and names.mentions_credential(word)
+  escapes.has_name_after(nearby, word) and names.mentions_credential(word)
 }
 
 fn makeup_reason(value: [u8]) -> Reason? {

@@ -79,7 +79,7 @@ fn prefixed_tokens(line: [u8]) -> List<Shape> {
 
 // The letter of an escape such as `\n` isn't part of the word after it.
 fn is_word_start(line: [u8], at: Size) -> Bool {
-  at == 0 or not alphanumeric.has(line[at - 1]) or line.get(at - 2) is some('\\')
+  at == 0 or not alphanumeric.has(line[at - 1]) or escapes.may_end_before(line, at)
 }
 
 // This tells a token from a name with the same prefix, such as `sk-learn-tutorial-part-2`.
