@@ -4,12 +4,11 @@ import ./byte_sets { base64_digits, blanks, quote_marks }
 import ./escapes
 import ./names
 import ./randomness
+import ./string_openers
 
 pub const name_bytes = ascii_set_where(c => c.is_letter() or c.is_digit() or c is '_' | '-' | '.')
 const punctuation_to_skip = ascii_set(" \t\n\"'`\\])&*@")
 const name_closers = ascii_set("\"'`\\])*")
-
-const string_prefixes = names.vocabulary("b r u f br rb")
 
 // These come between a name and its value, as in `key: Optional[str] = "…"` or `key, value="…"`.
 const go_betweens = names.vocabulary(
@@ -148,10 +147,9 @@ fn Tail.leads_to(self, word: [u8]) -> Bool {
 // Returns the name that's given the value which follows `lead`.
 pub fn name_before(lead: [u8]) -> [u8]? {
   var tail = tail_of(lead)
-  if string_prefixes.has(tail.word) and tail.gap.first() is some('"' | '\'') {
-    tail = tail_of(tail.front)
-  }
 
+  // A string with any other prefix gets its name from `prefixed_strings`.
+  if string_openers.is_python(tail.word, tail.gap.first()) { tail = tail_of(tail.front) }
   tail = tail.without_escape()
   if not tail.binds() { return none }
 

@@ -11,13 +11,14 @@ import ./escapes
 import ./exemptions
 import ./labels
 import ./names
-import ./prefixes
+import ./prefixed_strings
 import ./quotes
 import ./randomness
 import ./reasons { Reason }
 import ./scoring
 import ./shapes
 import ./spans { Span }
+import ./string_openers
 import ./syntaxes { Syntax }
 import ./value_set
 import ./yaml
@@ -70,7 +71,7 @@ fn candidates_in(line: Line) -> List<Candidate> {
   shaped = shapes.find(line.text, breaks)
 
   // A guess may run on past the end of `N'…'`, so that an excerpt hides what follows it too.
-  sure_strings = strings.filter(string => not line.text[..string.start].ends_with("N'"))
+  sure_strings = strings.filter(string => not string_openers.follows_sql(line.text, string))
   layout = Layout(line.text, sure_strings, breaks, shaped, line.syntax)
   var found = line.unquoted_values(layout)
   whole_strings = quotes.joined(line.text, strings)
@@ -91,7 +92,7 @@ fn candidates_in(line: Line) -> List<Candidate> {
   }
 
   known = elements.find(line.text)
-    + prefixes.find(line, whole_strings, layout)
+    + prefixed_strings.find(line, whole_strings, layout)
     + yaml.values_in(line, layout)
   found = delimited.applied(line.text, found, known)
 

@@ -1,5 +1,6 @@
 // Finds the quoted strings in a line, without knowing its language.
 import ./spans { Span }
+import ./string_openers
 
 // The last is for a string inside another, as in "{\"key\": \"value\"}".
 const delimiters: List<Text> = ["\"", "'", "`", "\\\""]
@@ -51,12 +52,12 @@ fn is_apostrophe(line: [u8], at: Size, next_quote: Int?) -> Bool {
   var start = at
   while start > 0 and line[start - 1].is_letter() { start -= 1 }
   if line[at] != '\'' { return false }
-  if line[start..at] == "N".bytes and next_quote is some(next) {
+  if string_openers.is_sql(line[start..at + 1]) and next_quote is some(next) {
     return line.get(next + 1) is some(byte)
       and (byte.is_letter() or byte.is_digit() or byte >= 0x80)
   }
 
-  not line[start..at].lower_ascii().all(letter => letter is 'b' | 'r' | 'u' | 'f')
+  not string_openers.may_be_python(line[start..at])
 }
 
 // A quote that stands between an operator and a word, as in `key = "abc`, opens a string. If it

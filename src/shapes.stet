@@ -10,37 +10,37 @@ pub data Shape { span: Span, reason: Reason }
 
 // `min_size` is the least that follows the prefix, and `marks` are the symbols that may be in it.
 // Base64 has `+` and `/` too, and may end with `=`.
-data Prefix { text: Text, kind: Text, min_size: Size, marks: Text, is_base64: Bool }
+data TokenPrefix { text: Text, kind: Text, min_size: Size, marks: Text, is_base64: Bool }
 
-fn prefixes(
+fn token_prefixes(
   kind: Str,
   texts: Str,
   min_size: Size,
   marks: Str = "",
   is_base64: Bool = false,
-) -> List<Prefix> {
-  texts.words().map(text => Prefix { text, kind, min_size, marks, is_base64 })
+) -> List<TokenPrefix> {
+  texts.words().map(text => TokenPrefix { text, kind, min_size, marks, is_base64 })
 }
 
-const known_prefixes: List<Prefix> = [
-  prefixes("an AWS access key", "AKIA ASIA", 16),
-  prefixes("a GitHub token", "ghp_ gho_ ghu_ ghs_ ghr_ github_pat_", 20, "_"),
-  prefixes("a GitLab token", "glpat- gldt- glrt-", 20, "-_."),
-  prefixes("a Slack token", "xoxb- xoxp- xoxa- xoxr- xoxs- xapp-", 20, "-"),
-  prefixes("a Slack webhook", "hooks.slack.com/services/", 30, "/"),
-  prefixes("a Stripe key", "sk_live_ sk_test_ rk_live_ rk_test_", 16),
-  prefixes("a Stripe key", "whsec_", 16, is_base64: true),
-  prefixes("a Google credential", "AIza GOCSPX- ya29.", 24, "-_."),
-  prefixes("an OpenAI or Anthropic key", "sk-", 20, "-_"),
-  prefixes("a Hugging Face token", "hf_", 30),
-  prefixes("an npm token", "npm_", 30),
-  prefixes("a PyPI token", "pypi-", 40, "-_"),
-  prefixes("a SendGrid key", "SG.", 40, "-_."),
-  prefixes("a Shopify token", "shpat_ shpss_", 30),
-  prefixes("a DigitalOcean token", "dop_v1_", 40),
-  prefixes("a Vault token", "hvs.", 24, "-_"),
-  prefixes("an age key", "AGE-SECRET-KEY-", 40),
-  prefixes("a JSON Web Token", "eyJhbGci eyJ0eXAi eyJraWQi", 20, "-_."),
+const known_prefixes: List<TokenPrefix> = [
+  token_prefixes("an AWS access key", "AKIA ASIA", 16),
+  token_prefixes("a GitHub token", "ghp_ gho_ ghu_ ghs_ ghr_ github_pat_", 20, "_"),
+  token_prefixes("a GitLab token", "glpat- gldt- glrt-", 20, "-_."),
+  token_prefixes("a Slack token", "xoxb- xoxp- xoxa- xoxr- xoxs- xapp-", 20, "-"),
+  token_prefixes("a Slack webhook", "hooks.slack.com/services/", 30, "/"),
+  token_prefixes("a Stripe key", "sk_live_ sk_test_ rk_live_ rk_test_", 16),
+  token_prefixes("a Stripe key", "whsec_", 16, is_base64: true),
+  token_prefixes("a Google credential", "AIza GOCSPX- ya29.", 24, "-_."),
+  token_prefixes("an OpenAI or Anthropic key", "sk-", 20, "-_"),
+  token_prefixes("a Hugging Face token", "hf_", 30),
+  token_prefixes("an npm token", "npm_", 30),
+  token_prefixes("a PyPI token", "pypi-", 40, "-_"),
+  token_prefixes("a SendGrid key", "SG.", 40, "-_."),
+  token_prefixes("a Shopify token", "shpat_ shpss_", 30),
+  token_prefixes("a DigitalOcean token", "dop_v1_", 40),
+  token_prefixes("a Vault token", "hvs.", 24, "-_"),
+  token_prefixes("an age key", "AGE-SECRET-KEY-", 40),
+  token_prefixes("a JSON Web Token", "eyJhbGci eyJ0eXAi eyJraWQi", 20, "-_."),
 ].flat_map(group => group)
 
 const first_bytes = ascii_set_where(c => known_prefixes.any(prefix => prefix.text.bytes[0] == c))

@@ -3,12 +3,8 @@ import ./candidates { Line }
 import ./delimited { Delimited }
 import ./endings { Layout }
 import ./escapes
-import ./names
 import ./spans { Span }
-
-// Each is a prefix and the quote that it goes with.
-const openers = names.vocabulary(`N' $' L" u8" b' b" r' r" u' u" f' f" br' br" rb' rb"`)
-const raw_prefixes = names.vocabulary("r br")
+import ./string_openers
 
 const prefix_bytes = ascii_set_where(c => c.is_letter() or c.is_digit() or c == '$')
 const not_before_prefix = ascii_set("\"'`\\_.")
@@ -46,7 +42,7 @@ fn paired(line: [u8], strings: [Span]) -> List<(Span, Span)> {
     quote_count = last_bytes.size - 1 - (last_bytes.find_last_where(byte => byte != quote) else -1)
     first_quote = value.start - quote_count
     start = try prefix_start(line, first_quote)
-    if not openers.has(line[start..first_quote + 1]) { return none }
+    if not string_openers.is_known(line[start..first_quote + 1]) { return none }
     (Span { start, end: min(value.end + quote_count, line.size) }, value)
   })
 }
@@ -59,7 +55,7 @@ fn raw(line: [u8]) -> List<(Span, Span)> {
     quote = at + 1
     first_mark = line[..quote].trim_end_chars("#").size
     start = prefix_start(line, first_mark) else continue
-    if not raw_prefixes.has(line[start..first_mark]) { continue }
+    if not string_openers.is_raw(line[start..first_mark]) { continue }
     closer = concat(["\"", line[first_mark..quote]])
     size = line[quote + 1..].find_bytes(closer) else break
     value = Span { start: quote + 1, end: quote + 1 + size }
