@@ -27,6 +27,7 @@ pub fn size_at_start(text: [u8]) -> Size? {
 
 // Returns where each `\n` or `\r` in one of the strings begins.
 pub fn line_breaks(text: [u8], strings: [Span]) -> List<Size> {
+  if not text.has('\\') { return [] }
   var breaks = List<Size>()
   for string in spans.merged(strings) {
     var at = string.start

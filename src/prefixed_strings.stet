@@ -2,7 +2,6 @@
 import ./candidates { Line }
 import ./delimited { Delimited }
 import ./endings { Layout }
-import ./escapes
 import ./spans { Span }
 import ./string_openers
 
@@ -10,14 +9,13 @@ const prefix_bytes = ascii_set_where(c => c.is_letter() or c.is_digit() or c == 
 const not_before_prefix = ascii_set("\"'`\\_.")
 const after_string = ascii_set(" \t,;)]}&|<>")
 
-// `strings` are those that were found by pairing the line's quotes.
-pub fn find(line: Line, strings: [Span], layout: Layout) -> List<Delimited> {
+pub fn find(line: Line, layout: Layout) -> List<Delimited> {
   var found = List<Delimited>()
-  for (whole, value) in paired(line.text, strings) + raw(line.text) {
+  for (whole, value) in paired(line.text, layout.whole_strings) + raw(line.text) {
     // In `KEY=$'abc'def`, the password goes on, so the guess at all of it has to stand.
     goes_on = line.text.get(whole.end) is some(next)
       and not after_string.has(next)
-      and escapes.next_break(layout.breaks, whole.end) != whole.end
+      and layout.next_break(whole.end) != whole.end
       and layout.before_closing_quote(Span { ..whole, end: whole.end + 1 }) != whole
     start = if goes_on { value.start } else { whole.start }
     found.push(Delimited { start, value, names: [line.name_at(whole.start) else []] })
