@@ -34,8 +34,22 @@ pub data Candidate {
   extent: Span,  // The value may really reach this far, so a report hides all of it.
   name: List<u8> = [],
   shape: Reason? = none,
-  context_start: Size = 0,       // Words before this don't count as near the value.
-  is_only_hidden: Bool = false,  // If so, it may be worth hiding, but it isn't the value.
+  context_start: Size = 0,  // Words before this don't count as near the value.
+}
+
+// Two rules may read the same text differently. The surer one's reading is chosen, and only that
+// can be suspected. The other is still weighed, so that an excerpt can hide it in case it's right.
+pub data Candidates { chosen: List<Candidate> = [], overruled: List<Candidate> = [] }
+
+pub fn Candidates.append(edit self, take other: Candidates) {
+  @chosen.append(take other.chosen)
+  @overruled.append(take other.overruled)
+}
+
+pub fn Candidates.overrule(edit self, loses: fn(Candidate) -> Bool) {
+  for candidate in replace(edit @chosen, []) {
+    if loses(candidate) { @overruled.push(candidate) } else { @chosen.push(candidate) }
+  }
 }
 
 // How many bytes before a value are searched for its name.
@@ -48,13 +62,16 @@ const word_enders = ascii_set(" \t\"'`\\,;&<)}]")
 
 // An exemption mustn't change what's found before it or below it, or it would let off the repeats
 // of that value on other lines too.
-pub fn find(line: Line) -> List<Candidate> {
+pub fn find(line: Line) -> Candidates {
   above = before_exemption(line.previous)
   unanchored: List<u8>? = if line.syntax is :yaml { yaml.without_anchor(above) } else { none }
   whole = Line { ..line, previous: unanchored else above }
   comment = exemptions.comment_start(line.text) else return candidates_in(whole)
-  candidates_in(Line { ..whole, text: line.text[..comment].trim_end() })
-    + candidates_in(whole).filter(candidate => candidate.value.start > comment)
+  var found = candidates_in(Line { ..whole, text: line.text[..comment].trim_end() })
+  with_comment = candidates_in(whole)
+  found.chosen.append(with_comment.chosen.filter(each => each.value.start > comment))
+  found.overruled.append(with_comment.overruled.filter(each => each.value.start > comment))
+  found
 }
 
 // If the comment comes first, the line is left whole, since a name may follow it.
@@ -63,7 +80,7 @@ fn before_exemption(text: [u8]) -> [u8] {
   if front.is_empty() { text } else { front }
 }
 
-fn candidates_in(line: Line) -> List<Candidate> {
+fn candidates_in(line: Line) -> Candidates {
   layout = Layout(line.text, line.syntax)
   var found = line.unquoted_values(layout)
   for span in layout.whole_strings {
@@ -74,36 +91,39 @@ fn candidates_in(line: Line) -> List<Candidate> {
       continue
     }
 
-    found.push(Candidate { value: span, extent: span, name })
+    found.chosen.push(Candidate { value: span, extent: span, name })
   }
 
   for shape in layout.shaped {
     name = line.name_at(shape.span.start) else []
-    found.push(Candidate { value: shape.span, extent: shape.span, name, shape: shape.reason })
+    found.chosen.push(Candidate {
+      value: shape.span,
+      extent: shape.span,
+      name,
+      shape: shape.reason,
+    })
   }
 
   known =
     elements.find(line.text) + prefixed_strings.find(line, layout) + yaml.values_in(line, layout)
-  found = delimited.applied(line.text, found, known)
+  delimited.apply(edit found, line.text, known)
 
   // An element's text may have reached over several lines of a string.
-  for edit each in found {
-    if each.is_only_hidden or quotes.follows_quote(line.text, each.value.start) { continue }
+  for edit each in found.chosen {
+    if quotes.follows_quote(line.text, each.value.start) { continue }
     each.value = layout.first_line(each.value)
   }
 
   // Any of those values may have a default, so that comes last.
-  with_defaults = defaults.find(line.text, found, layout)
-  found = delimited.applied(line.text, found, with_defaults)
-  for edit candidate in found { candidate.value = line.without_scheme(candidate.value) }
+  with_defaults = defaults.find(line.text, found.chosen, layout)
+  delimited.apply(edit found, line.text, with_defaults)
+  for edit each in found.chosen { each.value = line.without_scheme(each.value) }
+  for edit each in found.overruled { each.value = line.without_scheme(each.value) }
 
   if line.whole_file_value() is some(word) {
     // The signs in it only look like syntax.
-    for edit part in found {
-      if part.shape is none { part.is_only_hidden = true }
-    }
-
-    found.push(word)
+    found.overrule(part => part.shape is none)
+    found.chosen.push(word)
   }
 
   found
@@ -173,9 +193,9 @@ fn Line.may_start_value(self, at: Size) -> Bool {
   @text[at - 1] is ' ' | '\t' | '=' | '>' or @text[..at].ends_with(":-")
 }
 
-fn Line.unquoted_values(self, layout: Layout) -> List<Candidate> {
+fn Line.unquoted_values(self, layout: Layout) -> Candidates {
   comment_start = @comment_start(layout.quoted)
-  var found = List<Candidate>()
+  var found = Candidates {}
 
   // These are how far the values so far have reached.
   var word_end = 0, value_end = 0, credential_end = 0, reference_end = 0, default_end = 0
@@ -190,14 +210,14 @@ fn Line.unquoted_values(self, layout: Layout) -> List<Candidate> {
     name = @name_at(at) else continue
 
     if @text[..at].ends_with(">") and @rest_of_element(at) is some(content) {
-      found.push(Candidate { value: content, extent: content, name })
+      found.chosen.push(Candidate { value: content, extent: content, name })
       continue
     }
 
     if @syntax is not :code and (@follows_sole_name(at) or @is_continuation(at, layout)) {
       setting = @setting_candidates(at, name, layout)
       is_word_too =
-        escapes.has_name_after(@text[..at], name) and @may_gain_as_word(setting[0], layout)
+        escapes.has_name_after(@text[..at], name) and @may_gain_as_word(setting.chosen[0], layout)
       found.append(setting)
       if not is_word_too { continue }
     }
@@ -214,7 +234,7 @@ fn Line.unquoted_values(self, layout: Layout) -> List<Candidate> {
       reference_end = max(reference_end, reference.end)
       if has_default { default_end = reference.end }
       value = layout.before_command(reference)
-      found.push(Candidate { value, extent: @extent_of(reference, layout), name })
+      found.chosen.push(Candidate { value, extent: @extent_of(reference, layout), name })
       continue
     }
 
@@ -230,11 +250,13 @@ fn Line.unquoted_values(self, layout: Layout) -> List<Candidate> {
       with_host = Span { start: at, end: min(word.end, host + name_reach) }
       if @is_literal(with_host, is_in_string) {
         extent = @extent_of(word, layout)
-        found.push(Candidate { value: with_host, extent, name, is_only_hidden: true })
+        found.overruled.push(Candidate { value: with_host, extent, name })
 
         // A URL's password ends at its `@`. If it has no `/`, it's found by its shape.
         password = Span { start: at, end: host - 1 }
-        if password.of(@text).has('/') { found.push(Candidate { value: password, extent, name }) }
+        if password.of(@text).has('/') {
+          found.chosen.push(Candidate { value: password, extent, name })
+        }
       }
 
       continue
@@ -245,16 +267,16 @@ fn Line.unquoted_values(self, layout: Layout) -> List<Candidate> {
     if is_credential { credential_end = value.end }
 
     extent = @extent_of(word, layout)
-    if @is_literal(value, is_in_string) { found.push(Candidate { value, extent, name }) }
+    if @is_literal(value, is_in_string) { found.chosen.push(Candidate { value, extent, name }) }
     if value != word and is_new_word and @is_literal(word, is_in_string) {
-      found.push(Candidate { value: word, extent, name, is_only_hidden: true })
+      found.overruled.push(Candidate { value: word, extent, name })
     }
   }
 
   found
 }
 
-fn Line.setting_candidates(self, at: Size, name: List<u8>, layout: Layout) -> List<Candidate> {
+fn Line.setting_candidates(self, at: Size, name: List<u8>, layout: Layout) -> Candidates {
   rest = @rest_of_setting(at, layout)
 
   // The rules below look at how the line ends, so a setting has to be cut to its line first.
@@ -264,15 +286,15 @@ fn Line.setting_candidates(self, at: Size, name: List<u8>, layout: Layout) -> Li
   whole = @setting_value(own_line, layout)
   extent = layout.extent_within(rest)
   if labels.text_after(@text, whole) is some(labeled) {
-    return [Candidate { value: layout.before_remark(labeled), extent, name }]
+    return Candidates { chosen: [Candidate { value: layout.before_remark(labeled), extent, name }] }
   }
 
   // What follows a value may be the rest of a password, even if the value is too short to score.
   own = Candidate { value: layout.before_command(whole), extent, name }
   is_scored = value_set.can_hold(whole.of(@text))
   longer = if is_scored { whole } else { layout.before_closing_quote(rest) }
-  if own.value == longer { return [own] }
-  [own, Candidate { ..own, value: longer, is_only_hidden: true }]
+  if own.value == longer { return Candidates { chosen: [own] } }
+  Candidates { chosen: [own], overruled: [Candidate { ..own, value: longer }] }
 }
 
 // Returns whether a setting's first word may score more than all of its value does. That word would

@@ -35,7 +35,7 @@ pub fn find(line: [u8], candidates: [Candidate], layout: Layout) -> List<Delimit
   var found = List<Delimited>(), last_string = Span { start: 0, end: 0 }
   for setting in candidates {
     start = setting.value.start
-    if setting.name.is_empty() or setting.is_only_hidden { continue }
+    if setting.name.is_empty() { continue }
     expansion = expansion_at(line, start, layout) else continue
     if is_after_empty_command(line, start) { continue }
 

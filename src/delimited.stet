@@ -1,7 +1,7 @@
 // Most values without quotes are found by a guess. Here, those whose syntax says just where they
 // begin and end take the place of the guesses at them.
 import ./byte_sets { quote_marks }
-import ./candidates { Candidate }
+import ./candidates { Candidate, Candidates }
 import ./names
 import ./quotes
 import ./spans { Span }
@@ -17,10 +17,9 @@ pub data Delimited {
 const operator_bytes =
   ascii_set_where(c => not (c.is_letter() or c.is_digit() or quote_marks.has(c)))
 
-// Returns the candidates, with the delimited values in place of the guesses at them. Those guesses
-// are still hidden, in case the syntax isn't what it seems.
-pub fn applied(line: [u8], take found: List<Candidate>, known: [Delimited]) -> List<Candidate> {
-  if known.is_empty() { return found }
+// Chooses the delimited values, and overrules the guesses at them.
+pub fn apply(edit found: Candidates, line: [u8], known: [Delimited]) {
+  if known.is_empty() { return }
   openings = spans.merged(known.map(each => {
     Span {
       start: each.start,
@@ -31,21 +30,21 @@ pub fn applied(line: [u8], take found: List<Candidate>, known: [Delimited]) -> L
   values = known.map(each => each.value).sorted_by(value => value.start)
   starts = Set.of(known.filter(each => not each.names.is_empty()).map(each => each.value.start))
   var added = List<Candidate>(), tokens = Map<Size, Candidate>()
-  for edit guess in found {
-    if guess.is_only_hidden { continue }
+  found.overrule(guess => {
+    start = guess.value.start
     if guess.shape is not none {
       // A token keeps its own end and its shape, and takes the value's names.
-      if not starts.has(guess.value.start) or tokens.has(guess.value.start) { continue }
-      tokens[guess.value.start] = guess
-      guess.is_only_hidden = true
-    } else if spans.is_inside(openings, guess.value.start) {
-      guess.is_only_hidden = true
-    } else if cut_short(line, guess.value, values) is some(value) {
+      if not starts.has(start) or tokens.has(start) { return false }
+      tokens[start] = guess
+    } else if not spans.is_inside(openings, start) {
+      value = cut_short(line, guess.value, values) else return false
+
       // With a plain name, it's only what follows some `=` or `:` in the value.
       if names.meaning(guess.name) is not :plain { added.push(Candidate { ..guess, value }) }
-      guess.is_only_hidden = true
     }
-  }
+
+    true
+  })
 
   for each in known {
     Delimited { value, context_start, .. } = each
@@ -59,7 +58,7 @@ pub fn applied(line: [u8], take found: List<Candidate>, known: [Delimited]) -> L
     }
   }
 
-  found + added
+  found.chosen.append(added)
 }
 
 // A guess that begins in one of the values ends with it, as in `<arg>--password=abcd</arg>`, unless

@@ -18,12 +18,17 @@ const bracket_pairs: List<(u8, u8)> = [('(', ')'), ('{', '}'), ('[', ']'), ('<',
 pub type Layout {
   text: [u8],
   syntax: Syntax,
-  pub readonly whole_strings: List<Span>,  // These go on over doubled quotes.
-  // These end the values in them. They're in order of their ends, and may nest.
+
+  // All the strings are in `whole_strings`, where they go on over doubled quotes. Those that end
+  // the values inside them are also in `strings`, in order of their ends, and merged in `quoted`.
+  pub readonly whole_strings: List<Span>,
   strings: List<Span>,
-  pub readonly quoted: List<Span>,  // These are those strings, merged.
-  possible_breaks: List<Size>,  // This has each `\n` and `\r` in a string.
-  breaks: List<Size>,  // Only in JSON do those always end a line, so elsewhere this is empty.
+  pub readonly quoted: List<Span>,
+
+  // Any `\n` or `\r` in a string may end a line, but only those in JSON are in `breaks`.
+  possible_breaks: List<Size>,
+  breaks: List<Size>,
+
   closers: Map<Size, Size>,  // This leads from each opening bracket to the one that matches it.
   pub readonly shaped: List<Shape>,
   url_passwords: List<Span>,   // These are in order.

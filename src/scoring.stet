@@ -136,9 +136,8 @@ pub fn assess(line: Line, parts: [pem.Part] = []) -> Assessment {
     }
   }
 
-  claim every candidate in candidates.find(line) {
+  claim every candidate in candidates.find(line).chosen {
     if value_set.can_hold(candidate.value.of(line.text))
-        and not candidate.is_only_hidden
         and reasons.score(reasons_for(line.text, parts, candidate)) >= 50 {
       any suspect in result.suspects { suspect.span == candidate.value }
     }
@@ -156,10 +155,15 @@ pub fn assess(line: Line, parts: [pem.Part] = []) -> Assessment {
   }
 
   found = candidates.find(line)
-  for at, candidate in found {
-    invariant every done in found[..at] {
+  for candidate in found.overruled {
+    is_doubtful = value_set.can_hold(candidate.value.of(line.text))
+      and reasons.score(evidence_for(line.text, candidate)) >= doubt_threshold
+    if is_doubtful { doubtful.push(candidate.extent) }
+  }
+
+  for at, candidate in found.chosen {
+    invariant every done in found.chosen[..at] {
       if value_set.can_hold(done.value.of(line.text))
-          and not done.is_only_hidden
           and reasons.score(reasons_for(line.text, parts, done)) >= 50 {
         any suspect in suspects { suspect.span == done.value }
       }
@@ -170,7 +174,6 @@ pub fn assess(line: Line, parts: [pem.Part] = []) -> Assessment {
     if reasons.score(evidence) < doubt_threshold { continue }
 
     doubtful.push(candidate.extent)
-    if candidate.is_only_hidden { continue }
     weighed = with_discounts(evidence, line.text, parts, candidate)
     if reasons.score(weighed) >= reasons.threshold {
       suspects.push(Suspect { span: candidate.value, reasons: weighed })
