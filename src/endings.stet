@@ -9,6 +9,7 @@ import ./string_openers
 import ./syntaxes { Syntax }
 import ./value_set
 
+pub const word_enders = ascii_set(" \t\"'`\\,;&<)}]")
 const shell_signs = ascii_set(";&|)>")
 const setting_starts = ascii_set(";?&\{")
 const not_in_user = ascii_set(" \t\"'`/<>:")
@@ -104,6 +105,11 @@ pub fn Layout.reference_end(self, at: Size) -> Size? {
 // The same, but for `{{` too.
 pub fn Layout.template_end(self, at: Size) -> Size? {
   if @text[at..].starts_with("\{\{") { (try @closers.get(at)) + 1 } else { @reference_end(at) }
+}
+
+// Returns the text up to a blank, a quote or the punctuation that ends a word in a sentence.
+pub fn Layout.plain_word_from(self, start: Size) -> Span {
+  Span { start, end: start + @text[start..].find_in_or_end(word_enders) }
 }
 
 // Returns the text up to one of the enders. A word that begins with a reference doesn't end inside

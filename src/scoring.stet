@@ -90,6 +90,11 @@ pub fn reasons_for(line: [u8], parts: [pem.Part], candidate: Candidate) -> List<
   with_discounts(evidence_for(line, candidate), line, parts, candidate)
 }
 
+// Returns what a candidate scores where it's no piece of a key or a certificate.
+pub fn score_of(line: [u8], candidate: Candidate) -> Int {
+  reasons.score(reasons_for(line, [], candidate))
+}
+
 fn with_discounts(
   take evidence: List<Reason>,
   line: [u8],

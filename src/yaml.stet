@@ -3,6 +3,7 @@ import ./byte_sets { blanks }
 import ./candidates { Line }
 import ./delimited { Delimited }
 import ./endings { Layout }
+import ./settings
 import ./spans { Span }
 
 const item_marks = ascii_set(" \t-#")  // A line that's commented out is read like any other.
@@ -110,7 +111,7 @@ fn anchored_value(line: Line, anchor: Size, layout: Layout) -> Span? {
   }
 
   if closing_quote(line.text, start) is some(end) { return Span { start: start + 1, end } }
-  layout.before_closing_quote(line.rest_of_setting(start, layout))
+  layout.before_closing_quote(settings.rest_of_line(line.text, start, layout))
 }
 
 // A collection that hasn't closed yet, and its own entries so far.
