@@ -3,11 +3,11 @@
 part checking_terms
 
 import cores
-import ./candidates { Line }
 import ./context
 import ./exemptions
 import ./hiding
 import ./lead_ins
+import ./lines { Line }
 import ./names
 import ./pem
 import ./placeholders

@@ -2,8 +2,8 @@
 // `API_KEY=…` and `**Password:** …`. Any other value that contains one may be a different password.
 import ./bindings
 import ./byte_sets { quote_marks }
-import ./candidates { Line }
 import ./labels
+import ./lines { Line }
 import ./placeholders
 import ./reasons { Reason }
 import ./scoring { Suspect }

@@ -1,6 +1,7 @@
 // Finds the value in a file such as `db_password.txt`, which may hold that and nothing else.
-import ./candidates { Candidate, Line }
+import ./candidates { Candidate }
 import ./endings { Layout }
+import ./lines { Line }
 import ./reasons
 import ./scoring
 import ./settings

@@ -1,7 +1,7 @@
 // Finds the strings whose quotes have a prefix, as in `N'abc'` and `r#"abc"#`.
-import ./candidates { Line }
 import ./delimited { Delimited }
 import ./endings { Layout }
+import ./lines { Line }
 import ./spans { Span }
 import ./string_openers
 

@@ -1,8 +1,10 @@
 // Scores the values on a line, and decides which of them are suspected.
 import ./bindings
-import ./candidates { Candidate, Line }
+import ./candidates { Candidate }
 import ./discounts
 import ./escapes
+import ./extraction
+import ./lines { Line }
 import ./names
 import ./pem
 import ./randomness
@@ -141,7 +143,7 @@ pub fn assess(line: Line, parts: [pem.Part] = []) -> Assessment {
     }
   }
 
-  claim every candidate in candidates.find(line).chosen {
+  claim every candidate in extraction.find(line).chosen {
     if value_set.can_hold(candidate.value.of(line.text))
         and reasons.score(reasons_for(line.text, parts, candidate)) >= 50 {
       any suspect in result.suspects { suspect.span == candidate.value }
@@ -159,7 +161,7 @@ pub fn assess(line: Line, parts: [pem.Part] = []) -> Assessment {
     }
   }
 
-  found = candidates.find(line)
+  found = extraction.find(line)
   for candidate in found.overruled {
     is_doubtful = value_set.can_hold(candidate.value.of(line.text))
       and reasons.score(evidence_for(line.text, candidate)) >= doubt_threshold

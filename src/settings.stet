@@ -1,11 +1,12 @@
 // Reads a setting, which is a name and a value that have their line to themselves, as in
 // `password: open sesame`. Unlike a word in the middle of a line, such a value may have spaces.
 import ./byte_sets { blanks }
-import ./candidates { Candidate, Line, name_reach, without_comment }
+import ./candidates { Candidate }
 import ./discounts
 import ./endings { Layout, word_enders }
 import ./escapes
 import ./labels
+import ./lines { Line, name_reach, without_comment }
 import ./scoring
 import ./spans { Span }
 import ./value_set

@@ -2,9 +2,10 @@
 // is given something, `Scan.read_value` decides which kind of value that is.
 import ./bindings
 import ./byte_sets { blanks }
-import ./candidates { Candidate, Candidates, Line, name_reach, without_comment }
+import ./candidates { Candidate, Candidates }
 import ./defaults
 import ./endings { Layout, word_enders }
+import ./lines { Line, name_reach, without_comment }
 import ./names
 import ./randomness
 import ./settings

@@ -1,8 +1,8 @@
 // Finds the values on a line of YAML that follow an anchor, or are in a mapping in braces.
 import ./byte_sets { blanks }
-import ./candidates { Line }
 import ./delimited { Delimited }
 import ./endings { Layout }
+import ./lines { Line }
 import ./settings
 import ./spans { Span }
 

@@ -1,3 +1,5 @@
+import ./syntaxes { Syntax }
+
 // Returns the candidates on the last line of the text that have a credential's name.
 fn named(syntax: Syntax, text: Str) -> List<Text> {
   (first, second) = text.cut('\n')
