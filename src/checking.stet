@@ -3,6 +3,7 @@
 part checking_terms
 
 import cores
+import ./assessing { Assessment, Suspect }
 import ./context
 import ./exemptions
 import ./hiding
@@ -12,7 +13,6 @@ import ./names
 import ./pem
 import ./placeholders
 import ./reasons { Reason }
-import ./scoring { Assessment, Suspect }
 import ./spans { Span }
 import ./syntaxes { Syntax }
 import ./value_set { ValueSet }
@@ -132,7 +132,7 @@ fn worth_reporting(scored: [Suspect], line: [u8], declared: [List<u8>]) -> List<
   claim stands_for(result, scored, line, declared)
 
   // Placeholders go first, or a value could give way to one and never be flagged.
-  scoring.without_wrappers(scored.filter(suspect => {
+  assessing.without_wrappers(scored.filter(suspect => {
     not placeholders.covers(declared, line, suspect.span)
       and not lead_ins.is_cleared(suspect, line, declared)
   }))
@@ -158,7 +158,7 @@ fn assess(source: Source, declared: [List<u8>]) -> Map<Int, Assessment> {
     if source.is_shared(index, lines.size) { continue }
     previous = lines.get(index - 1) else []
     line = Line { text, previous, next: lines.get(index + 1) else [], syntax, whole_of }
-    var assessment = scoring.assess(line, pem_parts.get(index) else [])
+    var assessment = assessing.assess(line, pem_parts.get(index) else [])
     if assessment.doubtful.is_empty() { continue }
     assessment.suspects = worth_reporting(assessment.suspects, text, declared)
     assessments[index] = assessment

@@ -15,7 +15,7 @@ fn scored_on(source: Source, index: Int) -> List<Suspect> {
     whole_of: if has_other_lines { none } else { source.portion?.path else source.name },
   }
 
-  scoring.assess(line, pem.find(lines).get(index) else []).suspects
+  assessing.assess(line, pem.find(lines).get(index) else []).suspects
 }
 
 // True if the suspect is a placeholder, a part of one, or one with the text that leads up to it.

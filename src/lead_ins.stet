@@ -1,12 +1,12 @@
 // Recognizes a value that's only a declared placeholder with the text that leads up to it, as in
 // `API_KEY=…` and `**Password:** …`. Any other value that contains one may be a different password.
+import ./assessing { Suspect }
 import ./bindings
 import ./byte_sets { quote_marks }
 import ./labels
 import ./lines { Line }
 import ./placeholders
 import ./reasons { Reason }
-import ./scoring { Suspect }
 import ./spans { Span }
 
 // These may end a placeholder's word. Without quotes, a `.` or a `!` may be part of a password.
@@ -64,7 +64,7 @@ fn is_setting_of(placeholder: [u8], value: [u8], declared: [List<u8>]) -> Bool {
 
 fn is_flagged_alone(name: [u8], declared: [List<u8>]) -> Bool {
   text = concat(["\"", name, "\""])
-  scored = scoring.assess(Line { text, syntax: :settings }).suspects
+  scored = assessing.assess(Line { text, syntax: :settings }).suspects
   scored.any(suspect => not placeholders.covers(declared, text, suspect.span))
 }
 

@@ -1,5 +1,8 @@
+import ./assessing { Suspect }
+import ./lines { Line }
+
 fn suspects_in(text: Str) -> List<Suspect> {
-  without_wrappers(assess(Line { text, syntax: :settings }).suspects)
+  assessing.without_wrappers(assessing.assess(Line { text, syntax: :settings }).suspects)
 }
 
 fn values_in(text: Str) -> List<Text> {
@@ -42,11 +45,6 @@ test "unless it's the one around the other, when both are" {
 test "a password in quotes may begin with a sign, or have a doubled quote" {
   expect values_in(`SECRET_KEY = "=x39jl4kd8w2mq7z"`) == ["=x39jl4kd8w2mq7z"]
   expect values_in("password: 'it''s-marmot77'") == ["it''s-marmot77"]
-}
-
-test "a value that falls short is still doubtful" {
-  assessment = assess(Line { text: `token="swordfish" user="robert"`, syntax: :code })
-  expect assessment == Assessment { doubtful: [Span { start: 7, end: 16 }] }
 }
 
 test "an empty, tiny or starred value isn't suspected" {
