@@ -1,4 +1,5 @@
-import ./checking { Source }
+import ./checking
+import ./sources { Source }
 
 // None of these is part of a run.
 table Gap   | text: Str {

@@ -1,6 +1,6 @@
 // Chooses the characters at each end of a value that `--hints` shows.
-import ./checking { Source }
 import ./pem
+import ./sources { Source }
 import ./value_set { ValueSet }
 
 // These are raw bytes, so they still have to be masked and made safe for a terminal.

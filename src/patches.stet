@@ -1,9 +1,9 @@
 // Reads what `git log -p` or `git diff` prints, up to the first line that git wouldn't print there.
 import glob
 import system
-import ./checking { Source }
 import ./git_names
 import ./hunks { Hunk, Run, Side }
+import ./sources { Source }
 import ./versions { Version }
 
 pub type Fault =

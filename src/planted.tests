@@ -1,8 +1,9 @@
 // These tests plant a value in each kind of line that gives it no quotes of its own. They know
 // what they planted, so they notice if the checker takes any more or less for the value.
 import random
-import ./checking { Source }
+import ./checking
 import ./reasons
+import ./sources { Source }
 
 // `line` has `VALUE` where the value goes, and a password there may contain any of the `marks`.
 // `shown` is what an excerpt shows after it.

@@ -1,6 +1,7 @@
 // These tests write a generated private key in the ways that a file may hold one.
 import random
-import ./checking { Source }
+import ./checking
+import ./sources { Source }
 
 // Nothing else in these files has a capital Q or Z, or a digit, so an excerpt mustn't either.
 const body_symbols = "QZ0123456789"

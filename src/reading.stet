@@ -3,9 +3,9 @@ import file_details
 import glob
 import io
 import system
-import ./checking { Source }
 import ./decoding
 import ./patches { Fault, Patch }
+import ./sources { Source }
 
 pub table SkipReason | wording: Str {
   binary             | "a binary file"

@@ -1,7 +1,7 @@
 // Turns what a patch shows of one version of a file into sources, decoded as they'd be from a disk.
-import ./checking { Portion, Source }
 import ./decoding
 import ./hunks { Side }
+import ./sources { Portion, Source }
 import ./syntaxes
 
 // `sides` has one for each hunk.

@@ -1,3 +1,4 @@
+import ./checking
 import ./hunks { Run }
 
 // A run is added if it begins with `+`.
