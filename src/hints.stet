@@ -8,12 +8,14 @@ pub data Hint { head: List<u8> = [], tail: List<u8> = [] }
 
 pub type Hints = Map<List<u8>, Hint>
 
-// Consoles list four characters from each end. Where those would give a value away, a hint drops to
-// one, since three would leave next to nothing of a short password to guess.
-const counts_to_try: List<Size> = [4, 1]
-
-// A value with fewer characters is more often a password than a token, and only shows one.
-const min_size_for_four = 16
+// Returns how many characters from each end a hint may show, the most first. Consoles list four,
+// but a short value is more often a password than a token. A hint drops straight to one, since
+// three would leave next to nothing to guess.
+table counts_to_try(char_count: Size) -> List<Size> {
+  0..=2  => []
+  3..=15 => [1]
+  else   => [4, 1]
+}
 
 // Returns the size of the character that begins a text. If that isn't UTF-8, it's as many bytes as
 // an excerpt shows by one U+FFFD.
@@ -71,8 +73,7 @@ fn hint_of(value: [u8], suspects: ValueSet) -> Hint {
   claim keeps_back_enough(result, value.size, char_starts(value))
 
   starts = char_starts(value)
-  for count in counts_to_try {
-    if starts.size <= 2 * count or (count == 4 and starts.size < min_size_for_four) { continue }
+  for count in counts_to_try(starts.size) {
     hint = Hint { head: value[..starts[count]], tail: value[starts[starts.size - count]..] }
     if not hint.spells_any(suspects) { return hint }
   }
