@@ -32,9 +32,14 @@ pub fn line_breaks(text: [u8], strings: [Span]) -> List<Size> {
   for string in spans.merged(strings) {
     var at = string.start
     while at < string.end {
-      rest = text[at..string.end]
-      if rest is ['\\', 'n' | 'r', ..] { breaks.push(at) }
-      at += size_at_start(rest) else 1
+      match text[at..string.end] {
+        ['\\', 'n' | 'r', ..] => {
+          breaks.push(at)
+          at += 2
+        }
+        ['\\', '\\', ..] => at += 2
+        rest => at += 1 + rest[1..].find_or_end('\\')
+      }
     }
   }
 
@@ -58,7 +63,7 @@ pub fn first_line(text: [u8], span: Span, breaks: [Size]) -> Span {
   rest
 }
 
-// Before a name, a wrong guess loses nothing, since the name is tried both with the escape's letter
+// Before a name, a wrong guess costs little, since the name is tried both with the escape's letter
 // and without it. So `\n`, `\r` and `\t` all count, and so does `\\n`, as in a notebook's code.
 
 // Returns whether the word's first letter may belong to an escape that the text before it begins.
@@ -68,10 +73,13 @@ pub fn may_run_into(front: [u8], word: [u8]) -> Bool {
 
 // Returns whether the test holds for the rest of the text, from the letter of any such escape.
 pub fn any_from_letter(text: [u8], holds: fn([u8]) -> Bool) -> Bool {
-  text.find_all_bytes("\\").any(at => {
-    rest = text[at + 1..]
-    may_run_into(text[..at + 1], rest) and holds(rest)
-  })
+  var at = 0
+  while text[at..].find('\\') is some(offset) {
+    at += offset + 1
+    if may_run_into(text[..at], text[at..]) and holds(text[at..]) { return true }
+  }
+
+  false
 }
 
 // Returns whether the text has this name straight after such an escape. The name may have kept the
