@@ -47,12 +47,12 @@ test "an excerpt hides a value that's only doubtful with the command after it" {
   expect places([text])[0].cut(' ').1 == "{lead}mode=******** ; use ********"
 }
 
-test "and what follows a variable, however short that is" {
+test "an excerpt hides what follows a variable, however short that is" {
   text = "#!/bin/sh\nPASSWORD={each("$PW", "$PWD1")}{each(";", "")} use hunter2\npassword: hunter2"
   expect places([text])[0].cut(' ').1 == "PASSWORD=********"
 }
 
-test "but not an ordinary value before a command" {
+test "an excerpt doesn't hide an ordinary value before a command" {
   expect places(["#!/bin/sh\nMODE=debug;run --password=hunter2"])
     == ["f1:2:27 MODE=debug;run --password=********"]
 }
@@ -129,7 +129,7 @@ test "a declared placeholder isn't flagged, however it looks or is used" {
   expect flagged(text, token).is_empty()
 }
 
-test "nor is a part of one, even if that's suspected elsewhere" {
+test "a part of a placeholder isn't flagged, even if that's suspected elsewhere" {
   expect flagged("db: mysql://bob:hunter2@db", "mysql://bob:hunter2@db").is_empty()
   expect flagged("password: hunter2\npassword: hunter2-demo", "hunter2-demo") == ["hunter2"]
 }
@@ -138,12 +138,12 @@ test "a value that only contains a placeholder is flagged" {
   expect flagged("password: hunter2000", "hunter2") == ["hunter2000"]
 }
 
-test "that holds even if the placeholder would score more" {
+test "a value that contains a placeholder is flagged, even if the placeholder would score more" {
   token = "ghp_q7Zk2LmX9vRt4Bw8NcY3pHs6Jd"
   expect flagged("password = \"{token}:marmot77\"", token) == ["{token}:marmot77"]
 }
 
-test "so declaring the password in a setting that scores by itself leaves the setting flagged" {
+test "declaring the password in a setting that scores by itself leaves the setting flagged" {
   setting = "Server=db;Password=q7Zk2LmX9vRt;Port=1"
   expect flagged("secret: {setting}", "q7Zk2LmX9vRt") == [setting]
   expect flagged("connection: {setting}", "q7Zk2LmX9vRt").is_empty()
@@ -175,7 +175,7 @@ test "a name is part of the value where that's given as a password" {
   expect flagged("key = \"Tulip42={key}\"", key).is_empty()
 }
 
-test "any of the names may be a key, unless that's declared too" {
+test "any of the names before a placeholder may be a key, unless that's declared too" {
   value = "{other_key}={each("", "B=")}{key}"
   text = "f(\"{each("", "A=")}{value}\")"
   expect flagged(text, key) == [value]
@@ -197,17 +197,17 @@ test "a key that happens to end like a name doesn't make a URL's host a password
   expect flagged("run https://{user}:{password}@github.com/a/b", password) == []
 }
 
-test "nor the word after it, however long the key is" {
+test "a key that ends like a name doesn't name the word after it, however long the key is" {
   password = "{key.repeat(each(1, 9))}Pw"
   expect flagged("docker run -e PASSWORD={password} app2", password) == []
 }
 
-test "nor if it ends like a name and an operator" {
+test "a key that ends like a name and an operator doesn't name the word after it" {
   password = "{key}Pw{each("=", "==")}"
   expect flagged("docker run -e PASSWORD={password} app2", password) == []
 }
 
-test "nor the line below, even if the key happens to have words in it" {
+test "a key doesn't name the line below, even if it happens to have words in it" {
   password = "k72hLITCAypex9Qz7Kd2WqPass="
   expect flagged("secret: {password}\n  app2", password) == []
 }
@@ -270,7 +270,7 @@ test "an exemption doesn't become part of its line's password, and so let off th
   expect flagged_lines("{line}\nLog in with swordfish.") == [2]
 }
 
-test "nor is a link in its reason taken for the private key below it" {
+test "a link in an exemption's reason isn't taken for the private key below it" {
   comment = "# stray:allow see https://example.org/acme/widgets/blob/main/docs/testing/keys"
   expect flagged_lines("-----BEGIN PRIVATE KEY----- {comment}\n{body.join("\n")}") == [2]
 }
@@ -282,7 +282,7 @@ test "an exemption without a reason covers nothing, and is a mistake by itself" 
   expect not outcome.is_clean()
 }
 
-test "nor does a dash, a space that can't be seen, or the code after the comment" {
+test "a dash, a space that can't be seen, or the code after the comment exempts nothing" {
   text = each(
     "password: hunter2 # stray:allow —",
     "password: hunter2 # stray:allow \u{a0}",
@@ -336,7 +336,7 @@ test "an entry exempts its own line, in place of any comment there" {
   expect outcome.missing_reasons.is_empty()
 }
 
-test "but not a file on disk that's named like the commit's" {
+test "an entry doesn't exempt a file on disk that's named like the commit's" {
   sources = [Source { name: "c:a", text: "password: hunter2".bytes }]
   entries = Map.of_pairs([(Location { file: "c:a", line_number: 1 }, copy "rotated".bytes)])
   expect not check(sources, [], entries).is_clean()

@@ -61,6 +61,6 @@ test "locations and sentences" {
   expect is_sentence("Must be 8 characters") and not is_sentence("correct horse battery staple")
 }
 
-test "nor is a password that only has a word from its name, or a placeholder's word" {
+test "a password isn't a placeholder just for a word from its name, or a placeholder's word" {
   expect not is_placeholder("MYSQL_ROOT_PASSWORD", each("root", "mysql", "Change#2024now"))
 }

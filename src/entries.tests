@@ -15,7 +15,7 @@ test "blank lines and comments are passed over, and the first entry for a line d
     == [("{hash}:a", 1, "one"), ("{hash}:a", 2, "three")]
 }
 
-test "any other line is wrong" {
+test "a line that's no entry, comment or blank is wrong" {
   line = each(
     "a.py:1: why",
     "(patch):a.py:1: why",

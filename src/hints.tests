@@ -11,7 +11,7 @@ test "a hint has four characters from each end, whatever their size" {
   expect shown("🔑密äa-Granite-aä密🔑") == "🔑密äa…aä密🔑"
 }
 
-test "it has fewer if the value has under 16" {
+test "a hint has fewer characters if the value has under 16" {
   expect shown("swordfish-or-ox") == "s…x"
   expect shown("Größe-marmot-77") == "G…7"
   expect shown("hunter22") == "h…2"
@@ -21,7 +21,7 @@ test "it has fewer if the value has under 16" {
   expect shown("🔑") == "…"
 }
 
-test "or if they'd spell another value" {
+test "a hint has fewer characters if four would spell another value" {
   expect shown("Password-for-1234", [each("Pass1234", "ss12", "s1234", "Pass1")]) == "P…4"
   expect shown("密-Granite-Granite-码", ["-Gra", "aite", "密-Grte-码", "密码"]) == "…"
   expect shown("Password-word1234", [each("Password", "word1234", "Pass12345")]) == "Pass…1234"

@@ -33,7 +33,7 @@ test "only a line can lack its line break" {
   expect not hunk.add(no_line_break)
 }
 
-test "and only the last one on its side" {
+test "only the last line on its side can lack its line break" {
   var hunk = hunk_of("@@ -1,2 +1,2 @@", [each("-a", "+a", " a")])
   expect not hunk.add(no_line_break)
 }
@@ -62,7 +62,7 @@ test "in a merge, a line is only added if it's new to every parent" {
   expect hunk.is_complete(ends_patch: true)
 }
 
-test "there may be more than two" {
+test "a merge may have more than two parents" {
   hunk = hunk_of("@@@@ -1,0 -1,0 -1,1 +1,2 @@@@", ["++ a", "+++b"])
   expect hunk.after.shown() == ["a\n", "+b\n"]
 }

@@ -8,7 +8,7 @@ fn with_files(files: [(Str, Str)], scene: fn()) {
   })
 }
 
-test "a clean file" with scenarios {
+test "a file with no password passes" with scenarios {
   with_files([("a.py", "user = \"robert\"\n")], () => {
     expect run_command("a.py")
       == CommandResult { stdout: "Checked 1 file, and found 0 suspected values.\n" }
@@ -367,7 +367,7 @@ test "a placeholder may follow a setting's name inside quotes" with scenarios {
   })
 }
 
-test "that name needn't be a credential's" with scenarios {
+test "the name before a placeholder needn't be a credential's" with scenarios {
   compose = """
     environment:
       - "GITHUB_TOKEN={demo_token}"
@@ -400,7 +400,7 @@ test "a placeholder may follow an option, or several names" with scenarios {
   })
 }
 
-test "the password in the next setting is still flagged" with scenarios {
+test "the password in the setting after a placeholder is still flagged" with scenarios {
   compose = "environment:\n  - \"API_KEY={demo_key}\"\n  - \"POSTGRES_PASSWORD=marmot77\"\n"
   expected = """
     Finding 1: score 70, in 1 place
@@ -439,7 +439,8 @@ test "a password that contains a placeholder is flagged, even after an equals si
   })
 }
 
-test "a setting is flagged if its value goes on, or its name is like a key" with scenarios {
+test "a setting is flagged if it goes on after a placeholder, or is named like a key"
+    with scenarios {
   compose = "environment:\n  - \"API_KEY={demo_key}x9\"\n  - \"{long_key}={demo_key}\"\n"
   expected = """
     Finding 1: score 85, in 1 place
@@ -1127,7 +1128,7 @@ test "a merge is only a place for what's new to every parent" with scenarios {
   })
 }
 
-test "an entry exempts its line in one commit, beside the old ways to clear a value"
+test "an entry exempts its line in one commit, beside comments, placeholders and --exclude"
     with scenarios {
   patch = """
     commit eb8f4f3f5851bf08d1e4bdd8d14c9c6bc7402627
@@ -1224,7 +1225,7 @@ test "an entry without a reason is named by its number, and there's no report" w
   })
 }
 
-test "nor is there if the exemptions can't be read" with scenarios {
+test "there's no report if the exemptions can't be read" with scenarios {
   with_files([("a", "password: hunter2")], () => {
     expect run_command("a --exemptions hunter2") == CommandResult {
       exit_code: 2,
@@ -1370,7 +1371,7 @@ test "a private key has no hint" with scenarios {
   })
 }
 
-test "nor does a place that's listed as exempted" with scenarios {
+test "a place that's listed as exempted has no hint" with scenarios {
   code = """
     token = "[REDACTED]"  # stray:allow revoked in May
     password = "Granite-marmot-swordfish-42"  # stray:allow a demo
@@ -1397,7 +1398,7 @@ test "nor does a place that's listed as exempted" with scenarios {
   })
 }
 
-test "nor does a placeholder" with scenarios {
+test "a placeholder has no hint" with scenarios {
   files = [("app.py", "password = \"Granite-marmot-swordfish-42\"\n")]
   with_files(files, () => {
     expect run_command("--hints --placeholder Granite-marmot-swordfish-42")
@@ -1550,7 +1551,7 @@ test "a token after Bearer goes on through the signs inside it" with scenarios {
   })
 }
 
-test "declaring its start doesn't clear it, and a webhook's secret is all of its base64"
+test "declaring a token's start doesn't clear it, and a webhook's secret is all of its base64"
     with scenarios {
   script = """
     curl -H "Authorization: Bearer [REDACTED]" https://h/

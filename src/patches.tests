@@ -50,7 +50,7 @@ test "a binary file is listed by its new name, unless it's excluded" {
   expect parsed(lines, "b*") == Patch {}
 }
 
-test "so is one that git was told to show as text" {
+test "a binary file is listed even if git was told to show it as text" {
   patch = parsed(change("a", "a", ["@@ -0,0 +1 @@", "+\0 password: hunter2"]))
   expect patch == Patch { binary_names: ["(patch):a"], change_count: 1 }
 }
@@ -97,7 +97,7 @@ test "a stray line is noticed wherever it is, and nothing after it is read" {
   expect patch.places().size == [7, 15].count(end => at >= end)
 }
 
-test "so is a line more than a hunk counts" {
+test "a line more than a hunk counts is a stray one" {
   expect parsed(change("a", "a", leak + [each("+c", "-c", " c")])).fault == :stray_line(9)
 }
 
@@ -138,7 +138,7 @@ test "a hash may be longer, or be followed by its refs" {
   expect parsed(lines).places() == ["111111111111:a:1:11"]
 }
 
-test "but nothing else" {
+test "a hash that's short, isn't hex or is followed by other text is a stray line" {
   var lines = commit("1", []) + [""] + change("a", "a", leak)
   lines[0] = each("commit 1111111", "commit {"g".repeat(40)}", lines[0] + "\r", lines[0] + " oops")
   expect parsed(lines).fault == :stray_line(1)
@@ -282,7 +282,7 @@ test "a new file has the same places as on disk" (picks: List<u8>) {
   for path in paths { expect_same_as_on_disk(path, bytes) }
 }
 
-test "so does one in UTF-16, if git was told to show it" {
+test "a new file in UTF-16 has the same places as on disk, if git was told to show it" {
   text = each("hunter2", "a\r\npassword: hunter2\r\n")
   bytes = [0xff, 0xfe] + text.bytes.flat_map(byte => [byte, 0])
   expect_same_as_on_disk("db_password.txt", bytes)

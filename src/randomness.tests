@@ -21,7 +21,7 @@ test "nearly all random keys are recognized" {
   expect recognized(each(Alphabet.all), each(32, 64)) >= 950
 }
 
-test "most short ones are too" { expect recognized(each(Alphabet.all), 16) >= 800 }
+test "most short random keys are recognized" { expect recognized(each(Alphabet.all), 16) >= 800 }
 
 test "what people write isn't random" {
   value = each(

@@ -56,7 +56,7 @@ test "a file that fails after it's found is recorded" {
   expect reader.files.unreadable.map(file => (file.name, file.reason)) == [("outside", :denied)]
 }
 
-test "so is one that shrinks while it's read" {
+test "a file that shrinks while it's read is recorded" {
   Disk.read_at.answer_next(:ok(0))
   var reader = Reader.new([])
   reader.add("outside", "outside")
@@ -64,7 +64,7 @@ test "so is one that shrinks while it's read" {
   expect reader.files.unreadable.map(file => (file.name, file.reason)) == [("outside", :changed)]
 }
 
-test "and one that's gone after its folder was listed" {
+test "a file that's gone after its folder was listed is recorded" {
   FileInfo.stat.answer_next(:failed(:missing))
   var reader = Reader.new([])
   reader.add_folder("p/src", "p/src/", "")

@@ -37,7 +37,7 @@ test "of two values that overlap, the likelier is kept" {
   expect values_in("secret: Server=db;Password=q7Zk2LmX9vRt;Port=1") == ["q7Zk2LmX9vRt"]
 }
 
-test "unless it's the one around the other, when both are" {
+test "if the likelier of two values is around the other, both are kept" {
   expect values_in(`secret = "user=bob1;password=swordfish"`)
     == ["swordfish", "user=bob1;password=swordfish"]
 }

@@ -31,7 +31,7 @@ test "the token in an Authorization header" {
     .is_empty()
 }
 
-test "other tokens end at those signs, and so does this one unless they're inside a word" {
+test "a sign ends any token, except inside a word after Bearer" {
   expect values_in("Basic Ym9iOnNlc2FtZTEy{each("!", "%", "|", ":")}x9") == ["Ym9iOnNlc2FtZTEy"]
   expect values_in("Bearer abc123def{each("!!x9", "|-x9", ":", "&x9", "%é")}") == ["abc123def"]
   expect values_in("Bearer abc123def-!x9") == ["abc123def-"]
