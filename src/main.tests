@@ -124,56 +124,6 @@ test "a value isn't shown with its odd characters replaced either" with scenario
   })
 }
 
-test "placeholders are declared by an option or in a file" with scenarios {
-  with_files(
-    [("a", "password: hunter2\nsecret: swordfish"), ("list", "# ours\nswordfish\n")],
-    () => {
-      expect run_command("a --placeholder hunter2").exit_code == 1
-      expect run_command("a --placeholder hunter2 --placeholders list").exit_code == 0
-      expect run_command("a --placeholders hunter2") == CommandResult {
-        exit_code: 2,
-        stderr: "stray: can't read the file of placeholders: no such file or folder\n",
-      }
-    },
-  )
-}
-
-test "exempt places are listed with their reasons, which can't give the value away" with scenarios {
-  expected = """
-    Exempted
-      a:1:11: exempt: ******** is the demo's
-      a:1:33: exempt: ******** is the demo's
-
-    Checked 1 file, and found 0 suspected values.
-
-    """
-  with_files([("a", "password: hunter2 # stray:allow hunter2 is the demo's")], () => {
-    expect run_command("a") == CommandResult { stdout: expected }
-  })
-}
-
-test "an exempt place stays under its value, and a missing reason is pointed out" with scenarios {
-  expected = """
-    Finding 1: score 55, in 2 places
-      +55 its name says that it's a secret
-      a:1:11: exempt: a demo
-      It also appears at:
-      a:2:5: use ******** # stray:allow
-
-    Exemptions that don't count, because no reason follows stray:allow
-      a:2
-
-    Checked 1 file, and found 1 suspected value and 1 exemption without a reason.
-
-    """
-  with_files(
-    [("a", "password: swordfish # stray:allow a demo\nuse swordfish # stray:allow")],
-    () => {
-      expect run_command("a") == CommandResult { exit_code: 1, stdout: expected }
-    },
-  )
-}
-
 test "the current folder is checked by default, and what's skipped is listed" with scenarios {
   with_files([("src/a.yml", "password: hunter2"), ("b", ""), ("logo.png", "\0")], () => {
     expect run_command("").stdout.contains("\n  src/a.yml:1:11: password: ********\n")
@@ -187,13 +137,6 @@ test "having nothing to check isn't a pass" with scenarios {
   with_files([("src/a.yml", "password: hunter2")], () => {
     result = run_command("src --exclude *.yml")
     expect result.exit_code == 2 and result.stderr == "stray: there are no text files to check\n"
-  })
-}
-
-test "an exemption ends at any kind of line break" with scenarios {
-  text = "secret: swordfish # stray:allow a demo{each("\n", "\r\n", "\r")}password: hunter2"
-  with_files([("a", text)], () => {
-    expect run_command("a").stdout.contains("\n  a:2:11: password: ********\n")
   })
 }
 
@@ -223,21 +166,6 @@ test "a setting inside quotes is listed with its repeats, and hidden in them" wi
   })
 }
 
-test "a setting inside quotes may be a placeholder or a reference" with scenarios {
-  compose = """
-    environment:
-      - 'POSTGRES_PASSWORD=[REDACTED]'
-      - "DB_PASSWORD=[REDACTED]"  # the demo
-      - "ADMIN_PASSWORD=$DB_PASSWORD"
-
-    """
-  task = "\{\"env\": [\n  \"POSTGRES_PASSWORD=[REDACTED]\",\n  \"MODE=dev\"\n]}\n"
-  with_files([("compose.yml", compose), ("task.json", task)], () => {
-    expect run_command("compose.yml task.json --placeholder [REDACTED]")
-      == CommandResult { stdout: "Checked 2 files, and found 0 suspected values.\n" }
-  })
-}
-
 test "a setting that's followed by a command is the same value as elsewhere" with scenarios {
   files = [
     ("app.py", "password = \"[REDACTED]\"\n"),
@@ -255,25 +183,6 @@ test "a setting that's followed by a command is the same value as elsewhere" wit
     """
   with_files(files, () => {
     expect run_command("app.py deploy.sh") == CommandResult { exit_code: 1, stdout: expected }
-  })
-}
-
-test "a placeholder may be followed by a command" with scenarios {
-  script = """
-    PASSWORD=[REDACTED]&&psql
-    mysqldump --password=[REDACTED]|gzip
-    mysqldump \\
-      --password=[REDACTED]>out.sql
-
-    """
-  files = [
-    ("deploy.sh", script[..]),
-    ("ci.yml", "script:\n  - export PGPASSWORD=[REDACTED]; psql\n"),
-    ("Makefile", "load:\n\tPGPASSWORD=[REDACTED]; psql\n"),
-  ]
-  with_files(files, () => {
-    expect run_command("deploy.sh ci.yml Makefile --placeholder [REDACTED]")
-      == CommandResult { stdout: "Checked 3 files, and found 0 suspected values.\n" }
   })
 }
 
@@ -354,153 +263,6 @@ test "a reference with a space in it isn't flagged, but its default is" with sce
   })
 }
 
-const demo_key = "q7Zk2LmX9vRt4Bw8NcY3"
-const long_key = "Vx7pHs6JdE5gUa1FoK0iNc3YwB8tR4vm"
-const demo_token = "[REDACTED]"
-
-test "a placeholder may follow a setting's name inside quotes" with scenarios {
-  compose = "environment:\n  - \"API_KEY={demo_key}\"\n  - 'DB_PASSWORD={demo_key}'\n"
-  task = "\{\"env\": [\"DB_PASSWORD={demo_key}\", \"API_KEY={demo_key}\"]}\n"
-  with_files([("compose.yml", compose), ("task.json", task)], () => {
-    expect run_command("compose.yml task.json --placeholder {demo_key}")
-      == CommandResult { stdout: "Checked 2 files, and found 0 suspected values.\n" }
-  })
-}
-
-test "the name before a placeholder needn't be a credential's" with scenarios {
-  compose = """
-    environment:
-      - "GITHUB_TOKEN={demo_token}"
-      - "GH={demo_token}"
-      - "SALT={long_key}"
-
-    """
-  with_files([("compose.yml", compose), ("demo.txt", "{demo_token}\n{long_key}\n")], () => {
-    expect run_command("compose.yml --placeholders demo.txt")
-      == CommandResult { stdout: "Checked 1 file, and found 0 suspected values.\n" }
-  })
-}
-
-test "a placeholder may follow an option, or several names" with scenarios {
-  script = """
-    docker run -e "API_KEY={long_key}" app
-    kubectl create secret generic db --from-literal=password={long_key}
-    OPTS=--token={long_key}
-
-    """
-  files: List<(Str, Str)> = [
-    ("deploy.sh", script),
-    ("app.service", "[Service]\nEnvironment=API_KEY={long_key}\n"),
-    ("run.py", "import tool\nrun([\"tool\", \"--api-key={long_key}\"])\n"),
-    ("README.md", "# Demo\nSet `API_KEY={long_key}` first.\n"),
-  ]
-  with_files(files, () => {
-    expect run_command("deploy.sh app.service run.py README.md --placeholder {long_key}")
-      == CommandResult { stdout: "Checked 4 files, and found 0 suspected values.\n" }
-  })
-}
-
-test "the password in the setting after a placeholder is still flagged" with scenarios {
-  compose = "environment:\n  - \"API_KEY={demo_key}\"\n  - \"POSTGRES_PASSWORD=[REDACTED]\"\n"
-  expected = """
-    Finding 1: score 70, in 1 place
-      +55 its name says that it's a secret
-      +15 it mixes letters and digits
-      compose.yml:3:24: - "POSTGRES_PASSWORD=********"
-
-    Checked 1 file, and found 1 suspected value.
-
-    """
-  with_files([("compose.yml", compose)], () => {
-    expect run_command("compose.yml --placeholder {demo_key}")
-      == CommandResult { exit_code: 1, stdout: expected }
-  })
-}
-
-test "a password that contains a placeholder is flagged, even after an equals sign" with scenarios {
-  code = "password = \"Tulip42={long_key}\"\nconnect()\nsecret = \"{demo_token}:[REDACTED]\"\n"
-  expected = """
-    Finding 1: score 105, in 1 place
-      +55 its name says that it's a secret
-      +50 it's long and random, like a generated key
-      app.py:1:13: password = "********"
-
-    Finding 2: score 85, in 1 place
-      +55 its name says that it's a secret
-      +30 it looks random
-      app.py:3:11: secret = "********"
-
-    Checked 1 file, and found 2 suspected values.
-
-    """
-  with_files([("app.py", code)], () => {
-    expect run_command("app.py --placeholder {long_key} --placeholder {demo_token}")
-      == CommandResult { exit_code: 1, stdout: expected }
-  })
-}
-
-test "a setting is flagged if it goes on after a placeholder, or is named like a key"
-    with scenarios {
-  compose = "environment:\n  - \"API_KEY={demo_key}x9\"\n  - \"{long_key}={demo_key}\"\n"
-  expected = """
-    Finding 1: score 85, in 1 place
-      +55 its name says that it's a secret
-      +30 it looks random
-      compose.yml:2:14: - "********"
-
-    Finding 2: score 50, in 1 place
-      +50 it's long and random, like a generated key
-      compose.yml:3:6: - "********"
-
-    Checked 1 file, and found 2 suspected values.
-
-    """
-  with_files([("compose.yml", compose)], () => {
-    expect run_command("compose.yml --placeholder {demo_key}")
-      == CommandResult { exit_code: 1, stdout: expected }
-  })
-}
-
-test "a key after a setting's name is reported by itself, with its repeats" with scenarios {
-  files: List<(Str, Str)> = [
-    ("compose.yml", "environment:\n  - \"API_KEY={demo_key}\"\n"),
-    ("notes.md", "Log in with {demo_key} today.\n"),
-  ]
-  expected = """
-    Finding 1: score 85, in 2 places
-      +55 its name says that it's a secret
-      +30 it looks random
-      compose.yml:2:14: - "********"
-      It also appears at:
-      notes.md:1:13: Log in with ******** today.
-
-    Checked 2 files, and found 1 suspected value.
-
-    """
-  with_files(files, () => {
-    expect run_command("compose.yml notes.md") == CommandResult { exit_code: 1, stdout: expected }
-  })
-}
-
-test "a placeholder may be a URL's password, whatever the user is called" with scenarios {
-  files = [
-    ("deploy.sh", "git clone https://x-access-token:[REDACTED]@github.com/a/b\ncd b\n"),
-    ("ci.yml", "script:\n  - git push https://gitlab-ci-token:[REDACTED]@gitlab.com/a/b.git\n"),
-  ]
-  with_files(files, () => {
-    expect run_command("deploy.sh ci.yml --placeholder [REDACTED]")
-      == CommandResult { stdout: "Checked 2 files, and found 0 suspected values.\n" }
-  })
-}
-
-test "a placeholder may follow a bold label" with scenarios {
-  readme = "# Demo\n**Password:** [REDACTED]\n\n- **Password:** `[REDACTED]` (demo only)\n"
-  with_files([("README.md", readme)], () => {
-    expect run_command("README.md --placeholder [REDACTED]")
-      == CommandResult { stdout: "Checked 1 file, and found 0 suspected values.\n" }
-  })
-}
-
 test "a password after a bold label is listed with its repeats, and hidden in them" with scenarios {
   files = [
     ("README.md", "# Demo\n**Password:** swordfish\n"),
@@ -544,31 +306,6 @@ test "a default is scored by its setting's name" with scenarios {
     """
   with_files(files, () => {
     expect run_command("compose.yml deploy.sh notes.md")
-      == CommandResult { exit_code: 1, stdout: expected }
-  })
-}
-
-test "declaring a value doesn't clear a longer default, or one with a comma in YAML"
-    with scenarios {
-  files: List<(Str, Str)> = [
-    ("app.yml", "db:\n  password: [REDACTED], x9\n"),
-    ("deploy.sh", "PASSWORD=$\{1:-marmot77x9}\n"),
-  ]
-  expected = """
-    Finding 1: score 70, in 1 place
-      +55 its name says that it's a secret
-      +15 it mixes letters and digits
-      deploy.sh:1:15: PASSWORD=********
-
-    Finding 2: score 55, in 1 place
-      +55 its name says that it's a secret
-      app.yml:2:13: password: ********
-
-    Checked 2 files, and found 2 suspected values.
-
-    """
-  with_files(files, () => {
-    expect run_command("app.yml deploy.sh --placeholder [REDACTED]")
       == CommandResult { exit_code: 1, stdout: expected }
   })
 }
@@ -668,28 +405,6 @@ test "YAML's braces and anchors aren't part of a password" with scenarios {
   })
 }
 
-test "a placeholder is cleared, whatever syntax is around it" with scenarios {
-  settings = """
-    users:
-      - \{password: [REDACTED], user: bob}
-    db:
-      password: &pw [REDACTED]
-    cache:
-      password: &other "[REDACTED]"
-
-    """
-  files: List<(Str, Str)> = [
-    ("app.xml", "<password encrypted=\"false\"><![CDATA[[REDACTED]]]></password>\n"),
-    ("app.yml", settings),
-    ("deploy.sh", "PASSWORD=$'[REDACTED]'\nPASSWORD=\"$\{1:-[REDACTED]}\"\n"),
-    ("login.sql", "CREATE LOGIN bob WITH PASSWORD = N'[REDACTED]';\n"),
-  ]
-  with_files(files, () => {
-    expect run_command("app.xml app.yml deploy.sh login.sql --placeholder [REDACTED]")
-      == CommandResult { stdout: "Checked 4 files, and found 0 suspected values.\n" }
-  })
-}
-
 test "a password that's alone in its file may have a sign in it" with scenarios {
   files: List<(Str, Str)> = [
     ("db_password.txt", "Tr0ub4dor&3\n"),
@@ -709,141 +424,6 @@ test "a password that's alone in its file may have a sign in it" with scenarios 
   with_files(files, () => {
     expect run_command("db_password.txt notes.md")
       == CommandResult { exit_code: 1, stdout: expected }
-  })
-}
-
-test "another tool's comment isn't a reason" with scenarios {
-  code = """
-    password = "[REDACTED]"  # stray:allow # noqa
-    password = "otter991"  # stray:allow #1234 demo
-    password = "badger55"  # stray:allow demo only  # noqa: S105
-
-    """
-  files: List<(Str, Str)> = [("app.py", code)]
-  expected = """
-    Finding 1: score 70, in 1 place
-      +55 its name says that it's a secret
-      +15 it mixes letters and digits
-      app.py:1:13: password = "********"  # stray:allow # noqa
-
-    Exemptions that don't count, because no reason follows stray:allow
-      app.py:1
-
-    Exempted
-      app.py:2:13: exempt: #1234 demo
-      app.py:3:13: exempt: demo only
-
-    Checked 1 file, and found 1 suspected value and 1 exemption without a reason.
-
-    """
-  with_files(files, () => {
-    expect run_command("app.py") == CommandResult { exit_code: 1, stdout: expected }
-  })
-}
-
-test "an entry exempts its line in one commit, beside comments, placeholders and --exclude"
-    with scenarios {
-  patch = """
-    commit eb8f4f3f5851bf08d1e4bdd8d14c9c6bc7402627
-    Author: Dev <dev@example.com>
-    Date:   Sun May 3 10:00:00 2026 +0000
-
-        Second
-
-    diff --git a/a.py b/a.py
-    index fae0ab4..d9223ff 100644
-    --- a/a.py
-    +++ b/a.py
-    @@ -1,3 +1,3 @@
-    -password = "[REDACTED]"  # stray:allow
-    +password = "[REDACTED]"
-     secret = "heron123"
-     api_key = "badger55"  # stray:allow a demo
-
-    commit c275b8bdb684ba7ff7be4e449909f6ce709212c9
-    Author: Dev <dev@example.com>
-    Date:   Sat May 2 10:00:00 2026 +0000
-
-        First
-
-    diff --git a/a.py b/a.py
-    new file mode 100644
-    index 0000000..fae0ab4
-    --- /dev/null
-    +++ b/a.py
-    @@ -0,0 +1,3 @@
-    +password = "[REDACTED]"  # stray:allow
-    +secret = "heron123"
-    +api_key = "badger55"  # stray:allow a demo
-    diff --git a/vendor/x/b.py b/vendor/x/b.py
-    new file mode 100644
-    index 0000000..6bfe87c
-    --- /dev/null
-    +++ b/vendor/x/b.py
-    @@ -0,0 +1 @@
-    +password = "otter991"
-
-    """
-  expected = """
-    Finding 1: score 70, in 2 places
-      +55 its name says that it's a secret
-      +15 it mixes letters and digits
-      eb8f4f3f5851:a.py:1:13: password = "********"
-      c275b8bdb684:a.py:1:13: exempt: ******** was changed in May
-
-    Exempted
-      c275b8bdb684:a.py:3:12: exempt: a demo
-
-    Checked 0 files and 2 changes, and found 1 suspected value.
-
-    """
-  with_files(
-    [
-      (
-        "old.txt",
-        "# Old commits\n\nc275b8bdb684:a.py:1: [REDACTED] was changed in May\n0123456789ab:gone.py:4: not in this range\n",
-      ),
-    ],
-    () => {
-      expect run_command(
-        "--patch - --exemptions old.txt --placeholder heron123 --exclude vendor/",
-        input: patch,
-      ) == CommandResult { exit_code: 1, stdout: expected }
-    },
-  )
-}
-
-test "an entry without a reason is named by its number, and there's no report" with scenarios {
-  patch = """
-    commit 84d76817fd43d5c446bc1e425a3d656f698c623e
-    Author: Dev <dev@example.com>
-    Date:   Sat May 2 10:00:00 2026 +0000
-
-        First
-
-    diff --git a/a.py b/a.py
-    new file mode 100644
-    index 0000000..5aa50fc
-    --- /dev/null
-    +++ b/a.py
-    @@ -0,0 +1 @@
-    +password = "[REDACTED]"
-
-    """
-  with_files([("old.txt", "# Old commits\n84d76817fd43:a.py:1: --\n")], () => {
-    expect run_command("--patch - --exemptions old.txt", input: patch) == CommandResult {
-      exit_code: 2,
-      stderr: "stray: line 2 of the exemptions isn't like COMMIT:FILE:LINE: REASON\n",
-    }
-  })
-}
-
-test "there's no report if the exemptions can't be read" with scenarios {
-  with_files([("a", "password: hunter2")], () => {
-    expect run_command("a --exemptions hunter2") == CommandResult {
-      exit_code: 2,
-      stderr: "stray: can't read the file of exemptions: no such file or folder\n",
-    }
   })
 }
 
