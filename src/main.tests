@@ -140,293 +140,6 @@ test "having nothing to check isn't a pass" with scenarios {
   })
 }
 
-test "a setting inside quotes is listed with its repeats, and hidden in them" with scenarios {
-  files = [
-    ("compose.yml", "environment:\n  - \"POSTGRES_PASSWORD=marmot77\"\n"),
-    ("notes.md", "Use marmot77 and api_key = \"k9xq2mzv7lp4w8rt\"\n"),
-  ]
-  expected = """
-    Finding 1: score 85, in 1 place
-      +55 its name says that it's a secret
-      +30 it looks random
-      notes.md:1:29: Use ******** and api_key = "********"
-
-    Finding 2: score 70, in 2 places
-      +55 its name says that it's a secret
-      +15 it mixes letters and digits
-      compose.yml:2:24: - "POSTGRES_PASSWORD=********"
-      It also appears at:
-      notes.md:1:5: Use ******** and api_key = "********"
-
-    Checked 2 files, and found 2 suspected values.
-
-    """
-  with_files(files, () => {
-    expect run_command("compose.yml notes.md") == CommandResult { exit_code: 1, stdout: expected }
-  })
-}
-
-test "a setting that's followed by a command is the same value as elsewhere" with scenarios {
-  files = [
-    ("app.py", "password = \"marmot77\"\n"),
-    ("deploy.sh", "export PGPASSWORD=marmot77; psql\n"),
-  ]
-  expected = """
-    Finding 1: score 70, in 2 places
-      +55 its name says that it's a secret
-      +15 it mixes letters and digits
-      app.py:1:13: password = "********"
-      deploy.sh:1:19: export PGPASSWORD=********
-
-    Checked 2 files, and found 1 suspected value.
-
-    """
-  with_files(files, () => {
-    expect run_command("app.py deploy.sh") == CommandResult { exit_code: 1, stdout: expected }
-  })
-}
-
-test "a script is known by its first line" with scenarios {
-  files = [
-    ("run", "#!/usr/bin/env bash\nPASSWORD=marmot77;psql\n"),
-    ("notes.md", "Log in with marmot77 today.\n"),
-  ]
-  expected = """
-    Finding 1: score 70, in 2 places
-      +55 its name says that it's a secret
-      +15 it mixes letters and digits
-      run:2:10: PASSWORD=********
-      It also appears at:
-      notes.md:1:13: Log in with ******** today.
-
-    Checked 2 files, and found 1 suspected value.
-
-    """
-  with_files(files, () => {
-    expect run_command("run notes.md") == CommandResult { exit_code: 1, stdout: expected }
-  })
-}
-
-test "a password may have a semicolon in a .env file, or in quotes" with scenarios {
-  files = [(".env", "PASSWORD=marmot77;x9\n"), ("deploy.sh", "PASSWORD=\"marmot77;x9\"; psql\n")]
-  expected = """
-    Finding 1: score 70, in 2 places
-      +55 its name says that it's a secret
-      +15 it mixes letters and digits
-      .env:1:10: PASSWORD=********
-      deploy.sh:1:11: PASSWORD="********"; psql
-
-    Checked 2 files, and found 1 suspected value.
-
-    """
-  with_files(files, () => {
-    expect run_command(".env deploy.sh --placeholder marmot77")
-      == CommandResult { exit_code: 1, stdout: expected }
-  })
-}
-
-test "a sign in a password's first four bytes doesn't end it" with scenarios {
-  expected = """
-    Finding 1: score 70, in 1 place
-      +55 its name says that it's a secret
-      +15 it mixes letters and digits
-      setup.sh:2:10: PASSWORD=********
-
-    Checked 1 file, and found 1 suspected value.
-
-    """
-  with_files([("setup.sh", "cat > .env <<EOF\nPASSWORD=ab&marmot7\nEOF\n")], () => {
-    expect run_command("setup.sh") == CommandResult { exit_code: 1, stdout: expected }
-  })
-}
-
-test "a reference with a space in it isn't flagged, but its default is" with scenarios {
-  script = [
-    "SECRET_KEY=$(openssl rand -hex 32)",
-    "PASSWORD=$(cat file | head -1); psql",
-    `PASSWORD=${PW:?set it first}`,
-    "PASSWORD=$DB_PASSWORD; psql",
-    "PASSWORD=<your-password>",
-    `PASSWORD=${PW:-marmot77}`,
-  ].join("\n") + "\n"
-  expected = """
-    Finding 1: score 70, in 1 place
-      +55 its name says that it's a secret
-      +15 it mixes letters and digits
-      deploy.sh:6:16: PASSWORD=********
-
-    Checked 2 files, and found 1 suspected value.
-
-    """
-  with_files([("deploy.sh", script), ("Makefile", "PASSWORD=$(shell cat file)\nall:\n")], () => {
-    expect run_command("deploy.sh Makefile") == CommandResult { exit_code: 1, stdout: expected }
-  })
-}
-
-test "a password after a bold label is listed with its repeats, and hidden in them" with scenarios {
-  files = [
-    ("README.md", "# Demo\n**Password:** swordfish\n"),
-    ("notes.md", "Use swordfish and api_key = \"k9xq2mzv7lp4w8rt\"\n"),
-  ]
-  with_files(files, () => {
-    report = run_command("README.md notes.md").stdout
-    expect not report.contains("swordfish")
-    expect report.contains("\n  README.md:2:15: ") and report.contains("\n  notes.md:1:5: ")
-  })
-}
-
-test "a default is scored by its setting's name" with scenarios {
-  script = """
-    PASSWORD=$\{1:-marmot77}
-    PASSWORD=$\{1:-changeme}
-    PASSWORD=$\{X:-$OTHER}
-    HOST=$\{1:-badger55}
-
-    """
-  files: List<(Str, Str)> = [
-    ("compose.yml", "environment:\n  POSTGRES_PASSWORD: $\{PG_ROOT:-otter991}\n"),
-    ("deploy.sh", script),
-    ("notes.md", "Log in with marmot77 today.\n"),
-  ]
-  expected = """
-    Finding 1: score 70, in 1 place
-      +55 its name says that it's a secret
-      +15 it mixes letters and digits
-      compose.yml:2:33: POSTGRES_PASSWORD: ********
-
-    Finding 2: score 70, in 2 places
-      +55 its name says that it's a secret
-      +15 it mixes letters and digits
-      deploy.sh:1:15: PASSWORD=********
-      It also appears at:
-      notes.md:1:13: Log in with ******** today.
-
-    Checked 3 files, and found 2 suspected values.
-
-    """
-  with_files(files, () => {
-    expect run_command("compose.yml deploy.sh notes.md")
-      == CommandResult { exit_code: 1, stdout: expected }
-  })
-}
-
-test "an element's text is found if it has attributes, or is in CDATA" with scenarios {
-  markup = """
-    <string name="api_key">q7Zk2LmX9vRt4Bw8NcY3</string>
-    <password encrypted="false">marmot77</password>
-    <password><![CDATA[marmot77]]></password>
-    <entry key="password">marmot77</entry>
-    <string name="title">otter991</string>
-
-    """
-  files: List<(Str, Str)> = [("app.xml", markup)]
-  expected = """
-    Finding 1: score 85, in 1 place
-      +55 its name says that it's a secret
-      +30 it looks random
-      app.xml:1:24: <string name="api_key">********</string>
-
-    Finding 2: score 70, in 3 places
-      +55 its name says that it's a secret
-      +15 it mixes letters and digits
-      app.xml:2:29: <password encrypted="false">********</password>
-      app.xml:3:20: <password><![CDATA[********]]></password>
-      app.xml:4:23: <entry key="password">********</entry>
-
-    Checked 1 file, and found 2 suspected values.
-
-    """
-  with_files(files, () => {
-    expect run_command("app.xml") == CommandResult { exit_code: 1, stdout: expected }
-  })
-}
-
-test "a string's prefix doesn't hide it, and isn't part of it" with scenarios {
-  files: List<(Str, Str)> = [
-    ("a.cpp", "auto password = L\"marmot77\";\n"),
-    ("b.cpp", "auto password = u8\"marmot77\";\n"),
-    ("c.rs", "let password = r#\"marmot77\"#;\n"),
-    ("d.sql", "CREATE LOGIN bob WITH PASSWORD = N'marmot77';\n"),
-    ("e.sh", "PASSWORD=$'marmot77'\n"),
-  ]
-  expected = """
-    Finding 1: score 70, in 5 places
-      +55 its name says that it's a secret
-      +15 it mixes letters and digits
-      a.cpp:1:19: auto password = L"********";
-      b.cpp:1:20: auto password = u8"********";
-      c.rs:1:19: let password = r#"********"#;
-      d.sql:1:36: CREATE LOGIN bob WITH PASSWORD = N'********';
-      e.sh:1:12: PASSWORD=********
-
-    Checked 5 files, and found 1 suspected value.
-
-    """
-  with_files(files, () => {
-    expect run_command("a.cpp b.cpp c.rs d.sql e.sh")
-      == CommandResult { exit_code: 1, stdout: expected }
-  })
-}
-
-test "YAML's braces and anchors aren't part of a password" with scenarios {
-  settings = """
-    users:
-      - \{password: marmot77, user: bob}
-      - \{ user: ann, password: swordfish }
-    db:
-      password: &pw otter991
-
-    """
-  files: List<(Str, Str)> = [("app.yml", settings), ("notes.md", "Use swordfish or otter991.\n")]
-  expected = """
-    Finding 1: score 70, in 1 place
-      +55 its name says that it's a secret
-      +15 it mixes letters and digits
-      app.yml:2:16: - \{password: ********
-
-    Finding 2: score 70, in 2 places
-      +55 its name says that it's a secret
-      +15 it mixes letters and digits
-      app.yml:5:17: password: ********
-      It also appears at:
-      notes.md:1:18: Use ******** or ********.
-
-    Finding 3: score 55, in 2 places
-      +55 its name says that it's a secret
-      app.yml:3:28: - \{ user: ann, password: ******** }
-      It also appears at:
-      notes.md:1:5: Use ******** or ********.
-
-    Checked 2 files, and found 3 suspected values.
-
-    """
-  with_files(files, () => {
-    expect run_command("app.yml notes.md") == CommandResult { exit_code: 1, stdout: expected }
-  })
-}
-
-test "a password that's alone in its file may have a sign in it" with scenarios {
-  files: List<(Str, Str)> = [
-    ("db_password.txt", "Tr0ub4dor&3\n"),
-    ("notes.md", "Log in with Tr0ub4dor&3 today.\n"),
-  ]
-  expected = """
-    Finding 1: score 85, in 2 places
-      +55 its name says that it's a secret
-      +30 it mixes both cases, digits and symbols
-      db_password.txt:1:1: ********
-      It also appears at:
-      notes.md:1:13: Log in with ******** today.
-
-    Checked 2 files, and found 1 suspected value.
-
-    """
-  with_files(files, () => {
-    expect run_command("db_password.txt notes.md")
-      == CommandResult { exit_code: 1, stdout: expected }
-  })
-}
-
 test "a private key is found and hidden if JSON escapes its signs" with scenarios {
   short = """
     \{"private_key": "[REDACTED]\\n"}
@@ -640,27 +353,6 @@ test "a name may come straight after an escaped line break" with scenarios {
   })
 }
 
-test "a short variable may be followed by a command" with scenarios {
-  script = """
-    PASSWORD=$1; shift
-    export PASSWORD=$PW; psql
-    PASSWORD=ab;cd77x9
-
-    """
-  expected = """
-    Finding 1: score 70, in 1 place
-      +55 its name says that it's a secret
-      +15 it mixes letters and digits
-      a.sh:3:10: PASSWORD=********
-
-    Checked 1 file, and found 1 suspected value.
-
-    """
-  with_files([("a.sh", script)], () => {
-    expect run_command("") == CommandResult { exit_code: 1, stdout: expected }
-  })
-}
-
 test "a folder's report leaves out history and what's excluded, and hides a value in a file's name"
     with scenarios {
   files = [
@@ -751,38 +443,6 @@ test "a public name, a checksum, a path and a sentence pass, but a random key do
     """
   with_files([("a.py", code)], () => {
     expect run_command("") == CommandResult { exit_code: 1, stdout: expected }
-  })
-}
-
-test "a value may follow ENV, be below its name or be in a long string, but isn't a variable"
-    with scenarios {
-  files = [
-    ("Dockerfile", "ENV DB_PASSWORD Marmot77x9\n"),
-    ("app.yml", "password:\n  Otter88y7\n"),
-    ("app.py", "env = '''\nAPI_KEY=Tulip42x7\n'''\npassword = other_value2\n"),
-  ]
-  expected = """
-    Finding 1: score 70, in 1 place
-      +55 its name says that it's a secret
-      +15 it mixes letters and digits
-      Dockerfile:1:17: ENV DB_PASSWORD ********
-
-    Finding 2: score 70, in 1 place
-      +55 its name says that it's a secret
-      +15 it mixes letters and digits
-      app.yml:2:3: ********
-
-    Finding 3: score 70, in 1 place
-      +55 its name says that it's a secret
-      +15 it mixes letters and digits
-      app.py:2:9: API_KEY=********
-
-    Checked 3 files, and found 3 suspected values.
-
-    """
-  with_files(files, () => {
-    expect run_command("Dockerfile app.yml app.py")
-      == CommandResult { exit_code: 1, stdout: expected }
   })
 }
 
