@@ -1,22 +1,11 @@
 // These tests plant a value in each kind of line that gives it no quotes of its own. They know
 // what they planted, so they notice if the checker takes any more or less for the value.
-import random
 import ./checking
-import ./reasons
 import ./sources { Source }
-
-// `line` has `VALUE` where the value goes, and a password there may contain any of the `marks`.
-// `shown` is what an excerpt shows after it.
-data Frame { file: Text, line: Text, shown: Text, marks: Text }
-
-fn Frame.holding(self, value: Str) -> Source {
-  Source { name: @file, text: copy @line.replace("VALUE", value).bytes }
+import ./planted/planting {
+  Frame, Key, Picks, expect_exactly, extended, flagged, frame_of, frames_of, password_with,
+  passwords_with, score_in, scored_values, setting_marks, shell_marks, signs_from, word_marks,
 }
-
-// These may be in a password anywhere, in a word that the shell doesn't read, and in a setting.
-const shell_marks = "!#%+-/:=@^~"
-const word_marks = shell_marks + "|>"
-const setting_marks = word_marks + ",;&<()[]\{}"
 
 fn quoted_frames() -> List<Frame> {
   lines = [
@@ -67,20 +56,9 @@ fn other_frames() -> List<Frame> {
 
 const frames: List<Frame> = quoted_frames() + script_frames() + other_frames()
 
-// Three marks could spell `://`, and a URL is rightly discounted.
-type Picks = List<u8> where it.size <= 2
-
-fn Frame.password(self, picks: Picks) -> Text {
-  "marmot{picks.map(pick => "{Char(@marks.bytes[Int(pick) % @marks.size])}").join("")}77"
-}
-
-fn flagged(source: Source, declared: [List<u8>] = []) -> List<Text> {
-  checking.check([copy source], declared).places.map(place => place.value.utf8_lossy())
-}
-
 test "a password is one value, which is listed and hidden wherever it appears" (picks: Picks) {
   for frame in frames {
-    password = frame.password(picks)
+    password = password_with(frame.marks, picks)
     notes = Source { name: "notes.md", text: copy "Use {password} today.".bytes }
     sources = [frame.holding(password), notes]
     places = checking.check(sources).places
@@ -92,7 +70,7 @@ test "a password is one value, which is listed and hidden wherever it appears" (
 
 test "a declared placeholder isn't flagged, but a longer value is" (picks: Picks) {
   for frame in frames {
-    password = frame.password(picks)
+    password = password_with(frame.marks, picks)
     expect flagged(frame.holding(password), [copy password.bytes]).is_empty()
     for size in 4..password.size {
       expect flagged(frame.holding(password), [copy password.bytes[..size]]) == [password]
@@ -117,13 +95,6 @@ test "however short a variable is, its line is read as it is with a longer one" 
     expect (frame.line, flagged(frame.holding(short)))
       == (frame.line, flagged(frame.holding(long)).map(value => value.replace(long, short)))
   }
-}
-
-// Returns the source with the text added to the end of its last line that has `part` in it.
-fn extended(source: Source, part: Str, added: Str) -> Source {
-  (front, some(back)) = source.text.cut_last_bytes(part) else panic("the part is there")
-  (rest, below) = back.cut('\n')
-  Source { ..source, text: concat([front, part, rest, added, "\n", below else []]) }
 }
 
 // Returns the file, the line and the value of each place that isn't exempt.
@@ -171,7 +142,7 @@ const exemptions: List<Text> = [
 test "an exemption changes nothing about any other line" (picks: Picks) {
   set_time_limit(120s)
   for frame in frames + bare_frames {
-    password = frame.password(if frame.marks.is_empty() { [] } else { picks })
+    password = password_with(frame.marks, if frame.marks.is_empty() { [] } else { picks })
     notes = Source { name: "notes.md", text: copy "\nUse {password} today.".bytes }
     for exemption in exemptions {
       sources = [extended(frame.holding(password), password, exemption), copy notes]
@@ -222,8 +193,7 @@ test "a password in quotes of its own is all that's between them" (picks: Picks)
     (".env", "PASSWORD=Q_VALUE_Q"),
   ]
   for quote in ["\"", "'"] {
-    pieces = "!#&*+,-:;=>?@^|".char_list().map(mark => "{mark}")
-    signs = picks.map(pick => pieces[Int(pick) % pieces.size]).join("")
+    signs = signs_from("!#&*+,-:;=>?@^|", picks)
     for password in ["{signs}marmot77", "marmot77{signs}", "mar{signs}{quote}{quote}mot77"] {
       for frame in frames_of(lines) {
         line = frame.line.replace("Q_", quote).replace("_Q", quote)
@@ -270,53 +240,6 @@ test "a reference isn't flagged, whatever is in it, but a password in it is" (pi
   }
 }
 
-// Returns passwords with no digit, with a space, and with drawn marks inside them and at each end.
-fn passwords_with(marks: Str, picks: Picks) -> List<Text> {
-  signs = picks.map(pick => "{Char(marks.bytes[Int(pick) % marks.size])}").join("")
-
-  // These would begin a path, which is rightly discounted, or else some other syntax.
-  first_signs = signs.trim_prefix("~/").trim_start_chars(ascii_set("/&[\{\"'"))
-  ["swordfish", "open sesame", "marmot{signs}77", "marmot77{signs}", "{first_signs}marmot77"]
-}
-
-// The password has to be the only value, and be listed and hidden where it's repeated. Declaring
-// it has to clear the line, and declaring all but one of its bytes mustn't.
-fn expect_exactly(frame: Frame, password: Str) {
-  source = frame.holding(password)
-  line = source.text.utf8_lossy()
-  sources = [copy source, Source { name: "notes.md", text: copy "Use {password} today.".bytes }]
-  places = checking.check(sources).places
-  expect (line, places.map(place => place.value.utf8_lossy())) == (line, [password, password])
-  expect places[1].excerpt.utf8_lossy() == "Use ******** today."
-  expect (line, flagged(source, [copy password.bytes])) == (line, [])
-  for part in [password[1..], password[..password.size - 1]] {
-    expect (line, flagged(source, [copy part.bytes])) == (line, [password])
-  }
-}
-
-// Returns the best score of any value in the source.
-fn score_in(source: Source) -> Int? {
-  checking.check([copy source]).places.map(place => reasons.score(place.reasons)).max()
-}
-
-// Under one name or another, these earn each of the points and discounts that a value can.
-const scored_values: List<Text> = [
-  "swordfish",
-  "marmot77",
-  "Tr0ub4dor!3",
-  "k9xq2mzv7lp4w8rt",
-  "Vx7pHs6JdE5gUa1FoK0iNc3YwB8tR4vm",
-  "[REDACTED]",
-  "d41d8cd98f00b204e9800998ecf8427e",
-  "changeme",
-  "$OTHER",
-  `${OTHER}`,
-  "$(cat a)",
-  `{{ other }}`,
-  "/run/secrets/db",
-  "enter the password",
-]
-
 // Returns what the value scores in a plain setting with this name.
 fn score_as(name: Str, value: Str) -> Int? {
   score_in(Source { name: "a.conf", text: copy "{name} = \"{value}\"".bytes })
@@ -353,7 +276,7 @@ test "a setting's default is one whole value, whatever its variable is called" (
 
 test "a default may have the same quotes as its setting" {
   line = each(`PASSWORD="${1:-"VALUE"}"`, `PASSWORD="${A:-"${B:-"VALUE"}"}" ./run`)
-  frame = frames_of([("deploy.sh", line)])[0]
+  frame = frame_of("deploy.sh", line)
   expect_exactly(frame, each("swordfish", "marmot&77"))
   expect flagged(frame.holding(each("$OTHER", "changeme"))) == []
 }
@@ -364,7 +287,7 @@ test "a default scores what it would under the best of its names" {
   line = each("{setting}=$\{{variable}:-VALUE}", "{setting}=$\{Y:=$\{{variable}:-$\{Z:-VALUE}}}")
   for value in scored_values {
     best = [setting, variable].filter_map(name => score_as(name, value)).max()
-    score = score_in(frames_of([("deploy.sh", line)])[0].holding(value))
+    score = score_in(frame_of("deploy.sh", line).holding(value))
     expect (line, value, score) == (line, value, best)
   }
 }
@@ -405,7 +328,7 @@ test "an element's text is one whole value, with or without CDATA" (picks: Picks
 
 test "what looks like a setting in an element's password isn't a second value" {
   password = each("Ej4:0e|I5%x", "h=p-d>fbD}/Q?;WvPcvFdkrC", "D8.943<2k>Ac6TbSfDo]Naoi")
-  expect_exactly(frames_of([("a.xml", "<password><![CDATA[VALUE]]></password>")])[0], password)
+  expect_exactly(frame_of("a.xml", "<password><![CDATA[VALUE]]></password>"), password)
 }
 
 test "an element's text scores what it would under the best of its names" {
@@ -416,7 +339,7 @@ test "an element's text scores what it would under the best of its names" {
     // The attribute is near the text, so it counts as that where no name does.
     settings = [element, given].map(name => "{line.cut('>').0}> {name} = \"{value}\"")
     best = settings.filter_map(text => score_in(Source { name: "a.conf", text: copy text.bytes }))
-    expect (line, value, score_in(frames_of([("a.xml", line)])[0].holding(value)))
+    expect (line, value, score_in(frame_of("a.xml", line).holding(value)))
       == (line, value, best.max())
   }
 }
@@ -439,7 +362,7 @@ test "an element may hold a setting, a string, a default or another element" {
     `<entry key="password">${X:-VALUE}</entry>`,
     `<body><![CDATA[<password a="b">VALUE</password>]]></body>`,
   )
-  expect_exactly(frames_of([("a.xml", line)])[0], "marmot77")
+  expect_exactly(frame_of("a.xml", line), "marmot77")
 }
 
 const prefixed_forms: List<Text> = [
@@ -503,7 +426,7 @@ test "each kind of string has its own way to hold a quote" {
     (`- "PASSWORD=$'VALUE'"`, "marmot77"),
     (`PASSWORD=${1:-$'VALUE'}`, "marmot77"),
   )
-  expect_exactly(frames_of([("a.txt", line)])[0], password)
+  expect_exactly(frame_of("a.txt", line), password)
 }
 
 test "what only looks like a prefix doesn't change a password" {
@@ -514,7 +437,7 @@ test "what only looks like a prefix doesn't change a password" {
     (`{"pw": "N", "hostname": 1, "password": "VALUE"}`, "marmot77"),
     ("N'oubliez pas 'VALUE'", "Vx7pHs6JdE5gUa1FoK0iNc3YwB8tR4vm"),
   )
-  expect_exactly(frames_of([("a.txt", line)])[0], password)
+  expect_exactly(frame_of("a.txt", line), password)
 }
 
 test "declaring a string doesn't clear a password that goes on after it" {
@@ -564,7 +487,7 @@ test "a value in YAML's braces or after an anchor scores what it would on a line
   line = each("- \{NAME: VALUE, a: b}", "- \{secret: ab, NAME: VALUE}", "NAME: &a VALUE")
   for value in scored_values + [`${X:-marmot77}`] {
     alone = score_in(Source { name: "a.yml", text: copy "{name}: {value}".bytes })
-    source = frames_of([("a.yml", line.replace("NAME", name))])[0].holding(value)
+    source = frame_of("a.yml", line.replace("NAME", name)).holding(value)
     expect (source.text.utf8_lossy(), score_in(source)) == (source.text.utf8_lossy(), alone)
   }
 }
@@ -578,12 +501,9 @@ test "outside YAML's braces and anchors, their signs are part of a password" {
     ("a.yml", "\{noop}marmot77, x9"),
     ("a.conf", "&pw marmot77"),
   )
-  expect_exactly(
-    frames_of([(file, "password: VALUE\n{each("user: bob", "  # a note")}")])[0],
-    password,
-  )
-  expect_exactly(frames_of([("a.yml", "- \{password: &a 'VALUE', a: b}")])[0], "marmot77, x9}")
-  expect_exactly(frames_of([("a.yml", "- 'password: VALUE'")])[0], "&pw marmot77")
+  expect_exactly(frame_of(file, "password: VALUE\n{each("user: bob", "  # a note")}"), password)
+  expect_exactly(frame_of("a.yml", "- \{password: &a 'VALUE', a: b}"), "marmot77, x9}")
+  expect_exactly(frame_of("a.yml", "- 'password: VALUE'"), "&pw marmot77")
 }
 
 test "after a prefix or an anchor, a password may begin like an operator" {
@@ -606,8 +526,8 @@ test "an empty value, a collection or its anchor isn't a password" {
 }
 
 test "a word that's alone in a password file is the value, whatever signs it has" {
-  frame =
-    frames_of([each(("db_password.txt", "VALUE\n"), ("secrets/.api_key", "\n  VALUE \r\n"))])[0]
+  (file, line) = each(("db_password.txt", "VALUE\n"), ("secrets/.api_key", "\n  VALUE \r\n"))
+  frame = frame_of(file, line)
   for code in 33..127 {
     sign = Char(u8(code))
     if sign == '=' { continue }
@@ -625,7 +545,7 @@ test "a word that's alone in a password file is the value, whatever signs it has
 
 test "a word that's alone in a file scores the same with any sign in it" {
   file = each("db_password.txt", "token", "key.txt", "notes.txt")
-  frame = frames_of([(file, "Tr0ub4dorVALUE3")])[0]
+  frame = frame_of(file, "Tr0ub4dorVALUE3")
   expect score_in(frame.holding(each("&", "#"))) == score_in(frame.holding("!"))
 }
 
@@ -638,7 +558,7 @@ test "a file that's one word may still be a setting, a document or code" {
     ("notes.txt", "password:VALUE"),
     ("secret.py", `setPassword("VALUE")`),
   )
-  expect_exactly(frames_of([(file, line)])[0], each("marmot77", "swordfish"))
+  expect_exactly(frame_of(file, line), each("marmot77", "swordfish"))
 }
 
 test "a setting that's a file's only word is flagged, even where all of it scores too little" {
@@ -657,31 +577,6 @@ test "whatever syntax is around a password, exempting its line leaves the repeat
         == (frame.line, exemption, [("notes.md", 2, "marmot&77")])
     }
   }
-}
-
-// The rest of this file plants generated keys. These are random enough to make the text around them
-// score too, which a password like `marmot77` never does.
-
-const letters_and_digits = "abcdefghijklmnopqrstuvwxyzABCDEFGHIJKLMNOPQRSTUVWXYZ0123456789"
-
-table Alphabet | symbols: Str              | padding: Str {
-  plain        | letters_and_digits        | ""
-  hex          | "0123456789abcdef"        | ""
-  url_safe     | letters_and_digits + "-_" | ""
-  base64       | letters_and_digits + "+/" | "=="
-}
-
-data Key { alphabet: Alphabet, extra_size: u8, seed: u64 }
-
-fn Key.text(self) -> Text {
-  var rng = random.new(@seed), text = "k7"
-  symbols = @alphabet.symbols
-  for _ in 0..10 + Int(@extra_size) { text.push_char(Char(symbols.bytes[rng.below(symbols.size)])) }
-  text + @alphabet.padding
-}
-
-fn frames_of(lines: [(Str, Str)]) -> List<Frame> {
-  lines.map(((file, line)) => Frame { file, line, shown: "", marks: "" })
 }
 
 // In these, `NAME` is where a setting's name goes.
@@ -706,8 +601,7 @@ fn label_frames() -> List<Frame> {
   labels.flat_map(label => {
     ["", "`", "\"", "'"].flat_map(quote => {
       ["", " (demo only)", ", for now"].map(remark => {
-        line = "{label} {quote}VALUE{quote}{remark}"
-        Frame { file: "README.md", line, shown: "", marks: "" }
+        frame_of("README.md", "{label} {quote}VALUE{quote}{remark}")
       })
     })
   })
@@ -716,7 +610,7 @@ fn label_frames() -> List<Frame> {
 test "after a label, a password of any kind is one value, without the label's marks" (
   picks: Picks,
 ) {
-  drawn = Frame { file: "", line: "", shown: "", marks: setting_marks }.password(picks)
+  drawn = password_with(setting_marks, picks)
   underlined = label_frames().map(frame => Frame { ..frame, line: frame.line.replace("**", "__") })
   for frame in label_frames() + underlined {
     for password in [drawn.replace("77", "ten"), "83749201", "open sesame"] {
@@ -764,7 +658,7 @@ test "however a key in base64 ends, it doesn't name what comes after it" (key: K
   for ending in ["Pw=", "PW==", "/pwd=", "+Psk==", "Pass=", "Auth="] {
     text = "{Key { ..key, alphabet: :plain }.text()}x9Qz7Kd2Wq{ending}"
     for line in ["run -e SECRET=VALUE app2", `run "SECRET=VALUE" "app2"`, "secret: VALUE\n  app2"] {
-      source = frames_of([("ci.yml", line)])[0].holding(text)
+      source = frame_of("ci.yml", line).holding(text)
       expect (line, flagged(source, [copy text.bytes])) == (line, [])
     }
   }
@@ -848,17 +742,6 @@ const token_frames: List<Frame> = frames_of([
   ("app.py", `send("X-Try: VALUE%!")`),
 ])
 
-// Returns the key with drawn signs in it, each between two of its characters.
-fn Key.with_signs(self, signs: Str) -> Text {
-  var rng = random.new(@seed), text = "Kx7Lm2Vp9Tz4Wn6Yc8Hd"
-  for byte in Key { ..self, alphabet: :plain }.text().bytes.first_items(40) {
-    if rng.below(4) == 0 { text.push(signs.bytes[rng.below(signs.size)]) }
-    text.push(byte)
-  }
-
-  text
-}
-
 // The token has to be the only value and be masked whole, whichever start of it is declared.
 fn expect_whole(lead: Str, token: Str) {
   for frame in token_frames {
@@ -922,14 +805,14 @@ fn json_frames(below: LinesBelow) -> List<Frame> {
   var found = List<Frame>()
   for (file, line_break) in [("a.ipynb", `\n`), ("a.json", `\r\n`), ("A.JSON", `\r`)] {
     rest = line_break + below.map(line => line.text).join(line_break)
-    for line in embedded_lines { found.append(frames_of([(file, "  \"{line}{rest}\",")])) }
+    for line in embedded_lines { found.push(frame_of(file, "  \"{line}{rest}\",")) }
   }
 
   found
 }
 
 test "in JSON, a value ends with its line of a string" (picks: Picks, below: LinesBelow) {
-  password = Frame { file: "", line: "", shown: "", marks: "!#%+-=^~" }.password(picks)
+  password = password_with("!#%+-=^~", picks)
   for frame in json_frames(below) { expect_exactly(frame, password) }
 }
 
@@ -954,18 +837,16 @@ test "only JSON's line breaks end a value, and only if it has no quotes of its o
     ("a.yml", `- "PASSWORD=VALUE"`, `marmot\n77`),
     ("a.json.txt", `"PASSWORD=VALUE",`, `marmot\n77`),
   )
-  expect_exactly(frames_of([(file, line)])[0], password)
+  expect_exactly(frame_of(file, line), password)
 }
 
 test "a bracket or an @ on a later line of a string doesn't close a value" {
-  expect_exactly(frames_of([("a.json", `"PASSWORD=VALUE\nrun()"`)])[0], "$(marmot77")
-  expect flagged(frames_of([("a.json", `"http://db:8080\nVALUE"`)])[0].holding("me@corp.io")) == []
+  expect_exactly(frame_of("a.json", `"PASSWORD=VALUE\nrun()"`), "$(marmot77")
+  expect flagged(frame_of("a.json", `"http://db:8080\nVALUE"`).holding("me@corp.io")) == []
 }
 
 test "an excerpt hides a string's later lines, in case they're the rest of the password" {
-  sources = [
-    frames_of([("a.json", `"PASSWORD=VALUE\nx9 pw=hunter2",`)])[0].holding(each("ab", "abcd")),
-  ]
+  sources = [frame_of("a.json", `"PASSWORD=VALUE\nx9 pw=hunter2",`).holding(each("ab", "abcd"))]
   expect checking.check(sources).places.last()?.excerpt == `"PASSWORD=********",`.bytes
 }
 
@@ -1047,5 +928,5 @@ test "a name keeps the letter after a backslash where that scores more" {
     (`run("set\tpassword VALUE")`, "Marmot77x9"),
     (`f("a\nid='VALUE'")`, "Vx7pHs6JdE5gUa1FoK0iNc3YwB8tR4vm"),
   )
-  expect_exactly(frames_of([("a.py", line)])[0], password)
+  expect_exactly(frame_of("a.py", line), password)
 }
