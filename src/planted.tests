@@ -4,125 +4,15 @@ import ./checking
 import ./sources { Source }
 import ./planted/planting {
   Frame, Key, Picks, expect_exactly, extended, flagged, frame_of, frames_of, password_with,
-  passwords_with, score_in, scored_values, setting_marks, shell_marks, signs_from, word_marks,
+  passwords_with, score_in, scored_values, setting_marks, word_marks,
 }
-
-fn quoted_frames() -> List<Frame> {
-  lines = [
-    ("compose.yml", "  - Q_PASSWORD=VALUE_Q", setting_marks),
-    ("compose.yml", "  - Q_PASSWORD=VALUE_Q  # the '90s demo", setting_marks),
-    ("task.json", "  Q_PASSWORD=VALUE_Q,", setting_marks),
-    ("task.json", "[Q_PASSWORD=VALUE_Q,Q_MODE=dev_Q]", setting_marks),
-    ("deploy.sh", "export Q_PASSWORD=VALUE_Q; psql", setting_marks),
-    ("deploy.sh", "docker run -e Q_PASSWORD=VALUE_Q db", word_marks),
-    ("app.py", "run(env=[Q_PASSWORD=VALUE_Q])", word_marks),
-    ("app.py", "connect(Q_Host=db;Password=VALUE_Q)", word_marks),
-  ]
-  lines.flat_map(((file, pattern, marks)) => {
-    ["\"", "'", "`", "\\\""].map(quote => {
-      line = pattern.replace("Q_", quote).replace("_Q", quote)
-      Frame { file, line, shown: line.cut_text("VALUE").1 else panic("it has a value"), marks }
-    })
-  })
-}
-
-// What follows the sign may be the rest of the password, so the excerpt hides that too.
-fn script_frames() -> List<Frame> {
-  lines = [
-    ("deploy.sh", "export PGPASSWORD=VALUE_Spsql -q", ""),
-    ("deploy.bash", "  --password=VALUE_S psql -q", ""),
-    ("deploy.zsh", "mysqldump --password=VALUE_Sgzip -9", " -9"),
-    ("deploy", "#!/bin/sh\necho 'a;b' && PASSWORD=VALUE_S psql", " psql"),
-  ]
-  lines.flat_map(((file, pattern, shown)) => {
-    [";", "&", "&&", "|", "||", ")", ">", ">>"].map(sign => {
-      Frame { file, line: pattern.replace("_S", sign), shown, marks: shell_marks }
-    })
-  })
-}
-
-fn other_frames() -> List<Frame> {
-  lines = [
-    (".env", "PASSWORD=VALUE", "", setting_marks),
-    ("ci.yml", "  - export PGPASSWORD=VALUE; psql", "", setting_marks),
-    ("Makefile", "\tPGPASSWORD=VALUE;\tpsql", "", setting_marks),
-    ("db.ini", "password = VALUE; for the demo", "", setting_marks),
-    ("db.yml", "password: VALUE # the demo", " # the demo", setting_marks),
-    ("notes.md", "Run psql --password=VALUE today.", " today.", word_marks),
-    ("app.py", "env = '''\nPASSWORD=VALUE\n'''", "", word_marks),
-  ]
-  lines.map(((file, line, shown, marks)) => Frame { file, line, shown, marks })
-}
-
-const frames: List<Frame> = quoted_frames() + script_frames() + other_frames()
-
-test "a password is one value, which is listed and hidden wherever it appears" (picks: Picks) {
-  for frame in frames {
-    password = password_with(frame.marks, picks)
-    notes = Source { name: "notes.md", text: copy "Use {password} today.".bytes }
-    sources = [frame.holding(password), notes]
-    places = checking.check(sources).places
-    expect places.map(place => place.value.utf8_lossy()) == [password, password]
-    expect places[0].excerpt.utf8_lossy().cut_text("********").1 == frame.shown
-    expect places[1].excerpt.utf8_lossy() == "Use ******** today."
-  }
-}
-
-test "a declared placeholder isn't flagged, but a longer value is" (picks: Picks) {
-  for frame in frames {
-    password = password_with(frame.marks, picks)
-    expect flagged(frame.holding(password), [copy password.bytes]).is_empty()
-    for size in 4..password.size {
-      expect flagged(frame.holding(password), [copy password.bytes[..size]]) == [password]
-    }
-  }
-}
-
-test "a variable or an obvious placeholder isn't flagged" {
-  value = each("$DB_PASSWORD", `${DB_PASSWORD}`, "changeme", "<your-password>", "<db-pass>")
-  for frame in frames { expect flagged(frame.holding(value)) == [] }
-}
-
-test "however short a variable is, its line is read as it is with a longer one" {
-  (short, long) = each(("$P", "$PWD1"), ("$PW", "$PWD1"), ("$_a", "$_abc"), ("$1", "$1234"))
-  others = frames_of([
-    ("deploy.sh", "PASSWORD=VALUE ./run"),
-    ("deploy.sh", "PASSWORD=VALUE\t./run"),
-    ("deploy.sh", "PASSWORD = VALUE ; shift"),
-    (".env", "PASSWORD=VALUE;x9"),
-  ])
-  for frame in frames + others {
-    expect (frame.line, flagged(frame.holding(short)))
-      == (frame.line, flagged(frame.holding(long)).map(value => value.replace(long, short)))
-  }
-}
+import ./planted/settings { bare_frames, frames }
+import ./planted/strings { prefixed_forms, string_frames }
 
 // Returns the file, the line and the value of each place that isn't exempt.
 fn still_flagged(sources: [Source]) -> List<(Text, Int, Text)> {
   places = checking.check(sources).places.filter(place => place.exemption is none)
   places.map(place => (place.file, place.line_number, place.value.utf8_lossy()))
-}
-
-// In these, a value is only found if it ends its line.
-const bare_frames: List<Frame> = frames_of([
-  ("redis.conf", "requirepass VALUE"),
-  ("db_password.txt", "VALUE"),
-  ("app.py", "env = '''\nPASSWORD=VALUE\n'''"),
-])
-
-test "blanks at the end of a line don't change its value" {
-  blanks = each(" ", "\t", " \t ")
-  for frame in frames + bare_frames {
-    source = extended(frame.holding("marmot77"), "marmot77", blanks)
-    expect (frame.line, flagged(source)) == (frame.line, ["marmot77"])
-  }
-}
-
-test "a comment after a setting doesn't change its value" {
-  line = each("password: VALUE", "password = VALUE", "PASSWORD=VALUE", "  requirepass VALUE")
-  comment = each("# old", "; old", "// old", "/* old */", "<!-- old -->")
-  text = "{line.replace("VALUE", "swordfish")}{each(" ", "\t", "  \t")}{comment}"
-  expect flagged(Source { name: "a.conf", text: text.bytes }) == ["swordfish"]
 }
 
 const exemptions: List<Text> = [
@@ -164,80 +54,6 @@ test "an exemption doesn't cover the line below it, whose value its line introdu
 test "a password in an exemption's reason, or after its comment, is still suspected" {
   line = each("a = 1 # stray:allow was password=marmot77", "f(/* stray:allow a */ pw='marmot77')")
   expect flagged(Source { name: each("a.py", "a.conf"), text: copy line.bytes }) == ["marmot77"]
-}
-
-test "wherever a secret's name is given a value, that needn't have a digit" {
-  others = frames_of([
-    ("Makefile", "PASSWORD ?= VALUE"),
-    ("Makefile", "export PASSWORD := VALUE"),
-    ("Dockerfile", "ENV DB_PASSWORD VALUE"),
-    ("Dockerfile", "ARG DB_PASSWORD=VALUE"),
-  ])
-  password = each("swordfish", "SwordFish", "83749201")
-
-  // In code that isn't in quotes, such a word is more often a variable.
-  for frame in frames.filter(each => not each.line.contains("'''")) + others {
-    for value in [password, "$\{PW:-{password}}", "$\{PW:={password}}"] {
-      expect (frame.line, value, flagged(frame.holding(value))) == (frame.line, value, [password])
-    }
-  }
-}
-
-test "a password in quotes of its own is all that's between them" (picks: Picks) {
-  lines: List<(Str, Str)> = [
-    ("app.py", "password = Q_VALUE_Q"),
-    ("app.py", "connect(user=Q_bob_Q, password=Q_VALUE_Q)"),
-    ("app.php", "[Q_password_Q => Q_VALUE_Q]"),
-    ("db.yml", "password: Q_VALUE_Q"),
-    ("db.sql", "CREATE USER bob PASSWORD Q_VALUE_Q;"),
-    (".env", "PASSWORD=Q_VALUE_Q"),
-  ]
-  for quote in ["\"", "'"] {
-    signs = signs_from("!#&*+,-:;=>?@^|", picks)
-    for password in ["{signs}marmot77", "marmot77{signs}", "mar{signs}{quote}{quote}mot77"] {
-      for frame in frames_of(lines) {
-        line = frame.line.replace("Q_", quote).replace("_Q", quote)
-        expect (line, flagged(Frame { ..frame, line }.holding(password))) == (line, [password])
-      }
-    }
-  }
-}
-
-test "a string whose quotes are all doubled may have a setting in it" {
-  text = `1,"{""user"": ""bob"", ""password"": ""marmot77""}"`
-  expect flagged(Source { name: "a.csv", text: copy text.bytes }) == ["marmot77"]
-}
-
-// Outside brackets, nearly all of these would end a value.
-table Piece | text: Str {
-  word      | " file"
-  pipe      | " | head"
-  sequence  | "; true"
-  spaced    | " ; true"
-  both      | "&&true"
-  comment   | " # why"
-  list      | ", more"
-  redirect  | "<in>out"
-  group     | " (a b)"
-  command   | " $(c d)"
-  variable  | ` ${e:?f g}`
-}
-
-type Pieces = List<Piece> where it.size <= 4
-
-test "a reference isn't flagged, whatever is in it, but a password in it is" (pieces: Pieces) {
-  inside = pieces.map(piece => piece.text).join("")
-
-  // A default is taken whole, unless that would read as a sentence or a reference.
-  is_discounted = pieces.any(piece => piece is :group | :command | :variable)
-    or (inside.has(' ') and inside.contains("<in>"))
-  password = if is_discounted { "marmot77" } else { "marmot77{inside}" }
-  for frame in frames {
-    expect flagged(frame.holding("$(cat{inside})")) == []
-    expect flagged(frame.holding("$\{PW:?set{inside}}")) == []
-    expect flagged(frame.holding("$\{PW:-marmot77{inside}}")) == [password]
-    expect flagged(frame.holding("$(psql --password=marmot77 -c{inside})")) == ["marmot77"]
-  }
 }
 
 // Returns what the value scores in a plain setting with this name.
@@ -363,86 +179,6 @@ test "an element may hold a setting, a string, a default or another element" {
     `<body><![CDATA[<password a="b">VALUE</password>]]></body>`,
   )
   expect_exactly(frame_of("a.xml", line), "marmot77")
-}
-
-const prefixed_forms: List<Text> = [
-  "N'VALUE'",
-  "$'VALUE'",
-  `L"VALUE"`,
-  `u8"VALUE"`,
-  `r#"VALUE"#`,
-  `br##"VALUE"##`,
-  "b'VALUE'",
-]
-
-// In these, `BOB` is where another string goes.
-const string_frames: List<Frame> = frames_of([
-  ("app.cpp", "auto password = VALUE;"),
-  ("app.cpp", `auto word = getenv("PASSWORD")||VALUE;`),
-  ("app.rs", "let password = &VALUE;"),
-  ("app.rs", "connect(user: BOB, password: VALUE).await"),
-  ("db.sql", "CREATE LOGIN bob WITH NAME = BOB, PASSWORD = VALUE;"),
-  ("db.sql", "  PASSWORD = VALUE, CHECK_POLICY = OFF"),
-  ("db.sql", "CREATE USER bob IDENTIFIED BY VALUE;"),
-  ("deploy.sh", "PASSWORD=VALUE ./run"),
-  ("deploy.sh", "psql --password=VALUE|gzip"),
-])
-
-// Returns the frame with each of its strings written in this form.
-fn Frame.in_form(self, form: Str) -> Frame {
-  line = @line.replace("VALUE", form).replace("BOB", form.replace("VALUE", "bob2"))
-  Frame { ..self, line }
-}
-
-test "after any prefix, a password is all that's between the quotes" (picks: Picks) {
-  set_time_limit(120s)
-  for password in passwords_with(word_marks + ",;&()[]", picks) {
-    for frame in string_frames {
-      for form in prefixed_forms { expect_exactly(frame.in_form(form), password) }
-    }
-  }
-}
-
-test "a string with a prefix scores what it would without one" {
-  for frame in string_frames + frames_of([("a.py", "token = VALUE"), ("a.py", "login(VALUE)")]) {
-    for value in scored_values {
-      plain = score_in(frame.in_form(`"VALUE"`).holding(value))
-      for form in prefixed_forms {
-        source = frame.in_form(form).holding(value)
-        expect (source.text.utf8_lossy(), score_in(source)) == (source.text.utf8_lossy(), plain)
-      }
-    }
-  }
-}
-
-test "each kind of string has its own way to hold a quote" {
-  (line, password) = each(
-    ("PASSWORD = N'VALUE'", "mar''mot77"),
-    ("PASSWORD=$'VALUE'", `mar\'mot77`),
-    (`password = r#"VALUE"#;`, `marmot77"x9\`),
-    (`password = r##"VALUE"##;`, `marmot77"#x9`),
-    ("EXEC('CREATE LOGIN bob WITH PASSWORD = N''VALUE''')", "marmot77"),
-    (`let json = r#"{"password": "VALUE"}"#;`, "marmot77"),
-    (`- "PASSWORD=$'VALUE'"`, "marmot77"),
-    (`PASSWORD=${1:-$'VALUE'}`, "marmot77"),
-  )
-  expect_exactly(frame_of("a.txt", line), password)
-}
-
-test "what only looks like a prefix doesn't change a password" {
-  (line, password) = each(
-    ("password = 'VALUE', a = '-b'", "marmot77=$"),
-    ("password = 'VALUE', a = '-b'", "marmot77 N"),
-    (`password = "VALUE"; a = "#b"`, "marmot77 r#"),
-    (`{"pw": "N", "hostname": 1, "password": "VALUE"}`, "marmot77"),
-    ("N'oubliez pas 'VALUE'", "Vx7pHs6JdE5gUa1FoK0iNc3YwB8tR4vm"),
-  )
-  expect_exactly(frame_of("a.txt", line), password)
-}
-
-test "declaring a string doesn't clear a password that goes on after it" {
-  source = Source { name: "deploy.sh", text: copy "PASSWORD=$'marmot77'x9".bytes }
-  expect flagged(source, [copy "marmot77".bytes]) == ["$'marmot77'x9"]
 }
 
 const mapping_frames: List<Frame> = frames_of([

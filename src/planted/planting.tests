@@ -19,6 +19,12 @@ pub fn Frame.holding(self, value: Str) -> Source {
   Source { name: @file, text: copy @line.replace("VALUE", value).bytes }
 }
 
+// Returns the frame with its strings, which stand at `VALUE` and `BOB`, written in this form.
+pub fn Frame.in_form(self, form: Str) -> Frame {
+  line = @line.replace("VALUE", form).replace("BOB", form.replace("VALUE", "bob2"))
+  Frame { ..self, line }
+}
+
 // These may be in a password anywhere, in a word that the shell doesn't read, and in a setting.
 pub const shell_marks = "!#%+-/:=@^~"
 pub const word_marks = shell_marks + "|>"
