@@ -2,12 +2,15 @@
 // what they planted, so they notice if the checker takes any more or less for the value.
 import ./checking
 import ./sources { Source }
+import ./planted/defaults { default_frames }
+import ./planted/elements { element_frames }
 import ./planted/planting {
   Frame, Key, Picks, expect_exactly, extended, flagged, frame_of, frames_of, password_with,
-  passwords_with, score_in, scored_values, setting_marks, word_marks,
+  score_in, scored_values, setting_marks,
 }
 import ./planted/settings { bare_frames, frames }
 import ./planted/strings { prefixed_forms, string_frames }
+import ./planted/yaml { anchor_frames, mapping_frames }
 
 // Returns the file, the line and the value of each place that isn't exempt.
 fn still_flagged(sources: [Source]) -> List<(Text, Int, Text)> {
@@ -54,252 +57,6 @@ test "an exemption doesn't cover the line below it, whose value its line introdu
 test "a password in an exemption's reason, or after its comment, is still suspected" {
   line = each("a = 1 # stray:allow was password=marmot77", "f(/* stray:allow a */ pw='marmot77')")
   expect flagged(Source { name: each("a.py", "a.conf"), text: copy line.bytes }) == ["marmot77"]
-}
-
-// Returns what the value scores in a plain setting with this name.
-fn score_as(name: Str, value: Str) -> Int? {
-  score_in(Source { name: "a.conf", text: copy "{name} = \"{value}\"".bytes })
-}
-
-const default_forms: List<Text> = [
-  `${1:-VALUE}`,
-  `${ROOT:=VALUE}`,
-  `${PW:-VALUE}`,
-  `${A:-${B:=${C:-VALUE}}}`,
-  `${A:-'VALUE'}`,
-]
-
-const default_frames: List<Frame> = frames_of([
-  ("deploy.sh", "PASSWORD=VALUE"),
-  ("deploy.sh", `export PASSWORD="VALUE"; psql`),
-  ("deploy.sh", "local out=$(psql --password=VALUE -q)"),
-  ("compose.yml", "  DB_PASSWORD: VALUE # the demo"),
-  ("compose.yml", `  - "DB_PASSWORD=VALUE"`),
-  ("Dockerfile", "ENV DB_PASSWORD VALUE"),
-  ("app.py", `connect("Host=db;Password=VALUE;Port=1")`),
-  ("log.xml", "<password>VALUE</password>"),
-])
-  .flat_map(frame => {
-    default_forms.map(form => Frame { ..frame, line: frame.line.replace("VALUE", form) })
-  })
-
-test "a setting's default is one whole value, whatever its variable is called" (picks: Picks) {
-  set_time_limit(120s)
-  for password in passwords_with(word_marks + ",;&[]", picks) {
-    for frame in default_frames { expect_exactly(frame, password) }
-  }
-}
-
-test "a default may have the same quotes as its setting" {
-  line = each(`PASSWORD="${1:-"VALUE"}"`, `PASSWORD="${A:-"${B:-"VALUE"}"}" ./run`)
-  frame = frame_of("deploy.sh", line)
-  expect_exactly(frame, each("swordfish", "marmot&77"))
-  expect flagged(frame.holding(each("$OTHER", "changeme"))) == []
-}
-
-test "a default scores what it would under the best of its names" {
-  setting = each("PASSWORD", "TOKEN", "KEY", "HOST")
-  variable = each("PW", "AUTH", "X")
-  line = each("{setting}=$\{{variable}:-VALUE}", "{setting}=$\{Y:=$\{{variable}:-$\{Z:-VALUE}}}")
-  for value in scored_values {
-    best = [setting, variable].filter_map(name => score_as(name, value)).max()
-    score = score_in(frame_of("deploy.sh", line).holding(value))
-    expect (line, value, score) == (line, value, best)
-  }
-}
-
-test "a default isn't the setting's if it's only a part of the value, or there's no setting" {
-  text = each(
-    `SECRET=${DIR:-build}/key.pem`,
-    `PASSWORD=${1:?marmot77}`,
-    "PASSWORD=$\{1:-`cat pw2`}",
-    "read PASSWORD\n: \"$\{HOST:=db-main2}\"",
-  )
-  expect flagged(Source { name: "deploy.sh", text: copy text.bytes }) == []
-}
-
-const element_frames: List<Frame> = frames_of([
-  ("app.xml", "<password>VALUE</password>"),
-  ("app.xml", `  <password encrypted="false" note='a > b'> VALUE </password >`),
-  ("app.xml", `<wsse:Password Type="#PasswordText">VALUE</wsse:Password>`),
-  ("app.xml", `<db><user a="b">bob</user><entry key="db.password">VALUE</entry></db>`),
-  ("app.xml", `<string id="a" name = 'api_key'>VALUE</string> <!-- the demo -->`),
-  ("app.xml", `<clé [a]="b" name="password">VALUE</clé>`),
-  ("form.html", "<textarea name=password>VALUE</textarea>"),
-  ("App.java", `send("<entry key=\"password\">VALUE</entry>");`),
-])
-
-test "an element's text is one whole value, with or without CDATA" (picks: Picks) {
-  for frame in element_frames {
-    for password in passwords_with(word_marks + ",;&()[]\{}", picks) {
-      expect_exactly(frame, password)
-    }
-
-    line = frame.line.replace("VALUE", "<![CDATA[VALUE]]>")
-    for password in passwords_with(setting_marks + "'", picks) {
-      expect_exactly(Frame { ..frame, line }, password)
-    }
-  }
-}
-
-test "what looks like a setting in an element's password isn't a second value" {
-  password = each("Ej4:0e|I5%x", "h=p-d>fbD}/Q?;WvPcvFdkrC", "D8.943<2k>Ac6TbSfDo]Naoi")
-  expect_exactly(frame_of("a.xml", "<password><![CDATA[VALUE]]></password>"), password)
-}
-
-test "an element's text scores what it would under the best of its names" {
-  element = each("password", "token", "item")
-  given = each("api_key", "auth", "title")
-  line = "<{element} {each("name", "key")}=\"{given}\">VALUE</{element}>"
-  for value in scored_values {
-    // The attribute is near the text, so it counts as that where no name does.
-    settings = [element, given].map(name => "{line.cut('>').0}> {name} = \"{value}\"")
-    best = settings.filter_map(text => score_in(Source { name: "a.conf", text: copy text.bytes }))
-    expect (line, value, score_in(frame_of("a.xml", line).holding(value)))
-      == (line, value, best.max())
-  }
-}
-
-test "only an element's own name, or its name or key attribute, names its text" {
-  text = each(
-    `<item type="password">swordfish</item>`,
-    `<item filename="password">swordfish</item>`,
-    `<item note="name='password'">swordfish</item>`,
-    `<a><input name="password"/>swordfish</a>`,
-    `<a name="password"><b>swordfish</b></a>`,
-  )
-  expect flagged(Source { name: "a.xml", text: copy text.bytes }) == []
-}
-
-test "an element may hold a setting, a string, a default or another element" {
-  line = each(
-    "<arg>--password=VALUE</arg>",
-    `<password a="b">"VALUE"</password>`,
-    `<entry key="password">${X:-VALUE}</entry>`,
-    `<body><![CDATA[<password a="b">VALUE</password>]]></body>`,
-  )
-  expect_exactly(frame_of("a.xml", line), "marmot77")
-}
-
-const mapping_frames: List<Frame> = frames_of([
-  ("app.yml", "- \{password: VALUE, user: bob}"),
-  ("app.yaml", "  - \{ user: ann, password: VALUE }  # the demo"),
-  ("app.yml", "\{token: ab, \"password\":\tVALUE ,port: 1}"),
-  ("app.yml", `db: &db {note: 'it''s, {', ports: [1, 2], auth: {password: VALUE}, a: "\"}"}`),
-  ("app.yml", `env: [{name: MODE, value: {{ mode }}}, {name: DB_PASSWORD, value: VALUE},`),
-  ("app.yml", "# - !user \{password: &pw VALUE, user: bob}"),
-])
-
-const anchor_frames: List<Frame> = frames_of([
-  ("app.yml", "password: &pw VALUE"),
-  ("app.yaml", "  - password:  &DB_PASSWORD \t VALUE # the demo"),
-  ("app.yml", "x-shared: &DB_PASSWORD VALUE"),
-  ("app.yml", `"password": &other2 "VALUE"`),
-  ("app.yml", "- name: DB_PASSWORD\n  value: &a 'VALUE'"),
-  ("app.yml", "password:\n  &other2 VALUE"),
-  ("app.yml", "password: &other2\n  VALUE"),
-  ("app.yml", "password: &other2 |-\n  VALUE"),
-])
-
-test "in YAML, a password is one whole value in braces or after an anchor" (picks: Picks) {
-  for password in passwords_with(word_marks + ";&<()[]", picks) {
-    for frame in mapping_frames + anchor_frames {
-      // On a line below its name, only a value that couldn't be a setting or a comment is found.
-      is_below = frame.line.starts_with("password:") and frame.line.has('\n')
-      if is_below and password.find_in(ascii_set("=:>#;")) is not none { continue }
-
-      // Outside braces, a `;` that ends the line is left out.
-      if not frame.line.has('{') and password.ends_with(";") { continue }
-
-      // This would begin a comment.
-      if password.starts_with("#") { continue }
-      expect_exactly(frame, password)
-    }
-  }
-}
-
-test "a value in YAML's braces or after an anchor scores what it would on a line of its own" {
-  name = each("password", "token", "key", "host", "client_id")
-  line = each("- \{NAME: VALUE, a: b}", "- \{secret: ab, NAME: VALUE}", "NAME: &a VALUE")
-  for value in scored_values + [`${X:-marmot77}`] {
-    alone = score_in(Source { name: "a.yml", text: copy "{name}: {value}".bytes })
-    source = frame_of("a.yml", line.replace("NAME", name)).holding(value)
-    expect (source.text.utf8_lossy(), score_in(source)) == (source.text.utf8_lossy(), alone)
-  }
-}
-
-test "outside YAML's braces and anchors, their signs are part of a password" {
-  (file, password) = each(
-    ("a.yml", "marmot77, x9"),
-    ("a.yml", "marmot77}x9"),
-    ("a.yml", "marmot77 &id x9"),
-    ("a.yml", "&marmot77"),
-    ("a.yml", "\{noop}marmot77, x9"),
-    ("a.conf", "&pw marmot77"),
-  )
-  expect_exactly(frame_of(file, "password: VALUE\n{each("user: bob", "  # a note")}"), password)
-  expect_exactly(frame_of("a.yml", "- \{password: &a 'VALUE', a: b}"), "marmot77, x9}")
-  expect_exactly(frame_of("a.yml", "- 'password: VALUE'"), "&pw marmot77")
-}
-
-test "after a prefix or an anchor, a password may begin like an operator" {
-  frame = each(string_frames[0].in_form("b'VALUE'"), anchor_frames[0])
-  expect_exactly(frame, each("!>marmot77", "!=marmot77", "||=marmot77"))
-}
-
-test "after an anchor, a password may begin like a collection" {
-  expect_exactly(anchor_frames[0], each("[29RSFKoC", "\{JNB?n7t5"))
-}
-
-test "an empty value, a collection or its anchor isn't a password" {
-  text = each(
-    "- \{password: , user: bob2}",
-    "- \{password: [a], user: bob2}",
-    "secret: &shared2 \{user: bob}",
-    "secret: &shared2\n  user: bob",
-  )
-  expect flagged(Source { name: "a.yml", text: copy text.bytes }) == []
-}
-
-test "a word that's alone in a password file is the value, whatever signs it has" {
-  (file, line) = each(("db_password.txt", "VALUE\n"), ("secrets/.api_key", "\n  VALUE \r\n"))
-  frame = frame_of(file, line)
-  for code in 33..127 {
-    sign = Char(u8(code))
-    if sign == '=' { continue }
-    for password in [
-      "marmot{sign}77",
-      "marmot77{sign}",
-      "{sign}Marmot77",
-      "pw{sign}{sign}marmot77{sign}x9",
-      "ab{sign}Vx7pHs6JdE5gUa1FoK0iNc3YwB8tR4vm",
-    ] {
-      expect_exactly(frame, password)
-    }
-  }
-}
-
-test "a word that's alone in a file scores the same with any sign in it" {
-  file = each("db_password.txt", "token", "key.txt", "notes.txt")
-  frame = frame_of(file, "Tr0ub4dorVALUE3")
-  expect score_in(frame.holding(each("&", "#"))) == score_in(frame.holding("!"))
-}
-
-test "a file that's one word may still be a setting, a document or code" {
-  (file, line) = each(
-    ("db_password.txt", "PASSWORD=VALUE"),
-    ("secret.json", `{"password":"VALUE"}`),
-    ("secret.xml", "<password>VALUE</password>"),
-    ("db_password.txt", "mysql://bob:VALUE@db"),
-    ("notes.txt", "password:VALUE"),
-    ("secret.py", `setPassword("VALUE")`),
-  )
-  expect_exactly(frame_of(file, line), each("marmot77", "swordfish"))
-}
-
-test "a setting that's a file's only word is flagged, even where all of it scores too little" {
-  expect flagged(Source { name: "token.txt", text: copy "password:swordfish".bytes })
-    == ["swordfish"]
 }
 
 test "whatever syntax is around a password, exempting its line leaves the repeats flagged" {
