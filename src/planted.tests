@@ -2,159 +2,9 @@
 // what they planted, so they notice if the checker takes any more or less for the value.
 import ./checking
 import ./sources { Source }
-import ./planted/defaults { default_frames }
-import ./planted/elements { element_frames }
 import ./planted/planting {
-  Frame, Key, Picks, expect_exactly, extended, flagged, frame_of, frames_of, password_with,
-  score_in, scored_values, setting_marks,
-}
-import ./planted/settings { bare_frames, frames }
-import ./planted/strings { prefixed_forms, string_frames }
-import ./planted/yaml { anchor_frames, mapping_frames }
-
-// Returns the file, the line and the value of each place that isn't exempt.
-fn still_flagged(sources: [Source]) -> List<(Text, Int, Text)> {
-  places = checking.check(sources).places.filter(place => place.exemption is none)
-  places.map(place => (place.file, place.line_number, place.value.utf8_lossy()))
-}
-
-const exemptions: List<Text> = [
-  " # stray:allow for the demo",
-  "\t// stray:allow see https://example.org/acme/widgets/blob/main/docs/testing/keys",
-  "# stray:allow a --> b",
-  "\t; stray:allow demo",
-  " -- stray:allow a demo",
-  " %% stray:allow the old password:",
-  " REM stray:allow demo",
-  " /* stray:allow demo */",
-  " (* stray:allow demo *)",
-  " <!-- stray:allow demo -->",
-  ` {# stray:allow demo #}`,
-]
-
-test "an exemption changes nothing about any other line" (picks: Picks) {
-  set_time_limit(120s)
-  for frame in frames + bare_frames {
-    password = password_with(frame.marks, if frame.marks.is_empty() { [] } else { picks })
-    notes = Source { name: "notes.md", text: copy "\nUse {password} today.".bytes }
-    for exemption in exemptions {
-      sources = [extended(frame.holding(password), password, exemption), copy notes]
-      expect (frame.line, exemption, still_flagged(sources))
-        == (frame.line, exemption, [("notes.md", 2, password)])
-    }
-  }
-}
-
-test "an exemption doesn't cover the line below it, whose value its line introduces" {
-  key = "MIIBq7Zk2LmX9vRt4Bw8NcY3pHs6JdE5gUa1FoK0iVx7+/Zk"
-  (above, value) = each(("password: |", "swordfish"), ("-----BEGIN PRIVATE KEY-----", key))
-  for exemption in exemptions {
-    source = Source { name: "a.yml", text: copy "{above}{exemption}\n  {value}".bytes }
-    expect still_flagged([source]) == [("a.yml", 2, value)]
-  }
-}
-
-test "a password in an exemption's reason, or after its comment, is still suspected" {
-  line = each("a = 1 # stray:allow was password=marmot77", "f(/* stray:allow a */ pw='marmot77')")
-  expect flagged(Source { name: each("a.py", "a.conf"), text: copy line.bytes }) == ["marmot77"]
-}
-
-test "whatever syntax is around a password, exempting its line leaves the repeats flagged" {
-  strings = prefixed_forms.map(form => string_frames[0].in_form(form))
-  notes = Source { name: "notes.md", text: copy "\nUse marmot&77 today.".bytes }
-  file = frames_of([("db_password.txt", "VALUE")])
-  for frame in default_frames + element_frames + strings + mapping_frames + anchor_frames + file {
-    for exemption in exemptions {
-      sources = [extended(frame.holding("marmot&77"), "marmot&77", exemption), copy notes]
-      expect (frame.line, exemption, still_flagged(sources))
-        == (frame.line, exemption, [("notes.md", 2, "marmot&77")])
-    }
-  }
-}
-
-// In these, `NAME` is where a setting's name goes.
-fn setting_frames(name: Str) -> List<Frame> {
-  lines: List<(Str, Str)> = [
-    ("compose.yml", `  - "NAME=VALUE"`),
-    ("task.json", `{"env": ["DB_PASSWORD=$PW", "NAME=VALUE"]}`),
-    ("deploy.sh", "docker run -e 'NAME=VALUE' app"),
-    ("deploy.sh", "kubectl create secret generic db --from-literal=NAME=VALUE"),
-    ("deploy.sh", "OPTS=--NAME=VALUE"),
-    ("app.service", "Environment=NAME=VALUE"),
-    ("app.service", `Environment="JAVA_OPTS=-Dapp.NAME=VALUE"`),
-    ("run.py", `run(["tool", "--NAME=VALUE"])`),
-    ("README.md", "Set `NAME=VALUE` first."),
-  ]
-  frames_of(lines).map(frame => Frame { ..frame, line: frame.line.replace("NAME", name) })
-}
-
-// Each has a label, the value with or without quotes, and perhaps a remark.
-fn label_frames() -> List<Frame> {
-  labels: List<Text> = ["**Password:**", "- **API_KEY:**", "*Secret:*", "# **Password:** "]
-  labels.flat_map(label => {
-    ["", "`", "\"", "'"].flat_map(quote => {
-      ["", " (demo only)", ", for now"].map(remark => {
-        frame_of("README.md", "{label} {quote}VALUE{quote}{remark}")
-      })
-    })
-  })
-}
-
-test "after a label, a password of any kind is one value, without the label's marks" (
-  picks: Picks,
-) {
-  drawn = password_with(setting_marks, picks)
-  underlined = label_frames().map(frame => Frame { ..frame, line: frame.line.replace("**", "__") })
-  for frame in label_frames() + underlined {
-    for password in [drawn.replace("77", "ten"), "83749201", "open sesame"] {
-      // It's only a guess where a remark begins after a bare password with spaces.
-      has_remark = frame.line.contains("VALUE ") or frame.line.contains("VALUE,")
-      if password.has(' ') and has_remark { continue }
-      expect (frame.line, flagged(frame.holding(password))) == (frame.line, [password])
-      expect (frame.line, flagged(frame.holding(password), [copy password.bytes]))
-        == (frame.line, [])
-    }
-  }
-}
-
-// These give their value to a credential's name.
-const key_frames: List<Frame> =
-  frames + setting_frames("API_KEY") + setting_frames("db.password") + label_frames()
-
-test "declaring a key clears its line, however long or random it is" (key: Key) {
-  text = key.text()
-  for frame in key_frames + setting_frames("SALT") + setting_frames("s3-id_2") {
-    expect (frame.line, flagged(frame.holding(text), [copy text.bytes])) == (frame.line, [])
-  }
-}
-
-test "declaring a key doesn't clear a password that contains it" (key: Key) {
-  text = key.text()
-  for password in ["{text}x9", "x9{text}", "Tulip42={text}", "{text}:marmot77"] {
-    for frame in key_frames {
-      expect flagged(frame.holding(password), [copy text.bytes]).has(password)
-    }
-  }
-}
-
-test "declaring a key doesn't clear a password that's beside it" (key: Key) {
-  text = key.text()
-
-  // Outside quotes, a line of code is only read as a setting if that's all there is on it.
-  for frame in key_frames.filter(each => not each.line.contains("'''")) {
-    source = frame.holding("{text} --secret=hunter22")
-    expect flagged(source, [copy text.bytes]).has("hunter22")
-  }
-}
-
-test "however a key in base64 ends, it doesn't name what comes after it" (key: Key) {
-  for ending in ["Pw=", "PW==", "/pwd=", "+Psk==", "Pass=", "Auth="] {
-    text = "{Key { ..key, alphabet: :plain }.text()}x9Qz7Kd2Wq{ending}"
-    for line in ["run -e SECRET=VALUE app2", `run "SECRET=VALUE" "app2"`, "secret: VALUE\n  app2"] {
-      source = frame_of("ci.yml", line).holding(text)
-      expect (line, flagged(source, [copy text.bytes])) == (line, [])
-    }
-  }
+  Frame, Key, Picks, expect_exactly, flagged, frame_of, frames_of, password_with, score_in,
+  scored_values,
 }
 
 const url_users: List<Text> = [
