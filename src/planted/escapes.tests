@@ -1,119 +1,9 @@
-// These tests plant a value in each kind of line that gives it no quotes of its own. They know
-// what they planted, so they notice if the checker takes any more or less for the value.
-import ./checking
-import ./sources { Source }
-import ./planted/planting {
-  Frame, Key, Picks, expect_exactly, flagged, frame_of, frames_of, password_with, score_in,
+// These plant values in strings that hold several lines.
+import ../checking
+import ../sources { Source }
+import ./planting {
+  Frame, Picks, expect_exactly, flagged, frame_of, frames_of, password_with, score_in,
   scored_values,
-}
-
-const url_users: List<Text> = [
-  "app", "", "x-access-token", "gitlab-ci-token", "token-bot", "api_key", "me@corp-auth",
-]
-
-// In these, `VALUE` is where a whole URL goes.
-const url_frames: List<Frame> = frames_of([
-  ("deploy.sh", "git clone VALUE"),
-  ("deploy.sh", "git clone --mirror=VALUE; cd app2"),
-  ("ci.yml", "  - git push VALUE main"),
-  ("ci.yml", "remote: VALUE"),
-  (".env", "REMOTE=VALUE"),
-  (".git-credentials", "VALUE"),
-  ("run.py", `clone("VALUE")`),
-  ("README.md", "Clone [the demo](VALUE) first."),
-])
-
-test "a URL's password ends at its @, whatever the user is called" (key: Key) {
-  text = key.text().replace("/", "%2F")
-  for password in [copy text, "Tulip42={text}", "{text}@x9"] {
-    for user in url_users {
-      for frame in url_frames {
-        source = frame.holding("https://{user}:{password}@github.com/Acme/app2")
-        expect (user, frame.line, flagged(source, [copy password.bytes])) == (user, frame.line, [])
-        expect flagged(source) == [password]
-        expect password == text or flagged(source, [copy text.bytes]) == [password]
-      }
-    }
-  }
-}
-
-test "declaring a URL's password doesn't clear a password after the host" (key: Key) {
-  text = key.text().replace("/", "%2F")
-  for user in url_users {
-    for frame in url_frames {
-      source = frame.holding("https://{user}:{text}@github.com/a?password=hunter22")
-      expect flagged(source, [copy text.bytes]) == ["hunter22"]
-    }
-  }
-}
-
-test "whatever a URL's host, port and query are, only its passwords are flagged" {
-  passwords: List<Text> = ["marmot77", "hunter@22"]
-  host = each("db", "auth", "token-service", "mail.acme.io")
-  port = each("", ":587", ":8080")
-  path = each("", "/", "/v2/login")
-  for login in ["", "bob:marmot77@", "x-access-token:marmot77@"] {
-    for query in ["", "?from=bot@acme.io", ";user=bob@corp", "?password=hunter@22"] {
-      expected = passwords.filter(password => (login + query).contains(password))
-      for frame in url_frames {
-        source = frame.holding("smtp://{login}{host}{port}{path}{query}")
-        expect (source.text.utf8_lossy(), flagged(source)) == (source.text.utf8_lossy(), expected)
-      }
-    }
-  }
-}
-
-test "after a credential's name, a URL's password may have a slash in it" (key: Key) {
-  password = "k7/{key.text()}"
-  for frame in url_frames {
-    source = frame.holding("https://x-access-token:{password}@github.com/Acme/app2@v1")
-    expect flagged(source, [copy password.bytes]).is_empty()
-    expect flagged(source, [copy password.bytes[3..]]) == flagged(source)
-    expect flagged(source).all(value => value == password)
-  }
-
-  expect flagged(url_frames[0].holding("https://api_key:{password}@host")) == [password]
-}
-
-// In these, only a token's own form says where it ends.
-const token_frames: List<Frame> = frames_of([
-  ("deploy.sh", `curl -H "X-Try: VALUE" https://h/`),
-  ("notes.md", "Send VALUE today."),
-  ("notes.md", "Send VALUE: it's new."),
-  ("notes.md", "Send VALUE!"),
-  ("notes.md", "| the demo |VALUE| today |"),
-  ("app.py", `send("X-Try: VALUE%!")`),
-])
-
-// The token has to be the only value and be masked whole, whichever start of it is declared.
-fn expect_whole(lead: Str, token: Str) {
-  for frame in token_frames {
-    sources = [frame.holding(lead + token)]
-    expect checking.check(sources).places.map(place => place.excerpt.utf8_lossy())
-      == [frame.line.replace("VALUE", "{lead}********")]
-    expect flagged(sources[0], [copy token.bytes]).is_empty()
-    starts = List.filled_by(token.size, size => copy token.bytes[..size])
-    expect (frame.line, flagged(sources[0], starts)) == (frame.line, [token])
-  }
-}
-
-test "a token after Bearer is one whole value, whatever signs are inside it" (key: Key) {
-  for start in ["", "12|", "test1234!"] {
-    for lead in ["Bearer ", "Authorization: Bearer "] {
-      expect_whole(lead, start + key.with_signs("!%|:"))
-    }
-  }
-}
-
-test "a token after Bearer is whole even where a part of it looks like a name" {
-  token = each("Kx7Lm2Vp9Tz4Wn6Yc8Hdk7DJ|E8!oTEgoZ0As|J|Q!vZdHoPgi6Pw44Gy:8X", "token:Kx7Lm2Vp9Tz4")
-  expect_whole("Bearer ", token)
-}
-
-test "a webhook's secret is one whole value, with its padding" (key: Key) {
-  for ending in ["", "=", "==", "+", "/="] {
-    expect_whole("", "whsec_{key.with_signs("+/")}{ending}")
-  }
 }
 
 // These are lines of a text that JSON holds in a string.
