@@ -3,6 +3,8 @@
 There are no open questions about the spec.
 
 ## Rules that must always hold
+The known limits in README.md say where the program falls short of these.
+
 1. **Values stay hidden.** No suspected value appears in full in anything that the checker prints:
    not in a line shown for another finding, a file's name, an exemption's reason or an error. That
    includes a value that's exempt, or only on a removed line.
@@ -13,11 +15,11 @@ There are no open questions about the spec.
    `…` inside it. It shows at most one character from each end of a value that has under 16, and a
    private key has none. Its line is all that `--hints` changes in the report or the exit code.
 4. **What scores is reported.** A value that scores 50 is reported, or else one inside it is, unless
-   I declared it or it's a placeholder with one of the lead-ins that README.md lists. It's reported
-   once, with every place where it appears, so I can replace it everywhere.
-5. **A value is the password itself,** wherever README.md says that a value ends.
+   I declared it or it's a placeholder with one of the lead-ins that REFERENCE.md lists. It's
+   reported once, with every place where it appears, so I can replace it everywhere.
+5. **A value is the password itself,** wherever REFERENCE.md says that a value ends.
 6. **A placeholder clears itself, and nothing else.** One that I declared is never flagged. On the
-   lines that README.md describes, declaring the value that was reported clears the line, however
+   lines that REFERENCE.md describes, declaring the value that was reported clears the line, however
    long or random that value is. It never clears a different password or token, whether that's
    beside the placeholder, begins with it or contains it. There are two exceptions. The words after
    a label's placeholder are a remark, so declaring `open` clears `**Password:** open sesame`. And
